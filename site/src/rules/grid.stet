@@ -1,0 +1,68 @@
+// The face of a tower. Windows are numbered from 0 in reading order, so floor 0 is the top one.
+
+pub type Floors = Int where 1 <= it <= 9
+pub type Columns = Int where 2 <= it <= 6
+
+pub data Grid { floors: Floors, columns: Columns }
+
+// The brickwork between two neighboring windows, where a wall may be hidden.
+pub data Gap { first: Int, second: Int }
+
+pub fn Gap.between(a: Int, b: Int) -> Gap { Gap { first: min(a, b), second: max(a, b) } }
+
+pub fn Grid.size(self) -> Int { @floors * @columns }
+
+pub fn Grid.has(self, window: Int) -> Bool { 0 <= window < @size() }
+
+pub fn Grid.floor_of(self, window: Int) -> Int { window / @columns }
+
+pub fn Grid.column_of(self, window: Int) -> Int { window % @columns }
+
+pub fn Grid.window_at(self, floor: Int, column: Int) -> Int? {
+  if 0 <= floor < @floors and 0 <= column < @columns { floor * @columns + column } else { none }
+}
+
+pub fn Grid.windows_on(self, floor: Int) -> List<Int> {
+  require 0 <= floor < @floors
+  claim every window in result { @has(window) }
+
+  List.filled_by(@columns, column => floor * @columns + column)
+}
+
+pub fn Grid.has_gap(self, gap: Gap) -> Bool {
+  if not @has(gap.first) or not @has(gap.second) { return false }
+  is_beside = gap.second == gap.first + 1 and @column_of(gap.second) > 0
+  is_beside or gap.second == gap.first + @columns
+}
+
+// Windows that only touch at a corner aren't neighbors.
+pub fn Grid.are_neighbors(self, a: Int, b: Int) -> Bool { @has_gap(Gap.between(a, b)) }
+
+pub fn Grid.neighbors(self, window: Int) -> List<Int> {
+  require @has(window)
+  claim every other: Int { result.has(other) == @are_neighbors(window, other) }
+
+  around = [window - @columns, window - 1, window + 1, window + @columns]
+  around.filter(other => @are_neighbors(window, other))
+}
+
+pub fn Grid.gaps(self) -> List<Gap> {
+  var gaps = List<Gap>()
+  for first in 0..@size() {
+    for second in [first + 1, first + @columns] {
+      if @has_gap(Gap { first, second }) { gaps.push(Gap { first, second }) }
+    }
+  }
+
+  gaps
+}
+
+// People count floors upward, from 1.
+pub fn Grid.floor_number(self, floor: Int) -> Int { @floors - floor }
+
+pub fn column_letter(column: Int) -> Str { ["A", "B", "C", "D", "E", "F"][column] }
+
+// What the page calls a window, such as "3B".
+pub fn Grid.name_of(self, window: Int) -> Text {
+  "{@floor_number(@floor_of(window))}{column_letter(@column_of(window))}"
+}

@@ -1,0 +1,57 @@
+// Small towers for tests, written as text with a space between floors.
+import ./grid { Grid }
+import ./puzzle { Answer, Clues, Light, Puzzle, View }
+
+// A plan has a letter for each apartment. In a view, # is lit and . is dark, while L and d are lit
+// and dark behind the mist. Nothing here checks the rules.
+pub fn sketch(plan: Str, views: [Str]) -> (Clues, Answer) {
+  floors = plan.words().list()
+  grid = Grid { floors: floors.size, columns: floors[0].size }
+  var homes = Map<u8, List<Int>>()
+  for window, letter in plan.replace(" ", "").bytes { homes.get_or_insert(letter, []).push(window) }
+  apartments = homes.values().map(it => in_walking_order(grid, it))
+  clues = Clues {
+    grid,
+    sizes: apartments.map(it => Int(it.size)).sorted(),
+    views: views.map(view_of),
+  }
+
+  (
+    clues,
+    Answer {
+      apartments,
+      lights: views.map(it => lights_of(it.replace("L", "#").replace("d", "."))),
+    },
+  )
+}
+
+pub fn tower(plan: Str, views: [Str]) -> Puzzle {
+  (clues, answer) = sketch(plan, views)
+  Puzzle.of(clues, answer) else panic("the sample breaks a rule")
+}
+
+// Most tests use this one.
+pub fn small_tower() -> Puzzle { tower("AAB CAB CDD", ["#L. .#d .##", "..# Ld# #LL"]) }
+
+pub fn lights_of(text: Str) -> List<Light> {
+  text.replace(" ", "").bytes.map(letter => match letter {
+    '#' => Light.lit
+    '.' => Light.dark
+    else => Light.unknown
+  })
+}
+
+fn view_of(text: Str) -> View {
+  totals = text.words().list().map(floor => Int(floor.bytes.count(it => it is '#' | 'L')))
+  View { seen: lights_of(text), totals }
+}
+
+fn in_walking_order(grid: Grid, windows: [Int]) -> List<Int> {
+  var left = windows.list(), walked = List<Int>()
+  while not left.is_empty() {
+    next = left.find_where(a => walked.any(b => grid.are_neighbors(a, b))) else 0
+    walked.push(left.remove(next))
+  }
+
+  walked
+}
