@@ -1,5 +1,6 @@
 // Small towers for tests, written as text with a space between floors.
-import ./grid { Grid }
+import ./board { Board, Mark }
+import ./grid { Gap, Grid }
 import ./puzzle { Answer, Clues, Light, Puzzle, View }
 
 // A plan has a letter for each apartment. In a view, # is lit and . is dark, while L and d are lit
@@ -54,4 +55,19 @@ fn in_walking_order(grid: Grid, windows: [Int]) -> List<Int> {
   }
 
   walked
+}
+
+pub fn wall(a: Int, b: Int) -> Mark { :seam(Gap.between(a, b), :wall) }
+
+pub fn link(a: Int, b: Int) -> Mark { :seam(Gap.between(a, b), :link) }
+
+pub fn marked(puzzle: Puzzle, marks: [Mark]) -> Board {
+  var board = Board(puzzle.clues)
+  board.mark_all(marks)
+  board
+}
+
+pub fn true_walls(puzzle: Puzzle) -> List<Mark> {
+  gaps = puzzle.clues.grid.gaps().filter(it => not puzzle.answer.are_together(it.first, it.second))
+  gaps.map(gap => Mark.seam(gap, :wall))
 }

@@ -1,0 +1,76 @@
+// The marks that a player, or the solver, has made on a tower.
+import ./grid { Gap }
+import ./puzzle { Clues, Light }
+
+// What's marked in a gap. A link is a note that two windows share an apartment.
+pub type Seam = blank | wall | link
+
+pub type Mark = seam(gap: Gap, seam: Seam) | light(hour: Int, window: Int, light: Light)
+
+pub type Board {
+  pub readonly clues: Clues,
+  pub readonly lights: List<List<Light>>,
+
+  // Each window has a slot for the gap to its right, and then one for the gap below it.
+  seams: List<Seam>,
+}
+  claim @seams.size == 2 * @clues.grid.size()
+  claim @lights.size == @clues.views.size
+  claim every lights in @lights { lights.size == @clues.grid.size() }
+
+  // A window that's in plain view always shows what was seen there.
+  claim every hour, view in @clues.views {
+    every window, seen in view.seen { seen == :unknown or @lights[hour][window] == seen }
+  }
+
+pub fn Board.new(take clues: Clues) -> Board {
+  seams = List.filled(2 * clues.grid.size(), Seam.blank)
+  lights = clues.views.map(view => view.seen)
+  Board { clues, lights, seams }
+}
+
+fn slot_of(gap: Gap) -> Int {
+  2 * gap.first + (if gap.second == gap.first + 1 { 0 } else { 1 })
+}
+
+pub fn Board.hours(self) -> Int { @lights.size }
+
+// There's always a wall between windows that aren't neighbors.
+pub fn Board.seam(self, gap: Gap) -> Seam {
+  if @clues.grid.has_gap(gap) { @seams[slot_of(gap)] } else { :wall }
+}
+
+pub fn Board.is_in_mist(self, hour: Int, window: Int) -> Bool {
+  view = @clues.views.get(hour) else return false
+  view.seen.get(window) == Light.unknown
+}
+
+// A mark that's off the tower, or on a window in plain view, changes nothing.
+pub fn Board.mark(edit self, mark: Mark) {
+  claim identical(@clues, old @clues)
+
+  match mark {
+    :seam(gap, seam) => if @clues.grid.has_gap(gap) { @seams[slot_of(gap)] = seam }
+    :light(hour, window, light) => if @is_in_mist(hour, window) { @lights[hour][window] = light }
+  }
+}
+
+pub fn Board.mark_all(edit self, marks: [Mark]) {
+  for mark in marks { @mark(mark) }
+}
+
+// The marks that would turn a new board into this one.
+pub fn Board.marks(self) -> List<Mark> {
+  var marks = List<Mark>()
+  for gap in @clues.grid.gaps() {
+    if @seam(gap) != :blank { marks.push(:seam(gap, @seam(gap))) }
+  }
+
+  for hour, lights in @lights {
+    for window, light in lights {
+      if light != :unknown and @is_in_mist(hour, window) { marks.push(:light(hour, window, light)) }
+    }
+  }
+
+  marks
+}
