@@ -1,0 +1,101 @@
+// Judges a board by the clues alone. Nothing here looks at the hidden answer.
+import ./board { Board }
+import ./puzzle { Answer, count_showing, is_solution, is_too_tall, obeys_rules }
+import ./regions
+import ./sharing { mixed_hour }
+
+pub fn drawn_answer(board: Board) -> Answer {
+  Answer { apartments: regions.all(board, :room), lights: board.lights }
+}
+
+pub fn is_solved(board: Board) -> Bool {
+  claim result == obeys_rules(board.clues, drawn_answer(board))
+
+  // Nobody wins while a window is left in the mist.
+  claim if result {
+    every lights in board.lights { not lights.has(:unknown) }
+  }
+
+  is_solution(board.clues, drawn_answer(board))
+}
+
+// How many of a floor's unknown windows must be lit, and how many dark, to meet its total.
+pub data Shortfall { lit: Int, dark: Int }
+
+pub fn shortfall(board: Board, hour: Int, floor: Int) -> Shortfall {
+  windows = board.clues.grid.windows_on(floor)
+  lit = board.clues.views[hour].totals[floor] - count_showing(:lit, windows, board.lights[hour])
+  Shortfall { lit, dark: count_showing(:unknown, windows, board.lights[hour]) - lit }
+}
+
+pub type Tally = open | met | broken
+
+pub fn Shortfall.tally(self) -> Tally {
+  if @lit < 0 or @dark < 0 { :broken } else if @lit + @dark == 0 { :met } else { :open }
+}
+
+// A size from the list, and the room that's been drawn for it so far.
+pub data Listing { size: Int, room: List<Int>? = none }
+
+// A room only counts if it could be an apartment. That doesn't make it the right one.
+pub fn listings(board: Board) -> List<Listing> {
+  var listed = board.clues.sizes.map(size => Listing { size })
+  for room in regions.all(board, :room) {
+    if shape_problem(board, room) is not none { continue }
+    at = listed.find_where(it => it.size == room.size and it.room is none) else continue
+    listed[at].room = room
+  }
+
+  listed
+}
+
+pub fn unknown_count(board: Board) -> Int {
+  board.lights.sum(lights => lights.count(light => light == :unknown))
+}
+
+pub type Problem =
+  | too_many_lit(hour: Int, floor: Int)
+  | too_few_lit(hour: Int, floor: Int)
+  | mixed(hour: Int, windows: List<Int>)
+  | too_tall(windows: List<Int>)
+  | unlisted(windows: List<Int>)
+
+// A rule that the board plainly breaks.
+pub fn first_problem(board: Board) -> Problem? {
+  group_problem(board) else total_problem(board) else room_problem(board)
+}
+
+fn shape_problem(board: Board, windows: [Int]) -> Problem? {
+  if mixed_hour(board, windows) is some(hour) { return Problem.mixed(hour, windows) }
+  if is_too_tall(board.clues.grid, windows) { Problem.too_tall(windows) } else { none }
+}
+
+fn group_problem(board: Board) -> Problem? {
+  for group in regions.all(board, :group) {
+    if shape_problem(board, group) is some(problem) { return problem }
+    if board.clues.sizes.all(size => size < group.size) { return Problem.unlisted(group) }
+  }
+
+  none
+}
+
+fn total_problem(board: Board) -> Problem? {
+  for hour in 0..board.hours() {
+    for floor in 0..board.clues.grid.floors {
+      missing = shortfall(board, hour, floor)
+      if missing.lit < 0 { return Problem.too_many_lit(hour, floor) }
+      if missing.dark < 0 { return Problem.too_few_lit(hour, floor) }
+    }
+  }
+
+  none
+}
+
+// Until there are enough rooms, one that doesn't fit may just be waiting for another wall.
+fn room_problem(board: Board) -> Problem? {
+  rooms = regions.all(board, :room)
+  if rooms.size < board.clues.sizes.size { return none }
+  listed = listings(board)
+  misfit = try rooms.first_where(room => not listed.any(it => it.room == room))
+  shape_problem(board, misfit) else Problem.unlisted(misfit)
+}
