@@ -10,6 +10,8 @@ pub data Gap { first: Int, second: Int }
 
 pub fn Gap.between(a: Int, b: Int) -> Gap { Gap { first: min(a, b), second: max(a, b) } }
 
+pub fn Gap.is_inside(self, windows: [Int]) -> Bool { windows.has(@first) and windows.has(@second) }
+
 pub fn Grid.size(self) -> Int { @floors * @columns }
 
 pub fn Grid.has(self, window: Int) -> Bool { 0 <= window < @size() }

@@ -1,0 +1,71 @@
+// What the lights prove. Each claim here is about every answer that a board still allows.
+import ../rules/board { Board }
+import ../rules/puzzle { Answer, Light, are_opposite, count_showing, obeys_rules }
+import ../rules/review { shortfall }
+
+// The answer obeys the rules, and has every light that the board shows.
+spec fn allows(board: Board, answer: Answer) -> Bool {
+  obeys_rules(board.clues, answer)
+    and (every hour, shown in board.lights { fills_in(shown, answer.lights[hour]) })
+}
+
+spec fn fills_in(shown: [Light], full: [Light]) -> Bool {
+  shown.size == full.size
+    and (every window, light in full {
+      light != :unknown and (shown[window] == :unknown or shown[window] == light)
+    })
+}
+
+// The first hour at which one window is lit and the other is dark. If there's none, nothing
+// follows, since two households can keep the same hours.
+pub fn separating_hour(board: Board, a: Int, b: Int) -> Int? {
+  require board.clues.grid.has(a) and board.clues.grid.has(b)
+  claim (result is none)
+    == (every lights in board.lights { not are_opposite(lights[a], lights[b]) })
+  claim if result is some(hour) {
+    0 <= hour < board.hours()
+      and (board.lights[hour][a], board.lights[hour][b]) is (:lit, :dark) | (:dark, :lit)
+  }
+
+  // Two windows of one apartment are never told apart.
+  claim every answer: Answer {
+    if allows(board, answer) and answer.are_together(a, b) { result is none }
+  }
+
+  board.lights.find_where(lights => are_opposite(lights[a], lights[b]))
+}
+
+// The light that a floor's total forces on all of its unknown windows, if it forces one.
+pub fn counted_light(board: Board, hour: Int, floor: Int) -> Light? {
+  require 0 <= hour < board.hours() and 0 <= floor < board.clues.grid.floors
+  claim every answer: Answer {
+    if allows(board, answer) and result is some(light) {
+      every window in board.clues.grid.windows_on(floor) {
+        if board.lights[hour][window] == :unknown { answer.lights[hour][window] == light }
+      }
+    }
+  } by {
+    totals_force(board.clues.grid.windows_on(floor), board.lights[hour], answer.lights[hour])
+  }
+
+  missing = shortfall(board, hour, floor)
+  if missing.lit == 0 and missing.dark > 0 { return Light.dark }
+  if missing.dark == 0 and missing.lit > 0 { return Light.lit }
+  none
+}
+
+proof fn totals_force(windows: [Int], shown: [Light], full: [Light]) {
+  require fills_in(shown, full)
+
+  spec fewest = count_showing(:lit, windows, shown)
+  spec most = fewest + count_showing(:unknown, windows, shown)
+  spec total = count_showing(:lit, windows, full)
+  claim fewest <= total <= most
+  claim every window in windows {
+    if shown.get(window) == Light.unknown {
+      (if total == fewest { full[window] == :dark }) and (if total == most { full[window] == :lit })
+    }
+  }
+
+  if windows.size > 0 { totals_force(windows[..windows.size - 1], shown, full) }
+}

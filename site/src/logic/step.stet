@@ -1,0 +1,44 @@
+// One deduction: the marks that follow from a board, and why they do.
+import ../rules/board { Mark }
+import ../rules/grid { Gap }
+import ../rules/puzzle { Light }
+
+pub type Reason =
+  // One window is lit at this hour, and its neighbor is dark.
+  | separated(hour: Int, gap: Gap)
+  // A floor's total leaves only one light for all of its unknown windows.
+  | counted(hour: Int, windows: List<Int>, light: Light)
+  // These linked windows are too many for the floor's total to give them the other light.
+  | outnumbered(hour: Int, windows: List<Int>, light: Light)
+  // These neighbors are a floor's last two unknown windows, and just one of them is lit.
+  | one_of_two(hour: Int, gap: Gap)
+  // This group's size isn't on the list, and it can only grow through one gap.
+  | one_way_out(group: List<Int>, exit: Gap)
+  // These are all the apartments of a listed size that could hold this window.
+  | few_shapes(window: Int, shapes: List<List<Int>>)
+  // The list needs as many apartments of this size as there are places for them.
+  | only_place(shape: List<Int>, needed: Int)
+
+pub type Step { pub readonly reason: Reason, pub readonly marks: List<Mark> }
+  claim justifies_links(@reason, @marks)
+
+pub fn Step.new(take reason: Reason, take marks: List<Mark>) -> Step {
+  proved require justifies_links(reason, marks)
+
+  Step { reason, marks }
+}
+
+// Lights alone never put two windows together. Only an argument from the list of sizes does.
+pub spec fn justifies_links(reason: Reason, marks: [Mark]) -> Bool {
+  every mark in marks {
+    if mark is :seam(gap, :link) {
+      match reason {
+        :one_way_out(_, exit) => gap == exit
+        :few_shapes(_, shapes) =>
+          shapes.size > 0 and (every shape in shapes { gap.is_inside(shape) })
+        :only_place(shape, _) => gap.is_inside(shape)
+        else => false
+      }
+    }
+  }
+}
