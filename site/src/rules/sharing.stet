@@ -22,14 +22,13 @@ pub fn mixed_hour(board: Board, windows: [Int]) -> Int? {
 
 // Fills in each unknown window from its group. The result is worked out afresh from the player's
 // own marks, so that taking a link away also takes away the lights that it brought.
-pub fn with_shared_lights(board: Board) -> Board {
-  var shared = board
+pub fn with_shared_lights(take board: Board) -> Board {
   for group in regions.all(board, :group) {
-    for hour, lights in board.lights {
-      light = common_light(group, lights) else continue
-      for window in group { shared.mark(:light(hour, window, light)) }
+    for hour in 0..board.hours() {
+      light = common_light(group, board.lights[hour]) else continue
+      for window in group { board.mark(:light(hour, window, light)) }
     }
   }
 
-  shared
+  board
 }

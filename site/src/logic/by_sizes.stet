@@ -1,0 +1,96 @@
+// The deductions that come from the list of sizes. Only these can put two windows together.
+import ../rules/board { Board, Mark }
+import ../rules/grid { Gap }
+import ../rules/regions
+import ./shapes { gaps_touching }
+import ./step { Step }
+
+// Steps for groups that have to grow, and can only do so in one direction.
+pub fn forced_exits(board: Board) -> List<Step> {
+  needed = sizes_needed(board)
+  var steps = List<Step>()
+  for group in regions.all(board, :group) {
+    if needed.has(group.size) { continue }
+    [exit] = exits(board, group) else continue
+    steps.push(Step(:one_way_out(group, exit), [:seam(exit, :link)]))
+  }
+
+  steps
+}
+
+// Steps that take comparing up to `most` shapes, with the easiest first. `fitting` has every shape
+// that fits the board.
+pub fn from_shapes(board: Board, fitting: [List<Int>], most: Int) -> List<Step> {
+  needed = sizes_needed(board)
+  possible = fitting.filter(shape => needed.has(shape.size))
+  holding = List.filled_by(board.clues.grid.size(), window => possible.count(it => it.has(window)))
+  for count in 1..=most {
+    var steps = List<Step>()
+    for window, held_by in holding {
+      if held_by == count {
+        steps.push(few_shapes(board, window, possible.filter(it => it.has(window))))
+      }
+    }
+
+    steps.append(only_places(board, possible, needed, count))
+    steps.retain(step => not step.marks.is_empty())
+    if not steps.is_empty() { return steps }
+  }
+
+  []
+}
+
+fn few_shapes(board: Board, window: Int, shapes: [List<Int>]) -> Step {
+  Step(:few_shapes(window, shapes), agreed_marks(board, shapes))
+}
+
+// The sizes that are needed `count` more times, and have only that many places to go.
+fn only_places(board: Board, possible: [List<Int>], needed: [Int], count: Int) -> List<Step> {
+  var steps = List<Step>()
+  for size in Set.of(needed) {
+    if needed.count(it => it == size) != count { continue }
+    places = possible.filter(it => it.size == size)
+    if places.size != count { continue }
+    for shape in places {
+      steps.push(Step(:only_place(shape, count), agreed_marks(board, [shape])))
+    }
+  }
+
+  steps
+}
+
+// The new links and walls that hold whichever of these shapes is the real apartment.
+fn agreed_marks(board: Board, shapes: [List<Int>]) -> List<Mark> {
+  require shapes.size > 0
+  claim every mark in result {
+    if mark is :seam(gap, :link) {
+      every shape in shapes { gap.is_inside(shape) }
+    }
+  }
+
+  var marks = List<Mark>()
+  for gap in gaps_touching(board.clues.grid, shapes[0]) {
+    if board.seam(gap) != :blank { continue }
+    if shapes.all(it => gap.is_inside(it)) { marks.push(:seam(gap, :link)) }
+    if shapes.all(it => it.has(gap.first) != it.has(gap.second)) { marks.push(:seam(gap, :wall)) }
+  }
+
+  marks
+}
+
+fn exits(board: Board, group: [Int]) -> List<Gap> {
+  gaps_touching(board.clues.grid, group)
+    .filter(gap => board.seam(gap) == :blank and not gap.is_inside(group))
+}
+
+// The list, less the apartments that are both linked up and walled in.
+fn sizes_needed(board: Board) -> List<Int> {
+  var needed = board.clues.sizes
+  for group in regions.all(board, :group) {
+    if needed.find(group.size) is some(at) and exits(board, group).is_empty() {
+      _ = needed.remove(at)
+    }
+  }
+
+  needed
+}

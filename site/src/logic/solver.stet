@@ -1,0 +1,46 @@
+// Solves a tower as a person would, by steps that can each be explained. It never guesses.
+import ../rules/board { Board }
+import ../rules/review { is_solved }
+import ../rules/sharing { with_shared_lights }
+import ./by_lights
+import ./by_sizes
+import ./shapes { fits }
+import ./step { Step }
+
+// No step asks anyone to compare more shapes than this.
+pub const most_shapes = 4
+
+pub type Patience = Int where 1 <= it <= most_shapes
+
+// All the steps of the easiest kind that there are any of. Marks are only ever added, so a shape
+// that has stopped fitting is dropped from `candidates` for good.
+pub fn next_steps(
+  board: Board,
+  edit candidates: List<List<Int>>,
+  patience: Patience,
+) -> List<Step> {
+  walls = by_lights.separations(board)
+  if not walls.is_empty() { return walls }
+  lights = by_lights.from_totals(board)
+  if not lights.is_empty() { return lights }
+  exits = by_sizes.forced_exits(board)
+  if not exits.is_empty() { return exits }
+  candidates.retain(shape => fits(board, shape))
+  by_sizes.from_shapes(board, candidates, patience)
+}
+
+// The board once every step has been taken.
+pub fn exhaust(take board: Board, take candidates: List<List<Int>>, patience: Patience) -> Board {
+  loop {
+    steps = next_steps(board, edit candidates, patience)
+    if steps.is_empty() { return board }
+    for step in steps { board.mark_all(step.marks) }
+    board = with_shared_lights(board)
+  }
+}
+
+// Every gap has to be settled by a step. One that's merely left blank might hide a wall.
+pub fn can_solve(board: Board, candidates: [List<Int>], patience: Patience) -> Bool {
+  end = exhaust(board, candidates, patience)
+  end.clues.grid.gaps().all(gap => end.seam(gap) != :blank) and is_solved(end)
+}

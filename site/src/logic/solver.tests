@@ -1,0 +1,59 @@
+import random
+import ../rules/samples { link, marked, small_tower, tower, true_walls }
+import ./brute_force { all_answers, is_true_of }
+import ./shapes { catalog }
+
+fn solved_as_far_as_possible(board: Board) -> Board {
+  exhaust(board, catalog(board.clues.grid, 6), most_shapes)
+}
+
+test "the solver finds the small tower's walls" {
+  end = solved_as_far_as_possible(marked(small_tower(), []))
+  expect is_solved(end)
+  expect end.marks().filter(it => it is :seam(_, :wall)) == true_walls(small_tower())
+}
+
+test "windows that match all evening aren't linked while the sizes allow a wall between them" {
+  board = marked(tower("AA BB", ["## ##", ".. ..", "## ##"]), [])
+  expect all_answers(board.clues).size == 2
+  expect solved_as_far_as_possible(board).marks().is_empty()
+  expect not can_solve(board, catalog(board.clues.grid, 2), most_shapes)
+}
+
+test "the sizes can separate neighbors who keep the same hours" {
+  end = solved_as_far_as_possible(marked(tower("AABB", ["####"]), []))
+  expect is_solved(end)
+    and end.marks().filter(it => it is :seam(_, :link)) == [link(0, 1), link(2, 3)]
+}
+
+const plans = [
+  "AABB CCBD CEED", "ABBA AAAA CCDD", "AABC ADBC DDEE", "AAB AAB CDD CCD", "AAAB CCBB DDDE",
+]
+
+fn random_view(plan: Str, edit rng: random.Rng) -> Text {
+  is_lit = List.filled_by(5, _ => rng.chance(0.5))
+  var view = ""
+  for letter in plan.bytes {
+    if letter == ' ' {
+      view.add(" ")
+    } else {
+      choices = if is_lit[letter - 'A'] { "#L" } else { ".d" }
+      view.push(choices[rng.below(2)])
+    }
+  }
+
+  view
+}
+
+// Many of these towers have several answers, which is when a guess would show.
+test "whatever the solver marks is true of every answer" (seed: u32) {
+  var rng = random.new(seed)
+  plan = plans[rng.below(plans.size)]
+  (early, late) = (random_view(plan, edit rng), random_view(plan, edit rng))
+  board = marked(tower(plan, [early, late]), [])
+  answers = all_answers(board.clues)
+  expect answers.size >= 1
+  for mark in solved_as_far_as_possible(board).marks() {
+    expect answers.all(answer => is_true_of(answer, mark))
+  }
+}
