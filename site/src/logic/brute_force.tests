@@ -5,18 +5,8 @@ import ../rules/grid { Grid }
 import ../rules/puzzle { Answer, Clues, Light }
 
 pub fn all_answers(clues: Clues) -> List<Answer> {
-  var answers = List<Answer>()
-  for apartments in tilings(clues.grid, possible_shapes(clues), clues.sizes, []) {
-    var evenings: List<List<List<Light>>> = [[]]
-    for view in clues.views {
-      choices = lightings(clues.grid, apartments, view.seen, view.totals)
-      evenings = evenings.flat_map(evening => choices.map(lights => evening + [lights]))
-    }
-
-    for lights in evenings { answers.push(Answer { apartments, lights }) }
-  }
-
-  answers
+  start = Answer { apartments: [], lights: clues.views.map(it => it.seen) }
+  finish(clues, start, possible_shapes(clues), clues.sizes)
 }
 
 pub fn is_true_of(answer: Answer, mark: Mark) -> Bool {
@@ -62,44 +52,47 @@ fn hangs_together(columns: Int, shape: [Int]) -> Bool {
   reached.size == shape.size
 }
 
-fn tilings(
-  grid: Grid,
-  shapes: [List<Int>],
-  sizes: [Int],
-  placed: [List<Int>],
-) -> List<List<List<Int>>> {
-  windows = List.filled_by(grid.size(), it => it)
-  free = windows.first_where(window => not placed.any(it => it.has(window))) else return [placed]
-  var found = List<List<List<Int>>>()
+// Gives the first free window each apartment that it could have, with each evening of lights.
+fn finish(clues: Clues, partial: Answer, shapes: [List<Int>], sizes: [Int]) -> List<Answer> {
+  windows = List.filled_by(clues.grid.size(), it => it)
+  free = windows.first_where(it => not partial.are_together(it, it)) else return [partial]
+  var found = List<Answer>()
   for shape in shapes {
     if shape[0] != free { continue }
     at = sizes.find(shape.size) else continue
-    apart = shapes.filter(other => not other.any(it => shape.has(it)))
-    found.append(tilings(grid, apart, sizes[..at] + sizes[at + 1..], placed + [shape]))
+    for lights in evenings(clues, partial, shape) {
+      next = Answer { apartments: copy partial.apartments + [shape], lights }
+      apart = shapes.filter(other => not other.any(it => shape.has(it)))
+      found.append(finish(clues, next, apart, sizes[..at] + sizes[at + 1..]))
+    }
   }
 
   found
 }
 
-fn lightings(
-  grid: Grid,
-  apartments: [List<Int>],
-  lights: [Light],
-  totals: [Int],
-) -> List<List<Light>> {
-  for floor, total in totals {
-    row = lights[floor * grid.columns..(floor + 1) * grid.columns]
-    if not (row.count(it => it == :lit) <= total <= row.count(it => it != :dark)) { return [] }
-  }
-
-  apartment = apartments.first() else return [lights]
-  var found = List<List<Light>>()
-  for light in [Light.lit, Light.dark] {
-    if apartment.any(it => lights[it] != :unknown and lights[it] != light) { continue }
-    var next = lights.list()
-    for window in apartment { next[window] = light }
-    found.append(lightings(grid, apartments[1..], next, totals))
+fn evenings(clues: Clues, partial: Answer, shape: [Int]) -> List<List<List<Light>>> {
+  var found: List<List<List<Light>>> = [[]]
+  for hour, before in partial.lights {
+    choices = [Light.lit, Light.dark]
+      .filter_map(light => switched(before, shape, light))
+      .filter(lights => can_meet_totals(clues.grid, lights, clues.views[hour].totals))
+    found = found.flat_map(evening => choices.map(lights => evening + [lights]))
   }
 
   found
+}
+
+fn switched(take lights: List<Light>, shape: [Int], light: Light) -> List<Light>? {
+  if shape.any(it => lights[it] != :unknown and lights[it] != light) { return none }
+  for window in shape { lights[window] = light }
+  lights
+}
+
+fn can_meet_totals(grid: Grid, lights: [Light], totals: [Int]) -> Bool {
+  for floor, total in totals {
+    row = lights[floor * grid.columns..(floor + 1) * grid.columns]
+    if not (row.count(it => it == :lit) <= total <= row.count(it => it != :dark)) { return false }
+  }
+
+  true
 }

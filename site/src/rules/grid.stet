@@ -59,6 +59,17 @@ pub fn Grid.gaps(self) -> List<Gap> {
   gaps
 }
 
+// Reorders windows so that each is next to an earlier one, as far as that can be done.
+pub fn Grid.in_walking_order(self, windows: [Int]) -> List<Int> {
+  var left = windows.list(), walked = List<Int>()
+  while not left.is_empty() {
+    next = left.find_where(a => walked.any(b => @are_neighbors(a, b))) else 0
+    walked.push(left.remove(next))
+  }
+
+  walked
+}
+
 // People count floors upward, from 1.
 pub fn Grid.floor_number(self, floor: Int) -> Int { @floors - floor }
 

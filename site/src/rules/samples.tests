@@ -10,7 +10,7 @@ pub fn sketch(plan: Str, views: [Str]) -> (Clues, Answer) {
   grid = Grid { floors: floors.size, columns: floors[0].size }
   var homes = Map<u8, List<Int>>()
   for window, letter in plan.replace(" ", "").bytes { homes.get_or_insert(letter, []).push(window) }
-  apartments = homes.values().map(it => in_walking_order(grid, it))
+  apartments = homes.values().map(it => grid.in_walking_order(it))
   clues = Clues {
     grid,
     sizes: apartments.map(it => Int(it.size)).sorted(),
@@ -34,6 +34,15 @@ pub fn tower(plan: Str, views: [Str]) -> Puzzle {
 // Most tests use this one.
 pub fn small_tower() -> Puzzle { tower("AAB CAB CDD", ["#L. .#d .##", "..# Ld# #LL"]) }
 
+// The tower at 1 Lantern Lane. Apartments C and D keep the same hours.
+pub fn first_tower() -> Puzzle {
+  tower("AAAB CADB CDDD EEEE", [
+    "#### dL.# ..dd ####",
+    ".... #.Ld ###L ###L",
+    "...# ...# dd.. LL##",
+  ])
+}
+
 pub fn lights_of(text: Str) -> List<Light> {
   text.replace(" ", "").bytes.map(letter => match letter {
     '#' => Light.lit
@@ -45,16 +54,6 @@ pub fn lights_of(text: Str) -> List<Light> {
 fn view_of(text: Str) -> View {
   totals = text.words().list().map(floor => Int(floor.bytes.count(it => it is '#' | 'L')))
   View { seen: lights_of(text), totals }
-}
-
-fn in_walking_order(grid: Grid, windows: [Int]) -> List<Int> {
-  var left = windows.list(), walked = List<Int>()
-  while not left.is_empty() {
-    next = left.find_where(a => walked.any(b => grid.are_neighbors(a, b))) else 0
-    walked.push(left.remove(next))
-  }
-
-  walked
 }
 
 pub fn wall(a: Int, b: Int) -> Mark { :seam(Gap.between(a, b), :wall) }

@@ -1,0 +1,13 @@
+import ../rules/samples { first_tower }
+import ./brute_force { all_answers }
+
+test "a tower has exactly one answer" {
+  puzzle = build(Address { street: each(Street.all), number: each(1..=6) })
+  answers = all_answers(puzzle.clues)
+  expect answers.size == 1
+  expect answers[0].apartments == puzzle.answer.apartments.map(it => it.sorted())
+  expect answers[0].lights == puzzle.answer.lights
+}
+
+// Links and saved marks only name an address, so its tower must never change.
+test "1 Lantern Lane is always the same tower" { expect build(Address {}) == first_tower() }
