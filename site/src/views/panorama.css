@@ -1,0 +1,31 @@
+.panorama {
+  display: flex;
+  flex: 1;
+  gap: 3px;
+  min-height: 0;
+  overflow: hidden;
+  border-radius: 14px;
+}
+
+figure {
+  position: relative;
+  flex: 1;
+  margin: 0;
+}
+
+canvas {
+  position: absolute;
+  width: 100%;
+  height: 100%;
+}
+
+figcaption {
+  position: absolute;
+  z-index: 1;
+  top: 10px;
+  left: 16px;
+  margin: 0;
+  color: white;
+  font: italic 1.4rem var(--font-heading);
+  pointer-events: none;
+}
