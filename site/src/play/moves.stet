@@ -1,0 +1,54 @@
+// The marks that each of the player's moves makes.
+import ../logic/evidence { counted_light }
+import ../rules/board { Board, Mark, Seam }
+import ../rules/grid { Gap }
+import ../rules/puzzle { Light }
+import ../rules/regions
+import ../rules/sharing { with_shared_lights }
+import ./target { Target }
+
+// The other mouse button links instead of walling, and darkens before it lights.
+pub fn tap(board: Board, hour: Int, target: Target, is_other_button: Bool = false) -> List<Mark> {
+  match target {
+    :window(window) => switch_light(board, hour, window, is_other_button)
+    :gap(gap) if board.seam(gap) != :blank => [:seam(gap, :blank)]
+    :gap(gap) => [:seam(gap, if is_other_button { :link } else { :wall })]
+    :total(floor) => finish_floor(with_shared_lights(board), hour, floor)
+    :outer_wall => []
+  }
+}
+
+// A line that starts on its own kind of seam rubs that kind out.
+pub fn draw_line(board: Board, gaps: [Gap], seam: Seam) -> List<Mark> {
+  first = gaps.first() else return []
+  if board.seam(first) != seam { return gaps.map(gap => Mark.seam(gap, seam)) }
+  gaps.filter(gap => board.seam(gap) == seam).map(gap => Mark.seam(gap, :blank))
+}
+
+table next_light(light: Light, is_backward: Bool) -> Light {
+  :unknown | false => :lit
+  :lit     | false => :dark
+  :unknown | true  => :dark
+  :dark    | true  => :lit
+  _        | _     => :unknown
+}
+
+// The rest of the group is cleared, and so follows this window. If one of the group is in plain
+// view, they all follow that instead.
+fn switch_light(board: Board, hour: Int, window: Int, is_backward: Bool) -> List<Mark> {
+  if not board.is_in_mist(hour, window) { return [] }
+  group = regions.around(board, :group, window)
+  var marks = group.map(it => Mark.light(hour, it, :unknown))
+  if group.all(it => board.is_in_mist(hour, it)) {
+    shown = with_shared_lights(board).lights[hour][window]
+    marks.push(:light(hour, window, next_light(shown, is_backward)))
+  }
+
+  marks
+}
+
+fn finish_floor(shown: Board, hour: Int, floor: Int) -> List<Mark> {
+  light = counted_light(shown, hour, floor) else return []
+  unknown = shown.clues.grid.windows_on(floor).filter(it => shown.lights[hour][it] == :unknown)
+  unknown.map(window => Mark.light(hour, window, light))
+}
