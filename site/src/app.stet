@@ -1,5 +1,7 @@
 import site
+import widgets/tooltips
 import ./play/game
+import ./views/desk { Desk }
 import ./views/panorama { Panorama }
 
 const config = site.Config { base: "./" }
@@ -11,5 +13,7 @@ view Page() {
       <p>{game.address.title()}</p>
     </header>
     <Panorama/>
+    <Desk/>
+    <tooltips.Tooltips/>
   </main>
 }

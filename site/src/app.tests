@@ -1,6 +1,78 @@
-import test_tabs { css, open_tab }
+import test_tabs { css }
+import ./driver {
+  canvas, color, drag, open, painted_lights, painted_seam, pixel, point, progress, tap,
+}
 
-test "the page opens on the first tower, at three hours" with test_tabs {
-  tab = open_tab("/")
+with test_tabs
+
+test "the first screen has each hour's view, and the list of sizes" {
+  tab = open()
   expect tab.texts(css("figcaption")) == ["6 pm", "8 pm", "10 pm"]
+  expect painted_lights(tab, 0) == "#### ??.# ..?? ####"
+  expect painted_lights(tab, 1) == ".... #.?? ###? ###?"
+  expect painted_lights(tab, 2) == "...# ...# ??.. ??##"
+  expect tab.texts(css(".sizes li")) == ["2", "2", "4", "4", "4"]
+  expect progress(tab) == "0 of 5 walled in · 12 windows in the mist"
+}
+
+test "a wall shows at every hour, ticks off a size, and is undone in one step" {
+  tab = open()
+  drag(tab, 0, [(3.0, 0.0), (3.0, 2.0), (4.0, 2.0)])
+  expect painted_seam(tab, 2, 3.0, 0.5) == "wall" and painted_seam(tab, 1, 3.5, 2.0) == "wall"
+  expect tab.texts(css(".walled")) == ["2"]
+  tab.click("Undo")
+  expect painted_seam(tab, 2, 3.0, 0.5) == "blank" and tab.is_disabled("Undo")
+  tab.click("Redo")
+  expect progress(tab) == "1 of 5 walled in · 12 windows in the mist"
+}
+
+test "a tap switches a misted window at its own hour, and never one in plain view" {
+  tab = open()
+  tap(tab, 0, 0.5, 0.5)
+  expect tab.is_disabled("Undo")
+  tap(tab, 0, 3.5, 2.5)
+  expect painted_lights(tab, 0) == "#### ??.# ..?# ####"
+  point(tab, 1, 2.5, 1.5)
+  tab.right_click(canvas(1))
+  expect painted_lights(tab, 1) == ".... #..? ###? ###?"
+}
+
+test "a total is gold while it's open, dim when it's met and red when it's broken" {
+  tab = open()
+  tap(tab, 0, 4.3, 2.5)
+  tap(tab, 2, 0.5, 2.5)
+  expect painted_lights(tab, 0) == "#### ??.# .... ####"
+  expect [0, 1, 2].map(hour => color(tab, hour, 4.16, 2.5).r) == [26, 255, 229]
+}
+
+test "a link brings lights with it, and takes them away again" {
+  tab = open()
+  drag(tab, 1, [(0.5, 3.5), (3.5, 3.5)])
+  expect painted_seam(tab, 0, 2.0, 3.5) == "link"
+  expect painted_lights(tab, 2) == "...# ...# ??.. ####"
+  expect progress(tab) == "0 of 5 walled in · 9 windows in the mist"
+  tap(tab, 0, 2.0, 3.5)
+  expect painted_lights(tab, 2) == "...# ...# ??.. ??##"
+}
+
+test "starting over can be undone" {
+  tab = open()
+  tap(tab, 0, 1.0, 1.5)
+  tab.click("Start over")
+  expect painted_seam(tab, 0, 1.0, 1.5) == "blank"
+  tab.click("Undo")
+  expect painted_seam(tab, 0, 1.0, 1.5) == "wall"
+}
+
+test "a second finger is ignored, and an interrupted stroke leaves nothing" {
+  tab = open()
+  (x, top) = pixel(tab, 0, 3.0, 0.1)
+  (left, lower) = pixel(tab, 0, 0.5, 1.7)
+  tab.finger_down(canvas(0), x, top)
+  tab.finger_down(canvas(0), left, lower, finger: 2)
+  tab.finger_up(finger: 2)
+  tab.finger_move(canvas(0), x, lower)
+  expect painted_seam(tab, 0, 3.0, 1.5) == "wall"
+  tab.cancel_touch()
+  expect painted_seam(tab, 0, 3.0, 1.5) == "blank" and tab.is_disabled("Undo")
 }

@@ -70,3 +70,16 @@ pub fn Layout.cell(self, window: Int) -> Rect {
 pub fn Layout.glass(self, window: Int) -> Rect {
   @cell(window).center().box(@cell_width() * 0.58, @cell_height() * 0.6)
 }
+
+// The two ends of a wall in this gap.
+pub fn Layout.wall(self, gap: Gap) -> (Point, Point) {
+  (first, second) = (@cell(gap.first), @cell(gap.second))
+  (Point { x: second.x, y: second.y }, Point { x: first.right(), y: first.bottom() })
+}
+
+// The two ends of a link across this gap, which reaches from glass to glass.
+pub fn Layout.link(self, gap: Gap) -> (Point, Point) {
+  (from, to) = (@cell(gap.first).center(), @cell(gap.second).center())
+  (dx, dy) = ((to.x - from.x) * 0.3, (to.y - from.y) * 0.3)
+  (Point { x: from.x + dx, y: from.y + dy }, Point { x: to.x - dx, y: to.y - dy })
+}

@@ -5,6 +5,7 @@
   min-height: 0;
   overflow: hidden;
   border-radius: 14px;
+  user-select: none;
 }
 
 figure {
@@ -17,6 +18,8 @@ canvas {
   position: absolute;
   width: 100%;
   height: 100%;
+  cursor: crosshair;
+  touch-action: none;
 }
 
 figcaption {

@@ -2,6 +2,7 @@
 import browser
 import ../art/scene { Scene }
 import ../play/game
+import ../play/pointer
 import ./easel
 
 pub view Panorama() {
@@ -13,6 +14,12 @@ pub view Panorama() {
           role="img"
           aria-label="The tower at {time.label}"
           on.mount={await paint(element, hour)}
+          on.pointerdown={pointer.press(event, hour)}
+          on.pointermove={pointer.move(event)}
+          on.pointerup={pointer.release(event)}
+          on.pointercancel={pointer.cancel()}
+          on.pointerleave={pointer.leave()}
+          on.contextmenu={event.prevent_default()}
         ></canvas>
       </figure>
     }
@@ -27,4 +34,6 @@ fn paint(canvas: HTMLCanvasElement, hour: Int) {
   )
 }
 
-fn scene_at(hour: Int) -> Scene { Scene { address: game.address, board: game.board, hour } }
+fn scene_at(hour: Int) -> Scene {
+  Scene { address: game.address, board: pointer.preview, hour, hovered: pointer.hovered }
+}

@@ -1,0 +1,46 @@
+// What the player has drawn on the tower, and what they're pointing at.
+import ../play/target { Target }
+import ../rules/board { Board }
+import ../rules/review { listings }
+import ./ink { Pen, box, lines, outline }
+import ./layout { Layout }
+
+const wall_color = "#7ef0d8"
+const link_color = "#ff9fd0"
+const shadow = "#10122a"
+
+// These run from olive to blue, so that no room is the color of the bricks.
+pub fn hue_of(room: [Int]) -> Int { 75 + room[0] * 53 % 135 }
+
+pub fn paint_rooms(pen: Pen, layout: Layout, board: Board) {
+  for listing in listings(board) {
+    room = listing.room else continue
+    for window in room {
+      box(pen, layout.cell(window).grown(0.5), "hsl({hue_of(room)} 36% 40%)")
+    }
+  }
+}
+
+pub fn paint_seams(pen: Pen, layout: Layout, board: Board) {
+  gaps = layout.grid.gaps()
+  walls = gaps.filter(gap => board.seam(gap) == :wall).map(gap => layout.wall(gap))
+  links = gaps.filter(gap => board.seam(gap) == :link).map(gap => layout.link(gap))
+  weight = line_weight(layout)
+  outline(pen, layout.face, shadow, weight + 1.0)
+  lines(pen, walls + links, shadow, weight + 3.0)
+  outline(pen, layout.face, wall_color, weight - 2.0)
+  lines(pen, walls, wall_color, weight)
+  lines(pen, links, link_color, weight)
+}
+
+// This is painted at every hour at once, which makes it easy to follow one window all evening.
+pub fn paint_hover(pen: Pen, layout: Layout, target: Target) {
+  match target {
+    :window(window) =>
+      outline(pen, layout.glass(window).grown(3.5), "rgb(255 255 255 / 0.85)", 2.0, radius: 5.0)
+    :gap(gap) => lines(pen, [layout.wall(gap)], "rgb(255 255 255 / 0.6)", line_weight(layout))
+    :total(_) | :outer_wall => {}
+  }
+}
+
+fn line_weight(layout: Layout) -> F64 { (layout.cell_width() * 0.08).clamp(3.5, 5.0) }

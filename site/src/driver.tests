@@ -1,0 +1,73 @@
+// Plays the page as a person would, and reads its canvases back. Places are measured in cells.
+import test_tabs { BrowserTab, TestColor, css, open_tab, wait }
+import ./art/layout { Layout }
+import ./rules/grid { Grid }
+
+// Every tower on Lantern Lane has this shape. samples.first_tower has the one that the page opens
+// on.
+const lantern_grid = Grid { floors: 4, columns: 4 }
+
+pub fn open(address: Str = "/") -> BrowserTab {
+  tab = open_tab(address)
+  tab.set_frame_rate(10)
+  tab
+}
+
+pub fn canvas(hour: Int) -> Text { css("figure:nth-of-type({hour + 1}) canvas") }
+
+pub fn pixel(tab: BrowserTab, hour: Int, across: F64, down: F64) -> (F64, F64) {
+  box = tab.bounding_box(canvas(hour))
+  layout = Layout.fit(lantern_grid, box.width, box.height)
+  (layout.face.x + across * layout.cell_width(), layout.face.y + down * layout.cell_height())
+}
+
+pub fn point(tab: BrowserTab, hour: Int, across: F64, down: F64) {
+  (x, y) = pixel(tab, hour, across, down)
+  tab.point_at(canvas(hour), x, y)
+}
+
+pub fn drag(tab: BrowserTab, hour: Int, path: [(F64, F64)]) {
+  for at, (across, down) in path {
+    point(tab, hour, across, down)
+    if at == 0 { tab.pointer_down() }
+  }
+
+  tab.pointer_up()
+}
+
+pub fn tap(tab: BrowserTab, hour: Int, across: F64, down: F64) { drag(tab, hour, [(across, down)]) }
+
+pub fn color(tab: BrowserTab, hour: Int, across: F64, down: F64) -> TestColor {
+  (x, y) = pixel(tab, hour, across, down)
+  tab.color_at(canvas(hour), x, y)
+}
+
+pub fn let_it_paint() { wait(110ms) }
+
+// The windows as they're painted, with # for lit, . for dark and ? for mist.
+pub fn painted_lights(tab: BrowserTab, hour: Int) -> Text {
+  let_it_paint()
+  var text = ""
+  for floor in 0..4 {
+    for column in 0..4 {
+      red = color(tab, hour, F64(column) + 0.33, F64(floor) + 0.68).r
+      text.add(if red > 220 { "#" } else if red < 110 { "." } else { "?" })
+    }
+
+    text.add(" ")
+  }
+
+  text.trim()
+}
+
+pub fn painted_seam(tab: BrowserTab, hour: Int, across: F64, down: F64) -> Str {
+  let_it_paint()
+  found = color(tab, hour, across, down)
+  match (found.r, found.g, found.b) {
+    (126, 240, 216) => "wall"
+    (255, 159, 208) => "link"
+    else => "blank"
+  }
+}
+
+pub fn progress(tab: BrowserTab) -> Text { tab.texts(css(".progress")).join("") }

@@ -1,0 +1,60 @@
+// Follows the mouse or a finger. A stroke only reaches the board when it's let go, so one that's
+// interrupted leaves nothing behind.
+import ../art/layout { Layout }
+import ../rules/board { Board }
+import ../rules/sharing { with_shared_lights }
+import ./game
+import ./moves
+import ./stroke { Stroke }
+import ./target { Place, Target, target_at }
+
+const other_button = 2
+
+data Press { id: Int, hour: Int, is_other_button: Bool, stroke: Stroke }
+
+var held: Press? = none
+pub var hovered: Target? = none
+
+// The board as it would be if the pointer were let go now.
+pub live preview = with_stroke(game.board, @held)
+
+fn with_stroke(take board: Board, press: Press?) -> Board {
+  if press is some(it) { board.mark_all(it.stroke.marks(board)) }
+  with_shared_lights(board)
+}
+
+pub fn press(event: PointerEvent, hour: Int) {
+  if @held is some(first) and first.id != event.id { return }
+  is_other_button = event.button == other_button
+  @held = Stroke.begin(game.grid, place_of(event))
+    .map(stroke => Press { id: event.id, hour, is_other_button, stroke })
+}
+
+pub fn move(event: PointerEvent) {
+  place = place_of(event)
+  if edit @held is some(it) and it.id == event.id { it.stroke.move_to(place) }
+  @hovered = if @held is none { target_at(game.grid, place) } else { none }
+}
+
+pub fn release(event: PointerEvent) {
+  move(event)
+  if @held?.id != event.id { return }
+  ended = @held.take() else return
+  if ended.stroke.tapped() is some(target) {
+    game.play(moves.tap(game.board, ended.hour, target, is_other_button: ended.is_other_button))
+  } else {
+    game.play(ended.stroke.marks(game.board))
+  }
+}
+
+pub fn cancel() { @held = none }
+
+pub fn leave() { @hovered = none }
+
+fn place_of(event: PointerEvent) -> Place {
+  layout = Layout.fit(game.grid, event.width, event.height)
+  Place {
+    across: (event.x - layout.face.x) / layout.cell_width(),
+    down: (event.y - layout.face.y) / layout.cell_height(),
+  }
+}
