@@ -71,3 +71,5 @@ pub fn painted_seam(tab: BrowserTab, hour: Int, across: F64, down: F64) -> Str {
 }
 
 pub fn progress(tab: BrowserTab) -> Text { tab.texts(css(".progress")).join("") }
+
+pub fn message(tab: BrowserTab) -> Text { tab.texts(css(".message p")).join("") }

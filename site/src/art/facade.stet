@@ -87,14 +87,15 @@ table tally_colors(tally: Tally) -> (Str, Str) {
 pub fn paint_totals(pen: Pen, layout: Layout, board: Board, hour: Int) {
   for floor, total in board.clues.views[hour].totals {
     (fill, text) = tally_colors(shortfall(board, hour, floor).tally())
-    at = Point {
-      x: layout.face.right() + right_wing / 2.0 + 1.0,
-      y: middle_of_floor(layout, floor),
-    }
+    at = total_center(layout, floor)
 
     disc(pen, at, 11.5, fill)
     label(pen, "{total}", at, 14.0, text)
   }
+}
+
+pub fn total_center(layout: Layout, floor: Int) -> Point {
+  Point { x: layout.face.right() + right_wing / 2.0 + 1.0, y: middle_of_floor(layout, floor) }
 }
 
 pub fn paint_names(pen: Pen, layout: Layout) {

@@ -5,9 +5,9 @@ import ../rules/review { listings }
 import ./ink { Pen, box, lines, outline }
 import ./layout { Layout }
 
-const wall_color = "#7ef0d8"
-const link_color = "#ff9fd0"
-const shadow = "#10122a"
+pub const wall_color = "#7ef0d8"
+pub const link_color = "#ff9fd0"
+pub const shadow = "#10122a"
 
 // These run from olive to blue, so that no room is the color of the bricks.
 pub fn hue_of(room: [Int]) -> Int { 75 + room[0] * 53 % 135 }

@@ -1,4 +1,5 @@
 // One hour's picture of a tower that's being solved.
+import ../play/advice { Advice }
 import ../play/target { Target }
 import ../rules/address { Address }
 import ../rules/board { Board }
@@ -7,8 +8,9 @@ import ./ink { Pen }
 import ./layout { Layout }
 import ./markings
 import ./scenery
+import ./spotlight
 
-pub data Scene { address: Address, board: Board, hour: Int, hovered: Target? }
+pub data Scene { address: Address, board: Board, hour: Int, hovered: Target?, advice: Advice? }
 
 pub fn Scene.paint(self, pen: Pen, width: F64, height: F64, seconds: F64) {
   layout = Layout.fit(@board.clues.grid, width, height)
@@ -19,4 +21,5 @@ pub fn Scene.paint(self, pen: Pen, width: F64, height: F64, seconds: F64) {
   facade.paint_totals(pen, layout, @board, @hour)
   if @hovered is some(target) { markings.paint_hover(pen, layout, target) }
   markings.paint_seams(pen, layout, @board)
+  if @advice is some(it) { spotlight.paint(pen, layout, it, @hour, seconds) }
 }

@@ -22,7 +22,8 @@ pub fn forced_exits(board: Board) -> List<Step> {
 // that fits the board.
 pub fn from_shapes(board: Board, fitting: [List<Int>], most: Int) -> List<Step> {
   needed = sizes_needed(board)
-  possible = fitting.filter(shape => needed.has(shape.size))
+  housed = finished(board).flat_map(it => it)
+  possible = fitting.filter(shape => needed.has(shape.size) and not housed.has(shape[0]))
   holding = List.filled_by(board.clues.grid.size(), window => possible.count(it => it.has(window)))
   for count in 1..=most {
     var steps = List<Step>()
@@ -83,13 +84,15 @@ fn exits(board: Board, group: [Int]) -> List<Gap> {
     .filter(gap => board.seam(gap) == :blank and not gap.is_inside(group))
 }
 
-// The list, less the apartments that are both linked up and walled in.
+// The apartments that are both linked up and walled in.
+fn finished(board: Board) -> List<List<Int>> {
+  regions.all(board, :group).filter(group => exits(board, group).is_empty())
+}
+
 fn sizes_needed(board: Board) -> List<Int> {
   var needed = board.clues.sizes
-  for group in regions.all(board, :group) {
-    if needed.find(group.size) is some(at) and exits(board, group).is_empty() {
-      _ = needed.remove(at)
-    }
+  for group in finished(board) {
+    if needed.find(group.size) is some(at) { _ = needed.remove(at) }
   }
 
   needed

@@ -1,5 +1,6 @@
 // Solves a tower as a person would, by steps that can each be explained. It never guesses.
 import ../rules/board { Board }
+import ../rules/regions
 import ../rules/review { is_solved }
 import ../rules/sharing { with_shared_lights }
 import ./by_lights
@@ -39,8 +40,8 @@ pub fn exhaust(take board: Board, take candidates: List<List<Int>>, patience: Pa
   }
 }
 
-// Every gap has to be settled by a step. One that's merely left blank might hide a wall.
+// Each room has to be linked up by steps. One that's merely left whole might hide a wall.
 pub fn can_solve(board: Board, candidates: [List<Int>], patience: Patience) -> Bool {
   end = exhaust(board, candidates, patience)
-  end.clues.grid.gaps().all(gap => end.seam(gap) != :blank) and is_solved(end)
+  regions.all(end, :group).size == regions.all(end, :room).size and is_solved(end)
 }

@@ -72,3 +72,47 @@ li.walled {
   flex: auto;
   min-height: 44px;
 }
+
+.message {
+  display: flex;
+  flex: 1;
+  align-items: center;
+  gap: 16px;
+  min-width: 0;
+  padding: 8px 20px;
+  overflow-y: auto;
+  border: 1px solid var(--edge);
+  border-radius: 14px;
+  background: var(--panel);
+}
+
+.message.is-warning {
+  border-color: var(--alarm);
+}
+
+.message > div {
+  flex: 1;
+  margin: auto 0;
+}
+
+.message p {
+  margin: 0;
+  font: 1.2rem / 1.3 var(--font-heading);
+}
+
+.message button {
+  flex: none;
+}
+
+.legend {
+  display: flex;
+  flex-wrap: wrap;
+  gap: 2px 18px;
+  margin-top: 8px;
+  color: var(--haze);
+  font-size: 0.82rem;
+}
+
+.legend .wall { color: var(--wall) }
+.legend .tie { color: var(--link) }
+.legend .lamp { color: var(--lamp) }

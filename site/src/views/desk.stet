@@ -1,12 +1,14 @@
-// What's below the tower: the list of sizes and the tools.
+// What's below the tower: the list of sizes, the latest advice and the tools.
 import icons { Icon }
 import ../art/markings { hue_of }
+import ../play/coach
 import ../play/game
 import ../rules/review { Listing, unknown_count }
 
 pub view Desk() {
   <div class="desk">
     <Sizes/>
+    <Message/>
     <Tools/>
   </div>
 }
@@ -40,8 +42,37 @@ view SizeTag(listing: Listing) {
   }
 }
 
+view Message() {
+  <section class="message" class.is-warning={coach.current?.is_warning == true} tabindex="-1">
+    <div role="status">
+      if coach.current is some(advice) { <p>{advice.text}</p> } else { <Instructions/> }
+    </div>
+    if coach.current is some(advice) and not advice.marks.is_empty() {
+      <button on.click={coach.accept()}>
+        if advice.is_warning { "Rub it out" } else { "Mark it" }
+      </button>
+    }
+  </section>
+}
+
+view Instructions() {
+  <p>
+    "An apartment switches all its lights together, and each circle counts a floor's lit windows. Find the walls, and fill in the mist."
+  </p>
+  <div class="legend">
+    <span><b class="wall">"Wall:"</b>" drag along the bricks"</span>
+    <span><b class="lamp">"Light:"</b>" tap a misted window"</span>
+    <span><b class="tie">"Link:"</b>" drag from window to window"</span>
+  </div>
+}
+
 view Tools() {
   <div class="tools">
+    <div>
+      <button class="primary" on.click={coach.give_hint()}>
+        <Icon name={icons.lightbulb}/>"Hint"
+      </button>
+    </div>
     <div>
       <button
         class="ghost"

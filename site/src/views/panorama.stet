@@ -1,6 +1,7 @@
 // The tower at each hour of the evening, side by side.
 import browser
 import ../art/scene { Scene }
+import ../play/coach
 import ../play/game
 import ../play/pointer
 import ./easel
@@ -35,5 +36,11 @@ fn paint(canvas: HTMLCanvasElement, hour: Int) {
 }
 
 fn scene_at(hour: Int) -> Scene {
-  Scene { address: game.address, board: pointer.preview, hour, hovered: pointer.hovered }
+  Scene {
+    address: game.address,
+    board: pointer.preview,
+    hour,
+    hovered: pointer.hovered,
+    advice: coach.current,
+  }
 }

@@ -1,0 +1,168 @@
+// Puts hints and problems into words, and says what to point at on the tower.
+import ../logic/evidence { separating_hour }
+import ../logic/hints { Hint }
+import ../logic/step { Reason }
+import ../rules/address { Hour }
+import ../rules/board { Board, Mark }
+import ../rules/grid { Gap }
+import ../rules/puzzle { Light }
+import ../rules/review { Problem, shortfall }
+
+pub data Advice {
+  text: Text,
+  is_warning: Bool = false,
+
+  // The hour to look at, and the floor whose total matters then.
+  hour: Int? = none,
+  floor: Int? = none,
+  windows: List<Int> = [],
+
+  // The possible apartments, which are shown in turn.
+  shapes: List<List<Int>> = [],
+
+  // What the page offers to mark for the player.
+  marks: List<Mark> = [],
+}
+
+// It speaks about the board as the player sees it.
+pub data Narrator { board: Board, hours: List<Hour> }
+
+pub fn Narrator.hint(self, hint: Hint) -> Advice {
+  advice = match hint {
+    :mistake(mark) => Advice { ..@mistake(mark), is_warning: true }
+    :step(step) => @reason(step.reason)
+    :unfilled(hour, room, light) => Advice {
+      text: "You've walled in this apartment, and part of it is {light.name} at {@time(hour)}. So all of it is.",
+      hour,
+      windows: room,
+    }
+  }
+
+  Advice { ..advice, marks: hint.marks() }
+}
+
+fn Narrator.mistake(self, mark: Mark) -> Advice {
+  match mark {
+    :light(hour, window, light) => Advice {
+      text: "{@names([window])} isn't {light.name} at {@time(hour)}.",
+      hour,
+      windows: [window],
+    }
+    :seam(gap, :wall) => Advice {
+      text: "There's no wall between {@names(ends(gap))}.",
+      windows: ends(gap),
+    }
+    :seam(gap, _) => match separating_hour(Board(@board.clues), gap.first, gap.second) {
+      some(hour) => @separation(hour, gap.first, gap.second, "they can't be linked")
+      none => Advice {
+        text: "{@names(ends(gap))} aren't in the same apartment.",
+        windows: ends(gap),
+      }
+    }
+  }
+}
+
+fn Narrator.reason(self, reason: Reason) -> Advice {
+  match reason {
+    :separated(hour, gap) => @separation(hour, gap.first, gap.second, "a wall runs between them")
+    :counted(hour, windows, :lit) =>
+      @about_total(hour, windows, "It can only reach that with {@names(windows)} lit.")
+    :counted(hour, windows, _) => @about_total(hour, windows, "That leaves {@names(windows)} dark.")
+    :outnumbered(hour, windows, light) => @outnumbered(hour, windows, light)
+    :one_of_two(hour, gap) => @about_total(
+      hour,
+      ends(gap),
+      "So just one of {@names(ends(gap))} is lit, and a wall runs between them.",
+    )
+    :one_way_out(group, _) => Advice {
+      text: "There's no apartment of {group.size} left on the list, so the one with {@names(group)} is larger. It has only one way to grow.",
+      windows: group,
+    }
+    :few_shapes(window, shapes) => @few_shapes(window, shapes)
+    :only_place(shape, needed) => only_place(shape, needed)
+  }
+}
+
+fn Narrator.separation(self, hour: Int, a: Int, b: Int, conclusion: Str) -> Advice {
+  (lit, dark) = if @board.lights[hour][a] == :lit { (a, b) } else { (b, a) }
+  text = "At {@time(hour)}, {@names([lit])} is lit and {@names([dark])} is dark, so {conclusion}."
+  Advice { text, hour, windows: [a, b] }
+}
+
+fn Narrator.about_total(self, hour: Int, windows: [Int], conclusion: Str) -> Advice {
+  floor = @board.clues.grid.floor_of(windows[0])
+  total = @board.clues.views[hour].totals[floor].with_noun("lit window", "lit windows")
+  text = "At {@time(hour)}, floor {@board.clues.grid.floor_number(floor)} has {total}. {conclusion}"
+  Advice { text, hour, floor, windows }
+}
+
+fn Narrator.outnumbered(self, hour: Int, windows: [Int], light: Light) -> Advice {
+  missing = shortfall(@board, hour, @board.clues.grid.floor_of(windows[0]))
+  room = if light == :dark {
+    "{missing.lit} more can be lit"
+  } else {
+    "{missing.dark} more can be dark"
+  }
+
+  @about_total(
+    hour,
+    windows,
+    "Only {room}, and {@names(windows)} switch together, so they're {light.name}.",
+  )
+}
+
+fn Narrator.few_shapes(self, window: Int, shapes: [List<Int>]) -> Advice {
+  name = @names([window])
+  text = if shapes.size == 1 {
+    "Given the sizes left on the list, this is the only apartment that {name} can be in."
+  } else {
+    "The sizes left on the list allow {shapes.size} shapes for the apartment with {name}. They all agree on the dotted marks."
+  }
+
+  Advice { text, windows: [window], shapes }
+}
+
+fn only_place(shape: [Int], needed: Int) -> Advice {
+  text = if needed == 1 {
+    "The list still needs an apartment of {shape.size}, and this is the only place where one fits."
+  } else {
+    "The list still needs {needed} apartments of {shape.size}, and only {needed} places fit. This is one of them."
+  }
+
+  Advice { text, shapes: [shape] }
+}
+
+pub fn Narrator.problem(self, problem: Problem) -> Advice {
+  advice = match problem {
+    :too_many_lit(hour, floor) =>
+      @about_total(hour, @board.clues.grid.windows_on(floor), "Your marks light more than that.")
+    :too_few_lit(hour, floor) =>
+      @about_total(hour, @board.clues.grid.windows_on(floor), "Your marks leave too many dark.")
+    :mixed(hour, windows) => Advice {
+      text: "These windows can't be one apartment. At {@time(hour)}, only part of it would be lit.",
+      hour,
+      windows,
+    }
+    :too_tall(windows) => Advice {
+      text: "These windows can't be one apartment. It would span more than two floors.",
+      windows,
+    }
+    :unlisted(windows) => Advice {
+      text: "The list has no apartment of {windows.size} to spare.",
+      windows,
+    }
+  }
+
+  Advice { ..advice, is_warning: true }
+}
+
+fn Narrator.time(self, hour: Int) -> Str { @hours[hour].label }
+
+// Such as "3A, 3B and 2B".
+fn Narrator.names(self, windows: [Int]) -> Text {
+  var names = windows.sorted().map(it => @board.clues.grid.name_of(it))
+  last = names.pop() else return ""
+  if names.is_empty() { last } else { "{names.join(", ")} and {last}" }
+}
+
+fn ends(gap: Gap) -> List<Int> { [gap.first, gap.second] }
