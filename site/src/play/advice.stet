@@ -7,6 +7,7 @@ import ../rules/board { Board, Mark }
 import ../rules/grid { Gap }
 import ../rules/puzzle { Light }
 import ../rules/review { Problem, shortfall }
+import ./target { Target }
 
 pub data Advice {
   text: Text,
@@ -154,6 +155,34 @@ pub fn Narrator.problem(self, problem: Problem) -> Advice {
   }
 
   Advice { ..advice, is_warning: true }
+}
+
+pub fn Narrator.comparison(self, a: Int, b: Int) -> Advice {
+  if separating_hour(@board, a, b) is some(hour) {
+    return @separation(hour, a, b, "they're in different apartments")
+  }
+
+  Advice {
+    text: "So far, no hour separates {@names([a, b])}. That proves nothing: two households can keep the same hours.",
+    windows: [a, b],
+  }
+}
+
+// Why a tap changed nothing.
+pub fn Narrator.refusal(self, hour: Int, target: Target) -> Advice? {
+  match target {
+    :window(window) if @board.is_in_mist(hour, window) => Advice {
+      text: "{@names([window])} takes its light from a linked window that's in plain view. Tap a link to remove it.",
+    }
+    :window(window) => Advice {
+      text: "{@names([window])} is in plain view at {@time(hour)}. Only a window in the mist can be switched.",
+      windows: [window],
+    }
+    :total(_) => Advice {
+      text: "A circle counts its floor's lit windows, mist and all. Tapping it fills the floor when that leaves no choice.",
+    }
+    :gap(_) | :outer_wall => none
+  }
 }
 
 fn Narrator.time(self, hour: Int) -> Str { @hours[hour].label }

@@ -4,22 +4,59 @@ import ../rules/board { Board }
 import ../rules/review { first_problem }
 import ./advice { Advice, Narrator }
 import ./game
+import ./moves
+import ./target { Target }
 
 // A reply is kept with the board that it was about, and so lapses as soon as that changes.
 data Reply { board: Board, advice: Advice }
 
+type Comparison = off | begun | picked(Int)
+
 var reply: Reply? = none
+var comparison = Comparison.off
 
 live narrator = Narrator { board: game.shown, hours: game.hours }
 live problem = first_problem(game.shown).map(it => @narrator.problem(it))
 
-pub live requested: Advice? = if @reply is some(it) and it.board == game.board {
+live requested: Advice? = if @reply is some(it) and it.board == game.board {
   it.advice
 } else {
   none
 }
 
-pub live current = @requested else @problem
+live prompt: Advice? = match @comparison {
+  :off => none
+  :begun => Advice { text: "Pick any two windows, to look for an hour that separates them." }
+  :picked(first) => Advice { text: "Now pick the other window.", windows: [first] }
+}
+
+pub live current = @prompt else @requested else @problem
+pub live is_comparing = @comparison != :off
+
+pub fn tap(hour: Int, target: Target, is_other_button: Bool = false) {
+  if @is_comparing {
+    if target is :window(window) { pick(window) }
+    return
+  }
+
+  dismiss()
+  before = game.board.marks()
+  game.play(moves.tap(game.board, hour, target, is_other_button: is_other_button))
+  if game.board.marks() == before and @narrator.refusal(hour, target) is some(why) { say(why) }
+}
+
+pub fn toggle_comparing() {
+  @reply = none
+  @comparison = if @is_comparing { :off } else { :begun }
+}
+
+fn pick(window: Int) {
+  match @comparison {
+    :picked(first) if first == window => @comparison = :begun
+    :picked(first) => say(@narrator.comparison(first, window))
+    else => @comparison = :picked(window)
+  }
+}
 
 pub fn give_hint() {
   if hint_for(game.puzzle, game.board) is some(hint) { say(@narrator.hint(hint)) }
@@ -31,6 +68,12 @@ pub fn accept() {
   dismiss()
 }
 
-pub fn dismiss() { @reply = none }
+pub fn dismiss() {
+  @reply = none
+  @comparison = :off
+}
 
-fn say(take advice: Advice) { @reply = Reply { board: game.board, advice } }
+fn say(take advice: Advice) {
+  @comparison = :off
+  @reply = Reply { board: game.board, advice }
+}

@@ -3,8 +3,8 @@
 import ../art/layout { Layout }
 import ../rules/board { Board }
 import ../rules/sharing { with_shared_lights }
+import ./coach
 import ./game
-import ./moves
 import ./stroke { Stroke }
 import ./target { Place, Target, target_at }
 
@@ -41,8 +41,9 @@ pub fn release(event: PointerEvent) {
   if @held?.id != event.id { return }
   ended = @held.take() else return
   if ended.stroke.tapped() is some(target) {
-    game.play(moves.tap(game.board, ended.hour, target, is_other_button: ended.is_other_button))
+    coach.tap(ended.hour, target, is_other_button: ended.is_other_button)
   } else {
+    coach.dismiss()
     game.play(ended.stroke.marks(game.board))
   }
 }

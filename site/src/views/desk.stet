@@ -72,6 +72,9 @@ view Tools() {
       <button class="primary" on.click={coach.give_hint()}>
         <Icon name={icons.lightbulb}/>"Hint"
       </button>
+      <button aria-pressed={coach.is_comparing} on.click={coach.toggle_comparing()}>
+        <Icon name={icons.binoculars}/>"Compare"
+      </button>
     </div>
     <div>
       <button

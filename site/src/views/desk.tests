@@ -39,3 +39,32 @@ test "a broken rule is pointed out at once" {
   expect message(tab)
     == "These windows can't be one apartment. At 10 pm, only part of it would be lit."
 }
+
+test "comparing two windows names the hour that separates them, and marks nothing" {
+  tab = open()
+  tab.click("Compare")
+  tap(tab, 0, 0.5, 0.5)
+  tap(tab, 1, 3.5, 1.5)
+  expect message(tab) == "At 10 pm, 3D is lit and 4A is dark, so they're in different apartments."
+  expect tab.is_disabled("Undo")
+}
+
+test "matching windows get the same answer, whether or not they share an apartment" {
+  tab = open()
+  for (across, names) in [(0.5, "2A and 2B"), (2.5, "2B and 2C")] {
+    tab.click("Compare")
+    tap(tab, 1, 1.5, 2.5)
+    tap(tab, 1, across, 2.5)
+    expect message(tab)
+      == "So far, no hour separates {names}. That proves nothing: two households can keep the same hours."
+  }
+}
+
+test "a comparison that's given up leaves taps as they were" {
+  tab = open()
+  tab.click("Compare")
+  tap(tab, 0, 0.5, 0.5)
+  tab.click("Compare")
+  tap(tab, 0, 1.5, 0.5)
+  expect message(tab) == "4B is in plain view at 6 pm. Only a window in the mist can be switched."
+}
