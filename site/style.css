@@ -27,9 +27,7 @@ main {
   flex-direction: column;
   gap: 12px;
   max-width: 1680px;
-  height: 100dvh;
-  min-height: 620px;
-  max-height: 1100px;
+  min-height: min(100dvh, 1200px);
   margin: 0 auto;
   padding: 12px 16px;
   background: none;
@@ -52,4 +50,21 @@ h1 {
 h1 em {
   color: var(--lamp);
   white-space: nowrap;
+}
+
+@media (max-width: 900px) {
+  main {
+    gap: 8px;
+    padding: 8px;
+  }
+}
+
+@media (max-width: 600px) {
+  h1 {
+    font-size: 1.1rem;
+  }
+
+  h1 em {
+    display: block;
+  }
 }

@@ -78,6 +78,27 @@ fn paint_hidden(pen: Pen, glass: Rect, light: Light) {
   }
 }
 
+table dot_color(light: Light) -> Str {
+  :lit     => "#ffd580"
+  :dark    => "#05060f"
+  :unknown => "#9a9dc4"
+}
+
+// When only one hour fits on the screen, each window wears a row of dots with its whole evening.
+pub fn paint_evenings(pen: Pen, layout: Layout, board: Board) {
+  pitch = layout.cell_width() * 0.16
+  for window in 0..layout.grid.size() {
+    cell = layout.cell(window)
+    center = Point { x: cell.center().x, y: cell.y + cell.height * 0.27 }
+    box(pen, center.box(pitch * F64(board.hours()) + 2.0, pitch + 2.0), "#4a4e7d", radius: pitch)
+    for hour, lights in board.lights {
+      x = center.x + pitch * (F64(hour) - F64(board.hours() - 1) / 2.0)
+      radius = pitch * (if lights[window] == :unknown { 0.16 } else { 0.4 })
+      disc(pen, Point { x, y: center.y }, radius, dot_color(lights[window]))
+    }
+  }
+}
+
 table tally_colors(tally: Tally) -> (Str, Str) {
   :open   => ("#ffd580", "#2a1c10")
   :met    => ("#1a1a33", "#d6c9a8")

@@ -5,6 +5,10 @@ import ./layout { Point, Rect }
 
 pub type Pen = CanvasRenderingContext2D
 
+// `seconds` drives all that drifts, and stands still for someone who prefers less motion. `beat`
+// counts slowly for everyone, for things that have to be shown in turn.
+pub data Frame { width: F64, height: F64, pixel_ratio: F64, seconds: F64, beat: Int }
+
 pub fn box(pen: Pen, area: Rect, color: Str, radius: F64 = 0.0) {
   pen.fill_style = color
   pen.begin_path()

@@ -6,7 +6,6 @@ pub const lobby_height = 44.0
 pub const left_wing = 16.0
 pub const right_wing = 34.0
 
-const headroom = 92.0
 const side_room = 16.0
 
 pub data Point { x: F64, y: F64 }
@@ -37,6 +36,7 @@ pub fn Layout.fit(grid: Grid, width: F64, height: F64, stretch: F64 = 1.2) -> La
 
   // Once a cell is wide enough to tap, most of any spare width is left to the sky.
   across = min(widest, 30.0 * stretch + widest * 0.36)
+  headroom = (height - 400.0).clamp(46.0, 92.0)
   down = max((height - headroom - lobby_height - street_height) / F64(grid.floors), 12.0)
   face_width = min(across, down * stretch) * F64(grid.columns)
   face_height = min(down, across * 1.3) * F64(grid.floors)

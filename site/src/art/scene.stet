@@ -4,22 +4,30 @@ import ../play/target { Target }
 import ../rules/address { Address }
 import ../rules/board { Board }
 import ./facade
-import ./ink { Pen }
+import ./ink { Frame, Pen }
 import ./layout { Layout }
 import ./markings
 import ./scenery
 import ./spotlight
 
-pub data Scene { address: Address, board: Board, hour: Int, hovered: Target?, advice: Advice? }
+pub data Scene {
+  address: Address,
+  board: Board,
+  hour: Int,
+  hovered: Target?,
+  advice: Advice?,
+  is_alone: Bool,
+}
 
-pub fn Scene.paint(self, pen: Pen, width: F64, height: F64, seconds: F64) {
-  layout = Layout.fit(@board.clues.grid, width, height)
-  scenery.paint(pen, layout, @address, @address.street.hours()[@hour], seconds)
+pub fn Scene.paint(self, pen: Pen, frame: Frame) {
+  layout = Layout.fit(@board.clues.grid, frame.width, frame.height)
+  scenery.paint(pen, layout, @address, @address.street.hours()[@hour], frame.seconds)
   facade.paint_names(pen, layout)
   markings.paint_rooms(pen, layout, @board)
-  facade.paint_windows(pen, layout, @board, @hour, seconds)
+  facade.paint_windows(pen, layout, @board, @hour, frame.seconds)
   facade.paint_totals(pen, layout, @board, @hour)
   if @hovered is some(target) { markings.paint_hover(pen, layout, target) }
   markings.paint_seams(pen, layout, @board)
-  if @advice is some(it) { spotlight.paint(pen, layout, it, @hour, seconds) }
+  if @is_alone { facade.paint_evenings(pen, layout, @board) }
+  if @advice is some(it) { spotlight.paint(pen, layout, it, @hour, frame.beat) }
 }

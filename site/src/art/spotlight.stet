@@ -6,9 +6,7 @@ import ./ink { Pen, box, lines, outline }
 import ./layout { Layout, Rect, rect }
 import ./markings { link_color, shadow, wall_color }
 
-const seconds_per_shape = 1.4
-
-pub fn paint(pen: Pen, layout: Layout, advice: Advice, hour: Int, seconds: F64) {
+pub fn paint(pen: Pen, layout: Layout, advice: Advice, hour: Int, beat: Int) {
   if advice.hour is some(other) and other != hour {
     // A warning comes unasked, so it leaves the other hours as they are.
     if not advice.is_warning {
@@ -19,8 +17,7 @@ pub fn paint(pen: Pen, layout: Layout, advice: Advice, hour: Int, seconds: F64) 
   }
 
   if not advice.shapes.is_empty() {
-    turn = (seconds / seconds_per_shape).to_int_clamped(0, 1 << 30) % advice.shapes.size
-    shade_all_but(pen, layout, advice.shapes[turn])
+    shade_all_but(pen, layout, advice.shapes[beat % advice.shapes.size])
   }
 
   color = if advice.is_warning { "#ff5c70" } else { "#ffffff" }

@@ -6,6 +6,7 @@ import ./advice { Advice, Narrator }
 import ./game
 import ./moves
 import ./target { Target }
+import ./viewport
 
 // A reply is kept with the board that it was about, and so lapses as soon as that changes.
 data Reply { board: Board, advice: Advice }
@@ -74,6 +75,7 @@ pub fn dismiss() {
 }
 
 fn say(take advice: Advice) {
+  if advice.hour is some(hour) { viewport.turn_to(hour) }
   @comparison = :off
   @reply = Reply { board: game.board, advice }
 }

@@ -116,3 +116,69 @@ li.walled {
 .legend .wall { color: var(--wall) }
 .legend .tie { color: var(--link) }
 .legend .lamp { color: var(--lamp) }
+
+@media (max-width: 1100px) {
+  .message p {
+    font-size: 1rem;
+  }
+
+  .legend {
+    margin-top: 4px;
+    column-gap: 12px;
+    font-size: 0.72rem;
+    line-height: 1.2;
+  }
+}
+
+@media (max-width: 900px) {
+  .desk {
+    flex-direction: column;
+    gap: 8px;
+    height: auto;
+  }
+
+  .sizes {
+    flex-flow: row wrap;
+    gap: 4px 0;
+    align-items: baseline;
+    width: auto;
+  }
+
+  h2,
+  .progress {
+    font-size: 0.68rem;
+    letter-spacing: 0;
+  }
+
+  ul {
+    flex-wrap: nowrap;
+    order: 1;
+    gap: 3px;
+    width: 100%;
+  }
+
+  li {
+    height: 28px;
+    font-size: 1rem;
+  }
+
+  .message {
+    flex: none;
+    gap: 10px;
+    height: 106px;
+    padding: 4px 12px;
+  }
+
+  .message p {
+    font-size: 0.95rem;
+    line-height: 1.22;
+  }
+
+  .tools {
+    grid-template-columns: 1fr auto;
+  }
+
+  .tools div + div {
+    gap: 0;
+  }
+}

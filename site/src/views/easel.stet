@@ -1,11 +1,10 @@
 // Keeps a canvas sharp, and repaints it when there's something new to show.
 import browser
-import ../art/ink { Pen }
+import ../art/ink { Frame, Pen }
 
 // The mist and the stars move slowly, so a few frames a second are enough for them.
 const ambient_frame_ms = 90.0
-
-pub data Frame { width: F64, height: F64, pixel_ratio: F64, seconds: F64 }
+const beat_ms = 1440.0
 
 pub fn prefers_stillness() -> Bool { Window.matches_media("(prefers-reduced-motion: reduce)") }
 
@@ -34,6 +33,7 @@ fn frame_of(canvas: HTMLCanvasElement, now: F64) -> Frame {
     height: F64(canvas.client_height),
     pixel_ratio: window.device_pixel_ratio,
     seconds: ticks * ambient_frame_ms / 1000.0,
+    beat: (now / beat_ms).to_int_clamped(0, 1 << 30),
   }
 }
 

@@ -1,8 +1,7 @@
 .panorama {
   display: flex;
-  flex: 1;
+  flex: 1 0 auto;
   gap: 3px;
-  min-height: 0;
   overflow: hidden;
   border-radius: 14px;
   user-select: none;

@@ -4,34 +4,42 @@ import ../art/scene { Scene }
 import ../play/coach
 import ../play/game
 import ../play/pointer
+import ../play/viewport
 import ./easel
+import ./hour_tabs { HourTabs }
 
 pub view Panorama() {
   <div class="panorama">
-    for hour, time in game.hours key hour {
-      <figure>
-        <figcaption>{time.label}</figcaption>
-        <canvas
-          role="img"
-          aria-label="The tower at {time.label}"
-          on.mount={await paint(element, hour)}
-          on.pointerdown={pointer.press(event, hour)}
-          on.pointermove={pointer.move(event)}
-          on.pointerup={pointer.release(event)}
-          on.pointercancel={pointer.cancel()}
-          on.pointerleave={pointer.leave()}
-          on.contextmenu={event.prevent_default()}
-        ></canvas>
-      </figure>
+    if viewport.shows_one_hour {
+      <HourTabs><Tower hour={viewport.hour} key={viewport.hour}/></HourTabs>
+    } else {
+      for hour in 0..game.hours.size { <Tower hour={hour}/> }
     }
   </div>
+}
+
+view Tower(hour: Int) {
+  <figure style.min-height="{game.grid.floors * 38 + 120}px">
+    if not viewport.shows_one_hour { <figcaption>{game.hours[hour].label}</figcaption> }
+    <canvas
+      role="img"
+      aria-label="The tower at {game.hours[hour].label}"
+      on.mount={await paint(element, hour)}
+      on.pointerdown={pointer.press(event, hour)}
+      on.pointermove={pointer.move(event)}
+      on.pointerup={pointer.release(event)}
+      on.pointercancel={pointer.cancel()}
+      on.pointerleave={pointer.leave()}
+      on.contextmenu={event.prevent_default()}
+    ></canvas>
+  </figure>
 }
 
 fn paint(canvas: HTMLCanvasElement, hour: Int) {
   await easel.keep_painted(
     canvas,
     () => scene_at(hour),
-    (pen, frame, scene) => scene.paint(pen, frame.width, frame.height, frame.seconds),
+    (pen, frame, scene) => scene.paint(pen, frame),
   )
 }
 
@@ -42,5 +50,6 @@ fn scene_at(hour: Int) -> Scene {
     hour,
     hovered: pointer.hovered,
     advice: coach.current,
+    is_alone: viewport.shows_one_hour,
   }
 }
