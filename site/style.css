@@ -34,6 +34,21 @@ main {
   color: inherit;
 }
 
+button:not(.primary, .ghost, .plain, [role="tab"]) {
+  border-color: transparent;
+  background: var(--edge);
+  color: var(--paper);
+}
+
+button:not(.primary, .ghost, .plain, [role="tab"]):hover {
+  background: #414777;
+}
+
+button:not(.primary, .ghost, .plain, [role="tab"])[aria-pressed="true"] {
+  background: var(--paper);
+  color: var(--night);
+}
+
 main > header {
   display: flex;
   align-items: center;

@@ -8,16 +8,12 @@ import ./layout { Layout }
 pub const wall_color = "#7ef0d8"
 pub const link_color = "#ff9fd0"
 pub const shadow = "#10122a"
-
-// These run from olive to blue, so that no room is the color of the bricks.
-pub fn hue_of(room: [Int]) -> Int { 75 + room[0] * 53 % 135 }
+const room_color = "#2f6468"
 
 pub fn paint_rooms(pen: Pen, layout: Layout, board: Board) {
   for listing in listings(board) {
     room = listing.room else continue
-    for window in room {
-      box(pen, layout.cell(window).grown(0.5), "hsl({hue_of(room)} 36% 40%)")
-    }
+    for window in room { box(pen, layout.cell(window).grown(0.5), room_color) }
   }
 }
 

@@ -44,6 +44,7 @@ li {
 }
 
 li.walled {
+  background: #2f6468;
   color: rgb(255 255 255 / 0.85);
   font-weight: 400;
   text-decoration: line-through;

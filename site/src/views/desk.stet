@@ -1,6 +1,5 @@
 // What's below the tower: the list of sizes, the latest advice and the tools.
 import icons { Icon }
-import ../art/markings { hue_of }
 import ../play/coach
 import ../play/game
 import ../rules/review { Listing, unknown_count }
@@ -29,17 +28,12 @@ view Sizes() {
 }
 
 view SizeTag(listing: Listing) {
-  if listing.room is some(room) {
-    <li
-      class="walled"
-      aria-label="{listing.size} windows, walled in"
-      style.background-color="hsl({hue_of(room)} 36% 34%)"
-    >
-      "{listing.size}"
-    </li>
-  } else {
-    <li aria-label="{listing.size} windows">"{listing.size}"</li>
-  }
+  live is_walled = listing.room is not none
+  live standing = if @is_walled { "walled in" } else { "still to find" }
+
+  <li class.walled={@is_walled} aria-label="{listing.size} windows, {@standing}">
+    "{listing.size}"
+  </li>
 }
 
 view Message() {
