@@ -39,4 +39,9 @@ pub fn paint_hover(pen: Pen, layout: Layout, target: Target) {
   }
 }
 
+pub fn paint_cursor(pen: Pen, layout: Layout, window: Int) {
+  outline(pen, layout.cell(window).grown(-5.0), shadow, 6.0, radius: 6.0)
+  outline(pen, layout.cell(window).grown(-5.0), "#8ec5ff", 3.0, radius: 6.0)
+}
+
 fn line_weight(layout: Layout) -> F64 { (layout.cell_width() * 0.08).clamp(3.5, 5.0) }

@@ -15,6 +15,7 @@ pub data Scene {
   board: Board,
   hour: Int,
   hovered: Target?,
+  cursor: Int?,
   advice: Advice?,
   is_alone: Bool,
 }
@@ -30,4 +31,5 @@ pub fn Scene.paint(self, pen: Pen, frame: Frame) {
   markings.paint_seams(pen, layout, @board)
   if @is_alone { facade.paint_evenings(pen, layout, @board) }
   if @advice is some(it) { spotlight.paint(pen, layout, it, @hour, frame.beat) }
+  if @cursor is some(window) { markings.paint_cursor(pen, layout, window) }
 }

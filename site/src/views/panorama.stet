@@ -3,13 +3,25 @@ import browser
 import ../art/scene { Scene }
 import ../play/coach
 import ../play/game
+import ../play/keyboard
 import ../play/pointer
 import ../play/viewport
 import ./easel
 import ./hour_tabs { HourTabs }
 
 pub view Panorama() {
-  <div class="panorama">
+  <div
+    class="panorama"
+    role="application"
+    aria-label="The tower. Use the arrow keys to explore it."
+    tabindex="0"
+    on.keydown={keyboard.press_on_tower(event)}
+    on.pointerdown={keyboard.hide_cursor()}
+    on.blur={keyboard.hide_cursor()}
+  >
+    <p class="cursor sr-only" aria-live="polite">
+      if keyboard.cursor is not none { {keyboard.describe_cursor()} }
+    </p>
     if viewport.shows_one_hour {
       <HourTabs><Tower hour={viewport.hour} key={viewport.hour}/></HourTabs>
     } else {
@@ -49,6 +61,7 @@ fn scene_at(hour: Int) -> Scene {
     board: pointer.preview,
     hour,
     hovered: pointer.hovered,
+    cursor: if hour == viewport.hour { keyboard.cursor } else { none },
     advice: coach.current,
     is_alone: viewport.shows_one_hour,
   }

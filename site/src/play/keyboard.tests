@@ -1,0 +1,35 @@
+import test_tabs { css }
+import ../driver { message, open, painted_lights, painted_seam, point }
+
+with test_tabs
+
+test "the keys draw walls, links and lights, and the cursor is read out" {
+  tab = open()
+  tab.focus(css(".panorama"))
+  for key in ["up", "right", "shift+down", "a", "right", "2", "space", "4"] { tab.press(key) }
+  expect painted_seam(tab, 0, 1.5, 1.0) == "link" and painted_seam(tab, 0, 1.0, 1.5) == "wall"
+  expect painted_lights(tab, 1) == ".... #.#? ###? ###?"
+  for key in ["left", "1"] { tab.press(key) }
+  expect tab.texts(css(".cursor"))
+    == ["3B at 6 pm: lit, in the mist, link above, wall left. This floor has 2 lit."]
+}
+
+test "shortcuts ask for a hint, take it and undo it" {
+  tab = open()
+  tab.press("h")
+  expect message(tab).starts_with("At 8 pm")
+  tab.press("m")
+  expect painted_seam(tab, 0, 0.5, 1.0) == "wall"
+  tab.press("ctrl+z")
+  expect painted_seam(tab, 0, 0.5, 1.0) == "blank"
+}
+
+test "Escape abandons a stroke" {
+  tab = open()
+  point(tab, 0, 3.0, 0.0)
+  tab.pointer_down()
+  point(tab, 0, 3.0, 2.0)
+  tab.press("escape")
+  tab.pointer_up()
+  expect tab.is_disabled("Undo")
+}
