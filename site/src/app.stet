@@ -3,6 +3,7 @@ import widgets/tooltips
 import ./play/game
 import ./play/keyboard
 import ./views/desk { Desk }
+import ./views/open_house { OpenHouse }
 import ./views/panorama { Panorama }
 
 const config = site.Config { base: "./" }
@@ -13,8 +14,12 @@ view Page() {
       <h1>"Whose Windows " <em>"Are Those"</em></h1>
       <p>{game.address.title()}</p>
     </header>
-    <Panorama/>
-    <Desk/>
+    if game.is_solved {
+      <OpenHouse key={game.address.slug()}/>
+    } else {
+      <Panorama/>
+      <Desk/>
+    }
     <tooltips.Tooltips/>
   </main>
 }

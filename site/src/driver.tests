@@ -73,3 +73,20 @@ pub fn painted_seam(tab: BrowserTab, hour: Int, across: F64, down: F64) -> Str {
 pub fn progress(tab: BrowserTab) -> Text { tab.texts(css(".progress")).join("") }
 
 pub fn message(tab: BrowserTab) -> Text { tab.texts(css(".message p")).join("") }
+
+pub fn draw_every_wall(tab: BrowserTab) {
+  drag(tab, 0, [(0.0, 3.0), (4.0, 3.0)])
+  drag(tab, 0, [(3.0, 0.0), (3.0, 2.0), (4.0, 2.0)])
+  drag(tab, 1, [(0.0, 1.0), (1.0, 1.0), (1.0, 3.0)])
+  drag(tab, 2, [(1.0, 2.0), (2.0, 2.0), (2.0, 1.0), (3.0, 1.0)])
+}
+
+pub fn fill_every_view(tab: BrowserTab) {
+  tap(tab, 0, 1.5, 1.5)
+  tap(tab, 1, 2.5, 1.5)
+  for (hour, down) in [(0, 1.5), (0, 2.5), (1, 1.5), (1, 2.5), (1, 3.5), (2, 2.5), (2, 3.5)] {
+    tap(tab, hour, 4.3, down)
+  }
+}
+
+pub fn is_revealed(tab: BrowserTab) -> Bool { tab.count(css(".directory")) == 1 }

@@ -16,6 +16,14 @@ pub fn box(pen: Pen, area: Rect, color: Str, radius: F64 = 0.0) {
   pen.fill()
 }
 
+// These are filled as one shape, so that no seams show between them.
+pub fn boxes(pen: Pen, areas: [Rect], color: Str) {
+  pen.fill_style = color
+  pen.begin_path()
+  for area in areas { pen.rect(area.x, area.y, area.width, area.height) }
+  pen.fill()
+}
+
 // The colors are spread evenly from top to bottom.
 pub fn wash(pen: Pen, area: Rect, colors: [Str]) {
   gradient = pen.create_linear_gradient(0, area.y, 0, area.bottom())

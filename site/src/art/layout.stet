@@ -1,4 +1,5 @@
 // Where a tower stands on a canvas, in CSS pixels.
+import ../play/target { Place }
 import ../rules/grid { Gap, Grid }
 
 pub const street_height = 20.0
@@ -30,16 +31,36 @@ pub fn Point.box(self, width: F64, height: F64) -> Rect {
 // `face` is the part of the tower that has the windows.
 pub data Layout { grid: Grid, width: F64, height: F64, face: Rect }
 
-// `stretch` is how many times wider than tall a window's cell may be.
-pub fn Layout.fit(grid: Grid, width: F64, height: F64, stretch: F64 = 1.2) -> Layout {
-  widest = max((width - left_wing - right_wing - side_room) / F64(grid.columns), 12.0)
+pub fn Layout.fit(grid: Grid, width: F64, height: F64) -> Layout {
+  (widest, tallest) = largest_cell(grid, width, height)
 
   // Once a cell is wide enough to tap, most of any spare width is left to the sky.
-  across = min(widest, 30.0 * stretch + widest * 0.36)
+  across = min(widest, 36.0 + widest * 0.36)
+  with_cells(grid, width, height, min(across, tallest * 1.2), min(tallest, across * 1.3))
+}
+
+// In the cutaway, cells are wider than they're tall, to leave space for the furniture.
+pub fn Layout.fit_cutaway(grid: Grid, width: F64, height: F64) -> Layout {
+  (widest, tallest) = largest_cell(grid, width, height)
+  across = min(widest, 60.0 + widest * 0.5)
+  with_cells(
+    grid,
+    width,
+    height,
+    min(across, tallest * 1.7),
+    min(tallest, max(across / 1.55, 44.0)),
+  )
+}
+
+fn largest_cell(grid: Grid, width: F64, height: F64) -> (F64, F64) {
   headroom = (height - 400.0).clamp(46.0, 92.0)
-  down = max((height - headroom - lobby_height - street_height) / F64(grid.floors), 12.0)
-  face_width = min(across, down * stretch) * F64(grid.columns)
-  face_height = min(down, across * 1.3) * F64(grid.floors)
+  across = (width - left_wing - right_wing - side_room) / F64(grid.columns)
+  down = (height - headroom - lobby_height - street_height) / F64(grid.floors)
+  (max(across, 12.0), max(down, 12.0))
+}
+
+fn with_cells(grid: Grid, width: F64, height: F64, across: F64, down: F64) -> Layout {
+  (face_width, face_height) = (across * F64(grid.columns), down * F64(grid.floors))
   left = (width - face_width + left_wing - right_wing) / 2.0
   top = height - street_height - lobby_height - face_height
   Layout { grid, width, height, face: rect(left, top, face_width, face_height) }
@@ -48,6 +69,10 @@ pub fn Layout.fit(grid: Grid, width: F64, height: F64, stretch: F64 = 1.2) -> La
 pub fn Layout.cell_width(self) -> F64 { @face.width / F64(@grid.columns) }
 
 pub fn Layout.cell_height(self) -> F64 { @face.height / F64(@grid.floors) }
+
+pub fn Layout.place_of(self, x: F64, y: F64) -> Place {
+  Place { across: (x - @face.x) / @cell_width(), down: (y - @face.y) / @cell_height() }
+}
 
 pub fn Layout.ground(self) -> F64 { @height - street_height }
 

@@ -2,7 +2,7 @@
 import browser
 import ../play/advice { Advice }
 import ./facade { total_center }
-import ./ink { Pen, box, lines, outline }
+import ./ink { Pen, box, boxes, lines, outline }
 import ./layout { Layout, Rect, rect }
 import ./markings { link_color, shadow, wall_color }
 
@@ -30,14 +30,8 @@ pub fn paint(pen: Pen, layout: Layout, advice: Advice, hour: Int, beat: Int) {
 }
 
 fn shade_all_but(pen: Pen, layout: Layout, shape: [Int]) {
-  pen.begin_path()
-  for window in 0..layout.grid.size() {
-    cell = layout.cell(window)
-    if not shape.has(window) { pen.rect(cell.x, cell.y, cell.width, cell.height) }
-  }
-
-  pen.fill_style = "rgb(8 9 24 / 0.55)"
-  pen.fill()
+  others = List.filled_by(layout.grid.size(), window => window).filter(it => not shape.has(it))
+  boxes(pen, others.map(it => layout.cell(it)), "rgb(8 9 24 / 0.55)")
 }
 
 fn ring(pen: Pen, area: Rect, color: Str, radius: F64) {

@@ -23,7 +23,7 @@ pub const most_apartments = 14
 pub fn build(address: Address) -> Puzzle {
   var rng = random.new(address.seed())
   recipe = recipe_for(address.street)
-  grid = Grid { floors: address.street.floors, columns: address.street.columns }
+  grid = address.street.grid()
   shapes = catalog(grid, recipe.largest)
   loop {
     apartments = random_apartments(grid, shapes, edit rng) else continue

@@ -18,6 +18,7 @@ pub live hours = @address.street.hours()
 // The board as the player sees it, with the lights that their links imply.
 pub live shown = with_shared_lights(@board)
 pub live listings = review.listings(@shown)
+pub live is_solved = review.is_solved(@shown)
 
 pub fn play(marks: [Mark]) { @history.change(edit @board, it => it.mark_all(marks)) }
 

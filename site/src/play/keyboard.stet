@@ -38,6 +38,7 @@ live window = min(@position, game.grid.size() - 1)
 pub live cursor: Int? = if @is_steering { @window } else { none }
 
 pub fn press_anywhere(event: KeyEvent) {
+  if game.is_solved { return }
   shortcut = @listener.press(event, commands) else return
   pointer.cancel()
   match shortcut {

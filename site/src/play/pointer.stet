@@ -53,9 +53,5 @@ pub fn cancel() { @held = none }
 pub fn leave() { @hovered = none }
 
 fn place_of(event: PointerEvent) -> Place {
-  layout = Layout.fit(game.grid, event.width, event.height)
-  Place {
-    across: (event.x - layout.face.x) / layout.cell_width(),
-    down: (event.y - layout.face.y) / layout.cell_height(),
-  }
+  Layout.fit(game.grid, event.width, event.height).place_of(event.x, event.y)
 }

@@ -1,5 +1,5 @@
 // Every tower has an address. Its street sets how hard it is, and its number which one it is.
-import ./grid { Columns, Floors }
+import ./grid { Columns, Floors, Grid }
 
 pub table Street | title: Str         | difficulty: Str | floors: Floors | columns: Columns {
   lantern        | "Lantern Lane"     | "Gentle"        | 4              | 4
@@ -7,6 +7,8 @@ pub table Street | title: Str         | difficulty: Str | floors: Floors | colum
   gloaming       | "Gloaming Avenue"  | "Tricky"        | 7              | 5
   nocturne       | "Nocturne Heights" | "Hard"          | 8              | 6
 }
+
+pub fn Street.grid(self) -> Grid { Grid { floors: @floors, columns: @columns } }
 
 pub table Hour | label: Str {
   six          | "6 pm"

@@ -1,0 +1,48 @@
+import test_tabs { BrowserTab, css, wait }
+import ../driver { draw_every_wall, fill_every_view, is_revealed, open, progress }
+import ../rules/address { Street }
+
+with test_tabs
+
+fn wallpaper_at(tab: BrowserTab, window: Int) -> (F64, F64) {
+  box = tab.bounding_box(css("canvas"))
+  cell = Layout.fit_cutaway(Street.lantern.grid(), box.width, box.height).cell(window)
+  (cell.x + cell.width * 0.35, cell.y + 8.0)
+}
+
+fn lit_rooms(tab: BrowserTab) -> Text {
+  var text = ""
+  for window in 0..16 {
+    (x, y) = wallpaper_at(tab, window)
+    text.add(if tab.color_at(css("canvas"), x, y).g > 140 { "#" } else { "." })
+    if window % 4 == 3 { text.add(" ") }
+  }
+
+  text.trim()
+}
+
+test "the households appear once both the walls and the views are done" {
+  tab = open()
+  draw_every_wall(tab)
+  expect progress(tab) == "5 of 5 walled in · 12 windows in the mist" and not is_revealed(tab)
+  fill_every_view(tab)
+  expect is_revealed(tab) and tab.count(css(".directory li")) == 5
+  tab.click("Solve it again")
+  expect progress(tab) == "0 of 5 walled in · 12 windows in the mist"
+}
+
+test "the cutaway and the directory follow the hour, and point to each other" {
+  tab = open()
+  fill_every_view(tab)
+  draw_every_wall(tab)
+  wait(2600ms)
+  expect lit_rooms(tab) == "#### .#.# .... ####" and tab.texts(css(".lit span")) == ["1", "2", "5"]
+  tab.click("8 pm")
+  wait(200ms)
+  expect lit_rooms(tab) == ".... #.#. #### ####" and tab.texts(css(".lit span")) == ["3", "4", "5"]
+  expect tab.texts(css("li i")).map(it => it.starts_with("Out"))
+    == [true, true, false, false, false]
+  (x, y) = wallpaper_at(tab, 11)
+  tab.point_at(css("canvas"), x, y)
+  expect tab.texts(css(".chosen span")) == ["4"]
+}
