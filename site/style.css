@@ -56,7 +56,7 @@ main > header {
 }
 
 h1 {
-  margin-right: auto;
+  margin: 0 auto 0 0;
   font-size: 1.75rem;
   font-weight: 500;
   line-height: 1;
@@ -65,6 +65,26 @@ h1 {
 h1 em {
   color: var(--lamp);
   white-space: nowrap;
+}
+
+dialog {
+  width: min(100vw - 16px, 540px);
+  max-width: none;
+  border: 1px solid var(--edge);
+  background: var(--panel);
+  color: var(--paper);
+}
+
+dialog header {
+  display: flex;
+  align-items: center;
+  justify-content: space-between;
+  margin: 0;
+}
+
+dialog h2 {
+  margin: 0;
+  font: 1.6rem var(--font-heading);
 }
 
 @media (max-width: 900px) {

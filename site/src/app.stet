@@ -1,19 +1,35 @@
+// A logic puzzle about finding a tower's apartments from the lights in its windows.
+import icons { Icon }
 import site
 import widgets/tooltips
+import ./play/coach
 import ./play/game
 import ./play/keyboard
+import ./play/pointer
+import ./play/viewport
 import ./views/desk { Desk }
 import ./views/open_house { OpenHouse }
 import ./views/panorama { Panorama }
+import ./views/streets { Streets }
 
 const config = site.Config { base: "./" }
 
+live wanted = game.linked_address()
+
+task follow_links {
+  restart on @wanted
+
+  if @wanted == game.address { return }
+  pointer.cancel()
+  pointer.leave()
+  coach.dismiss()
+  viewport.turn_to(0)
+  game.open(@wanted)
+}
+
 view Page() {
   <main class="dark" on.keydown={keyboard.press_anywhere(event)}>
-    <header>
-      <h1>"Whose Windows " <em>"Are Those"</em></h1>
-      <p>{game.address.title()}</p>
-    </header>
+    <Header/>
     if game.is_solved {
       <OpenHouse key={game.address.slug()}/>
     } else {
@@ -22,4 +38,16 @@ view Page() {
     }
     <tooltips.Tooltips/>
   </main>
+}
+
+view Header() {
+  var is_choosing = false
+
+  <header>
+    <h1>"Whose Windows " <em>"Are Those"</em></h1>
+    <button aria-haspopup="dialog" on.click={@is_choosing = true}>
+      <Icon name={icons.building}/>{game.address.title()}<Icon name={icons.chevron_down}/>
+    </button>
+  </header>
+  if @is_choosing { <Streets on.close={@is_choosing = false}/> }
 }

@@ -1,17 +1,22 @@
 // The tower that's open, and the player's marks on it.
 import router
+import storage
 import extra/undo
 import ../logic/generator
 import ../rules/address { Address }
 import ../rules/board { Board, Mark }
 import ../rules/review
 import ../rules/sharing { with_shared_lights }
+import ./progress { Progress }
 
-pub var address = Address.parse(router.query("at") else "") else Address {}
+live slot = storage.slot("whose-windows", Progress {}, on.outside_change: catch_up())
+
+pub var address = linked_address()
 pub var puzzle = generator.build(@address)
-pub var board = Board(@puzzle.clues)
+pub var board = @slot.value.board_for(@address, @puzzle)
 pub var history = undo.History<Board>.new()
 
+pub live saved = @slot.value
 pub live grid = @puzzle.clues.grid
 pub live hours = @address.street.hours()
 
@@ -20,10 +25,42 @@ pub live shown = with_shared_lights(@board)
 pub live listings = review.listings(@shown)
 pub live is_solved = review.is_solved(@shown)
 
-pub fn play(marks: [Mark]) { @history.change(edit @board, it => it.mark_all(marks)) }
+pub fn linked_address() -> Address { Address.parse(router.query("at") else "") else Address {} }
 
-pub fn clear() { @history.change(edit @board, it => it = Board(it.clues)) }
+pub fn open(next: Address) {
+  @address = next
+  @puzzle = generator.build(next)
+  @board = @saved.board_for(next, @puzzle)
+  @history.clear()
+}
 
-pub fn step_back() { @history.undo(edit @board) }
+pub fn play(marks: [Mark]) {
+  @history.change(edit @board, it => it.mark_all(marks))
+  save()
+}
 
-pub fn step_forward() { @history.redo(edit @board) }
+pub fn clear() {
+  @history.change(edit @board, it => it = Board(it.clues))
+  save()
+}
+
+pub fn step_back() {
+  if @history.undo(edit @board) { save() }
+}
+
+pub fn step_forward() {
+  if @history.redo(edit @board) { save() }
+}
+
+fn save() {
+  (here, marks, is_done) = (@address, @board.marks(), @is_solved)
+  @slot.change(it => it.record(here, marks, is_done))
+}
+
+// If another tab has marked this tower, Undo would wipe out its work, so the history goes.
+fn catch_up() {
+  latest = @slot.value.board_for(@address, @puzzle)
+  if latest == @board { return }
+  @board = latest
+  @history.clear()
+}

@@ -1,11 +1,14 @@
 // The marks that a player, or the solver, has made on a tower.
+import json { Json }
 import ./grid { Gap }
 import ./puzzle { Clues, Light }
 
 // What's marked in a gap. A link is a note that two windows share an apartment.
 pub type Seam = blank | wall | link
+Seam is Json
 
 pub type Mark = seam(gap: Gap, seam: Seam) | light(hour: Int, window: Int, light: Light)
+Mark is Json
 
 pub type Board {
   pub readonly clues: Clues,

@@ -1,4 +1,5 @@
 // The face of a tower. Windows are numbered from 0 in reading order, so floor 0 is the top one.
+import json { Json }
 
 pub type Floors = Int where 1 <= it <= 9
 pub type Columns = Int where 2 <= it <= 6
@@ -7,6 +8,7 @@ pub data Grid { floors: Floors, columns: Columns }
 
 // The brickwork between two neighboring windows, where a wall may be hidden.
 pub data Gap { first: Int, second: Int }
+Gap is Json
 
 pub fn Gap.between(a: Int, b: Int) -> Gap { Gap { first: min(a, b), second: max(a, b) } }
 

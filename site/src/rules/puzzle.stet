@@ -1,7 +1,9 @@
 // What the player is told about a tower, and what counts as an answer.
+import json { Json }
 import ./grid { Grid }
 
 pub type Light = unknown | lit | dark
+Light is Json
 
 pub fn are_opposite(a: Light, b: Light) -> Bool { a != b and a != :unknown and b != :unknown }
 

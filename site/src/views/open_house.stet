@@ -45,6 +45,9 @@ pub view OpenHouse() {
       </ol>
       <footer>
         <button class="ghost" on.click={game.clear()}>"Solve it again"</button>
+        if game.saved.next_on(game.address.street) is some(next) {
+          <a class="button primary" href="?at={next.slug()}">"Next tower"</a>
+        }
       </footer>
     </section>
   </div>

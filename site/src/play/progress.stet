@@ -1,0 +1,66 @@
+// What's kept between visits. Towers are known by their slugs.
+import json { Json }
+import ../rules/address { Address, HouseNumber, Street }
+import ../rules/board { Board, Mark }
+import ../rules/puzzle { Puzzle }
+
+// A solved tower needs no draft, unless it's being solved again.
+pub data Progress { drafts: Map<Text, List<Mark>> = Map(), solved: List<Text> = [] }
+Progress is Json
+
+pub type Standing = new | started | solved
+
+pub fn Progress.standing(self, address: Address) -> Standing {
+  if @solved.has(address.slug()) { return :solved }
+  if @drafts.get(address.slug()) is some(marks) and not marks.is_empty() { :started } else { :new }
+}
+
+pub fn Progress.record(edit self, address: Address, marks: [Mark], is_solved: Bool) {
+  // Nothing that a player does takes a solved tower away from them.
+  claim every slug in old @solved { @solved.has(slug) }
+
+  if is_solved {
+    _ = @drafts.swap_remove(address.slug())
+    if not @solved.has(address.slug()) { @solved.push(address.slug()) }
+  } else {
+    @drafts[address.slug()] = marks
+  }
+}
+
+pub fn Progress.board_for(self, address: Address, puzzle: Puzzle) -> Board {
+  var board = Board(puzzle.clues)
+  if @drafts.get(address.slug()) is some(marks) {
+    board.mark_all(marks)
+  } else if @solved.has(address.slug()) {
+    mark_the_answer(edit board, puzzle)
+  }
+
+  board
+}
+
+fn mark_the_answer(edit board: Board, puzzle: Puzzle) {
+  for gap in puzzle.clues.grid.gaps() {
+    if not puzzle.answer.are_together(gap.first, gap.second) { board.mark(:seam(gap, :wall)) }
+  }
+
+  for hour, lights in puzzle.answer.lights {
+    for window, light in lights { board.mark(:light(hour, window, light)) }
+  }
+}
+
+const doors_per_row = 8
+
+// The towers to offer on a street. Another row opens once those before it are all solved.
+pub fn Progress.doors(self, street: Street) -> List<Address> {
+  var doors = List<Address>()
+  while HouseNumber.of(doors.size + 1) is some(number) {
+    if doors.size % doors_per_row == 0 and doors.any(it => @standing(it) != :solved) { break }
+    doors.push(Address { street, number })
+  }
+
+  doors
+}
+
+pub fn Progress.next_on(self, street: Street) -> Address? {
+  @doors(street).first_where(it => @standing(it) != :solved)
+}

@@ -1,0 +1,15 @@
+import icons { Icon }
+import widgets/dialog
+
+// A dialog with a heading and a button that closes it.
+pub view Modal(title: Str, children: view(), on.close) {
+  <dialog.Dialog aria-label={title} on.close={on.close()}>
+    <header>
+      <h2>{title}</h2>
+      <button class="ghost icon" aria-label="Close" on.click={on.close()}>
+        <Icon name={icons.x}/>
+      </button>
+    </header>
+    children()
+  </dialog.Dialog>
+}
