@@ -67,6 +67,10 @@ h1 em {
   white-space: nowrap;
 }
 
+b.wall { color: var(--wall) }
+b.tie { color: var(--link) }
+b.lamp { color: var(--lamp) }
+
 dialog {
   width: min(100vw - 16px, 540px);
   max-width: none;

@@ -8,6 +8,7 @@ import ./play/keyboard
 import ./play/pointer
 import ./play/viewport
 import ./views/desk { Desk }
+import ./views/help { Help }
 import ./views/open_house { OpenHouse }
 import ./views/panorama { Panorama }
 import ./views/streets { Streets }
@@ -42,12 +43,22 @@ view Page() {
 
 view Header() {
   var is_choosing = false
+  var wants_help = false
 
   <header>
     <h1>"Whose Windows " <em>"Are Those"</em></h1>
     <button aria-haspopup="dialog" on.click={@is_choosing = true}>
       <Icon name={icons.building}/>{game.address.title()}<Icon name={icons.chevron_down}/>
     </button>
+    <button
+      class="ghost"
+      aria-label="How to play"
+      aria-haspopup="dialog"
+      on.click={@wants_help = true}
+    >
+      <Icon name={icons.circle_question_mark}/><span class="wide-only">"How to play"</span>
+    </button>
   </header>
+  if @wants_help { <Help on.close={@wants_help = false}/> }
   if @is_choosing { <Streets on.close={@is_choosing = false}/> }
 }

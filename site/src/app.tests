@@ -76,3 +76,25 @@ test "a second finger is ignored, and an interrupted stroke leaves nothing" {
   tab.cancel_touch()
   expect painted_seam(tab, 0, 3.0, 1.5) == "blank" and tab.is_disabled("Undo")
 }
+
+test "the rules are a click away" {
+  tab = open()
+  tab.click("How to play")
+  expect tab.is_visible("Matching lights prove nothing.")
+  tab.press("escape")
+  expect tab.count(css("dialog")) == 0
+}
+
+test "the largest tower fits a small phone" {
+  tab = open("/?at=9999-nocturne")
+  tab.resize(360, 740)
+  expect not tab.overflows_horizontally(css("html"))
+}
+
+test "random use never breaks the page" {
+  set_time_limit(120s)
+  tab = open()
+  tab.set_frame_rate(1)
+  tab.run_random_steps(30)
+  expect tab.count(css("canvas")) > 0
+}

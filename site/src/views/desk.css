@@ -114,10 +114,6 @@ li.walled {
   font-size: 0.82rem;
 }
 
-.legend .wall { color: var(--wall) }
-.legend .tie { color: var(--link) }
-.legend .lamp { color: var(--lamp) }
-
 @media (max-width: 1100px) {
   .message p {
     font-size: 1rem;

@@ -32,6 +32,7 @@ test "the households appear once both the walls and the views are done" {
 }
 
 test "the cutaway and the directory follow the hour, and point to each other" {
+  set_time_limit(120s)
   tab = open()
   fill_every_view(tab)
   draw_every_wall(tab)

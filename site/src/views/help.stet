@@ -1,0 +1,60 @@
+// The dialog that explains the game.
+import widgets/shortcuts
+import ../play/keyboard
+import ./modal { Modal }
+
+pub view Help(on.close) {
+  <Modal title="How to play" on.close={on.close()}>
+    <p class="lead">
+      "You're watching one tower at several hours of the evening. Draw the walls between its apartments, and work out every window in the mist. Then you'll meet the neighbors."
+    </p>
+    <Rules/>
+    <Moves/>
+    <Keys/>
+  </Modal>
+}
+
+view Rules() {
+  <h3>"What you know"</h3>
+  <ul>
+    <li>"At any hour, an apartment is " <b>"all lit or all dark."</b></li>
+    <li>"Its windows join up side to side, over " <b>"two floors at most."</b></li>
+    <li>"The " <b>"list of sizes"</b> " gives every apartment's number of windows."</li>
+    <li>"A floor's " <b>"circle"</b> " counts its lit windows, including those in the mist."</li>
+    <li>
+      <b>"Matching lights prove nothing."</b>
+      " In every tower, some neighbors keep the very same hours."
+    </li>
+  </ul>
+}
+
+view Moves() {
+  <h3>"What you can do"</h3>
+  <ul>
+    <li>
+      <b class="wall">"Wall."</b>
+      " Tap the bricks between two windows, or drag along them. Go over a wall again to rub it out."
+    </li>
+    <li>
+      <b class="lamp">"Light."</b>
+      " Tap a misted window for lit, again for dark, and again to clear it. Tap a circle to fill a floor that has no choice left."
+    </li>
+    <li>
+      <b class="tie">"Link."</b>
+      " Drag from window to window when you're sure they share a home. Links are optional, but they fill in lights for you."
+    </li>
+  </ul>
+  <p>
+    "Every tower has one answer, and you never have to guess. On a small screen, the dots on a window show its light at each hour."
+  </p>
+}
+
+view Keys() {
+  <details>
+    <summary>"Keyboard"</summary>
+    <p>
+      "Tab to the tower, and move with the arrow keys. W, A, S and D draw a wall on that side, Shift with an arrow links, Space switches a light, and 1 to 4 pick the hour."
+    </p>
+    <shortcuts.Sheet commands={keyboard.commands}/>
+  </details>
+}
