@@ -2,6 +2,7 @@
 import ../rules/board { Board, Mark }
 import ../rules/puzzle { Answer, Light, Puzzle }
 import ../rules/regions
+import ../rules/review { listings }
 import ../rules/sharing { common_light, with_shared_lights }
 import ./shapes { catalog }
 import ./solver { most_shapes, next_steps }
@@ -11,7 +12,8 @@ pub type Hint =
   | mistake(Mark)
   // The player has walled in this apartment, and some of it shows its light at this hour.
   | unfilled(hour: Int, room: List<Int>, light: Light)
-  | step(Step)
+  // `false_room` has ticked a size off the player's list, but is really several apartments.
+  | step(step: Step, false_room: List<Int>?)
 
 // The answer is only used to check the player's own work. Anything new is reasoned from the board.
 pub fn hint_for(puzzle: Puzzle, board: Board) -> Hint? {
@@ -26,7 +28,9 @@ pub fn hint_for(puzzle: Puzzle, board: Board) -> Hint? {
   shown = with_shared_lights(board)
   rooms = regions.all(shown, :room)
     .filter(room => room.all(it => puzzle.answer.are_together(it, room[0])))
-  unfilled_room(shown, rooms) else easiest_step(with_rooms_linked(shown, rooms))
+  if unfilled_room(shown, rooms) is some(hint) { return hint }
+  false_room = listings(shown).filter_map(it => it.room).first_where(room => not rooms.has(room))
+  Hint.step(try easiest_step(with_rooms_linked(shown, rooms)), false_room)
 }
 
 fn is_wrong(answer: Answer, mark: Mark) -> Bool {
@@ -58,9 +62,9 @@ fn with_rooms_linked(take board: Board, rooms: [List<Int>]) -> Board {
   board
 }
 
-fn easiest_step(board: Board) -> Hint? {
+fn easiest_step(board: Board) -> Step? {
   var candidates = catalog(board.clues.grid, try board.clues.sizes.max())
-  Hint.step(try next_steps(board, edit candidates, most_shapes).first())
+  next_steps(board, edit candidates, most_shapes).first()
 }
 
 pub fn Hint.marks(self) -> List<Mark> {
@@ -68,6 +72,6 @@ pub fn Hint.marks(self) -> List<Mark> {
     :mistake(:seam(gap, _)) => [:seam(gap, :blank)]
     :mistake(:light(hour, window, _)) => [:light(hour, window, :unknown)]
     :unfilled(hour, room, light) => room.map(window => Mark.light(hour, window, light))
-    :step(step) => step.marks
+    :step(step, _) => step.marks
   }
 }

@@ -31,7 +31,7 @@ pub data Narrator { board: Board, hours: List<Hour> }
 pub fn Narrator.hint(self, hint: Hint) -> Advice {
   advice = match hint {
     :mistake(mark) => Advice { ..@mistake(mark), is_warning: true }
-    :step(step) => @reason(step.reason)
+    :step(step, false_room) => @deduction(step.reason, false_room)
     :unfilled(hour, room, light) => Advice {
       text: "You've walled in this apartment, and part of it is {light.name} at {@time(hour)}. So all of it is.",
       hour,
@@ -61,6 +61,17 @@ fn Narrator.mistake(self, mark: Mark) -> Advice {
       }
     }
   }
+}
+
+// An argument from the list would seem wrong to someone who has ticked a size off it too soon.
+fn Narrator.deduction(self, reason: Reason, false_room: List<Int>?) -> Advice {
+  var advice = @reason(reason)
+  is_about_sizes = reason is :one_way_out(_, _) | :few_shapes(_, _) | :only_place(_, _)
+  if is_about_sizes and false_room is some(room) {
+    advice.text.add(" (Don't count the {room.size} at {@names([room[0]])} as found.)")
+  }
+
+  advice
 }
 
 fn Narrator.reason(self, reason: Reason) -> Advice {
@@ -159,7 +170,9 @@ pub fn Narrator.problem(self, problem: Problem) -> Advice {
 
 pub fn Narrator.comparison(self, a: Int, b: Int) -> Advice {
   if separating_hour(@board, a, b) is some(hour) {
-    return @separation(hour, a, b, "they're in different apartments")
+    is_marked = @board.is_in_mist(hour, a) or @board.is_in_mist(hour, b)
+    proviso = if is_marked { ", if your marks are right" } else { "" }
+    return @separation(hour, a, b, "they're in different apartments{proviso}")
   }
 
   Advice {

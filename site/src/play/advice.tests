@@ -26,3 +26,14 @@ test "a hint that links windows argues from the list" {
     == "There's no apartment of 1 left on the list, so the one with 1A is larger. It has only one way to grow."
   expect hint_text("AA BB", ["## ##", ".. .."], []) == "no hint"
 }
+
+test "a hint from the list warns of a room that has been ticked off too soon" {
+  expect hint_text("AABB CCCC", ["#### ...."], [wall(0, 4), wall(1, 5), wall(2, 6), wall(3, 7)])
+    .ends_with("(Don't count the 4 at 2A as found.)")
+}
+
+test "a comparison says when it rests on the player's own marks" {
+  board = marked(tower("AA", ["#L"]), [:light(0, 1, :dark)])
+  expect Narrator { board, hours: [:six] }.comparison(0, 1).text
+    .ends_with("if your marks are right.")
+}
