@@ -100,10 +100,15 @@ dialog h2 {
 
 @media (max-width: 600px) {
   h1 {
-    font-size: 1.1rem;
+    font-size: 1.05rem;
+    white-space: nowrap;
   }
 
   h1 em {
     display: block;
+  }
+
+  main > header {
+    gap: 2px;
   }
 }

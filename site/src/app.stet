@@ -48,7 +48,8 @@ view Header() {
   <header>
     <h1>"Whose Windows " <em>"Are Those"</em></h1>
     <button aria-haspopup="dialog" on.click={@is_choosing = true}>
-      <Icon name={icons.building}/>{game.address.title()}<Icon name={icons.chevron_down}/>
+      <Icon name={icons.building} class="wide-only"/>
+      {game.address.title()}<Icon name={icons.chevron_down}/>
     </button>
     <button
       class="ghost"

@@ -45,6 +45,16 @@ test "a total is gold while it's open, dim when it's met and red when it's broke
   expect [0, 1, 2].map(hour => color(tab, hour, 4.16, 2.5).r) == [26, 255, 229]
 }
 
+// The same figure on the same floor is painted with the same pixels, whatever the font.
+test "each view shows its own totals" {
+  tab = open()
+  expect tab.name_of(canvas(1)) == "8 pm. Lit windows on each floor, from the top: 0, 2, 4, 4"
+  driver.let_it_paint()
+  figures =
+    [0, 1, 2].map(hour => [4.24, 4.27, 4.3, 4.33].map(across => color(tab, hour, across, 2.53).r))
+  expect figures[0] == figures[2] and figures[0] != figures[1]
+}
+
 test "a link brings lights with it, and takes them away again" {
   tab = open()
   drag(tab, 1, [(0.5, 3.5), (3.5, 3.5)])

@@ -36,9 +36,9 @@ pub fn Cutaway.paint(self, pen: Pen, frame: Frame) {
     pen.global_alpha = 1
   }
 
-  for household in @households {
-    lines(pen, edges_of(layout, household.windows), masonry, 5.0)
-  }
+  walls = @households.flat_map(it => edges_of(layout, it.windows))
+  lines(pen, walls, masonry, 6.0)
+  lines(pen, walls, "#8d7f9c", 1.5)
 
   for household in @households {
     is_chosen = household.number == @chosen

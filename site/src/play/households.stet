@@ -15,7 +15,7 @@ pub table Pursuit | outing: Str {
   novelist        | "Out, eavesdropping in a café."
   tailor          | "Out, hunting for the right button."
   drummer         | "Out, to the relief of the whole floor."
-  cyclist         | "Out, taking the long way home."
+  cyclist         | "Out, in search of an inner tube."
   inventor        | "Out, replacing the fire extinguisher."
   cinephile       | "Out, at a double feature."
   grandmaster     | "Out, playing for coins in the park."

@@ -51,7 +51,7 @@ view Message() {
 
 view Instructions() {
   <p>
-    "An apartment switches all its lights together, and each circle counts a floor's lit windows. Find the walls, and fill in the mist."
+    "Find this tower's apartments. Each switches all its lights together, and spans two floors at most. A circle counts its floor's lit windows, mist and all."
   </p>
   <div class="legend">
     <span><b class="wall">"Wall:"</b>" drag along the bricks"</span>

@@ -18,7 +18,7 @@ view Rules() {
   <h3>"What you know"</h3>
   <ul>
     <li>"At any hour, an apartment is " <b>"all lit or all dark."</b></li>
-    <li>"Its windows join up side to side, over " <b>"two floors at most."</b></li>
+    <li>"It is all in one piece, and spans " <b>"two floors at most."</b></li>
     <li>"The " <b>"list of sizes"</b> " gives every apartment's number of windows."</li>
     <li>"A floor's " <b>"circle"</b> " counts its lit windows, including those in the mist."</li>
     <li>

@@ -31,11 +31,13 @@ pub view Panorama() {
 }
 
 view Tower(hour: Int) {
+  live totals = game.puzzle.clues.views[hour].totals.map(it => "{it}").join(", ")
+
   <figure style.min-height="{game.grid.floors * 38 + 120}px">
     if not viewport.shows_one_hour { <figcaption>{game.hours[hour].label}</figcaption> }
     <canvas
       role="img"
-      aria-label="The tower at {game.hours[hour].label}"
+      aria-label="{game.hours[hour].label}. Lit windows on each floor, from the top: {@totals}"
       on.mount={await paint(element, hour)}
       on.pointerdown={pointer.press(event, hour)}
       on.pointermove={pointer.move(event)}

@@ -14,7 +14,7 @@ test "each tower keeps its own marks, across a visit elsewhere and a reload" {
   tab.click("2 Gloaming Avenue, new")
   expect tab.address() == "/?at=2-gloaming" and tab.count(css("canvas")) == 4
   expect tab.is_disabled("Undo") and tab.is_disabled("Start over") and tab.count(css("dialog")) == 0
-  expect message(tab).starts_with("An apartment switches")
+  expect message(tab).starts_with("Find this tower's apartments.")
   tab.back()
   expect painted_seam(tab, 0, 3.0, 0.5) == "wall"
   tab.reload()
