@@ -62,6 +62,21 @@ pub spec fn is_connected(grid: Grid, windows: [Int]) -> Bool {
   }
 }
 
+// That order really does mean connected: a part that has the first window, and that no step to a
+// neighbor can leave, is the whole apartment.
+pub proof fn nobody_is_cut_off(grid: Grid, windows: [Int], part: [Int]) {
+  require is_connected(grid, windows) and windows.size > 0 and part.has(windows[0])
+  require every a in windows {
+    every b in windows {
+      if part.has(a) and grid.are_neighbors(a, b) { part.has(b) }
+    }
+  }
+
+  claim every window in windows { part.has(window) }
+
+  if windows.size > 1 { nobody_is_cut_off(grid, windows[..windows.size - 1], part) }
+}
+
 pub spec fn is_within_two_floors(grid: Grid, windows: [Int]) -> Bool {
   every a in windows {
     every b in windows { grid.floor_of(a) <= grid.floor_of(b) + 1 }
