@@ -11,3 +11,9 @@ test "a tower has exactly one answer" {
 
 // Links and saved marks only name an address, so its tower must never change.
 test "1 Lantern Lane is always the same tower" { expect build(Address {}) == first_tower() }
+
+test "a tower has neighbors who keep the same hours" {
+  puzzle = build(Address { street: each(Street.all), number: each(7, 9999) })
+  walls = puzzle.clues.grid.gaps().filter(it => not puzzle.answer.are_together(it.first, it.second))
+  expect walls.any(gap => puzzle.answer.lights.all(it => it[gap.first] == it[gap.second]))
+}

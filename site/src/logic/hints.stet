@@ -29,8 +29,8 @@ pub fn hint_for(puzzle: Puzzle, board: Board) -> Hint? {
   rooms = regions.all(shown, :room)
     .filter(room => room.all(it => puzzle.answer.are_together(it, room[0])))
   if unfilled_room(shown, rooms) is some(hint) { return hint }
-  false_room = listings(shown).filter_map(it => it.room).first_where(room => not rooms.has(room))
-  Hint.step(try easiest_step(with_rooms_linked(shown, rooms)), false_room)
+  false_rooms = listings(shown).filter_map(it => it.room).filter(room => not rooms.has(room))
+  Hint.step(try easiest_step(with_rooms_linked(shown, rooms)), false_rooms.first())
 }
 
 fn is_wrong(answer: Answer, mark: Mark) -> Bool {

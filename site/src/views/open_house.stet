@@ -31,8 +31,8 @@ pub view OpenHouse() {
           )
         }
         on.pointermove={@chosen = household_under(event)}
-        on.click={@chosen = household_under(event)}
-        on.pointerleave={@chosen = none}
+        on.pointerdown={@chosen = household_under(event)}
+        on.pointerleave={let_go(event)}
       ></canvas>
     </HourTabs>
     <section class="directory">
@@ -40,7 +40,7 @@ pub view OpenHouse() {
         <h2 tabindex="-1" autofocus>"So " <em>"that's"</em> " whose."</h2>
         <p>"You've solved {game.address.title()}. Pick an hour to follow their evening."</p>
       </hgroup>
-      <ol on.pointerleave={@chosen = none}>
+      <ol on.pointerleave={let_go(event)}>
         for household in @residents { <Entry household={household}/> }
       </ol>
       <footer>
@@ -84,6 +84,11 @@ fn picture() -> Cutaway {
     opened: @opened,
     chosen: @chosen,
   }
+}
+
+// A finger leaves as soon as it's lifted, so its choice is kept.
+fn let_go(event: PointerEvent) {
+  if not event.touch { @chosen = none }
 }
 
 fn household_under(event: PointerEvent) -> Int? {
