@@ -1,6 +1,5 @@
 // Solves a tower as a person would, by steps that can each be explained. It never guesses.
 import ../rules/board { Board }
-import ../rules/regions
 import ../rules/review { is_solved }
 import ../rules/sharing { with_shared_lights }
 import ./by_lights
@@ -40,8 +39,8 @@ pub fn exhaust(take board: Board, take candidates: List<List<Int>>, patience: Pa
   }
 }
 
-// Each room has to be linked up by steps. One that's merely left whole might hide a wall.
+// If the deduced walls already make as many rooms as the list has sizes, no room can hide another
+// wall. So a tower that this solves has only one answer.
 pub fn can_solve(board: Board, candidates: [List<Int>], patience: Patience) -> Bool {
-  end = exhaust(board, candidates, patience)
-  regions.all(end, :group).size == regions.all(end, :room).size and is_solved(end)
+  is_solved(exhaust(board, candidates, patience))
 }

@@ -48,3 +48,12 @@ test "a bad address or a damaged save opens the first tower afresh" {
   tab.reload()
   expect tab.is_visible("1 Lantern Lane") and tab.is_disabled("Start over")
 }
+
+test "an undo is saved too" {
+  tab = open()
+  tap(tab, 0, 3.0, 0.5)
+  tap(tab, 0, 3.0, 1.5)
+  tab.click("Undo")
+  tab.reload()
+  expect painted_seam(tab, 0, 3.0, 0.5) == "wall" and painted_seam(tab, 0, 3.0, 1.5) == "blank"
+}
