@@ -53,7 +53,7 @@ pub fn Layout.fit_cutaway(grid: Grid, width: F64, height: F64) -> Layout {
 }
 
 fn largest_cell(grid: Grid, width: F64, height: F64) -> (F64, F64) {
-  headroom = (height - 400.0).clamp(46.0, 92.0)
+  headroom = (height - 400.0).clamp(66.0, 92.0)
   across = (width - left_wing - right_wing - side_room) / F64(grid.columns)
   down = (height - headroom - lobby_height - street_height) / F64(grid.floors)
   (max(across, 12.0), max(down, 12.0))

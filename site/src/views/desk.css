@@ -114,7 +114,7 @@ li.walled {
   font-size: 0.82rem;
 }
 
-@media (max-width: 1100px) {
+@media (max-width: 1240px) {
   .message p {
     font-size: 1rem;
   }

@@ -33,7 +33,7 @@ pub view Panorama() {
 view Tower(hour: Int) {
   live totals = game.puzzle.clues.views[hour].totals.map(it => "{it}").join(", ")
 
-  <figure style.min-height="{game.grid.floors * 38 + 120}px">
+  <figure style.min-height="{game.grid.floors * 38 + 130}px">
     if not viewport.shows_one_hour { <figcaption>{game.hours[hour].label}</figcaption> }
     <canvas
       role="img"
