@@ -1,12 +1,32 @@
 import ../logic/hints { hint_for }
-import ../rules/samples { link, marked, tower, wall }
+import ../rules/puzzle { Puzzle }
+import ../rules/review { is_solved }
+import ../rules/samples { first_tower, link, marked, tower, true_walls, wall }
 import ../rules/sharing { with_shared_lights }
+
+fn advice_for(puzzle: Puzzle, board: Board) -> Advice? {
+  Narrator { board: with_shared_lights(board), hours: Hour.all }.hint(try hint_for(puzzle, board))
+}
 
 fn hint_text(plan: Str, views: [Str], marks: [Mark]) -> Text {
   puzzle = tower(plan, views)
-  board = marked(puzzle, marks)
-  hint = hint_for(puzzle, board) else return "no hint"
-  Narrator { board: with_shared_lights(board), hours: [:six, :eight] }.hint(hint).text
+  advice_for(puzzle, marked(puzzle, marks))?.text else "no hint"
+}
+
+// What someone is told who starts from these marks, and takes hints until there are no more.
+fn all_advice(puzzle: Puzzle, marks: [Mark]) -> List<Advice> {
+  var board = marked(puzzle, marks), given = List<Advice>()
+  while advice_for(puzzle, board) is some(advice) {
+    board.mark_all(advice.marks)
+    given.push(advice)
+  }
+
+  given
+}
+
+// The wall below a floor of four windows, counting from 0 at the top.
+fn wall_below(floor: Int) -> List<Mark> {
+  List.filled_by(4, column => wall(4 * floor + column, 4 * floor + column + 4))
 }
 
 test "hints about lights name the hour and the windows" {
@@ -30,6 +50,39 @@ test "a hint that links windows argues from the list" {
 test "a hint from the list warns of a room that has been ticked off too soon" {
   expect hint_text("AABB CCCC", ["#### ...."], [wall(0, 4), wall(1, 5), wall(2, 6), wall(3, 7)])
     .ends_with("(Don't count the 4 at 2A as found.)")
+}
+
+test "a walled floor whose lights match isn't called one apartment" {
+  expect all_advice(first_tower(), wall_below(2))[0].text
+    == "At 8 pm, 3A is lit and 4A is dark, so a wall runs between them."
+}
+
+test "a room that the list can't split is one apartment, and the hint says why" {
+  advice = all_advice(first_tower(), [wall(2, 3), wall(6, 7), wall(7, 11)])
+  expect advice.filter(it => Gap.between(3, 7).is_inside(it.windows)).map(it => it.text) == [
+    "No smaller sizes left on the list add up to 2, so a room of that size is one apartment. Part of this room is dark at 8 pm, so all of it is.",
+  ]
+}
+
+test "once every wall is drawn, hints mark only lights, and argue from a total or the list" {
+  walls = true_walls(first_tower())
+  advice = all_advice(first_tower(), walls)
+  marks = advice.flat_map(it => it.marks)
+  expect marks.all(it => it is :light(_, _, _)) and is_solved(marked(first_tower(), walls + marks))
+
+  reason = "There are 5 rooms and 5 sizes on the list, so each room is one apartment."
+  expect advice.all(it => it.floor is not none or it.text.starts_with(reason))
+}
+
+test "a hint about the mist doesn't give away which floor is one apartment" {
+  expect hint_text(each("AAAA BBCC", "AABB CCCC"), ["##LL ...."], wall_below(0))
+    == "At 6 pm, floor 2 has 4 lit windows. It can only reach that with 2C and 2D lit."
+}
+
+test "hints stop short of choosing between two floors that could each be the 4" {
+  upstairs = all_advice(tower("AAAA BBCC", ["#### ...."]), wall_below(0))
+  expect upstairs == all_advice(tower("AABB CCCC", ["#### ...."]), wall_below(0))
+  expect upstairs.flat_map(it => it.marks) == [link(0, 1), link(2, 3), link(4, 5), link(6, 7)]
 }
 
 test "a comparison says when it rests on the player's own marks" {
