@@ -1,8 +1,9 @@
 // A slow search for every answer. It shares none of the solver's reasoning, so tests can hold one
 // against the other.
-import ../rules/board { Mark }
+import ../rules/board { Board, Mark }
 import ../rules/grid { Grid }
 import ../rules/puzzle { Answer, Clues, Light }
+import ../rules/regions
 
 pub fn all_answers(clues: Clues) -> List<Answer> {
   start = Answer { apartments: [], lights: clues.views.map(it => it.seen) }
@@ -14,6 +15,27 @@ pub fn is_true_of(answer: Answer, mark: Mark) -> Bool {
     :seam(gap, seam) => answer.are_together(gap.first, gap.second) == (seam == :link)
     :light(hour, window, light) => answer.lights[hour][window] == light
   }
+}
+
+// Whether a light follows from just its floor's total and the board's lights and links. This tries
+// every way to light the floor, and knows nothing of walls or sizes.
+pub fn is_forced_by_total(board: Board, hour: Int, window: Int, light: Light) -> Bool {
+  floor = board.clues.grid.floor_of(window)
+  row = board.clues.grid.windows_on(floor)
+  for bits in 0..(1 << row.size) {
+    lit = row.filter(it => (bits >> (it - row[0])) & 1 == 1)
+    if lit.size != board.clues.views[hour].totals[floor] { continue }
+    var lights: List<Light>? = board.lights[hour]
+    for other in row {
+      before = lights else break
+      group = regions.around(board, :group, other)
+      lights = switched(before, group, if lit.has(other) { :lit } else { :dark })
+    }
+
+    if lights is some(full) and full[window] != light { return false }
+  }
+
+  true
 }
 
 // Tries every subset of every two floors.

@@ -33,6 +33,13 @@ pub fn hint_for(puzzle: Puzzle, board: Board) -> Hint? {
   Hint.step(try easiest_step(with_rooms_linked(shown, rooms)), false_rooms.first())
 }
 
+// While no mark is wrong, a hint gives away nothing about the hidden answer.
+pub proof fn hints_keep_the_secret(one: Puzzle, other: Puzzle, board: Board) {
+  require not board.marks().any(it => is_wrong(one.answer, it))
+  require not board.marks().any(it => is_wrong(other.answer, it))
+  claim hint_for(one, board) == hint_for(other, board)
+}
+
 fn is_wrong(answer: Answer, mark: Mark) -> Bool {
   match mark {
     :seam(gap, :wall) => answer.are_together(gap.first, gap.second)

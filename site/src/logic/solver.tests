@@ -1,5 +1,5 @@
 import random
-import ../rules/samples { link, marked, small_tower, tower, true_walls }
+import ../rules/samples { link, marked, random_tower, small_tower, tower, true_walls }
 import ./brute_force { all_answers, is_true_of }
 import ./shapes { catalog }
 
@@ -26,31 +26,9 @@ test "the sizes can separate neighbors who keep the same hours" {
     and end.marks().filter(it => it is :seam(_, :link)) == [link(0, 1), link(2, 3)]
 }
 
-const plans = [
-  "AABB CCBD CEED", "ABBA AAAA CCDD", "AABC ADBC DDEE", "AAB AAB CDD CCD", "AAAB CCBB DDDE",
-]
-
-fn random_view(plan: Str, edit rng: random.Rng) -> Text {
-  is_lit = List.filled_by(5, _ => rng.chance(0.5))
-  var view = ""
-  for letter in plan.bytes {
-    if letter == ' ' {
-      view.add(" ")
-    } else {
-      choices = if is_lit[letter - 'A'] { "#L" } else { ".d" }
-      view.push(choices[rng.below(2)])
-    }
-  }
-
-  view
-}
-
-// Many of these towers have several answers, which is when a guess would show.
 test "whatever the solver marks is true of every answer" (seed: u32) {
   var rng = random.new(seed)
-  plan = plans[rng.below(plans.size)]
-  (early, late) = (random_view(plan, edit rng), random_view(plan, edit rng))
-  board = marked(tower(plan, [early, late]), [])
+  board = marked(random_tower(edit rng), [])
   answers = all_answers(board.clues)
   expect answers.size >= 1
   for mark in solved_as_far_as_possible(board).marks() {

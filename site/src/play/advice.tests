@@ -1,7 +1,11 @@
+import random
+import ../logic/brute_force { all_answers, is_forced_by_total, is_true_of }
 import ../logic/hints { hint_for }
-import ../rules/puzzle { Puzzle }
+import ../rules/puzzle { Answer, Puzzle }
 import ../rules/review { is_solved }
-import ../rules/samples { first_tower, link, marked, tower, true_walls, wall }
+import ../rules/samples {
+  first_tower, link, marked, random_progress, random_tower, tower, true_walls, wall,
+}
 import ../rules/sharing { with_shared_lights }
 
 fn advice_for(puzzle: Puzzle, board: Board) -> Advice? {
@@ -83,6 +87,35 @@ test "hints stop short of choosing between two floors that could each be the 4" 
   upstairs = all_advice(tower("AAAA BBCC", ["#### ...."]), wall_below(0))
   expect upstairs == all_advice(tower("AABB CCCC", ["#### ...."]), wall_below(0))
   expect upstairs.flat_map(it => it.marks) == [link(0, 1), link(2, 3), link(4, 5), link(6, 7)]
+}
+
+test "hints are the same, and true, for every answer that the marks allow" (seed: u32) {
+  var rng = random.new(seed)
+  puzzle = random_tower(edit rng)
+  marks = random_progress(puzzle, edit rng)
+  advice = all_advice(puzzle, marks)
+  for answer in all_answers(puzzle.clues) {
+    if not marks.all(it => is_true_of(answer, it)) { continue }
+    apartments = answer.apartments.map(it => puzzle.clues.grid.in_walking_order(it))
+    rival = Puzzle.of(puzzle.clues, Answer { ..answer, apartments }) else panic("not an answer")
+    expect all_advice(rival, marks) == advice
+    expect advice.flat_map(it => it.marks).all(it => is_true_of(answer, it))
+  }
+}
+
+test "a hint that goes beyond the lights, totals and links argues from the list" (seed: u32) {
+  var rng = random.new(seed)
+  puzzle = random_tower(edit rng)
+  var board = marked(puzzle, random_progress(puzzle, edit rng))
+  while advice_for(puzzle, board) is some(advice) {
+    needs_list = advice.marks.any(mark => match mark {
+      :light(hour, window, light) => not is_forced_by_total(board, hour, window, light)
+      :seam(_, seam) => seam == :link or advice.hour is none
+    })
+
+    if needs_list { expect advice.text.contains(" list") }
+    board.mark_all(advice.marks)
+  }
 }
 
 test "a comparison says when it rests on the player's own marks" {

@@ -1,4 +1,5 @@
 // Small towers for tests, written as text with a space between floors.
+import random
 import ./board { Board, Mark }
 import ./grid { Gap, Grid }
 import ./puzzle { Answer, Clues, Light, Puzzle, View }
@@ -69,4 +70,54 @@ pub fn marked(puzzle: Puzzle, marks: [Mark]) -> Board {
 pub fn true_walls(puzzle: Puzzle) -> List<Mark> {
   gaps = puzzle.clues.grid.gaps().filter(it => not puzzle.answer.are_together(it.first, it.second))
   gaps.map(gap => Mark.seam(gap, :wall))
+}
+
+const plans = [
+  "AABB CCBD CEED", "ABBA AAAA CCDD", "AABC ADBC DDEE", "AAB AAB CDD CCD", "AAAB CCBB DDDE",
+]
+
+fn random_view(plan: Str, edit rng: random.Rng) -> Text {
+  is_lit = List.filled_by(5, _ => rng.chance(0.5))
+  var view = ""
+  for letter in plan.bytes {
+    if letter == ' ' {
+      view.add(" ")
+    } else {
+      choices = if is_lit[letter - 'A'] { "#L" } else { ".d" }
+      view.push(choices[rng.below(2)])
+    }
+  }
+
+  view
+}
+
+// Many of these towers have several answers, which is when a guess would show.
+pub fn random_tower(edit rng: random.Rng) -> Puzzle {
+  plan = plans[rng.below(plans.size)]
+  (early, late) = (random_view(plan, edit rng), random_view(plan, edit rng))
+  tower(plan, [early, late])
+}
+
+// Marks that are all right: some apartments walled in, which leaves the others sharing rooms, and a
+// few stray walls, links and lights.
+pub fn random_progress(puzzle: Puzzle, edit rng: random.Rng) -> List<Mark> {
+  var marks = List<Mark>(), walled = List<List<Int>>()
+  for apartment in puzzle.answer.apartments {
+    if rng.chance(0.5) { walled.push(apartment) }
+  }
+
+  for gap in puzzle.clues.grid.gaps() {
+    if walled.any(it => it.has(gap.first) != it.has(gap.second)) or rng.chance(0.1) {
+      is_link = puzzle.answer.are_together(gap.first, gap.second)
+      marks.push(:seam(gap, if is_link { :link } else { :wall }))
+    }
+  }
+
+  for hour, lights in puzzle.answer.lights {
+    for window, light in lights {
+      if rng.chance(0.1) { marks.push(:light(hour, window, light)) }
+    }
+  }
+
+  marks
 }
