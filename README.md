@@ -26,7 +26,14 @@ There are four streets, from gentle to hard. A tower is built from its address, 
 3. Matching lights alone are never offered as proof that two windows belong together. Every tower has neighbors who keep the same hours.
 4. Every tower has one answer, which can be reached without guessing.
 
-A tower is solved when the walls enclose the apartments and every view is complete. A stub of wall that encloses nothing doesn't matter. A size is ticked off when a room *could* be that apartment, which doesn't say that it's right. Hints use the hidden answer only to check what the player has already drawn.
+A tower is solved when the walls enclose the apartments and every view is complete. A stub of wall that encloses nothing doesn't matter. A size is ticked off when a room *could* be that apartment, which doesn't say that it's right.
+
+Hints have rules of their own:
+
+- A wrong mark is pointed out first. Otherwise a hint depends only on the clues and the marks.
+- A hint takes windows for one apartment only if they're linked, or the list of sizes forces it. An unlinked room counts as one when there are as many rooms as sizes, or when no smaller sizes left on the list add up to its size. A hint that may rest on such a room starts with that reason.
+- Nobody is asked to link such a room, so someone who has drawn every wall is never asked to link. In any other room, a hint may offer links.
+- Any other unlinked room doesn't count as found, even if it's right and has ticked off a size. A hint that draws walls or links from the list names those rooms.
 
 Links and saved marks name only an address, so a change to the generator, or to what the solver can deduce, changes the towers under them. A test pins the first tower.
 
@@ -39,12 +46,15 @@ Links and saved marks name only an address, so a change to the generator, or to 
 - When a total fills in all the rest of a floor, every answer that fits the board's lights has those lights too.
 - No deduction from lights or totals makes a link. Only one from the list of sizes can, and one that compares shapes only links windows that are together in all of those shapes.
 - If any of a board's listed marks is wrong, the hint is about a wrong one. A right mark is never called a mistake.
+- Two towers give the same hint for the same clues and marks, if no listed mark is wrong in either. The code that puts a hint into words is never given the answer.
 - Recording a move never takes a tower off the solved list.
 
 ## What's only tested
 
 - That the other deductions are sound, including that the solver considers every possible shape and keeps the right sizes on the list. Its marks are compared with a brute-force search, on random small towers.
 - Rule 4. The generator keeps only towers that the solver finishes. For six towers on each street, the brute-force search confirms the single answer, and hints alone finish them from several half-drawn boards.
+- That a room which a hint takes for one apartment has to be one, and that the hint says why. On random small towers, such rooms are compared with every floor plan that fits the list and the marks, and hints with every answer.
+- That someone who has drawn every wall is offered only lights.
 - Which windows are neighbors or share a floor, which the proofs take as given.
 - Collecting a board's rooms into an answer, listing its marks, sharing lights along links, and the words of hints and stories.
 - All that's on the page: gestures, keys, saving, and the canvases, whose pixels the tests read back. The text for screen readers hasn't been tried with one.

@@ -89,7 +89,7 @@ fn finished(board: Board) -> List<List<Int>> {
   regions.all(board, :group).filter(group => exits(board, group).is_empty())
 }
 
-fn sizes_needed(board: Board) -> List<Int> {
+pub fn sizes_needed(board: Board) -> List<Int> {
   var needed = board.clues.sizes
   for group in finished(board) {
     if needed.find(group.size) is some(at) { _ = needed.remove(at) }

@@ -1,21 +1,21 @@
 // Picks the next thing to tell a player who's stuck.
 import ../rules/board { Board, Mark }
 import ../rules/puzzle { Answer, Light, Puzzle }
-import ../rules/regions
-import ../rules/review { listings }
 import ../rules/sharing { common_light, with_shared_lights }
+import ./rooms { Grounds, Rooms, judge_rooms }
 import ./shapes { catalog }
 import ./solver { most_shapes, next_steps }
-import ./step { Step }
+import ./step { Reason, Step }
 
 pub type Hint =
   | mistake(Mark)
-  // The player has walled in this apartment, and some of it shows its light at this hour.
-  | unfilled(hour: Int, room: List<Int>, light: Light)
-  // `false_room` has ticked a size off the player's list, but is really several apartments.
-  | step(step: Step, false_room: List<Int>?)
+  // The list makes this room one apartment, and some of it shows its light at this hour.
+  | unfilled(hour: Int, room: List<Int>, light: Light, grounds: Grounds)
+  // There are grounds if the step takes an unlinked room for one apartment. It doesn't count the
+  // doubtful rooms as found, though the player's list may.
+  | step(step: Step, grounds: Grounds?, doubtful: List<List<Int>>)
 
-// The answer is only used to check the player's own work. Anything new is reasoned from the board.
+// The answer is only used to find a wrong mark. Anything else is reasoned from the board.
 pub fn hint_for(puzzle: Puzzle, board: Board) -> Hint? {
   // Nothing is ever deduced from a wrong mark, and a right one is never called a mistake.
   claim (result is some(:mistake(_))) == board.marks().any(it => is_wrong(puzzle.answer, it))
@@ -25,12 +25,7 @@ pub fn hint_for(puzzle: Puzzle, board: Board) -> Hint? {
     return Hint.mistake(mark)
   }
 
-  shown = with_shared_lights(board)
-  rooms = regions.all(shown, :room)
-    .filter(room => room.all(it => puzzle.answer.are_together(it, room[0])))
-  if unfilled_room(shown, rooms) is some(hint) { return hint }
-  false_rooms = listings(shown).filter_map(it => it.room).filter(room => not rooms.has(room))
-  Hint.step(try easiest_step(with_rooms_linked(shown, rooms)), false_rooms.first())
+  deduce(with_shared_lights(board))
 }
 
 // While no mark is wrong, a hint gives away nothing about the hidden answer.
@@ -49,18 +44,38 @@ fn is_wrong(answer: Answer, mark: Mark) -> Bool {
   }
 }
 
-fn unfilled_room(board: Board, rooms: [List<Int>]) -> Hint? {
-  for room in rooms {
+fn deduce(board: Board) -> Hint? {
+  rooms = judge_rooms(board)
+  if unfilled_room(board, rooms) is some(hint) { return hint }
+  step = try easiest_step(with_rooms_linked(board, rooms.whole))
+  largest = rooms.whole.filter(it => may_rest_on(step.reason, it)).map(it => it.size).max()
+  Hint.step(step, largest.map(size => rooms.grounds(board, size)), rooms.doubtful)
+}
+
+fn unfilled_room(board: Board, rooms: Rooms) -> Hint? {
+  for room in rooms.whole {
     for hour, lights in board.lights {
       light = common_light(room, lights) else continue
-      if room.any(it => lights[it] != light) { return Hint.unfilled(hour, room, light) }
+      if room.any(it => lights[it] != light) {
+        return Hint.unfilled(hour, room, light, rooms.grounds(board, room.size))
+      }
     }
   }
 
   none
 }
 
-// Links are only notes, so nobody is asked to add them to an apartment that they've walled in.
+// Whether a reason could depend on this room's being one apartment.
+fn may_rest_on(reason: Reason, room: [Int]) -> Bool {
+  match reason {
+    :separated(_, _) | :counted(_, _, _) | :one_of_two(_, _) => false
+    :outnumbered(_, windows, _) => room.has(windows[0])
+    :one_way_out(group, _) => room.size == group.size
+    :few_shapes(_, _) | :only_place(_, _) => true
+  }
+}
+
+// Links are only notes, so nobody is asked to add them to a room that the list makes one apartment.
 fn with_rooms_linked(take board: Board, rooms: [List<Int>]) -> Board {
   for gap in board.clues.grid.gaps() {
     if rooms.any(room => gap.is_inside(room)) { board.mark(:seam(gap, :link)) }
@@ -78,7 +93,7 @@ pub fn Hint.marks(self) -> List<Mark> {
   match self {
     :mistake(:seam(gap, _)) => [:seam(gap, :blank)]
     :mistake(:light(hour, window, _)) => [:light(hour, window, :unknown)]
-    :unfilled(hour, room, light) => room.map(window => Mark.light(hour, window, light))
-    :step(step, _) => step.marks
+    :unfilled(hour, room, light, _) => room.map(window => Mark.light(hour, window, light))
+    :step(step, _, _) => step.marks
   }
 }

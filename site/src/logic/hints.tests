@@ -11,9 +11,12 @@ test "a wrong mark comes before any deduction" {
   }
 }
 
-test "someone who only draws walls is never told to link" {
-  var board = marked(small_tower(), true_walls(small_tower()))
-  while hint_for(small_tower(), board) is some(hint) {
+test "someone who has drawn every wall is never told to link" {
+  set_time_limit(120s)
+  puzzle =
+    each(small_tower(), generator.build(Address { street: each(Street.all), number: each(1..=3) }))
+  var board = marked(puzzle, true_walls(puzzle))
+  while hint_for(puzzle, board) is some(hint) {
     expect hint.marks().all(it => it is :light(_, _, _))
     board.mark_all(hint.marks())
   }

@@ -1,6 +1,7 @@
 // Puts hints and problems into words, and says what to point at on the tower.
 import ../logic/evidence { separating_hour }
 import ../logic/hints { Hint }
+import ../logic/rooms { Grounds }
 import ../logic/step { Reason }
 import ../rules/address { Hour }
 import ../rules/board { Board, Mark }
@@ -31,9 +32,9 @@ pub data Narrator { board: Board, hours: List<Hour> }
 pub fn Narrator.hint(self, hint: Hint) -> Advice {
   advice = match hint {
     :mistake(mark) => Advice { ..@mistake(mark), is_warning: true }
-    :step(step, false_room) => @deduction(step.reason, false_room)
-    :unfilled(hour, room, light) => Advice {
-      text: "You've walled in this apartment, and part of it is {light.name} at {@time(hour)}. So all of it is.",
+    :step(step, grounds, doubtful) => @deduction(step.reason, grounds, doubtful)
+    :unfilled(hour, room, light, grounds) => Advice {
+      text: "{@why_whole(grounds)} Part of this room is {light.name} at {@time(hour)}, so all of it is.",
       hour,
       windows: room,
     }
@@ -63,15 +64,31 @@ fn Narrator.mistake(self, mark: Mark) -> Advice {
   }
 }
 
-// An argument from the list would seem wrong to someone who has ticked a size off it too soon.
-fn Narrator.deduction(self, reason: Reason, false_room: List<Int>?) -> Advice {
+fn Narrator.deduction(self, reason: Reason, grounds: Grounds?, doubtful: [List<Int>]) -> Advice {
   var advice = @reason(reason)
+  if grounds is some(why) { advice.text = "{@why_whole(why)} {advice.text}" }
+
+  // An argument from the list would seem wrong to someone who has ticked a size off it too soon.
   is_about_sizes = reason is :one_way_out(_, _) | :few_shapes(_, _) | :only_place(_, _)
-  if is_about_sizes and false_room is some(room) {
-    advice.text.add(" (Don't count the {room.size} at {@names([room[0]])} as found.)")
+  if is_about_sizes and not doubtful.is_empty() {
+    rooms = if doubtful is [room] { "{room.size}" } else { "rooms" }
+    places = @names(doubtful.map(it => it[0]))
+    advice.text.add(" (This doesn't count the {rooms} at {places} as found yet.)")
   }
 
   advice
+}
+
+fn Narrator.why_whole(self, grounds: Grounds) -> Text {
+  count = @board.clues.sizes.size
+  match grounds {
+    :as_many_rooms_as_sizes =>
+      "There are {count} rooms and {count} sizes on the list, so each room is one apartment."
+    :indivisible(sizes) => {
+      totals = series(sizes.map(size => "{size}"), "or")
+      "No smaller sizes left on the list add up to {totals}, so a room of that size is one apartment."
+    }
+  }
 }
 
 fn Narrator.reason(self, reason: Reason) -> Advice {
@@ -202,9 +219,12 @@ fn Narrator.time(self, hour: Int) -> Str { @hours[hour].label }
 
 // Such as "3A, 3B and 2B".
 fn Narrator.names(self, windows: [Int]) -> Text {
-  var names = windows.sorted().map(it => @board.clues.grid.name_of(it))
-  last = names.pop() else return ""
-  if names.is_empty() { last } else { "{names.join(", ")} and {last}" }
+  series(windows.sorted().map(it => @board.clues.grid.name_of(it)), "and")
+}
+
+fn series(take items: List<Text>, conjunction: Str) -> Text {
+  last = items.pop() else return ""
+  if items.is_empty() { last } else { "{items.join(", ")} {conjunction} {last}" }
 }
 
 fn ends(gap: Gap) -> List<Int> { [gap.first, gap.second] }

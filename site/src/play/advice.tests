@@ -52,8 +52,24 @@ test "a hint that links windows argues from the list" {
 }
 
 test "a hint from the list warns of a room that has been ticked off too soon" {
-  expect hint_text("AABB CCCC", ["#### ...."], [wall(0, 4), wall(1, 5), wall(2, 6), wall(3, 7)])
-    .ends_with("(Don't count the 4 at 2A as found.)")
+  expect hint_text("AABB CCCC", ["#### ...."], wall_below(0))
+    .ends_with("(This doesn't count the rooms at 2A and 1A as found yet.)")
+}
+
+test "a hint says the same of a tick that only happens to be right" {
+  expect hint_text("AAAA BBCC DDEE", ["#### .... ...."], wall_below(0))
+    .ends_with("(This doesn't count the 4 at 3A as found yet.)")
+}
+
+test "a step that rests on an unlinked room says why that's one apartment" {
+  expect hint_text("AAB", ["LLd"], [wall(1, 2)])
+    == "There are 2 rooms and 2 sizes on the list, so each room is one apartment. At 6 pm, floor 1 has 2 lit windows. Only 1 more can be dark, and 1A and 1B switch together, so they're lit."
+
+  step = "There's no apartment of 2 left on the list, so the one with 2C and 2D is larger. It has only one way to grow."
+  marks: List<Mark> = [wall(1, 2), wall(0, 4), wall(1, 5), wall(2, 6), link(2, 3)]
+  expect hint_text("AABB CCCB", ["#### ####"], marks + [link(0, 1)]) == step
+  expect hint_text("AABB CCCB", ["#### ####"], marks)
+    == "No smaller sizes left on the list add up to 2, so a room of that size is one apartment. {step}"
 }
 
 test "a walled floor whose lights match isn't called one apartment" {
@@ -66,6 +82,12 @@ test "a room that the list can't split is one apartment, and the hint says why" 
   expect advice.filter(it => Gap.between(3, 7).is_inside(it.windows)).map(it => it.text) == [
     "No smaller sizes left on the list add up to 2, so a room of that size is one apartment. Part of this room is dark at 8 pm, so all of it is.",
   ]
+}
+
+test "the reason for a large room includes the small rooms that it rests on" {
+  walls = wall_below(0) + [wall(5, 6), wall(4, 8), wall(5, 9)]
+  expect hint_text("AAAA BBCC DDDD", ["###L .... ...."], walls)
+    == "No smaller sizes left on the list add up to 2 or 4, so a room of that size is one apartment. Part of this room is lit at 6 pm, so all of it is."
 }
 
 test "once every wall is drawn, hints mark only lights, and argue from a total or the list" {

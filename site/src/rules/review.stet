@@ -65,7 +65,7 @@ pub fn first_problem(board: Board) -> Problem? {
   group_problem(board) else total_problem(board) else room_problem(board)
 }
 
-fn shape_problem(board: Board, windows: [Int]) -> Problem? {
+pub fn shape_problem(board: Board, windows: [Int]) -> Problem? {
   if mixed_hour(board, windows) is some(hour) { return Problem.mixed(hour, windows) }
   if is_too_tall(board.clues.grid, windows) { Problem.too_tall(windows) } else { none }
 }
