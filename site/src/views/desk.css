@@ -119,6 +119,11 @@ li.walled {
     font-size: 1rem;
   }
 
+  .message p.is-long {
+    font-size: 0.78rem;
+    line-height: 1.08;
+  }
+
   .legend {
     margin-top: 4px;
     column-gap: 12px;

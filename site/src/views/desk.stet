@@ -4,6 +4,9 @@ import ../play/coach
 import ../play/game
 import ../rules/review { Listing, unknown_count }
 
+// About how many letters of advice fit on a phone before the type has to be smaller.
+const longest_in_full_type = 160
+
 pub view Desk() {
   <div class="desk">
     <Sizes/>
@@ -39,7 +42,11 @@ view SizeTag(listing: Listing) {
 view Message() {
   <section class="message" class.is-warning={coach.current?.is_warning == true} tabindex="-1">
     <div role="status">
-      if coach.current is some(advice) { <p>{advice.text}</p> } else { <Instructions/> }
+      if coach.current is some(advice) {
+        <p class.is-long={advice.text.size > longest_in_full_type}>{advice.text}</p>
+      } else {
+        <Instructions/>
+      }
     </div>
     if coach.current is some(advice) and not advice.marks.is_empty() {
       <button on.click={coach.accept()}>

@@ -1,4 +1,4 @@
-import test_tabs
+import test_tabs { css }
 import ../driver { color, drag, let_it_paint, message, open, painted_seam, tap }
 
 with test_tabs
@@ -11,6 +11,35 @@ test "a hint shows the hour that separates two windows, and can mark the wall" {
   expect [0, 1, 2].map(hour => color(tab, hour, 2.4, 3.6).r > 220) == [false, true, false]
   tab.click("Mark it")
   expect painted_seam(tab, 0, 0.5, 1.0) == "wall" and not tab.is_visible("Mark it")
+}
+
+test "a hint calls a walled room one apartment only with a reason from the list" {
+  tab = open()
+  drag(tab, 0, [(0.0, 3.0), (4.0, 3.0)])
+  tab.click("Hint")
+  expect message(tab) == "At 8 pm, 3A is lit and 4A is dark, so a wall runs between them."
+  drag(tab, 0, [(3.0, 0.0), (3.0, 2.0), (4.0, 2.0)])
+  tab.click("Hint")
+  expect message(tab)
+    == "No smaller sizes left on the list add up to 2, so a room of that size is one apartment. Part of this room is dark at 8 pm, so all of it is."
+}
+
+test "a hint with both a reason and an aside fits its box" {
+  set_time_limit(120s)
+  tab = open("/?at=8-vesper")
+  tab.set_frame_rate(1)
+  tab.click("Hint")
+  while not (message(tab).starts_with("No smaller") and message(tab).ends_with("found yet.)")) {
+    tab.click("Mark it")
+    tab.click("Hint")
+  }
+
+  expect message(tab)
+    == "No smaller sizes left on the list add up to 2 or 3, so a room of that size is one apartment. The sizes left on the list allow 2 shapes for the apartment with 6D. They all agree on the dotted marks. (This doesn't count the 5 at 6A as found yet.)"
+  for width in [1280, 920, 360] {
+    tab.resize(width, 740)
+    expect tab.bounding_box(css(".message p")).height < tab.bounding_box(css(".message")).height
+  }
 }
 
 test "a hint lapses when the board changes" {
