@@ -35,7 +35,7 @@ Hints have rules of their own:
 - Nobody is asked to link such a room, so someone who has drawn every wall is never asked to link. In any other room, a hint may offer links.
 - Any other unlinked room doesn't count as found, even if it's right and has ticked off a size. A hint that draws walls or links from the list names those rooms.
 
-Links and saved marks name only an address, so a change to the generator, or to what the solver can deduce, changes the towers under them. A test pins the first tower.
+Links and saved marks name only an address, so a change to the generator, or to what the solver can deduce, changes the towers under them. The tests pin 36 towers on each street, and `slow/every_tower.stet` pins all 39,996. Run that after any change to rules/ or logic/, as its first lines say.
 
 ## What's proved
 

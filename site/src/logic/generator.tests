@@ -1,4 +1,3 @@
-import ../rules/samples { first_tower }
 import ./brute_force { all_answers }
 
 test "a tower has exactly one answer" {
@@ -8,9 +7,6 @@ test "a tower has exactly one answer" {
   expect answers[0].apartments == puzzle.answer.apartments.map(it => it.sorted())
   expect answers[0].lights == puzzle.answer.lights
 }
-
-// Links and saved marks only name an address, so its tower must never change.
-test "1 Lantern Lane is always the same tower" { expect build(Address {}) == first_tower() }
 
 test "a tower has neighbors who keep the same hours" {
   puzzle = build(Address { street: each(Street.all), number: each(7, 9999) })

@@ -1,6 +1,7 @@
 import test_tabs { css }
 import ../driver {
-  draw_every_wall, fill_every_view, is_revealed, message, open, painted_seam, progress, tap,
+  canvas, draw_every_wall, fill_every_view, painted_lights, is_revealed, message, open,
+  painted_seam, progress, tap,
 }
 
 with test_tabs
@@ -56,4 +57,30 @@ test "an undo is saved too" {
   tab.click("Undo")
   tab.reload()
   expect painted_seam(tab, 0, 3.0, 0.5) == "wall" and painted_seam(tab, 0, 3.0, 1.5) == "blank"
+}
+
+// logic/pins.tests runs as native code, while this builds the towers in the page's own JavaScript.
+test "a link that was shared long ago opens the same tower" {
+  set_time_limit(120s)
+  (link, totals) = each(
+    ("/?at=1-lantern", "4, 2, 0, 4"),
+    ("/?at=1-vesper", "0, 3, 1, 1, 4, 4"),
+    ("/?at=1-gloaming", "4, 1, 1, 3, 3, 3, 5"),
+    ("/?at=1-nocturne", "5, 5, 3, 3, 2, 6, 4, 4"),
+  )
+  expect open(link).name_of(canvas(0)) == "6 pm. Lit windows on each floor, from the top: {totals}"
+}
+
+test "progress that was saved long ago still loads" {
+  tab = open()
+  wall = `{"seam":[{"first":2,"second":3},"wall"]}`
+  link = `{"seam":[{"first":8,"second":12},"link"]}`
+  light = `{"light":[1,6,"lit"]}`
+  saved = `{"drafts":{"1-lantern":[` + "{wall},{link},{light}" + `]},"solved":["2-vesper"]}`
+  tab.store(:local, "whose-windows", saved)
+  tab.reload()
+  expect painted_seam(tab, 0, 3.0, 0.5) == "wall" and painted_seam(tab, 0, 0.5, 3.0) == "link"
+  expect painted_lights(tab, 1) == ".... #.#? ###? ###?"
+  tab.click("1 Lantern Lane")
+  expect tab.is_visible("2 Vesper Street, solved")
 }
