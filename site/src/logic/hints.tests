@@ -1,8 +1,12 @@
 import random
 import ../rules/address { Address, Street }
 import ../rules/review { is_solved }
-import ../rules/samples { link, marked, small_tower, tower, true_walls, wall }
+import ../rules/samples {
+  careless_marks, link, marked, random_progress, random_tower, small_tower, tower, true_walls, wall,
+}
+import ./brute_force { is_true_of }
 import ./generator
+import ./solver { can_solve }
 
 test "a wrong mark comes before any deduction" {
   for wrong in [wall(0, 1), link(6, 7), Mark.light(1, 3, :dark)] {
@@ -40,11 +44,45 @@ fn half_done(puzzle: Puzzle, seed: Int) -> Board {
 test "hints alone finish a tower, from wherever the player has got to" {
   set_time_limit(120s)
   puzzle = generator.build(Address { street: each(Street.all), number: each(1..=6) })
-  var board = half_done(puzzle, each(0..4))
+  follow_hints_to_the_end(puzzle, half_done(puzzle, each(0..4)))
+}
+
+test "hints alone finish a tower at any address, from lights that are marked right or wrong" (
+  address: Address,
+  seed: u32,
+) {
+  set_time_limit(120s)
+  var rng = random.new(seed)
+  puzzle = generator.build(address)
+  (share, slips) = ([0.1, 0.5, 1.0][rng.below(3)], [0.0, 0.1, 0.5, 1.0][rng.below(4)])
+  var marks = careless_marks(puzzle, share, slips, edit rng)
+  if rng.chance(0.3) { marks.retain(it => it is :light(_, _, _)) }
+  follow_hints_to_the_end(puzzle, marked(puzzle, marks))
+}
+
+test "no marks leave the hints stuck on a tower that the solver can finish" (seed: u32) {
+  var rng = random.new(seed)
+  puzzle = random_tower(edit rng)
+  shapes = catalog(puzzle.clues.grid, puzzle.clues.sizes.max() else 1)
+  if not can_solve(marked(puzzle, []), shapes, most_shapes) { return }
+  marks = random_progress(puzzle, edit rng) + careless_marks(puzzle, 0.1, 0.5, edit rng)
+  follow_hints_to_the_end(puzzle, marked(puzzle, marks))
+}
+
+// Each hint has to rub out a wrong mark while there is one, and otherwise add only right ones.
+fn follow_hints_to_the_end(puzzle: Puzzle, take board: Board) {
   while not is_solved(with_shared_lights(board)) {
     hint = hint_for(puzzle, board) else panic("the hints ran out")
-    before = board.marks()
+    (right, wrong) = right_and_wrong(puzzle, board)
     board.mark_all(hint.marks())
-    expect board.marks() != before
+    (now_right, now_wrong) = right_and_wrong(puzzle, board)
+    expect now_wrong == max(wrong - 1, 0)
+    expect if wrong > 0 { now_right == right } else { now_right > right }
   }
+}
+
+fn right_and_wrong(puzzle: Puzzle, board: Board) -> (Int, Int) {
+  marks = board.marks()
+  right = marks.count(it => is_true_of(puzzle.answer, it))
+  (right, marks.size - right)
 }

@@ -1,10 +1,12 @@
 import random
-import ../rules/samples { link, marked, random_tower, small_tower, tower, true_walls }
+import ../rules/samples {
+  link, marked, random_progress, random_tower, small_tower, tower, true_walls,
+}
 import ./brute_force { all_answers, is_true_of }
 import ./shapes { catalog }
 
 fn solved_as_far_as_possible(board: Board) -> Board {
-  exhaust(board, catalog(board.clues.grid, 6), most_shapes)
+  exhaust(board, catalog(board.clues.grid, board.clues.sizes.max() else 1), most_shapes)
 }
 
 test "the solver finds the small tower's walls" {
@@ -34,4 +36,17 @@ test "whatever the solver marks is true of every answer" (seed: u32) {
   for mark in solved_as_far_as_possible(board).marks() {
     expect answers.all(answer => is_true_of(answer, mark))
   }
+}
+
+test "from a board that's under way, the solver marks only what's true of every answer left" (
+  seed: u32,
+) {
+  var rng = random.new(seed)
+  puzzle = random_tower(edit rng)
+  marks = random_progress(puzzle, edit rng)
+  answers = all_answers(puzzle.clues).filter(answer => marks.all(it => is_true_of(answer, it)))
+  end = solved_as_far_as_possible(marked(puzzle, marks))
+  expect answers.size >= 1
+  expect answers.all(answer => end.marks().all(it => is_true_of(answer, it)))
+  if is_solved(end) { expect answers.size == 1 }
 }

@@ -76,15 +76,39 @@ const plans = [
   "AABB CCBD CEED", "ABBA AAAA CCDD", "AABC ADBC DDEE", "AAB AAB CDD CCD", "AAAB CCBB DDDE",
 ]
 
+// From one floor to six, but with few enough windows for the brute-force search.
+const outlines = [(1, 6), (2, 3), (2, 4), (2, 5), (2, 6), (3, 3), (3, 4), (4, 2), (4, 3), (6, 2)]
+
+// Starts with each window on its own, and knocks walls down. Unlike the generator's, these plans
+// have apartments of one window, and some that are larger than any on the streets.
+fn random_plan(edit rng: random.Rng) -> Text {
+  (floors, columns) = outlines[rng.below(outlines.size)]
+  grid = Grid { floors, columns }
+  largest = 2 + rng.below(6)
+  var letters = List.filled_by(grid.size(), window => 'A' + u8(window)), gaps = grid.gaps()
+  rng.shuffle(edit gaps)
+  for gap in gaps {
+    (kept, lost) = (letters[gap.first], letters[gap.second])
+    joined = letters.map(it => if it == lost { kept } else { it })
+    height = joined.chunks(columns).list().count(it => it.has(kept))
+    if height <= 2 and joined.count(it => it == kept) <= largest and rng.chance(0.8) {
+      letters = joined
+    }
+  }
+
+  letters.chunks(columns).map(it => it.utf8_lossy()).join(" ")
+}
+
 fn random_view(plan: Str, edit rng: random.Rng) -> Text {
-  is_lit = List.filled_by(5, _ => rng.chance(0.5))
+  is_lit = List.filled_by(26, _ => rng.chance(0.5))
+  mist = [0.1, 0.5, 0.5, 0.9][rng.below(4)]
   var view = ""
   for letter in plan.bytes {
     if letter == ' ' {
       view.add(" ")
     } else {
       choices = if is_lit[letter - 'A'] { "#L" } else { ".d" }
-      view.push(choices[rng.below(2)])
+      view.push(choices[if rng.chance(mist) { 1 } else { 0 }])
     }
   }
 
@@ -93,21 +117,24 @@ fn random_view(plan: Str, edit rng: random.Rng) -> Text {
 
 // Many of these towers have several answers, which is when a guess would show.
 pub fn random_tower(edit rng: random.Rng) -> Puzzle {
-  plan = plans[rng.below(plans.size)]
-  (early, late) = (random_view(plan, edit rng), random_view(plan, edit rng))
-  tower(plan, [early, late])
+  plan = if rng.chance(0.25) { plans[rng.below(plans.size)].text() } else { random_plan(edit rng) }
+  hours = 1 + rng.below(4)
+  views = List.filled_by(hours, _ => random_view(plan, edit rng))
+  tower(plan, views.map(it => it[..]))
 }
 
 // Marks that are all right: some apartments walled in, which leaves the others sharing rooms, and a
-// few stray walls, links and lights.
+// few or many stray walls, links and lights.
 pub fn random_progress(puzzle: Puzzle, edit rng: random.Rng) -> List<Mark> {
   var marks = List<Mark>(), walled = List<List<Int>>()
+  walled_share = [0.0, 0.5, 0.5, 0.8][rng.below(4)]
+  stray_share = [0.0, 0.1, 0.1, 0.4][rng.below(4)]
   for apartment in puzzle.answer.apartments {
-    if rng.chance(0.5) { walled.push(apartment) }
+    if rng.chance(walled_share) { walled.push(apartment) }
   }
 
   for gap in puzzle.clues.grid.gaps() {
-    if walled.any(it => it.has(gap.first) != it.has(gap.second)) or rng.chance(0.1) {
+    if walled.any(it => it.has(gap.first) != it.has(gap.second)) or rng.chance(stray_share) {
       is_link = puzzle.answer.are_together(gap.first, gap.second)
       marks.push(:seam(gap, if is_link { :link } else { :wall }))
     }
@@ -115,7 +142,29 @@ pub fn random_progress(puzzle: Puzzle, edit rng: random.Rng) -> List<Mark> {
 
   for hour, lights in puzzle.answer.lights {
     for window, light in lights {
-      if rng.chance(0.1) { marks.push(:light(hour, window, light)) }
+      if rng.chance(stray_share) { marks.push(:light(hour, window, light)) }
+    }
+  }
+
+  marks
+}
+
+// Walls, links and lights anywhere on the tower, each of which is wrong with the given chance.
+pub fn careless_marks(puzzle: Puzzle, share: F64, slips: F64, edit rng: random.Rng) -> List<Mark> {
+  var marks = List<Mark>()
+  for gap in puzzle.clues.grid.gaps() {
+    is_link = puzzle.answer.are_together(gap.first, gap.second) != rng.chance(slips)
+    if rng.chance(share) {
+      marks.push(:seam(gap, if is_link { :link } else { :wall }))
+    }
+  }
+
+  for hour, lights in puzzle.answer.lights {
+    for window, light in lights {
+      is_lit = (light == :lit) != rng.chance(slips)
+      if rng.chance(share) {
+        marks.push(:light(hour, window, if is_lit { :lit } else { :dark }))
+      }
     }
   }
 
