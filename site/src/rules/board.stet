@@ -27,6 +27,9 @@ pub type Board {
   }
 
 pub fn Board.new(take clues: Clues) -> Board {
+  claim identical(result.clues, old clues)
+  claim every mark: Mark { not result.shows(mark) }
+
   seams = List.filled(2 * clues.grid.size(), Seam.blank)
   lights = clues.views.map(view => view.seen)
   Board { clues, lights, seams }
@@ -48,9 +51,36 @@ pub fn Board.is_in_mist(self, hour: Int, window: Int) -> Bool {
   view.seen.get(window) == Light.unknown
 }
 
+// The wall, link or light is there, and somebody marked it. What's in plain view isn't a mark.
+pub spec fn Board.shows(self, mark: Mark) -> Bool {
+  match mark {
+    :seam(gap, seam) => @clues.grid.has_gap(gap) and seam != :blank and @seam(gap) == seam
+    :light(hour, window, light) =>
+      @is_in_mist(hour, window) and light != :unknown and @lights[hour][window] == light
+  }
+}
+
 // A mark that's off the tower, or on a window in plain view, changes nothing.
 pub fn Board.mark(edit self, mark: Mark) {
   claim identical(@clues, old @clues)
+
+  // The mark is made, and nothing else changes.
+  claim every gap: Gap {
+    @seam(gap) == match mark {
+      :seam(marked, seam) if marked == gap and @clues.grid.has_gap(gap) => seam
+      else => (old self).seam(gap)
+    }
+  }
+
+  claim every hour in 0..@lights.size {
+    every window in 0..@clues.grid.size() {
+      @lights[hour][window] == match mark {
+        :light(at, marked, light)
+          if at == hour and marked == window and @is_in_mist(hour, window) => light
+        else => (old @lights)[hour][window]
+      }
+    }
+  }
 
   match mark {
     :seam(gap, seam) => if @clues.grid.has_gap(gap) { @seams[slot_of(gap)] = seam }
@@ -64,16 +94,36 @@ pub fn Board.mark_all(edit self, marks: [Mark]) {
 
 // The marks that would turn a new board into this one.
 pub fn Board.marks(self) -> List<Mark> {
+  claim every mark: Mark { result.has(mark) == @shows(mark) }
+
   var marks = List<Mark>()
-  for gap in @clues.grid.gaps() {
+  gaps = @clues.grid.gaps()
+  for at, gap in gaps {
+    invariant every mark: Mark {
+      marks.has(mark) == (@shows(mark) and mark is :seam(it, _) and gaps[..at].has(it))
+    }
+
     if @seam(gap) != :blank { marks.push(:seam(gap, @seam(gap))) }
   }
 
   for hour, lights in @lights {
+    invariant every mark: Mark {
+      marks.has(mark) == (@shows(mark) and comes_before(mark, hour, 0))
+    }
+
     for window, light in lights {
+      invariant every mark: Mark {
+        marks.has(mark) == (@shows(mark) and comes_before(mark, hour, window))
+      }
+
       if light != :unknown and @is_in_mist(hour, window) { marks.push(:light(hour, window, light)) }
     }
   }
 
   marks
+}
+
+spec fn comes_before(mark: Mark, hour: Int, window: Int) -> Bool {
+  :light(its_hour, its_window, _) = mark else return true
+  its_hour < hour or (its_hour == hour and its_window < window)
 }

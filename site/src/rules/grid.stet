@@ -29,6 +29,11 @@ pub fn Grid.window_at(self, floor: Int, column: Int) -> Int? {
 pub fn Grid.windows_on(self, floor: Int) -> List<Int> {
   require 0 <= floor < @floors
   claim every window in result { @has(window) }
+  claim every window: Int {
+    result.has(window) == (@has(window) and @floor_of(window) == floor)
+  }
+
+  claim result.size == @columns and result.all_distinct(it => it)
 
   List.filled_by(@columns, column => floor * @columns + column)
 }
@@ -42,6 +47,14 @@ pub fn Grid.has_gap(self, gap: Gap) -> Bool {
 // Windows that only touch at a corner aren't neighbors.
 pub fn Grid.are_neighbors(self, a: Int, b: Int) -> Bool { @has_gap(Gap.between(a, b)) }
 
+pub proof fn neighbors_are_one_step_apart(grid: Grid, a: Int, b: Int) {
+  spec down = (grid.floor_of(a) - grid.floor_of(b)).abs()
+  spec across = (grid.column_of(a) - grid.column_of(b)).abs()
+  claim grid.are_neighbors(a, b) == (grid.has(a) and grid.has(b) and down + across == 1) by {
+    cases grid.columns
+  }
+}
+
 pub fn Grid.neighbors(self, window: Int) -> List<Int> {
   require @has(window)
   claim every other: Int { result.has(other) == @are_neighbors(window, other) }
@@ -51,8 +64,12 @@ pub fn Grid.neighbors(self, window: Int) -> List<Int> {
 }
 
 pub fn Grid.gaps(self) -> List<Gap> {
+  claim every gap: Gap { result.has(gap) == @has_gap(gap) }
+
   var gaps = List<Gap>()
   for first in 0..@size() {
+    invariant every gap: Gap { gaps.has(gap) == (@has_gap(gap) and gap.first < first) }
+
     for second in [first + 1, first + @columns] {
       if @has_gap(Gap { first, second }) { gaps.push(Gap { first, second }) }
     }

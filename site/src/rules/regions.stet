@@ -16,23 +16,51 @@ pub spec fn is_reached_in_order(board: Board, kind: Region, windows: [Int]) -> B
   }
 }
 
-spec fn has_all_ways_out(board: Board, kind: Region, windows: [Int], from: Int) -> Bool {
+pub spec fn has_all_ways_out(board: Board, kind: Region, windows: [Int], from: Int) -> Bool {
   every to: Int {
     if can_cross(board, kind, from, to) { windows.has(to) }
   }
 }
 
-// Every window that can be reached from `start`, and no other.
+// Every window that can be reached from the first, each once, and no other.
+pub spec fn is_region(board: Board, kind: Region, windows: [Int]) -> Bool {
+  windows.size > 0
+    and windows.all_distinct(it => it)
+    and (every window in windows { board.clues.grid.has(window) })
+    and is_reached_in_order(board, kind, windows)
+    and (every window in windows { has_all_ways_out(board, kind, windows, window) })
+}
+
+pub spec fn are_apart(one: [Int], other: [Int]) -> Bool {
+  every window in one { not other.has(window) }
+}
+
+pub spec fn are_all_apart(regions: [List<Int>]) -> Bool {
+  every i, one in regions {
+    every j, other in regions { i == j or are_apart(one, other) }
+  }
+}
+
+// A region can't be partly inside something that has no way out.
+pub proof fn is_all_in_or_all_out(board: Board, kind: Region, windows: [Int], closed: [Int]) {
+  require is_reached_in_order(board, kind, windows)
+  require every window in closed { has_all_ways_out(board, kind, closed, window) }
+  claim every window in windows { closed.has(window) == closed.has(windows[0]) }
+
+  if windows.size > 1 {
+    is_all_in_or_all_out(board, kind, windows[..windows.size - 1], closed)
+  }
+}
+
 pub fn around(board: Board, kind: Region, start: Int) -> List<Int> {
   require board.clues.grid.has(start)
   claim result.first() == start
-  claim every window in result { board.clues.grid.has(window) }
-  claim is_reached_in_order(board, kind, result)
-  claim every window in result { has_all_ways_out(board, kind, result, window) }
+  claim is_region(board, kind, result)
 
   var found: List<Int> = [start], explored = 0
   while explored < found.size {
     invariant 0 <= explored <= found.size and found.first() == start
+    invariant found.all_distinct(it => it)
     invariant every window in found { board.clues.grid.has(window) }
     invariant is_reached_in_order(board, kind, found)
     invariant every at in 0..explored { has_all_ways_out(board, kind, found, found[at]) }
@@ -48,11 +76,39 @@ pub fn around(board: Board, kind: Region, start: Int) -> List<Int> {
 
 // The regions come in the order of their first windows.
 pub fn all(board: Board, kind: Region) -> List<List<Int>> {
+  claim every region in result { is_region(board, kind, region) }
+
+  // Each window is in just one of them.
+  claim every window in 0..board.clues.grid.size() {
+    any region in result { region.has(window) }
+  }
+
+  claim are_all_apart(result)
+
   var regions = List<List<Int>>(), is_taken = List.filled(board.clues.grid.size(), false)
   for start in 0..board.clues.grid.size() {
+    invariant is_taken.size == board.clues.grid.size()
+    invariant every window in 0..start { is_taken[window] }
+    invariant every window, taken in is_taken { taken == regions.any(it => it.has(window)) }
+    invariant every region in regions { is_region(board, kind, region) }
+    invariant are_all_apart(regions)
+
     if is_taken[start] { continue }
     region = around(board, kind, start)
-    for window in region { is_taken[window] = true }
+    prove every other in regions { are_apart(region, other) and are_apart(other, region) } by {
+      is_all_in_or_all_out(board, kind, region, other)
+    }
+
+    spec was_taken = is_taken
+    for at, window in region {
+      invariant is_taken.size == was_taken.size
+      invariant every other, taken in is_taken {
+        taken == (was_taken[other] or region[..at].has(other))
+      }
+
+      is_taken[window] = true
+    }
+
     regions.push(region)
   }
 
