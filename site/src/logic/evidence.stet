@@ -1,20 +1,8 @@
 // What the lights prove. Each claim here is about every answer that a board still allows.
+import ../rules/answers { fills_in, has_its_lights }
 import ../rules/board { Board }
-import ../rules/puzzle { Answer, Light, are_opposite, count_showing, obeys_rules }
+import ../rules/puzzle { Answer, Light, are_opposite, count_showing }
 import ../rules/review { shortfall }
-
-// The answer obeys the rules, and has every light that the board shows.
-spec fn allows(board: Board, answer: Answer) -> Bool {
-  obeys_rules(board.clues, answer)
-    and (every hour, shown in board.lights { fills_in(shown, answer.lights[hour]) })
-}
-
-spec fn fills_in(shown: [Light], full: [Light]) -> Bool {
-  shown.size == full.size
-    and (every window, light in full {
-      light != :unknown and (shown[window] == :unknown or shown[window] == light)
-    })
-}
 
 // The first hour at which one window is lit and the other is dark. If there's none, nothing
 // follows, since two households can keep the same hours.
@@ -29,7 +17,7 @@ pub fn separating_hour(board: Board, a: Int, b: Int) -> Int? {
 
   // Two windows of one apartment are never told apart.
   claim every answer: Answer {
-    if allows(board, answer) and answer.are_together(a, b) { result is none }
+    if has_its_lights(board, answer) and answer.are_together(a, b) { result is none }
   }
 
   board.lights.find_where(lights => are_opposite(lights[a], lights[b]))
@@ -39,7 +27,7 @@ pub fn separating_hour(board: Board, a: Int, b: Int) -> Int? {
 pub fn counted_light(board: Board, hour: Int, floor: Int) -> Light? {
   require 0 <= hour < board.hours() and 0 <= floor < board.clues.grid.floors
   claim every answer: Answer {
-    if allows(board, answer) and result is some(light) {
+    if has_its_lights(board, answer) and result is some(light) {
       every window in board.clues.grid.windows_on(floor) {
         if board.lights[hour][window] == :unknown { answer.lights[hour][window] == light }
       }

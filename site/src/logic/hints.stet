@@ -1,4 +1,5 @@
 // Picks the next thing to tell a player who's stuck.
+import ../rules/answers { agrees, is_all_right }
 import ../rules/board { Board, Mark }
 import ../rules/puzzle { Answer, Light, Puzzle }
 import ../rules/sharing { common_light, with_shared_lights }
@@ -18,8 +19,8 @@ pub type Hint =
 // The answer is only used to find a wrong mark. Anything else is reasoned from the board.
 pub fn hint_for(puzzle: Puzzle, board: Board) -> Hint? {
   // Nothing is ever deduced from a wrong mark, and a right one is never called a mistake.
-  claim (result is some(:mistake(_))) == board.marks().any(it => is_wrong(puzzle.answer, it))
-  claim if result is some(:mistake(mark)) { is_wrong(puzzle.answer, mark) }
+  claim (result is some(:mistake(_))) != is_all_right(board, puzzle.answer)
+  claim if result is some(:mistake(mark)) { board.shows(mark) and not agrees(puzzle.answer, mark) }
 
   if board.marks().first_where(it => is_wrong(puzzle.answer, it)) is some(mark) {
     return Hint.mistake(mark)
@@ -30,12 +31,13 @@ pub fn hint_for(puzzle: Puzzle, board: Board) -> Hint? {
 
 // While no mark is wrong, a hint gives away nothing about the hidden answer.
 pub proof fn hints_keep_the_secret(one: Puzzle, other: Puzzle, board: Board) {
-  require not board.marks().any(it => is_wrong(one.answer, it))
-  require not board.marks().any(it => is_wrong(other.answer, it))
+  require is_all_right(board, one.answer) and is_all_right(board, other.answer)
   claim hint_for(one, board) == hint_for(other, board)
 }
 
 fn is_wrong(answer: Answer, mark: Mark) -> Bool {
+  claim result != agrees(answer, mark)
+
   match mark {
     :seam(gap, :wall) => answer.are_together(gap.first, gap.second)
     :seam(gap, :link) => not answer.are_together(gap.first, gap.second)
@@ -45,6 +47,8 @@ fn is_wrong(answer: Answer, mark: Mark) -> Bool {
 }
 
 fn deduce(board: Board) -> Hint? {
+  claim result is not some(:mistake(_))
+
   rooms = judge_rooms(board)
   if unfilled_room(board, rooms) is some(hint) { return hint }
   step = try easiest_step(with_rooms_linked(board, rooms.whole))

@@ -114,3 +114,14 @@ pub fn all(board: Board, kind: Region) -> List<List<Int>> {
 
   regions
 }
+
+// Two regions that share a window share them all.
+pub proof fn overlap_is_whole(board: Board, kind: Region, one: [Int], other: [Int]) {
+  require is_region(board, kind, one) and is_region(board, kind, other)
+  require not are_apart(one, other)
+  claim every window in one { other.has(window) }
+  claim every window in other { one.has(window) }
+
+  is_all_in_or_all_out(board, kind, one, other)
+  is_all_in_or_all_out(board, kind, other, one)
+}

@@ -1,7 +1,9 @@
 // An apartment switches all its lights together, so linked windows share what's known of them.
+import ./answers { allows, fills_in, group_switches_together }
 import ./board { Board }
-import ./puzzle { Light }
-import ./regions
+import ./grid { Gap }
+import ./puzzle { Answer, Light, switches_together }
+import ./regions { is_region }
 
 // The light that the known ones among these windows agree on, or none if they disagree.
 pub fn common_light(windows: [Int], lights: [Light]) -> Light? {
@@ -23,12 +25,121 @@ pub fn mixed_hour(board: Board, windows: [Int]) -> Int? {
 // Fills in each unknown window from its group. The result is worked out afresh from the player's
 // own marks, so that taking a link away also takes away the lights that it brought.
 pub fn with_shared_lights(take board: Board) -> Board {
-  for group in regions.all(board, :group) {
-    for hour in 0..board.hours() {
-      light = common_light(group, board.lights[hour]) else continue
-      for window in group { board.mark(:light(hour, window, light)) }
+  spec start = old board
+  claim has_same_seams(result, start)
+  claim every group in regions.all(start, :group) {
+    every hour, lights in start.lights { is_shared(group, lights, result.lights[hour]) }
+  }
+
+  // Sharing never rules an answer out, and never hides a wrong mark.
+  claim every answer: Answer { allows(result, answer) == allows(start, answer) }
+
+  groups = regions.all(board, :group)
+  for at, group in groups {
+    invariant has_same_seams(board, start)
+    invariant every i, other in groups {
+      every hour, lights in start.lights {
+        if i < at {
+          is_shared(other, lights, board.lights[hour])
+        } else {
+          is_unchanged(other, lights, board.lights[hour])
+        }
+      }
     }
+
+    share_within(edit board, group)
+  }
+
+  prove every answer: Answer { allows(board, answer) == allows(start, answer) } by {
+    sharing_is_sound(start, board, groups, answer)
   }
 
   board
+}
+
+fn share_within(edit board: Board, group: [Int]) {
+  spec start = old board
+  proved require every window in group { board.clues.grid.has(window) }
+  claim has_same_seams(board, start)
+  claim every hour, lights in start.lights { is_shared(group, lights, board.lights[hour]) }
+  claim every hour, lights in start.lights {
+    every window, light in lights { group.has(window) or board.lights[hour][window] == light }
+  }
+
+  for hour in 0..board.hours() {
+    invariant has_same_seams(board, start)
+    invariant every done in 0..hour { is_shared(group, start.lights[done], board.lights[done]) }
+    invariant every when, lights in start.lights {
+      every window, light in lights {
+        (when < hour and group.has(window)) or board.lights[when][window] == light
+      }
+    }
+
+    light = common_light(group, board.lights[hour]) else continue
+    spec before = board
+    for at, window in group {
+      invariant has_same_seams(board, start)
+      invariant every when, lights in before.lights {
+        every other, was in lights {
+          board.lights[when][other]
+            == if when == hour and group[..at].has(other) { light } else { was }
+        }
+      }
+
+      board.mark(:light(hour, window, light))
+    }
+  }
+}
+
+pub spec fn has_same_seams(one: Board, other: Board) -> Bool {
+  identical(one.clues, other.clues) and (every gap: Gap { one.seam(gap) == other.seam(gap) })
+}
+
+// An unknown window is lit if some of its group is lit and none of it is dark, and likewise dark.
+// Every other window stays as it was.
+pub spec fn is_shared(group: [Int], before: [Light], after: [Light]) -> Bool {
+  has_lit = any window in group { before.get(window) == Light.lit }
+  has_dark = any window in group { before.get(window) == Light.dark }
+  every window in group {
+    after.get(window)
+      == if has_lit == has_dark {
+        before.get(window)
+      } else if has_lit {
+        some(Light.lit)
+      } else {
+        some(Light.dark)
+      }
+  }
+}
+
+spec fn is_unchanged(group: [Int], before: [Light], after: [Light]) -> Bool {
+  every window in group { after.get(window) == before.get(window) }
+}
+
+proof fn sharing_is_sound(before: Board, after: Board, groups: [List<Int>], answer: Answer) {
+  require has_same_seams(after, before)
+  require every group in groups { is_region(before, :group, group) }
+  require every window in 0..before.clues.grid.size() {
+    any group in groups { group.has(window) }
+  }
+
+  require every group in groups {
+    every hour, lights in before.lights { is_shared(group, lights, after.lights[hour]) }
+  }
+
+  claim allows(after, answer) == allows(before, answer)
+
+  prove every hour, lights in before.lights {
+    every window, light in lights { light == :unknown or after.lights[hour][window] == light }
+  }
+
+  if allows(before, answer) {
+    prove every group in groups {
+      every lights in answer.lights { switches_together(group, lights) }
+    } by {
+      group_switches_together(before, answer, group)
+    }
+
+    prove every hour, shown in after.lights { fills_in(shown, answer.lights[hour]) }
+  }
 }
