@@ -1,7 +1,8 @@
 // One deduction: the marks that follow from a board, and why they do.
-import ../rules/board { Mark }
+import ../rules/answers { agrees, allows }
+import ../rules/board { Board, Mark }
 import ../rules/grid { Gap }
-import ../rules/puzzle { Light }
+import ../rules/puzzle { Answer, Light, are_opposite }
 
 pub type Reason =
   // One window is lit at this hour, and its neighbor is dark.
@@ -24,6 +25,7 @@ pub type Step { pub readonly reason: Reason, pub readonly marks: List<Mark> }
 
 pub fn Step.new(take reason: Reason, take marks: List<Mark>) -> Step {
   proved require justifies_links(reason, marks)
+  claim identical(result.reason, old reason) and identical(result.marks, old marks)
 
   Step { reason, marks }
 }
@@ -41,4 +43,32 @@ pub spec fn justifies_links(reason: Reason, marks: [Mark]) -> Bool {
       }
     }
   }
+}
+
+// The reason and the marks are true, whichever of the board's answers is the real one.
+pub spec fn is_sound(step: Step, board: Board) -> Bool {
+  every answer: Answer {
+    if allows(board, answer) { is_true(step, board, answer) }
+  }
+}
+
+pub spec fn is_true(step: Step, board: Board, answer: Answer) -> Bool {
+  holds(step.reason, board, answer) and (every mark in step.marks { agrees(answer, mark) })
+}
+
+// What each reason tells the player.
+pub spec fn holds(reason: Reason, board: Board, answer: Answer) -> Bool {
+  match reason {
+    :separated(hour, gap) => is_split_at(hour, gap, board.lights)
+    :one_of_two(hour, gap) => is_split_at(hour, gap, answer.lights)
+    :counted(hour, windows, light) | :outnumbered(hour, windows, light) => every window in windows {
+      agrees(answer, :light(hour, window, light))
+    }
+    :one_way_out(_, _) | :few_shapes(_, _) | :only_place(_, _) => true
+  }
+}
+
+spec fn is_split_at(hour: Int, gap: Gap, evening: [List<Light>]) -> Bool {
+  lights = evening.get(hour) else return false
+  are_opposite(lights.get(gap.first) else :unknown, lights.get(gap.second) else :unknown)
 }

@@ -1,6 +1,7 @@
 // Judges a board by the clues alone. Nothing here looks at the hidden answer.
+import ./answers { fills_in, has_its_lights }
 import ./board { Board }
-import ./puzzle { Answer, count_showing, is_solution, is_too_tall, obeys_rules }
+import ./puzzle { Answer, Light, count_showing, is_solution, is_too_tall, obeys_rules }
 import ./regions
 import ./sharing { mixed_hour }
 
@@ -23,9 +24,38 @@ pub fn is_solved(board: Board) -> Bool {
 pub data Shortfall { lit: Int, dark: Int }
 
 pub fn shortfall(board: Board, hour: Int, floor: Int) -> Shortfall {
+  require 0 <= hour < board.hours() and 0 <= floor < board.clues.grid.floors
+  spec row = board.clues.grid.windows_on(floor)
+  claim every answer: Answer {
+    if has_its_lights(board, answer) {
+      result.lit == turning(:lit, row, board.lights[hour], answer.lights[hour]).size
+        and result.dark == turning(:dark, row, board.lights[hour], answer.lights[hour]).size
+    }
+  } by {
+    unknowns_make_up_the_total(row, board.lights[hour], answer.lights[hour])
+  }
+
   windows = board.clues.grid.windows_on(floor)
   lit = board.clues.views[hour].totals[floor] - count_showing(:lit, windows, board.lights[hour])
   Shortfall { lit, dark: count_showing(:unknown, windows, board.lights[hour]) - lit }
+}
+
+// The windows that are unknown on the board, and turn out to have this light.
+pub spec fn turning(light: Light, windows: [Int], shown: [Light], full: [Light]) -> [Int] {
+  windows.filter(it => shown.get(it) == Light.unknown and full.get(it) == light)
+}
+
+proof fn unknowns_make_up_the_total(windows: [Int], shown: [Light], full: [Light]) {
+  require fills_in(shown, full)
+
+  spec lit = turning(:lit, windows, shown, full).size
+  spec dark = turning(:dark, windows, shown, full).size
+  claim count_showing(:lit, windows, full) == count_showing(:lit, windows, shown) + lit
+  claim count_showing(:unknown, windows, shown) == lit + dark
+
+  if windows.size > 0 {
+    unknowns_make_up_the_total(windows[..windows.size - 1], shown, full)
+  }
 }
 
 pub type Tally = open | met | broken
