@@ -35,6 +35,17 @@ pub spec fn fills_in(shown: [Light], full: [Light]) -> Bool {
     })
 }
 
+// The same windows, in any order.
+pub spec fn is_same(one: [Int], other: [Int]) -> Bool {
+  one.size == other.size
+    and (every window in one { other.has(window) })
+    and (every window in other { one.has(window) })
+}
+
+pub spec fn is_among(windows: [Int], shapes: [List<Int>]) -> Bool {
+  any shape in shapes { is_same(shape, windows) }
+}
+
 pub spec fn home_of(answer: Answer, window: Int) -> [Int] {
   answer.apartments.first_where(it => it.has(window)) else []
 }

@@ -17,8 +17,18 @@ pub fn common_light(windows: [Int], lights: [Light]) -> Light? {
   }
 }
 
+pub spec fn is_mixed(windows: [Int], lights: [Light]) -> Bool {
+  (any window in windows { lights.get(window) == Light.lit })
+    and (any window in windows { lights.get(window) == Light.dark })
+}
+
 // The first hour at which one of these windows is lit and another is dark.
 pub fn mixed_hour(board: Board, windows: [Int]) -> Int? {
+  claim (result is none) == (every lights in board.lights { not is_mixed(windows, lights) })
+  claim if result is some(hour) {
+    0 <= hour < board.hours() and is_mixed(windows, board.lights[hour])
+  }
+
   board.lights.find_where(lights => common_light(windows, lights) is none)
 }
 
