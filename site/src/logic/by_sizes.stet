@@ -1,7 +1,12 @@
 // The deductions that come from the list of sizes. Only these can put two windows together.
+import ../rules/answers { allows, is_among }
 import ../rules/board { Board, Mark }
 import ../rules/grid { Gap }
-import ../rules/regions
+import ../rules/puzzle { Answer }
+import ../rules/regions { are_all_apart }
+import ./leftovers {
+  finished_is_an_apartment, is_finished, lists_the_rest, nothing_is_found_at_first, strike_off,
+}
 import ./shapes { gaps_touching }
 import ./step { Step }
 
@@ -80,19 +85,50 @@ fn agreed_marks(board: Board, shapes: [List<Int>]) -> List<Mark> {
 }
 
 fn exits(board: Board, group: [Int]) -> List<Gap> {
+  claim every gap: Gap { result.has(gap) == is_exit(board, group, gap) }
+
   gaps_touching(board.clues.grid, group)
     .filter(gap => board.seam(gap) == :blank and not gap.is_inside(group))
 }
 
+pub spec fn is_exit(board: Board, group: [Int], gap: Gap) -> Bool {
+  board.seam(gap) == :blank and group.has(gap.first) != group.has(gap.second)
+}
+
 // The apartments that are both linked up and walled in.
-fn finished(board: Board) -> List<List<Int>> {
+pub fn finished(board: Board) -> List<List<Int>> {
+  claim are_all_apart(result) and (every group in result { is_finished(board, group) })
+
   regions.all(board, :group).filter(group => exits(board, group).is_empty())
 }
 
 pub fn sizes_needed(board: Board) -> List<Int> {
+  claim every answer: Answer {
+    if allows(board, answer) { lists_the_rest(result, answer, finished(board)) }
+  }
+
   var needed = board.clues.sizes
-  for group in finished(board) {
+  groups = finished(board)
+  prove every answer: Answer {
+    if allows(board, answer) { lists_the_rest(needed, answer, []) }
+  } by {
+    nothing_is_found_at_first(board.clues, answer)
+  }
+
+  for done, group in groups {
+    invariant every answer: Answer {
+      if allows(board, answer) { lists_the_rest(needed, answer, groups[..done]) }
+    }
+
+    spec before = needed
     if needed.find(group.size) is some(at) { _ = needed.remove(at) }
+    prove every answer: Answer {
+      if allows(board, answer) { lists_the_rest(needed, answer, groups[..done + 1]) }
+    } by {
+      finished_is_an_apartment(board, answer, group)
+      strike_off(board.clues, answer, before, groups[..done], group)
+      prove groups[..done + 1] == groups[..done] + [group]
+    }
   }
 
   needed
