@@ -1,23 +1,40 @@
 // The deductions that come from the list of sizes. Only these can put two windows together.
-import ../rules/answers { allows, is_among }
-import ../rules/board { Board, Mark }
-import ../rules/grid { Gap }
-import ../rules/puzzle { Answer }
-import ../rules/regions { are_all_apart }
-import ./leftovers {
-  finished_is_an_apartment, is_finished, lists_the_rest, nothing_is_found_at_first, strike_off,
+import ../rules/answers {
+  agrees, allows, apartments_tile, group_is_inside, home_of, is_among, is_same,
 }
-import ./shapes { gaps_touching }
-import ./step { Step }
+import ../rules/board { Board, Mark }
+import ../rules/grid { Gap, Grid }
+import ../rules/puzzle { Answer, is_connected }
+import ../rules/regions { are_all_apart, are_apart, is_region }
+import ./leftovers {
+  finished_is_an_apartment, is_exit, is_finished, is_settled, left_to_find, lists_the_rest,
+  nothing_is_found_at_first, strike_off, unfound, unfound_is_listed,
+}
+import ./shapes { covers, gaps_touching }
+import ./step { Step, holds, is_sound, is_true }
+
+part proofs/by_sizes
 
 // Steps for groups that have to grow, and can only do so in one direction.
 pub fn forced_exits(board: Board) -> List<Step> {
+  claim every step in result { is_sound(step, board) }
+
   needed = sizes_needed(board)
   var steps = List<Step>()
   for group in regions.all(board, :group) {
+    invariant every step in steps { is_sound(step, board) }
+
     if needed.has(group.size) { continue }
     [exit] = exits(board, group) else continue
-    steps.push(Step(:one_way_out(group, exit), [:seam(exit, :link)]))
+    step = Step(:one_way_out(group, exit), [:seam(exit, :link)])
+    prove every answer: Answer {
+      if allows(board, answer) { is_true(step, board, answer) }
+    } by {
+      prove needed.count_of(group.size) == 0
+      grows_through_its_exit(board, answer, group, exit)
+    }
+
+    steps.push(step)
   }
 
   steps
@@ -91,20 +108,42 @@ fn exits(board: Board, group: [Int]) -> List<Gap> {
     .filter(gap => board.seam(gap) == :blank and not gap.is_inside(group))
 }
 
-pub spec fn is_exit(board: Board, group: [Int], gap: Gap) -> Bool {
-  board.seam(gap) == :blank and group.has(gap.first) != group.has(gap.second)
-}
-
 // The apartments that are both linked up and walled in.
 pub fn finished(board: Board) -> List<List<Int>> {
   claim are_all_apart(result) and (every group in result { is_finished(board, group) })
+  claim every group: List<Int> {
+    if is_finished(board, group) { is_among(group, result) }
+  }
 
-  regions.all(board, :group).filter(group => exits(board, group).is_empty())
+  groups = regions.all(board, :group)
+  closed = groups.filter(group => exits(board, group).is_empty())
+  prove every group: List<Int> {
+    if is_finished(board, group) { is_among(group, closed) }
+  } by {
+    spec twin = groups.first_where(it => it.has(group[0])) else []
+    regions.overlap_is_whole(board, :group, group, twin)
+    prove is_same(twin, group)
+    prove every gap: Gap { not is_exit(board, twin, gap) } by {
+      finished_has_no_exit(board, group, gap)
+    }
+
+    prove closed.has(twin)
+  }
+
+  closed
 }
 
 pub fn sizes_needed(board: Board) -> List<Int> {
   claim every answer: Answer {
     if allows(board, answer) { lists_the_rest(result, answer, finished(board)) }
+  }
+
+  claim every answer: Answer {
+    if allows(board, answer) {
+      every size: Int { result.count_of(size) == left_to_find(board, answer, size) }
+    }
+  } by {
+    found_means_settled(board, answer, finished(board))
   }
 
   var needed = board.clues.sizes

@@ -3,6 +3,7 @@ import ../rules/answers {
   allows, apartment_is_inside, apartments_tile, group_is_inside, home_of, is_among, is_same,
 }
 import ../rules/board { Board }
+import ../rules/grid { Gap }
 import ../rules/puzzle { Answer, Clues, obeys_rules, sizes_of }
 import ../rules/regions { are_apart, has_all_ways_out, is_region }
 
@@ -19,6 +20,19 @@ pub spec fn unfound(answer: Answer, found: [List<Int>], size: Int) -> [List<Int>
 pub spec fn is_finished(board: Board, group: [Int]) -> Bool {
   is_region(board, :group, group)
     and (every window in group { has_all_ways_out(board, :room, group, window) })
+}
+
+pub spec fn is_exit(board: Board, group: [Int], gap: Gap) -> Bool {
+  board.seam(gap) == :blank and group.has(gap.first) != group.has(gap.second)
+}
+
+pub spec fn is_settled(board: Board, apartment: [Int]) -> Bool {
+  any group: List<Int> { is_finished(board, group) and is_same(group, apartment) }
+}
+
+// How many apartments of this size the answer has that aren't finished on the board.
+pub spec fn left_to_find(board: Board, answer: Answer, size: Int) -> Int {
+  answer.apartments.count(it => it.size == size and not is_settled(board, it))
 }
 
 pub proof fn finished_is_an_apartment(board: Board, answer: Answer, group: [Int]) {

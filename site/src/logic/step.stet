@@ -1,8 +1,10 @@
 // One deduction: the marks that follow from a board, and why they do.
-import ../rules/answers { agrees, allows }
+import ../rules/answers { agrees, allows, home_of, is_among }
 import ../rules/board { Board, Mark }
 import ../rules/grid { Gap }
 import ../rules/puzzle { Answer, Light, are_opposite }
+import ../rules/regions { is_region }
+import ./leftovers { is_exit, left_to_find }
 
 pub type Reason =
   // One window is lit at this hour, and its neighbor is dark.
@@ -64,7 +66,13 @@ pub spec fn holds(reason: Reason, board: Board, answer: Answer) -> Bool {
     :counted(hour, windows, light) | :outnumbered(hour, windows, light) => every window in windows {
       agrees(answer, :light(hour, window, light))
     }
-    :one_way_out(_, _) | :few_shapes(_, _) | :only_place(_, _) => true
+    :one_way_out(group, exit) => is_region(board, :group, group)
+      and left_to_find(board, answer, group.size) == 0
+      and home_of(answer, group[0]).size > group.size
+      and (every gap: Gap { is_exit(board, group, gap) == (gap == exit) })
+    :few_shapes(window, shapes) => is_among(home_of(answer, window), shapes)
+    :only_place(shape, needed) =>
+      is_among(shape, answer.apartments) and left_to_find(board, answer, shape.size) == needed
   }
 }
 

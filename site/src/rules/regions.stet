@@ -121,7 +121,10 @@ pub proof fn overlap_is_whole(board: Board, kind: Region, one: [Int], other: [In
   require not are_apart(one, other)
   claim every window in one { other.has(window) }
   claim every window in other { one.has(window) }
+  claim one.size == other.size
 
   is_all_in_or_all_out(board, kind, one, other)
   is_all_in_or_all_out(board, kind, other, one)
+  pigeonhole(one, it => it, other)
+  pigeonhole(other, it => it, one)
 }
