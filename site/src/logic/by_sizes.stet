@@ -11,7 +11,7 @@ import ./leftovers {
   nothing_is_found_at_first, strike_off, unfound, unfound_is_listed,
 }
 import ./shapes { covers, gaps_touching }
-import ./step { Step, holds, is_sound, is_true }
+import ./step { Step, holds, is_sound, is_sound_given, is_true }
 
 part proofs/by_sizes
 
@@ -43,19 +43,51 @@ pub fn forced_exits(board: Board) -> List<Step> {
 // Steps that take comparing up to `most` shapes, with the easiest first. `fitting` has every shape
 // that fits the board.
 pub fn from_shapes(board: Board, fitting: [List<Int>], most: Int) -> List<Step> {
+  claim every step in result { is_sound_given(step, board, fitting) }
+
   needed = sizes_needed(board)
-  housed = finished(board).flat_map(it => it)
-  possible = fitting.filter(shape => needed.has(shape.size) and not housed.has(shape[0]))
+  found = finished(board)
+  housed = found.flat_map(it => it)
+  possible = fitting.filter(shape => needed.has(shape.size) and not shape.any(it => housed.has(it)))
+  prove every answer: Answer {
+    if allows(board, answer) and covers(fitting, answer) { has_the_rest(possible, answer, found) }
+  } by {
+    unfound_is_possible(board, answer, found, needed, fitting, possible)
+  }
+
   holding = List.filled_by(board.clues.grid.size(), window => possible.count(it => it.has(window)))
   for count in 1..=most {
     var steps = List<Step>()
     for window, held_by in holding {
+      invariant every step in steps { is_sound_given(step, board, fitting) }
+
       if held_by == count {
-        steps.push(few_shapes(board, window, possible.filter(it => it.has(window))))
+        shapes = possible.filter(it => it.has(window))
+        prove shapes.size > 0 and possible.has(shapes[0]) and shapes[0].has(window)
+        prove not housed.has(window)
+        prove every group in found { not group.has(window) }
+        prove every answer: Answer {
+          if allows(board, answer) and covers(fitting, answer) {
+            is_among(home_of(answer, window), shapes)
+          }
+        } by {
+          home_is_possible(board, answer, found, possible, window)
+        }
+
+        steps.push(few_shapes(board, window, shapes))
       }
     }
 
-    steps.append(only_places(board, possible, needed, count))
+    placed = only_places(board, possible, needed, count)
+    prove every step in placed {
+      every answer: Answer {
+        if allows(board, answer) and covers(fitting, answer) { is_true(step, board, answer) }
+      }
+    } by {
+      each_place_is_taken(board, answer, found, possible, needed, count, step)
+    }
+
+    steps.append(placed)
     steps.retain(step => not step.marks.is_empty())
     if not steps.is_empty() { return steps }
   }
@@ -64,17 +96,32 @@ pub fn from_shapes(board: Board, fitting: [List<Int>], most: Int) -> List<Step> 
 }
 
 fn few_shapes(board: Board, window: Int, shapes: [List<Int>]) -> Step {
+  proved require board.clues.grid.has(window)
+  claim every answer: Answer {
+    if allows(board, answer) and is_among(home_of(answer, window), shapes) {
+      is_true(result, board, answer)
+    }
+  } by {
+    apartments_tile(board.clues, answer)
+  }
+
   Step(:few_shapes(window, shapes), agreed_marks(board, shapes))
 }
 
 // The sizes that are needed `count` more times, and have only that many places to go.
 fn only_places(board: Board, possible: [List<Int>], needed: [Int], count: Int) -> List<Step> {
+  claim every step in result { is_only_place(step, possible, needed, count) }
+
   var steps = List<Step>()
   for size in Set.of(needed) {
+    invariant every step in steps { is_only_place(step, possible, needed, count) }
+
     if needed.count(it => it == size) != count { continue }
     places = possible.filter(it => it.size == size)
     if places.size != count { continue }
     for shape in places {
+      invariant every step in steps { is_only_place(step, possible, needed, count) }
+
       steps.push(Step(:only_place(shape, count), agreed_marks(board, [shape])))
     }
   }
@@ -86,9 +133,7 @@ fn only_places(board: Board, possible: [List<Int>], needed: [Int], count: Int) -
 fn agreed_marks(board: Board, shapes: [List<Int>]) -> List<Mark> {
   require shapes.size > 0
   claim every mark in result {
-    if mark is :seam(gap, :link) {
-      every shape in shapes { gap.is_inside(shape) }
-    }
+    every shape in shapes { outlines(mark, shape) }
   }
 
   var marks = List<Mark>()
@@ -99,6 +144,15 @@ fn agreed_marks(board: Board, shapes: [List<Int>]) -> List<Mark> {
   }
 
   marks
+}
+
+// The mark is a link inside the shape, or a wall on its edge.
+spec fn outlines(mark: Mark, shape: [Int]) -> Bool {
+  match mark {
+    :seam(gap, :link) => gap.is_inside(shape)
+    :seam(gap, :wall) => shape.has(gap.first) != shape.has(gap.second)
+    else => false
+  }
 }
 
 fn exits(board: Board, group: [Int]) -> List<Gap> {

@@ -5,6 +5,7 @@ import ../rules/grid { Gap }
 import ../rules/puzzle { Answer, Light, are_opposite }
 import ../rules/regions { is_region }
 import ./leftovers { is_exit, left_to_find }
+import ./shapes { covers }
 
 pub type Reason =
   // One window is lit at this hour, and its neighbor is dark.
@@ -51,6 +52,13 @@ pub spec fn justifies_links(reason: Reason, marks: [Mark]) -> Bool {
 pub spec fn is_sound(step: Step, board: Board) -> Bool {
   every answer: Answer {
     if allows(board, answer) { is_true(step, board, answer) }
+  }
+}
+
+// The same, as long as no real apartment is missing from these shapes.
+pub spec fn is_sound_given(step: Step, board: Board, shapes: [List<Int>]) -> Bool {
+  every answer: Answer {
+    if allows(board, answer) and covers(shapes, answer) { is_true(step, board, answer) }
   }
 }
 

@@ -84,3 +84,135 @@ proof fn finished_has_no_exit(board: Board, group: [Int], gap: Gap) {
     prove regions.can_cross(board, :room, gap.second, gap.first)
   }
 }
+
+spec fn has_the_rest(possible: [List<Int>], answer: Answer, found: [List<Int>]) -> Bool {
+  every apartment in answer.apartments {
+    apartment.size == 0 or is_among(apartment, found) or is_among(apartment, possible)
+  }
+}
+
+spec fn is_clear_of(shape: [Int], found: [List<Int>]) -> Bool {
+  every group in found { are_apart(shape, group) }
+}
+
+proof fn unfound_is_possible(
+  board: Board,
+  answer: Answer,
+  found: [List<Int>],
+  needed: [Int],
+  fitting: [List<Int>],
+  possible: [List<Int>],
+) {
+  require allows(board, answer)
+    and covers(fitting, answer)
+    and lists_the_rest(needed, answer, found)
+  require every group in found { is_finished(board, group) }
+  require every shape in fitting {
+    if needed.has(shape.size) and is_clear_of(shape, found) { possible.has(shape) }
+  }
+
+  claim has_the_rest(possible, answer, found)
+
+  apartments_tile(board.clues, answer)
+  prove every group in found { is_among(group, answer.apartments) } by {
+    finished_is_an_apartment(board, answer, group)
+  }
+
+  prove every apartment in answer.apartments {
+    if apartment.size > 0 and not is_among(apartment, found) { is_among(apartment, possible) }
+  } by {
+    unfound_is_listed(needed, answer, found, apartment)
+    prove is_clear_of(apartment, found)
+    spec shape = fitting.first_where(it => is_same(it, apartment)) else []
+    prove is_same(shape, apartment) and fitting.has(shape)
+    prove is_clear_of(shape, found)
+    prove possible.has(shape)
+  }
+}
+
+proof fn home_is_possible(
+  board: Board,
+  answer: Answer,
+  found: [List<Int>],
+  possible: [List<Int>],
+  window: Int,
+) {
+  require allows(board, answer) and has_the_rest(possible, answer, found)
+  require board.clues.grid.has(window) and (every group in found { not group.has(window) })
+  claim is_among(home_of(answer, window), possible.filter(it => it.has(window)))
+
+  apartments_tile(board.clues, answer)
+  spec home = home_of(answer, window)
+  prove answer.apartments.has(home) and home.has(window)
+  prove is_among(home, possible)
+  spec shape = possible.first_where(it => is_same(it, home)) else []
+  prove possible.filter(it => it.has(window)).has(shape)
+}
+
+spec fn is_only_place(step: Step, possible: [List<Int>], needed: [Int], count: Int) -> Bool {
+  :only_place(shape, said) = step.reason else return false
+  said == count
+    and possible.has(shape)
+    and needed.count(it => it == shape.size) == count
+    and possible.filter(it => it.size == shape.size).size == count
+    and (every mark in step.marks { outlines(mark, shape) })
+}
+
+// Each apartment that's left takes a place of its own, so with no more places than that, none is
+// spare.
+proof fn each_place_is_taken(
+  board: Board,
+  answer: Answer,
+  found: [List<Int>],
+  possible: [List<Int>],
+  needed: [Int],
+  count: Int,
+  step: Step,
+) {
+  require allows(board, answer) and has_the_rest(possible, answer, found)
+  require lists_the_rest(needed, answer, found) and is_only_place(step, possible, needed, count)
+  require every size: Int { needed.count_of(size) == left_to_find(board, answer, size) }
+  claim is_true(step, board, answer)
+
+  if step.reason is :only_place(shape, _) {
+    apartments_tile(board.clues, answer)
+    spec rest = unfound(answer, found, shape.size)
+    spec places = possible.filter(it => it.size == shape.size)
+    prove places.has(shape)
+    prove needed.count_of(shape.size) == count
+    prove rest.size == count and count > 0
+    if shape.size == 0 {
+      prove is_same(rest[0], shape)
+    } else {
+      prove are_all_apart(rest)
+      prove every apartment in rest { is_among(apartment, places) } by {
+        prove is_among(apartment, possible)
+        prove places.has(possible.first_where(it => is_same(it, apartment)) else [])
+      }
+
+      none_is_spare(rest, places)
+    }
+
+    prove is_among(shape, rest)
+    prove is_among(shape, answer.apartments)
+    prove every mark in step.marks { agrees(answer, mark) }
+  }
+}
+
+proof fn none_is_spare(apartments: [List<Int>], places: [List<Int>]) {
+  require are_all_apart(apartments) and apartments.size == places.size
+  require every apartment in apartments { apartment.size > 0 and is_among(apartment, places) }
+  claim every place in places { is_among(place, apartments) }
+
+  prove every apartment in apartments {
+    0 <= position(apartment, places) < places.size
+      and places[position(apartment, places)].has(apartment[0])
+      and is_same(places[position(apartment, places)], apartment)
+  }
+
+  pigeonhole_in_range(apartments, it => position(it, places), 0, places.size)
+}
+
+spec fn position(apartment: [Int], places: [List<Int>]) -> Int {
+  places.find_where(it => is_same(it, apartment)) else -1
+}
