@@ -46,6 +46,14 @@ pub spec fn is_among(windows: [Int], shapes: [List<Int>]) -> Bool {
   any shape in shapes { is_same(shape, windows) }
 }
 
+// The same walls and lights, however the apartments are listed.
+pub spec fn is_same_answer(one: Answer, other: Answer) -> Bool {
+  one.lights == other.lights
+    and (every a: Int {
+      every b: Int { one.are_together(a, b) == other.are_together(a, b) }
+    })
+}
+
 pub spec fn home_of(answer: Answer, window: Int) -> [Int] {
   answer.apartments.first_where(it => it.has(window)) else []
 }

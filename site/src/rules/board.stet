@@ -1,7 +1,8 @@
 // The marks that a player, or the solver, has made on a tower.
 import json { Json }
+import ./answers { agrees, allows }
 import ./grid { Gap }
-import ./puzzle { Clues, Light }
+import ./puzzle { Answer, Clues, Light }
 
 // What's marked in a gap. A link is a note that two windows share an apartment.
 pub type Seam = blank | wall | link
@@ -82,6 +83,11 @@ pub fn Board.mark(edit self, mark: Mark) {
     }
   }
 
+  // A right mark never rules an answer out.
+  claim every answer: Answer {
+    if allows(old self, answer) and agrees(answer, mark) { allows(self, answer) }
+  }
+
   match mark {
     :seam(gap, seam) => if @clues.grid.has_gap(gap) { @seams[slot_of(gap)] = seam }
     :light(hour, window, light) => if @is_in_mist(hour, window) { @lights[hour][window] = light }
@@ -89,7 +95,23 @@ pub fn Board.mark(edit self, mark: Mark) {
 }
 
 pub fn Board.mark_all(edit self, marks: [Mark]) {
-  for mark in marks { @mark(mark) }
+  claim identical(@clues, old @clues)
+  claim every answer: Answer {
+    if allows(old self, answer) and (every mark in marks { agrees(answer, mark) }) {
+      allows(self, answer)
+    }
+  }
+
+  for mark in marks {
+    invariant identical(@clues, old @clues)
+    invariant every answer: Answer {
+      if allows(old self, answer) and (every it in marks { agrees(answer, it) }) {
+        allows(self, answer)
+      }
+    }
+
+    @mark(mark)
+  }
 }
 
 // The marks that would turn a new board into this one.

@@ -1,11 +1,20 @@
 // Judges a board by the clues alone. Nothing here looks at the hidden answer.
-import ./answers { fills_in, has_its_lights }
+import ./answers {
+  allows, apartment_is_inside, apartments_tile, fills_in, has_its_lights, is_same_answer,
+}
 import ./board { Board }
-import ./puzzle { Answer, Light, count_showing, is_solution, is_too_tall, obeys_rules }
-import ./regions
+import ./puzzle { Answer, Light, count_showing, is_solution, is_too_tall, obeys_rules, sizes_of }
+import ./regions { is_region }
 import ./sharing { mixed_hour }
 
+part proofs/review
+
 pub fn drawn_answer(board: Board) -> Answer {
+  claim result.lights == board.lights
+  claim every room in result.apartments { is_region(board, :room, room) }
+  claim regions.are_all_apart(result.apartments)
+  claim every window in 0..board.clues.grid.size() { result.are_together(window, window) }
+
   Answer { apartments: regions.all(board, :room), lights: board.lights }
 }
 
@@ -15,6 +24,13 @@ pub fn is_solved(board: Board) -> Bool {
   // Nobody wins while a window is left in the mist.
   claim if result {
     every lights in board.lights { not lights.has(:unknown) }
+  }
+
+  // A solved board leaves room for no answer but the one that it shows.
+  claim every answer: Answer {
+    if result and allows(board, answer) { is_same_answer(answer, drawn_answer(board)) }
+  } by {
+    no_room_hides_a_wall(board, drawn_answer(board), answer)
   }
 
   is_solution(board.clues, drawn_answer(board))
@@ -43,19 +59,6 @@ pub fn shortfall(board: Board, hour: Int, floor: Int) -> Shortfall {
 // The windows that are unknown on the board, and turn out to have this light.
 pub spec fn turning(light: Light, windows: [Int], shown: [Light], full: [Light]) -> [Int] {
   windows.filter(it => shown.get(it) == Light.unknown and full.get(it) == light)
-}
-
-proof fn unknowns_make_up_the_total(windows: [Int], shown: [Light], full: [Light]) {
-  require fills_in(shown, full)
-
-  spec lit = turning(:lit, windows, shown, full).size
-  spec dark = turning(:dark, windows, shown, full).size
-  claim count_showing(:lit, windows, full) == count_showing(:lit, windows, shown) + lit
-  claim count_showing(:unknown, windows, shown) == lit + dark
-
-  if windows.size > 0 {
-    unknowns_make_up_the_total(windows[..windows.size - 1], shown, full)
-  }
 }
 
 pub type Tally = open | met | broken
