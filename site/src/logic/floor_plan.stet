@@ -4,6 +4,12 @@ import ../rules/grid { Grid }
 
 // This is none if it paints itself into a corner, and then the caller simply tries again.
 pub fn random_apartments(grid: Grid, shapes: [List<Int>], edit rng: Rng) -> List<List<Int>>? {
+  claim if result is some(apartments) {
+    every apartment in apartments {
+      any shape in shapes { shape.size == apartment.size }
+    }
+  }
+
   var apartments = List<List<Int>>(), is_free = List.filled(grid.size(), true)
   while is_free.find(true) is some(first) {
     choices =

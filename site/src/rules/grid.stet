@@ -80,8 +80,12 @@ pub fn Grid.gaps(self) -> List<Gap> {
 
 // Reorders windows so that each is next to an earlier one, as far as that can be done.
 pub fn Grid.in_walking_order(self, windows: [Int]) -> List<Int> {
+  claim is_permutation(result, windows)
+
   var left = windows.list(), walked = List<Int>()
   while not left.is_empty() {
+    invariant is_permutation(walked + left, windows)
+
     next = left.find_where(a => walked.any(b => @are_neighbors(a, b))) else 0
     walked.push(left.remove(next))
   }

@@ -25,6 +25,9 @@ pub type Puzzle { pub readonly clues: Clues, pub readonly answer: Answer }
 
 pub fn Puzzle.of(take clues: Clues, take answer: Answer) -> Puzzle? {
   claim (result is not none) == obeys_rules(old clues, old answer)
+  claim if result is some(it) {
+    identical(it.clues, old clues) and identical(it.answer, old answer)
+  }
 
   if is_solution(clues, answer) { Puzzle { clues, answer } } else { none }
 }
