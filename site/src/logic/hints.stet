@@ -1,12 +1,13 @@
 // Picks the next thing to tell a player who's stuck.
-import ../rules/answers { agrees, is_all_right }
+import ../rules/answers { agrees, allows, is_allowed_by_right_marks, is_all_right, is_among }
 import ../rules/board { Board, Mark }
-import ../rules/puzzle { Answer, Light, Puzzle }
+import ../rules/grid { Gap }
+import ../rules/puzzle { Answer, Light, Puzzle, obeys_rules }
 import ../rules/sharing { common_light, with_shared_lights }
-import ./rooms { Grounds, Rooms, judge_rooms }
-import ./shapes { catalog }
+import ./rooms { Grounds, Rooms, are_apartments, judge_rooms }
+import ./shapes { catalog, catalog_covers, covers }
 import ./solver { most_shapes, next_steps }
-import ./step { Reason, Step }
+import ./step { Reason, Step, is_sound, is_true }
 
 pub type Hint =
   | mistake(Mark)
@@ -21,6 +22,18 @@ pub fn hint_for(puzzle: Puzzle, board: Board) -> Hint? {
   // Nothing is ever deduced from a wrong mark, and a right one is never called a mistake.
   claim (result is some(:mistake(_))) != is_all_right(board, puzzle.answer)
   claim if result is some(:mistake(mark)) { board.shows(mark) and not agrees(puzzle.answer, mark) }
+
+  // Any other hint is true of every answer that the marks leave open, so it's never a guess.
+  claim every answer: Answer {
+    if obeys_rules(board.clues, answer)
+        and is_all_right(board, answer)
+        and result is some(hint)
+        and hint is not :mistake(_) {
+      every mark in hint.marks() { agrees(answer, mark) }
+    }
+  } by {
+    is_allowed_by_right_marks(board, answer)
+  }
 
   if board.marks().first_where(it => is_wrong(puzzle.answer, it)) is some(mark) {
     return Hint.mistake(mark)
@@ -48,6 +61,9 @@ fn is_wrong(answer: Answer, mark: Mark) -> Bool {
 
 fn deduce(board: Board) -> Hint? {
   claim result is not some(:mistake(_))
+  claim every answer: Answer {
+    if allows(board, answer) and result is some(hint) { is_true_hint(hint, board, answer) }
+  }
 
   rooms = judge_rooms(board)
   if unfilled_room(board, rooms) is some(hint) { return hint }
@@ -56,7 +72,34 @@ fn deduce(board: Board) -> Hint? {
   Hint.step(step, largest.map(size => rooms.grounds(board, size)), rooms.doubtful)
 }
 
+// A step's reason is about the board once its whole rooms are linked.
+spec fn is_true_hint(hint: Hint, board: Board, answer: Answer) -> Bool {
+  match hint {
+    :mistake(_) => false
+    :unfilled(hour, room, light, _) => is_among(room, answer.apartments)
+      and (every window in room { agrees(answer, :light(hour, window, light)) })
+    :step(step, _, _) => any linked: Board {
+      adds_only_links(linked, board) and allows(linked, answer) and is_true(step, linked, answer)
+    }
+  }
+}
+
+spec fn adds_only_links(linked: Board, board: Board) -> Bool {
+  identical(linked.clues, board.clues)
+    and linked.lights == board.lights
+    and (every gap: Gap {
+      linked.seam(gap) == board.seam(gap) or linked.seam(gap) == :link
+    })
+}
+
 fn unfilled_room(board: Board, rooms: Rooms) -> Hint? {
+  claim result is none or result is some(:unfilled(_, _, _, _))
+  claim every answer: Answer {
+    if allows(board, answer) and are_apartments(rooms.whole, answer) and result is some(hint) {
+      is_true_hint(hint, board, answer)
+    }
+  }
+
   for room in rooms.whole {
     for hour, lights in board.lights {
       light = common_light(room, lights) else continue
@@ -81,7 +124,17 @@ fn may_rest_on(reason: Reason, room: [Int]) -> Bool {
 
 // Links are only notes, so nobody is asked to add them to a room that the list makes one apartment.
 fn with_rooms_linked(take board: Board, rooms: [List<Int>]) -> Board {
+  claim adds_only_links(result, old board)
+  claim every answer: Answer {
+    if allows(old board, answer) and are_apartments(rooms, answer) { allows(result, answer) }
+  }
+
   for gap in board.clues.grid.gaps() {
+    invariant adds_only_links(board, old board)
+    invariant every answer: Answer {
+      if allows(old board, answer) and are_apartments(rooms, answer) { allows(board, answer) }
+    }
+
     if rooms.any(room => gap.is_inside(room)) { board.mark(:seam(gap, :link)) }
   }
 
@@ -89,7 +142,16 @@ fn with_rooms_linked(take board: Board, rooms: [List<Int>]) -> Board {
 }
 
 fn easiest_step(board: Board) -> Step? {
-  var candidates = catalog(board.clues.grid, try board.clues.sizes.max())
+  claim if result is some(step) { is_sound(step, board) }
+
+  largest = try board.clues.sizes.max()
+  var candidates = catalog(board.clues.grid, largest)
+  prove every answer: Answer {
+    if allows(board, answer) { covers(candidates, answer) }
+  } by {
+    catalog_covers(candidates, largest, board.clues, answer)
+  }
+
   next_steps(board, edit candidates, most_shapes).first()
 }
 
