@@ -1,9 +1,14 @@
 // Judges a board by the clues alone. Nothing here looks at the hidden answer.
 import ./answers {
-  allows, apartment_is_inside, apartments_tile, fills_in, has_its_lights, is_same_answer,
+  allows, apartment_is_inside, apartments_tile, fills_in, has_its_lights, home_of, is_among,
+  is_same, is_same_answer,
 }
 import ./board { Board }
-import ./puzzle { Answer, Light, count_showing, is_solution, is_too_tall, obeys_rules, sizes_of }
+import ./grid { Gap }
+import ./puzzle {
+  Answer, Light, count_showing, is_connected, is_solution, is_within_two_floors, switches_together,
+  is_too_tall, obeys_rules, sizes_of,
+}
 import ./regions { is_region }
 import ./sharing { mixed_hour }
 
@@ -33,7 +38,24 @@ pub fn is_solved(board: Board) -> Bool {
     no_room_hides_a_wall(board, drawn_answer(board), answer)
   }
 
+  // Nobody who has drawn an answer in full is refused the win.
+  claim every answer: Answer {
+    if shows_all_of(board, answer) { result }
+  } by {
+    full_drawing_obeys_rules(board, drawn_answer(board), answer)
+  }
+
   is_solution(board.clues, drawn_answer(board))
+}
+
+// Every wall and light is there, no mark is wrong, and no apartment is without a window.
+pub spec fn shows_all_of(board: Board, answer: Answer) -> Bool {
+  allows(board, answer)
+    and board.lights == answer.lights
+    and (every gap: Gap {
+      board.seam(gap) == :wall or answer.are_together(gap.first, gap.second)
+    })
+    and (every apartment in answer.apartments { apartment.size > 0 })
 }
 
 // How many of a floor's unknown windows must be lit, and how many dark, to meet its total.

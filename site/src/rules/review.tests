@@ -1,5 +1,8 @@
+import random
 import ./board { Mark }
-import ./samples { link, marked, small_tower, tower, true_walls, wall }
+import ./samples {
+  link, marked, random_progress, random_tower, small_tower, tower, true_walls, wall,
+}
 
 const true_lights: List<Mark> = [
   :light(0, 1, :lit), :light(0, 5, :dark), :light(1, 3, :lit), :light(1, 4, :dark),
@@ -43,4 +46,17 @@ test "each broken rule is named" {
   expect first_problem(marked(all_lit, [wall(0, 1), wall(0, 2)])) is none
   expect first_problem(marked(all_lit, [wall(0, 1), wall(0, 2), wall(1, 3)]))
     == Problem.unlisted([0])
+}
+
+test "right marks are never said to break a rule, and an apartment that's walled in is ticked off" (
+  seed: u32,
+) {
+  var rng = random.new(seed)
+  puzzle = random_tower(edit rng)
+  marks = random_progress(puzzle, edit rng)
+  expect first_problem(marked(puzzle, marks)) is none
+
+  walled = marked(puzzle, marks + true_walls(puzzle))
+  expect first_problem(walled) is none
+  expect listings(walled).map(it => it.room?.size) == puzzle.clues.sizes.map(it => some(it))
 }

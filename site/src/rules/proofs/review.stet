@@ -84,3 +84,77 @@ proof fn unknowns_make_up_the_total(windows: [Int], shown: [Light], full: [Light
     unknowns_make_up_the_total(windows[..windows.size - 1], shown, full)
   }
 }
+
+proof fn full_drawing_obeys_rules(board: Board, drawn: Answer, answer: Answer) {
+  require shows_all_of(board, answer) and drawn.lights == board.lights
+  require every room in drawn.apartments { is_region(board, :room, room) }
+  require regions.are_all_apart(drawn.apartments)
+  require every window in 0..board.clues.grid.size() { drawn.are_together(window, window) }
+  claim obeys_rules(board.clues, drawn)
+
+  spec rooms = drawn.apartments
+  apartments_tile(board.clues, answer)
+  prove every room in rooms { is_among(room, answer.apartments) } by {
+    room_is_an_apartment(board, answer, room)
+  }
+
+  prove every apartment in answer.apartments { is_among(apartment, rooms) } by {
+    prove drawn.are_together(apartment[0], apartment[0])
+    prove is_same(home_of(drawn, apartment[0]), apartment)
+  }
+
+  same_plan_has_same_sizes(rooms, answer.apartments)
+  permutation_transitive(sizes_of(rooms), sizes_of(answer.apartments), board.clues.sizes)
+  prove every window in 0..board.clues.grid.size() { rooms.count(it => it.has(window)) == 1 } by {
+    is_in_one_room(rooms, window)
+  }
+
+  prove every room in rooms { is_connected(board.clues.grid, room) }
+  prove every room in rooms { is_within_two_floors(board.clues.grid, room) }
+  prove every lights in answer.lights {
+    every room in rooms { switches_together(room, lights) }
+  }
+}
+
+proof fn room_is_an_apartment(board: Board, answer: Answer, room: [Int]) {
+  require shows_all_of(board, answer) and is_region(board, :room, room)
+  claim is_among(room, answer.apartments)
+
+  spec home = home_of(answer, room[0])
+  apartments_tile(board.clues, answer)
+  apartment_is_inside(board, answer, home, room)
+  prove every window in home { regions.has_all_ways_out(board, :room, home, window) }
+  regions.is_all_in_or_all_out(board, :room, room, home)
+  pigeonhole(room, it => it, home)
+  pigeonhole(home, it => it, room)
+  prove is_same(home, room)
+}
+
+proof fn is_in_one_room(rooms: [List<Int>], window: Int) {
+  require regions.are_all_apart(rooms)
+  claim rooms.count(it => it.has(window)) == Int(rooms.any(it => it.has(window)))
+
+  if rooms.size > 0 { is_in_one_room(rooms[..rooms.size - 1], window) }
+}
+
+proof fn same_plan_has_same_sizes(rooms: [List<Int>], apartments: [List<Int>]) {
+  require regions.are_all_apart(rooms) and regions.are_all_apart(apartments)
+  require every room in rooms { room.size > 0 and is_among(room, apartments) }
+  require every apartment in apartments { is_among(apartment, rooms) }
+  claim is_permutation(rooms.map(it => Int(it.size)), apartments.map(it => Int(it.size)))
+
+  if rooms.last() is some(last) {
+    spec rest = rooms[..rooms.size - 1]
+    spec at = apartments.find_where(it => is_same(it, last)) else 0
+    prove is_same(apartments[at], last) and apartments[at].has(last[0])
+    prove every room in rest { not is_same(apartments[at], room) }
+    prove every i, apartment in apartments { i == at or not is_same(last, apartment) }
+    prove every room in rest { is_among(room, apartments.without(at)) }
+    prove every apartment in apartments.without(at) { is_among(apartment, rest) }
+    same_plan_has_same_sizes(rest, apartments.without(at))
+    prove apartments.without(at).map(it => Int(it.size))
+      == apartments.map(it => Int(it.size)).without(at)
+  } else {
+    prove if apartments.size > 0 { is_among(apartments[0], rooms) }
+  }
+}
