@@ -19,6 +19,17 @@ pub fn Progress.record(edit self, address: Address, marks: [Mark], is_solved: Bo
   // Nothing that a player does takes a solved tower away from them.
   claim every slug in old @solved { @solved.has(slug) }
 
+  // Only a win adds to them, and a move on one tower leaves the others' marks alone.
+  claim every slug in @solved {
+    (old @solved).has(slug) or (is_solved and slug == address.slug())
+  }
+
+  claim every slug: Text {
+    slug == address.slug() or @drafts.get(slug) == (old @drafts).get(slug)
+  }
+
+  claim if is_solved { @solved.has(address.slug()) } else { @drafts.get(address.slug()) == marks }
+
   if is_solved {
     _ = @drafts.swap_remove(address.slug())
     if not @solved.has(address.slug()) { @solved.push(address.slug()) }
@@ -28,6 +39,17 @@ pub fn Progress.record(edit self, address: Address, marks: [Mark], is_solved: Bo
 }
 
 pub fn Progress.board_for(self, address: Address, puzzle: Puzzle) -> Board {
+  claim identical(result.clues, puzzle.clues)
+
+  // A board whose marks were saved comes back with just those marks.
+  claim every saved: Board {
+    if identical(saved.clues, puzzle.clues)
+        and @drafts.get(address.slug()) is some(marks)
+        and (every mark: Mark { marks.has(mark) == saved.shows(mark) }) {
+      every mark: Mark { result.shows(mark) == saved.shows(mark) }
+    }
+  }
+
   var board = Board(puzzle.clues)
   if @drafts.get(address.slug()) is some(marks) {
     board.mark_all(marks)
@@ -39,6 +61,8 @@ pub fn Progress.board_for(self, address: Address, puzzle: Puzzle) -> Board {
 }
 
 fn mark_the_answer(edit board: Board, puzzle: Puzzle) {
+  claim identical(board.clues, old board.clues)
+
   for gap in puzzle.clues.grid.gaps() {
     if not puzzle.answer.are_together(gap.first, gap.second) { board.mark(:seam(gap, :wall)) }
   }

@@ -102,7 +102,20 @@ pub fn Board.mark_all(edit self, marks: [Mark]) {
     }
   }
 
-  for mark in marks {
+  // Marks that don't contradict each other are all made, and no others.
+  claim every source: Board {
+    if is_part_of(old self, marks, source) {
+      every mark: Mark { @shows(mark) == ((old self).shows(mark) or marks.has(mark)) }
+    }
+  }
+
+  for at, mark in marks {
+    invariant every source: Board {
+      if is_part_of(old self, marks, source) {
+        every it: Mark { @shows(it) == ((old self).shows(it) or marks[..at].has(it)) }
+      }
+    }
+
     invariant identical(@clues, old @clues)
     invariant every answer: Answer {
       if allows(old self, answer) and (every it in marks { agrees(answer, it) }) {
@@ -112,6 +125,13 @@ pub fn Board.mark_all(edit self, marks: [Mark]) {
 
     @mark(mark)
   }
+}
+
+pub spec fn is_part_of(board: Board, marks: [Mark], source: Board) -> Bool {
+  identical(board.clues, source.clues)
+    and (every mark: Mark {
+      if board.shows(mark) or marks.has(mark) { source.shows(mark) }
+    })
 }
 
 // The marks that would turn a new board into this one.
