@@ -28,6 +28,18 @@ test "someone who has drawn every wall is never told to link" {
   expect is_solved(board)
 }
 
+test "with every wall drawn, hints offer only lights on any tower, whatever else is marked" (
+  seed: u32,
+) {
+  var rng = random.new(seed)
+  puzzle = random_tower(edit rng)
+  var board = marked(puzzle, random_progress(puzzle, edit rng) + true_walls(puzzle))
+  while hint_for(puzzle, board) is some(hint) {
+    expect hint.marks().all(it => it is :light(_, _, _))
+    board.mark_all(hint.marks())
+  }
+}
+
 // Most of the marks are right, and a few are wrong.
 fn half_done(puzzle: Puzzle, seed: Int) -> Board {
   var rng = random.new(seed), board = marked(puzzle, [])
