@@ -13,8 +13,6 @@ pub fn separations(board: Board) -> List<Step> {
 
   var steps = List<Step>()
   for gap in board.clues.grid.gaps() {
-    invariant every step in steps { is_sound(step, board) }
-
     if board.seam(gap) != :blank { continue }
     hour = separating_hour(board, gap.first, gap.second) else continue
     steps.push(Step(:separated(hour, gap), [:seam(gap, :wall)]))
@@ -31,8 +29,6 @@ pub fn from_totals(board: Board) -> List<Step> {
     invariant every step in steps { is_sound(step, board) }
 
     for floor in 0..board.clues.grid.floors {
-      invariant every step in steps { is_sound(step, board) }
-
       unknown = board.clues.grid.windows_on(floor).filter(it => lights[it] == :unknown)
       if unknown.is_empty() { continue }
       found = counted(board, hour, floor, unknown)

@@ -8,10 +8,10 @@ import ../rules/puzzle { Answer, is_connected }
 import ../rules/regions { are_all_apart, are_apart, is_region }
 import ./leftovers {
   finished_is_an_apartment, is_exit, is_finished, is_settled, left_to_find, lists_the_rest,
-  nothing_is_found_at_first, strike_off, unfound, unfound_is_listed,
+  nothing_is_found_at_first, strike_off, unfound,
 }
 import ./shapes { covers, gaps_touching }
-import ./step { Step, holds, is_sound, is_sound_given, is_true }
+import ./step { Step, is_sound, is_sound_given, is_true }
 
 part proofs/by_sizes
 
@@ -22,15 +22,12 @@ pub fn forced_exits(board: Board) -> List<Step> {
   needed = sizes_needed(board)
   var steps = List<Step>()
   for group in regions.all(board, :group) {
-    invariant every step in steps { is_sound(step, board) }
-
     if needed.has(group.size) { continue }
     [exit] = exits(board, group) else continue
     step = Step(:one_way_out(group, exit), [:seam(exit, :link)])
     prove every answer: Answer {
       if allows(board, answer) { is_true(step, board, answer) }
     } by {
-      prove needed.count_of(group.size) == 0
       grows_through_its_exit(board, answer, group, exit)
     }
 
@@ -120,8 +117,6 @@ fn only_places(board: Board, possible: [List<Int>], needed: [Int], count: Int) -
     places = possible.filter(it => it.size == size)
     if places.size != count { continue }
     for shape in places {
-      invariant every step in steps { is_only_place(step, possible, needed, count) }
-
       steps.push(Step(:only_place(shape, count), agreed_marks(board, [shape])))
     }
   }
@@ -220,7 +215,6 @@ pub fn sizes_needed(board: Board) -> List<Int> {
     } by {
       finished_is_an_apartment(board, answer, group)
       strike_off(board.clues, answer, before, groups[..done], group)
-      prove groups[..done + 1] == groups[..done] + [group]
     }
   }
 

@@ -1,7 +1,7 @@
 // What the lights prove. Each claim here is about every answer that a board still allows.
-import ../rules/answers { fills_in, has_its_lights }
+import ../rules/answers { has_its_lights }
 import ../rules/board { Board }
-import ../rules/puzzle { Answer, Light, are_opposite, count_showing }
+import ../rules/puzzle { Answer, Light, are_opposite }
 import ../rules/review { shortfall }
 
 // The first hour at which one window is lit and the other is dark. If there's none, nothing
@@ -32,28 +32,10 @@ pub fn counted_light(board: Board, hour: Int, floor: Int) -> Light? {
         if board.lights[hour][window] == :unknown { answer.lights[hour][window] == light }
       }
     }
-  } by {
-    totals_force(board.clues.grid.windows_on(floor), board.lights[hour], answer.lights[hour])
   }
 
   missing = shortfall(board, hour, floor)
   if missing.lit == 0 and missing.dark > 0 { return Light.dark }
   if missing.dark == 0 and missing.lit > 0 { return Light.lit }
   none
-}
-
-proof fn totals_force(windows: [Int], shown: [Light], full: [Light]) {
-  require fills_in(shown, full)
-
-  spec fewest = count_showing(:lit, windows, shown)
-  spec most = fewest + count_showing(:unknown, windows, shown)
-  spec total = count_showing(:lit, windows, full)
-  claim fewest <= total <= most
-  claim every window in windows {
-    if shown.get(window) == Light.unknown {
-      (if total == fewest { full[window] == :dark }) and (if total == most { full[window] == :lit })
-    }
-  }
-
-  if windows.size > 0 { totals_force(windows[..windows.size - 1], shown, full) }
 }

@@ -2,7 +2,7 @@
 // finish without a guess.
 import random { Rng }
 import ../rules/address { Address, Street }
-import ../rules/answers { allows, is_allowed_by_right_marks, is_same_answer }
+import ../rules/answers { allows, is_same_answer }
 import ../rules/board { Board }
 import ../rules/grid { Gap, Grid }
 import ../rules/puzzle { Answer, Clues, Light, Puzzle, View, count_showing, obeys_rules, sizes_of }
@@ -47,7 +47,6 @@ pub fn build(address: Address) -> Puzzle {
     if not is_interesting(grid, answer) or not is_fair(clear, shapes, recipe) { continue }
 
     misty = roll_in_mist(clear, shapes, recipe, edit rng)
-    prove every size in misty.sizes { size <= recipe.largest }
     prove every other: Answer {
       if obeys_rules(misty, other) { covers(shapes, other) }
     } by {
@@ -118,8 +117,6 @@ fn is_fair(clues: Clues, shapes: [List<Int>], recipe: Recipe) -> Bool {
   board = Board(clues)
   prove every answer: Answer {
     if obeys_rules(clues, answer) { allows(board, answer) }
-  } by {
-    is_allowed_by_right_marks(board, answer)
   }
 
   can_solve(board, shapes, recipe.patience)
@@ -146,8 +143,6 @@ fn roll_in_mist(take clues: Clues, shapes: [List<Int>], recipe: Recipe, edit rng
 
   enough = clues.grid.size() * recipe.mist_percent / 100
   for (hour, windows) in random_wisps(clues.grid, clues.views.size, edit rng) {
-    invariant has_one_answer(clues, shapes) and is_same_tower(clues, old clues)
-
     if clues.views[hour].seen.count(it => it == :unknown) >= enough { continue }
     var mistier = clues
     for window in windows { mistier.views[hour].seen[window] = :unknown }

@@ -1,5 +1,5 @@
 // Picks the next thing to tell a player who's stuck.
-import ../rules/answers { agrees, allows, is_allowed_by_right_marks, is_all_right, is_among }
+import ../rules/answers { agrees, allows, is_all_right, is_allowed_by_right_marks, is_among }
 import ../rules/board { Board, Mark }
 import ../rules/grid { Gap }
 import ../rules/puzzle { Answer, Light, Puzzle, obeys_rules }
@@ -130,11 +130,6 @@ fn with_rooms_linked(take board: Board, rooms: [List<Int>]) -> Board {
   }
 
   for gap in board.clues.grid.gaps() {
-    invariant adds_only_links(board, old board)
-    invariant every answer: Answer {
-      if allows(old board, answer) and are_apartments(rooms, answer) { allows(board, answer) }
-    }
-
     if rooms.any(room => gap.is_inside(room)) { board.mark(:seam(gap, :link)) }
   }
 

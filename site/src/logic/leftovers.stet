@@ -54,34 +54,7 @@ pub proof fn nothing_is_found_at_first(clues: Clues, answer: Answer) {
 
   prove every size: Int { clues.sizes.count_of(size) == unfound(answer, [], size).size } by {
     permutation_count_of(sizes_of(answer.apartments), clues.sizes, size)
-    sizes_are_counted(answer.apartments, size)
-    filter_same(
-      answer.apartments,
-      it => it.size == size,
-      it => it.size == size and not is_among(it, []),
-    )
   }
-}
-
-proof fn sizes_are_counted(apartments: [List<Int>], size: Int) {
-  claim apartments.map(it => Int(it.size)).count_of(size)
-    == apartments.filter(it => it.size == size).size
-
-  if apartments.size > 0 { sizes_are_counted(apartments[..apartments.size - 1], size) }
-}
-
-pub proof fn unfound_is_listed(
-  sizes: [Int],
-  answer: Answer,
-  found: [List<Int>],
-  apartment: List<Int>,
-) {
-  require lists_the_rest(sizes, answer, found)
-  require answer.apartments.has(apartment) and not is_among(apartment, found)
-  claim sizes.has(apartment.size)
-
-  prove unfound(answer, found, apartment.size).has(apartment)
-  prove sizes.count_of(apartment.size) > 0
 }
 
 // Finding another apartment takes its size off the list.
@@ -104,12 +77,7 @@ pub proof fn strike_off(
   spec home = answer.apartments.find_where(it => is_same(it, windows)) else 0
   prove is_same(answer.apartments[home], windows)
   prove answer.apartments[home].has(windows[0])
-  prove not is_among(answer.apartments[home], found)
-  prove every at, it in answer.apartments {
-    is_among(it, found + [windows]) == (at == home or is_among(it, found))
-  }
 
-  unfound_is_listed(sizes, answer, found, answer.apartments[home])
   prove every size: Int {
     unfound(answer, found + [windows], size).size
       == unfound(answer, found, size).size - Int(size == windows.size)

@@ -1,12 +1,12 @@
 // Judges the rooms that a player has walled in but not linked up. If the walls are right, each
 // holds one or more whole apartments, and only the list of sizes can show that it's just one.
-import ../rules/answers { allows, apartment_is_inside, apartments_tile, home_of, is_among, is_same }
+import ../rules/answers { allows, apartment_is_inside, apartments_tile, is_among, is_same }
 import ../rules/board { Board }
 import ../rules/puzzle { Answer, sizes_of }
 import ../rules/regions { are_all_apart, are_apart, is_region }
 import ../rules/review { shape_problem }
 import ./by_sizes { finished, sizes_needed }
-import ./leftovers { is_finished, lists_the_rest, strike_off, unfound }
+import ./leftovers { is_finished, lists_the_rest, strike_off }
 
 part proofs/rooms
 
@@ -59,7 +59,6 @@ pub fn judge_rooms(board: Board) -> Rooms {
       } by {
         indivisible_room_is_whole(board, answer, room, left, found + rooms.whole)
         strike_off(board.clues, answer, left, found + rooms.whole, room)
-        prove found + (rooms.whole + [room]) == (found + rooms.whole) + [room]
       }
 
       _ = left.remove(at)

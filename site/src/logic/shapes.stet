@@ -3,8 +3,7 @@ import ../rules/answers { allows, apartments_tile, is_among, is_same }
 import ../rules/board { Board, Seam }
 import ../rules/grid { Gap, Grid }
 import ../rules/puzzle {
-  Answer, Clues, is_connected, is_too_tall, is_within_two_floors, obeys_rules, sizes_of,
-  switches_together,
+  Answer, Clues, is_connected, is_too_tall, is_within_two_floors, obeys_rules, switches_together,
 }
 import ../rules/sharing { is_mixed, mixed_hour }
 
@@ -23,8 +22,6 @@ pub fn catalog(grid: Grid, largest: Int) -> List<List<Int>> {
 
   for size in 1..largest {
     invariant has_every_shape(newest, grid, size) and (every shape in newest { shape.size == size })
-    invariant every smaller in 1..=size { has_every_shape(shapes, grid, smaller) }
-    invariant every shape in shapes { 1 <= shape.size <= size }
 
     newest = grown_by_one(grid, newest)
     shapes.extend(newest)

@@ -33,10 +33,6 @@ pub fn next_steps(
   exits = by_sizes.forced_exits(board)
   if not exits.is_empty() { return exits }
   candidates.retain(shape => fits(board, shape))
-  prove every answer: Answer {
-    if allows(board, answer) and covers(old candidates, answer) { covers(candidates, answer) }
-  }
-
   by_sizes.from_shapes(board, candidates, patience)
 }
 
@@ -50,7 +46,6 @@ pub fn exhaust(take board: Board, take candidates: List<List<Int>>, patience: Pa
   }
 
   loop {
-    invariant identical(board.clues, old board.clues)
     invariant every answer: Answer {
       if allows(old board, answer) and covers(old candidates, answer) {
         allows(board, answer) and covers(candidates, answer)
@@ -60,7 +55,6 @@ pub fn exhaust(take board: Board, take candidates: List<List<Int>>, patience: Pa
     steps = next_steps(board, edit candidates, patience)
     if steps.is_empty() { return board }
     for step in steps {
-      invariant identical(board.clues, old board.clues)
       invariant every answer: Answer {
         if allows(old board, answer) and covers(old candidates, answer) {
           allows(board, answer)

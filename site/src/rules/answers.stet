@@ -70,10 +70,6 @@ pub proof fn is_allowed_by_right_marks(board: Board, answer: Answer) {
   claim allows(board, answer) == is_all_right(board, answer)
 
   if is_all_right(board, answer) {
-    prove every gap: Gap {
-      if board.shows(:seam(gap, board.seam(gap))) { agrees(answer, :seam(gap, board.seam(gap))) }
-    }
-
     prove every hour, shown in board.lights {
       every window, light in shown {
         if board.shows(:light(hour, window, light)) { agrees(answer, :light(hour, window, light)) }
@@ -120,7 +116,6 @@ pub proof fn group_is_inside(board: Board, answer: Answer, group: [Int], apartme
   claim every window in group { apartment.has(window) == apartment.has(group[0]) }
 
   apartments_tile(board.clues, answer)
-  prove every window in apartment { has_all_ways_out(board, :group, apartment, window) }
   regions.is_all_in_or_all_out(board, :group, group, apartment)
 }
 
@@ -139,7 +134,6 @@ pub proof fn apartment_is_inside(board: Board, answer: Answer, apartment: [Int],
   claim every window in apartment { room.has(window) == room.has(apartment[0]) }
 
   prove is_connected(board.clues.grid, apartment)
-  prove is_reached_in_order(board, :room, apartment)
 
   regions.is_all_in_or_all_out(board, :room, apartment, room)
 }

@@ -116,13 +116,6 @@ pub fn Board.mark_all(edit self, marks: [Mark]) {
       }
     }
 
-    invariant identical(@clues, old @clues)
-    invariant every answer: Answer {
-      if allows(old self, answer) and (every it in marks { agrees(answer, it) }) {
-        allows(self, answer)
-      }
-    }
-
     @mark(mark)
   }
 }

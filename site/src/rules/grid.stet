@@ -50,9 +50,7 @@ pub fn Grid.are_neighbors(self, a: Int, b: Int) -> Bool { @has_gap(Gap.between(a
 pub proof fn neighbors_are_one_step_apart(grid: Grid, a: Int, b: Int) {
   spec down = (grid.floor_of(a) - grid.floor_of(b)).abs()
   spec across = (grid.column_of(a) - grid.column_of(b)).abs()
-  claim grid.are_neighbors(a, b) == (grid.has(a) and grid.has(b) and down + across == 1) by {
-    cases grid.columns
-  }
+  claim grid.are_neighbors(a, b) == (grid.has(a) and grid.has(b) and down + across == 1)
 }
 
 pub fn Grid.neighbors(self, window: Int) -> List<Int> {

@@ -59,10 +59,7 @@ pub fn around(board: Board, kind: Region, start: Int) -> List<Int> {
 
   var found: List<Int> = [start], explored = 0
   while explored < found.size {
-    invariant 0 <= explored <= found.size and found.first() == start
     invariant found.all_distinct(it => it)
-    invariant every window in found { board.clues.grid.has(window) }
-    invariant is_reached_in_order(board, kind, found)
     invariant every at in 0..explored { has_all_ways_out(board, kind, found, found[at]) }
 
     from = found[explored]
@@ -87,11 +84,7 @@ pub fn all(board: Board, kind: Region) -> List<List<Int>> {
 
   var regions = List<List<Int>>(), is_taken = List.filled(board.clues.grid.size(), false)
   for start in 0..board.clues.grid.size() {
-    invariant is_taken.size == board.clues.grid.size()
-    invariant every window in 0..start { is_taken[window] }
     invariant every window, taken in is_taken { taken == regions.any(it => it.has(window)) }
-    invariant every region in regions { is_region(board, kind, region) }
-    invariant are_all_apart(regions)
 
     if is_taken[start] { continue }
     region = around(board, kind, start)
@@ -101,7 +94,6 @@ pub fn all(board: Board, kind: Region) -> List<List<Int>> {
 
     spec was_taken = is_taken
     for at, window in region {
-      invariant is_taken.size == was_taken.size
       invariant every other, taken in is_taken {
         taken == (was_taken[other] or region[..at].has(other))
       }

@@ -6,8 +6,7 @@ import ./answers {
 import ./board { Board }
 import ./grid { Gap }
 import ./puzzle {
-  Answer, Light, count_showing, is_connected, is_solution, is_within_two_floors, switches_together,
-  is_too_tall, obeys_rules, sizes_of,
+  Answer, Light, count_showing, is_solution, is_too_tall, obeys_rules, switches_together,
 }
 import ./regions { is_region }
 import ./sharing { mixed_hour }

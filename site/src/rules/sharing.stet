@@ -5,6 +5,8 @@ import ./grid { Gap }
 import ./puzzle { Answer, Light, switches_together }
 import ./regions { is_region }
 
+part proofs/sharing
+
 // The light that the known ones among these windows agree on, or none if they disagree.
 pub fn common_light(windows: [Int], lights: [Light]) -> Light? {
   has_lit = windows.any(it => lights[it] == :lit)
@@ -46,7 +48,6 @@ pub fn with_shared_lights(take board: Board) -> Board {
 
   groups = regions.all(board, :group)
   for at, group in groups {
-    invariant has_same_seams(board, start)
     invariant every i, other in groups {
       every hour, lights in start.lights {
         if i < at {
@@ -77,8 +78,6 @@ fn share_within(edit board: Board, group: [Int]) {
   }
 
   for hour in 0..board.hours() {
-    invariant has_same_seams(board, start)
-    invariant every done in 0..hour { is_shared(group, start.lights[done], board.lights[done]) }
     invariant every when, lights in start.lights {
       every window, light in lights {
         (when < hour and group.has(window)) or board.lights[when][window] == light
@@ -88,7 +87,6 @@ fn share_within(edit board: Board, group: [Int]) {
     light = common_light(group, board.lights[hour]) else continue
     spec before = board
     for at, window in group {
-      invariant has_same_seams(board, start)
       invariant every when, lights in before.lights {
         every other, was in lights {
           board.lights[when][other]
@@ -119,37 +117,5 @@ pub spec fn is_shared(group: [Int], before: [Light], after: [Light]) -> Bool {
       } else {
         some(Light.dark)
       }
-  }
-}
-
-spec fn is_unchanged(group: [Int], before: [Light], after: [Light]) -> Bool {
-  every window in group { after.get(window) == before.get(window) }
-}
-
-proof fn sharing_is_sound(before: Board, after: Board, groups: [List<Int>], answer: Answer) {
-  require has_same_seams(after, before)
-  require every group in groups { is_region(before, :group, group) }
-  require every window in 0..before.clues.grid.size() {
-    any group in groups { group.has(window) }
-  }
-
-  require every group in groups {
-    every hour, lights in before.lights { is_shared(group, lights, after.lights[hour]) }
-  }
-
-  claim allows(after, answer) == allows(before, answer)
-
-  prove every hour, lights in before.lights {
-    every window, light in lights { light == :unknown or after.lights[hour][window] == light }
-  }
-
-  if allows(before, answer) {
-    prove every group in groups {
-      every lights in answer.lights { switches_together(group, lights) }
-    } by {
-      group_switches_together(before, answer, group)
-    }
-
-    prove every hour, shown in after.lights { fills_in(shown, answer.lights[hour]) }
   }
 }

@@ -32,21 +32,15 @@ proof fn grows_through_its_exit(board: Board, answer: Answer, group: [Int], exit
   apartments_tile(board.clues, answer)
   group_is_inside(board, answer, group, home)
   pigeonhole(group, it => it, home)
-  prove is_exit(board, group, exit)
-  prove if home.size == group.size { is_same(home, group) }
   prove every other: List<Int> {
     if is_finished(board, other) { not is_exit(board, other, exit) }
-  } by {
-    finished_has_no_exit(board, other, exit)
   }
 
   prove if is_same(home, group) { is_exit(board, home, exit) and not is_settled(board, home) }
-  prove home.size > group.size
   prove not (every window in home { group.has(window) }) by {
     if every window in home { group.has(window) } { pigeonhole(home, it => it, group) }
   }
 
-  prove is_connected(board.clues.grid, home)
   leads_out(board.clues.grid, home, group)
   prove every a in home {
     every b in home {
@@ -78,11 +72,6 @@ proof fn leads_out(grid: Grid, apartment: [Int], group: [Int]) {
 proof fn finished_has_no_exit(board: Board, group: [Int], gap: Gap) {
   require is_finished(board, group)
   claim not is_exit(board, group, gap)
-
-  if board.seam(gap) == :blank {
-    prove regions.can_cross(board, :room, gap.first, gap.second)
-    prove regions.can_cross(board, :room, gap.second, gap.first)
-  }
 }
 
 spec fn has_the_rest(possible: [List<Int>], answer: Answer, found: [List<Int>]) -> Bool {
@@ -117,17 +106,6 @@ proof fn unfound_is_possible(
   prove every group in found { is_among(group, answer.apartments) } by {
     finished_is_an_apartment(board, answer, group)
   }
-
-  prove every apartment in answer.apartments {
-    if apartment.size > 0 and not is_among(apartment, found) { is_among(apartment, possible) }
-  } by {
-    unfound_is_listed(needed, answer, found, apartment)
-    prove is_clear_of(apartment, found)
-    spec shape = fitting.first_where(it => is_same(it, apartment)) else []
-    prove is_same(shape, apartment) and fitting.has(shape)
-    prove is_clear_of(shape, found)
-    prove possible.has(shape)
-  }
 }
 
 proof fn home_is_possible(
@@ -142,11 +120,6 @@ proof fn home_is_possible(
   claim is_among(home_of(answer, window), possible.filter(it => it.has(window)))
 
   apartments_tile(board.clues, answer)
-  spec home = home_of(answer, window)
-  prove answer.apartments.has(home) and home.has(window)
-  prove is_among(home, possible)
-  spec shape = possible.first_where(it => is_same(it, home)) else []
-  prove possible.filter(it => it.has(window)).has(shape)
 }
 
 spec fn is_only_place(step: Step, possible: [List<Int>], needed: [Int], count: Int) -> Bool {
@@ -179,16 +152,9 @@ proof fn each_place_is_taken(
     spec rest = unfound(answer, found, shape.size)
     spec places = possible.filter(it => it.size == shape.size)
     prove places.has(shape)
-    prove needed.count_of(shape.size) == count
     prove rest.size == count and count > 0
-    if shape.size == 0 {
-      prove is_same(rest[0], shape)
-    } else {
+    if shape.size > 0 {
       prove are_all_apart(rest)
-      prove every apartment in rest { is_among(apartment, places) } by {
-        prove is_among(apartment, possible)
-        prove places.has(possible.first_where(it => is_same(it, apartment)) else [])
-      }
 
       none_is_spare(rest, places)
     }
@@ -203,12 +169,6 @@ proof fn none_is_spare(apartments: [List<Int>], places: [List<Int>]) {
   require are_all_apart(apartments) and apartments.size == places.size
   require every apartment in apartments { apartment.size > 0 and is_among(apartment, places) }
   claim every place in places { is_among(place, apartments) }
-
-  prove every apartment in apartments {
-    0 <= position(apartment, places) < places.size
-      and places[position(apartment, places)].has(apartment[0])
-      and is_same(places[position(apartment, places)], apartment)
-  }
 
   pigeonhole_in_range(apartments, it => position(it, places), 0, places.size)
 }

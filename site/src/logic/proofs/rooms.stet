@@ -7,7 +7,6 @@ proof fn unlinked_room_is_not_found(board: Board, room: [Int], group: [Int], fou
   claim are_apart(room, found)
 
   if not are_apart(room, found) {
-    prove is_region(board, :room, found)
     regions.overlap_is_whole(board, :room, room, found)
     regions.overlap_is_whole(board, :group, group, found)
   }
@@ -104,7 +103,6 @@ proof fn tenants_are_unfound(apartments: [List<Int>], room: [Int], found: [List<
 
   if apartments.last() is some(last) {
     tenants_are_unfound(apartments[..apartments.size - 1], room, found, size)
-    prove are_apart(last, room) or not is_among(last, found)
   }
 }
 
@@ -128,7 +126,5 @@ proof fn parts_make_their_sum(sizes: [Int], parts: [Int]) {
     } else {
       parts_make_their_sum(rest, parts)
     }
-  } else {
-    prove if parts.size > 0 { parts.count_of(parts[0]) > 0 }
   }
 }

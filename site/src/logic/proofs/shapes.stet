@@ -34,8 +34,6 @@ proof fn grows_from_a_smaller_shape(
 
   spec rest = windows[..windows.size - 1]
   spec last = windows[windows.size - 1]
-  prove is_legal(grid, rest)
-  prove is_among(rest, shapes)
   spec shape = shapes.first_where(it => is_same(it, rest)) else []
   prove is_same(shape, rest) and shapes.has(shape)
   prove not shape.has(last) and (any window in shape { grid.are_neighbors(window, last) })
@@ -56,11 +54,6 @@ pub proof fn catalog_covers(shapes: [List<Int>], largest: Int, clues: Clues, ans
   require every size in 1..=largest { has_every_shape(shapes, clues.grid, size) }
   claim covers(shapes, answer)
 
-  prove every at, apartment in answer.apartments {
-    sizes_of(answer.apartments)[at] == apartment.size
-  }
-
-  prove every apartment in answer.apartments { apartment.size <= largest }
   prove every apartment in answer.apartments {
     if apartment.size > 0 { is_among(apartment, shapes) }
   } by {

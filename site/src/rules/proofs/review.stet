@@ -11,8 +11,6 @@ proof fn no_room_hides_a_wall(board: Board, drawn: Answer, answer: Answer) {
   spec rooms = drawn.apartments
   apartments_tile(board.clues, drawn)
   apartments_tile(board.clues, answer)
-  permutation_size(sizes_of(rooms), board.clues.sizes)
-  permutation_size(sizes_of(answer.apartments), board.clues.sizes)
   prove every room in rooms {
     every apartment in answer.apartments {
       every window in apartment { room.has(window) == room.has(apartment[0]) }
@@ -25,8 +23,6 @@ proof fn no_room_hides_a_wall(board: Board, drawn: Answer, answer: Answer) {
   prove every a: Int {
     every b: Int { answer.are_together(a, b) == drawn.are_together(a, b) }
   }
-
-  prove every hour, lights in board.lights { answer.lights[hour] == lights }
 }
 
 proof fn each_room_has_one(rooms: [List<Int>], apartments: [List<Int>]) {
@@ -55,8 +51,6 @@ proof fn each_room_has_one(rooms: [List<Int>], apartments: [List<Int>]) {
     0 <= first_tenant(room, apartments) < apartments.size
       and apartments[first_tenant(room, apartments)].has(room[0])
   }
-
-  prove rooms.all_distinct(it => first_tenant(it, apartments))
 
   pigeonhole_in_range(rooms, it => first_tenant(it, apartments), 0, apartments.size)
   prove every room in rooms {
@@ -100,17 +94,13 @@ proof fn full_drawing_obeys_rules(board: Board, drawn: Answer, answer: Answer) {
 
   prove every apartment in answer.apartments { is_among(apartment, rooms) } by {
     prove drawn.are_together(apartment[0], apartment[0])
-    prove is_same(home_of(drawn, apartment[0]), apartment)
   }
 
   same_plan_has_same_sizes(rooms, answer.apartments)
-  permutation_transitive(sizes_of(rooms), sizes_of(answer.apartments), board.clues.sizes)
   prove every window in 0..board.clues.grid.size() { rooms.count(it => it.has(window)) == 1 } by {
     is_in_one_room(rooms, window)
   }
 
-  prove every room in rooms { is_connected(board.clues.grid, room) }
-  prove every room in rooms { is_within_two_floors(board.clues.grid, room) }
   prove every lights in answer.lights {
     every room in rooms { switches_together(room, lights) }
   }
@@ -149,12 +139,8 @@ proof fn same_plan_has_same_sizes(rooms: [List<Int>], apartments: [List<Int>]) {
     prove is_same(apartments[at], last) and apartments[at].has(last[0])
     prove every room in rest { not is_same(apartments[at], room) }
     prove every i, apartment in apartments { i == at or not is_same(last, apartment) }
-    prove every room in rest { is_among(room, apartments.without(at)) }
-    prove every apartment in apartments.without(at) { is_among(apartment, rest) }
     same_plan_has_same_sizes(rest, apartments.without(at))
     prove apartments.without(at).map(it => Int(it.size))
       == apartments.map(it => Int(it.size)).without(at)
-  } else {
-    prove if apartments.size > 0 { is_among(apartments[0], rooms) }
   }
 }
