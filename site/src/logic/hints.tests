@@ -5,6 +5,8 @@ import ../rules/samples {
   careless_marks, link, marked, random_progress, random_tower, small_tower, tower, true_walls, wall,
 }
 import ./brute_force { is_true_of }
+import ./by_lights { from_totals, separations }
+import ./by_sizes { forced_exits }
 import ./generator
 import ./solver { can_solve }
 
@@ -36,6 +38,22 @@ test "with every wall drawn, hints offer only lights on any tower, whatever else
   var board = marked(puzzle, random_progress(puzzle, edit rng) + true_walls(puzzle))
   while hint_for(puzzle, board) is some(hint) {
     expect hint.marks().all(it => it is :light(_, _, _))
+    board.mark_all(hint.marks())
+  }
+}
+
+test "a step that gives no grounds follows without taking any room for one apartment" (seed: u32) {
+  var rng = random.new(seed)
+  puzzle = random_tower(edit rng)
+  var board = marked(puzzle, random_progress(puzzle, edit rng))
+  while hint_for(puzzle, board) is some(hint) {
+    if hint is :step(step, none, _) {
+      shown = with_shared_lights(copy board)
+      var shapes = catalog(puzzle.clues.grid, puzzle.clues.sizes.max() else 1)
+      easy = separations(shown) + from_totals(shown) + forced_exits(shown)
+      expect easy.has(step) or next_steps(shown, edit shapes, most_shapes).has(step)
+    }
+
     board.mark_all(hint.marks())
   }
 }

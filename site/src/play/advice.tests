@@ -72,6 +72,12 @@ test "a step that rests on an unlinked room says why that's one apartment" {
     == "No smaller sizes left on the list add up to 2, so a room of that size is one apartment. {step}"
 }
 
+test "a step about the only place for a size also says why an unlinked room counts as found" {
+  marks: List<Mark> = [wall(0, 1), link(0, 2), wall(3, 5), wall(4, 5), wall(6, 7)]
+  expect hint_text("AB AA CD CD", ["## ## #. #."], marks)
+    == "No smaller sizes left on the list add up to 2, so a room of that size is one apartment. The list still needs an apartment of 3, and this is the only place where one fits."
+}
+
 test "a walled floor whose lights match isn't called one apartment" {
   expect all_advice(first_tower(), wall_below(2))[0].text
     == "At 8 pm, 3A is lit and 4A is dark, so a wall runs between them."
