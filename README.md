@@ -4,6 +4,7 @@ A logic puzzle on a 2D canvas. You see one tower at several hours of the evening
 
     stet run --watch    # serves the page
     stet test           # needs Node 22.15 or later, and Chromium
+    stet prove          # proves the claims
     stet release        # writes the site to site/dist
 
 It's written in Stet, whose pages are experimental. It has only been tried in Chromium.
@@ -39,25 +40,45 @@ Links and saved marks name only an address, so a change to the generator, or to 
 
 ## What's proved
 
-- The check of an answer accepts exactly those that keep rules 1 and 2, put every window in one apartment, and agree with what was seen. The same check decides a win, and is run on every tower as it's built.
-- The room or linked group that's found around a window has every window that can be reached from it, and no other.
-- No mark can change a window that's in plain view.
-- The search for a separating hour finds one exactly when the board shows one window lit and the other dark. If the board's lights are right, it never separates two windows of one apartment.
+An answer is *open* on a board if it keeps rules 1 and 2, and agrees with the clues and with every mark. The proofs cover calls that return, so none says that a call ends or never panics.
+
+**Towers**
+
+- The check of an answer accepts exactly those that keep rules 1 and 2, put every window in one apartment, and agree with what was seen. It's run on every tower as it's built, and one that failed it would stop the page instead of being shown.
+- The tower at every address has exactly one answer, and two neighbors in different apartments whom no hour separates.
+- Two windows are neighbors exactly when they're one step apart, across or down. A floor's total counts each of its windows once.
+
+**Boards and wins**
+
+- A mark changes its own gap or window and nothing else, and never a window that's in plain view.
+- Every window is in just one room and one linked group, which has all that can be reached from it and nothing more.
+- A linked group shares a light exactly when its known windows agree. That never rules an answer out, or hides a wrong mark.
+- A board wins exactly when its rooms and lights pass the check of an answer. One that has all of an answer's walls and lights, and no wrong mark, always wins.
+- A board's list of marks has just the marks on it, and a board that's restored from that list has the same ones.
+- Recording a move never takes a tower off the solved list, adds one only for a win, and changes no marks but those saved under that address.
+
+**Hints**
+
+- If any wall, link or light on the board is wrong, the hint is about one that is. A right mark is never called a mistake.
+- Otherwise, every mark that a hint offers is true of every open answer. So a hint never guesses, and never links two windows that could still be apart, however well their lights match.
+- So is the reason that it carries. A separating hour shows one window lit and the other dark. A group with one way out has just that one, and no apartment of its size is left to find. The shapes offered for a window include its apartment. An "only place" is an apartment, and the number still needed is right.
+- A room that a hint takes for one apartment is one in every open answer.
+- No deduction from lights or totals makes a link. Only one from the list of sizes can.
+- Two towers give the same hint for the same clues and marks, if no mark is wrong in either. The code that puts a hint into words is never given the answer.
+- The search for a separating hour, which Compare uses, finds one exactly when the board shows one window lit and the other dark. If the board's lights are right, it never separates two windows of one apartment.
 - When a total fills in all the rest of a floor, every answer that fits the board's lights has those lights too.
-- No deduction from lights or totals makes a link. Only one from the list of sizes can, and one that compares shapes only links windows that are together in all of those shapes.
-- If any of a board's listed marks is wrong, the hint is about a wrong one. A right mark is never called a mistake.
-- Two towers give the same hint for the same clues and marks, if no listed mark is wrong in either. The code that puts a hint into words is never given the answer.
-- Recording a move never takes a tower off the solved list.
 
 ## What's only tested
 
-- That the other deductions are sound, including that the solver considers every possible shape and keeps the right sizes on the list. Its marks are compared with a brute-force search, on random small towers.
-- Rule 4. The generator keeps only towers that the solver finishes. For six towers on each street, the brute-force search confirms the single answer, and hints alone finish them from several half-drawn boards.
-- That a room which a hint takes for one apartment has to be one, and that the hint says why. On random small towers, such rooms are compared with every floor plan that fits the list and the marks, and hints with every answer.
-- That someone who has drawn every wall is offered only lights.
-- Which windows are neighbors or share a floor, which the proofs take as given.
-- Collecting a board's rooms into an answer, listing its marks, sharing lights along links, and the words of hints and stories.
-- All that's on the page: gestures, keys, saving, and the canvases, whose pixels the tests read back. The text for screen readers hasn't been tried with one.
+- That every address has a tower, and keeps it. The gate pins 36 on each street, and the slow program pins them all.
+- That there's always a next hint, which is the "without guessing" of rule 4. The slow program follows the hints on every tower from an empty board. The gate does so on a sample of addresses and on random small towers, from boards with walls, links and lights that are right or wrong.
+- That a hint which rests on an unlinked room says so and why, that it names the rooms it doesn't count as found, and that someone who has drawn every wall is offered only lights.
+- That a hint which cites a floor's total needs nothing more than that total. Only its conclusion is proved.
+- Ticking sizes off the list, the warnings about broken rules, and the words of hints, comparisons and stories.
+- Reading an address from a link, the form of a save, and showing a solved tower again.
+- All that's on the page: gestures, keys, saving, which board it passes to the proved code, and the canvases, whose pixels the tests read back. The text for screen readers hasn't been tried with one.
+
+Beside the proofs, the solver and the hints are compared with a brute-force search that shares none of their reasoning. It runs on random plans of one to six floors with one to four views, from empty and half-done boards, and confirms the single answer on a sample of addresses.
 
 ## The code
 
@@ -65,6 +86,7 @@ Links and saved marks name only an address, so a change to the generator, or to 
 |-|-|
 | rules/ | The grid, the rules, the board of marks, and judging it |
 | logic/ | The solver, the hints and the generator |
+| rules/proofs/, logic/proofs/ | Lemmas. An open answer is `allows`, in rules/answers.stet |
 | play/ | Gestures, advice, households, saving and the page's state |
 | art/ | Everything that's painted on a canvas |
 | views/ | The markup and its styles |
