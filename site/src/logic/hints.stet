@@ -29,7 +29,8 @@ pub fn hint_for(puzzle: Puzzle, board: Board) -> Hint? {
         and is_all_right(board, answer)
         and result is some(hint)
         and hint is not :mistake(_) {
-      every mark in hint.marks() { agrees(answer, mark) }
+      (every mark in hint.marks() { agrees(answer, mark) })
+        and is_true_hint(hint, with_shared_lights(board), answer)
     }
   } by {
     is_allowed_by_right_marks(board, answer)
@@ -73,7 +74,7 @@ fn deduce(board: Board) -> Hint? {
 }
 
 // A step's reason is about the board once its whole rooms are linked.
-spec fn is_true_hint(hint: Hint, board: Board, answer: Answer) -> Bool {
+pub spec fn is_true_hint(hint: Hint, board: Board, answer: Answer) -> Bool {
   match hint {
     :mistake(_) => false
     :unfilled(hour, room, light, _) => is_among(room, answer.apartments)
