@@ -35,30 +35,45 @@ pub fn open(next: Address) {
 }
 
 pub fn play(marks: [Mark]) {
+  catch_up()
+  if @is_solved { return }
   @history.change(edit @board, it => it.mark_all(marks))
   save()
 }
 
 pub fn clear() {
+  catch_up()
   @history.change(edit @board, it => it = Board(it.clues))
   save()
 }
 
 pub fn step_back() {
+  catch_up()
   if @history.undo(edit @board) { save() }
 }
 
 pub fn step_forward() {
+  catch_up()
   if @history.redo(edit @board) { save() }
 }
 
+// This replaces all of the tower's saved marks, so each change has to begin with catch_up.
 fn save() {
   (here, marks, is_done) = (@address, @board.marks(), @is_solved)
   @slot.change(it => it.record(here, marks, is_done))
 }
 
+// A tab that's frozen doesn't hear other tabs save.
+task wake_up {
+  loop {
+    await Window.wait_for(["visibilitychange"])
+    catch_up()
+  }
+}
+
 // If another tab has marked this tower, Undo would wipe out its work, so the history goes.
 fn catch_up() {
+  @slot.read_again()
   latest = @slot.value.board_for(@address, @puzzle)
   if latest == @board { return }
   @board = latest

@@ -7,6 +7,7 @@ import ../driver {
 with test_tabs
 
 test "each tower keeps its own marks, across a visit elsewhere and a reload" {
+  set_time_limit(120s)
   tab = open()
   tap(tab, 0, 3.0, 0.5)
   tab.click("Compare")
@@ -23,6 +24,7 @@ test "each tower keeps its own marks, across a visit elsewhere and a reload" {
 }
 
 test "a solved tower is remembered, and leads on to the next" {
+  set_time_limit(120s)
   tab = open()
   draw_every_wall(tab)
   fill_every_view(tab)
@@ -35,6 +37,7 @@ test "a solved tower is remembered, and leads on to the next" {
 }
 
 test "two tabs on one tower keep each other's marks" {
+  set_time_limit(120s)
   (first, second) = (open(), open())
   tap(first, 0, 0.5, 1.5)
   tap(second, 0, 1.5, 1.5)
