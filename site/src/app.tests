@@ -65,6 +65,13 @@ test "a link brings lights with it, and takes them away again" {
   expect painted_lights(tab, 2) == "...# ...# ??.. ??##"
 }
 
+test "a tap on a link removes it, even if the hand slips a pixel or two" {
+  tab = open()
+  drag(tab, 0, [(0.5, 0.5), (1.5, 0.5)])
+  drag(tab, 0, [(1.0, 0.48), (1.0, 0.52)])
+  expect painted_seam(tab, 0, 1.0, 0.5) == "blank"
+}
+
 test "starting over can be undone" {
   tab = open()
   tap(tab, 0, 1.0, 1.5)
