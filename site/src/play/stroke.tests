@@ -1,3 +1,4 @@
+import random
 import ../rules/samples { link, marked, small_tower, wall }
 
 fn stroke(path: [(F64, F64)]) -> Stroke {
@@ -36,3 +37,17 @@ test "a shaky press is a tap, and one that wanders off isn't" {
   expect stroke([(1.5, 0.5), (1.5, -2.0)]).tapped() is none
   expect stroke([(0.5, 0.5), (1.5, 0.5), (0.5, 0.5)]).tapped() is none
 }
+
+// A hand that's trying to hold still moves by up to a tenth of a cell each way.
+test "a shaky press is a tap on whatever it started on, anywhere on the tower" (seed: u32) {
+  var rng = random.new(seed)
+  for _ in 0..50 {
+    (across, down) = (3.0 * rng.float(), 3.0 * rng.float())
+    shakes = List.filled_by(4, _ => (across + shake(edit rng), down + shake(edit rng)))
+    pressed = stroke([(across, down)].list() + shakes)
+    expect pressed.tapped() == target_at(small_tower().clues.grid, Place { across, down })
+    expect pressed.marks(marked(small_tower(), [])).is_empty()
+  }
+}
+
+fn shake(edit rng: random.Rng) -> F64 { 0.2 * rng.float() - 0.1 }
