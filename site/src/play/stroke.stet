@@ -7,6 +7,9 @@ import ./target { Place, Target, middle_of, target_at }
 // How far from the middle of a gap a line may pass and still mark it, in cells.
 const tolerance = 0.36
 
+// How far a hand may slip, in cells, and still be tapping.
+const slack = 0.15
+
 pub type Stroke { grid: Grid, start: Place, latest: Place, seam: Seam, gaps: List<Gap> = [] }
 
 pub fn Stroke.begin(grid: Grid, start: Place) -> Stroke? {
@@ -16,6 +19,7 @@ pub fn Stroke.begin(grid: Grid, start: Place) -> Stroke? {
 
 // A quick hand can cross several cells between two events, so the way there is walked in steps.
 pub fn Stroke.move_to(edit self, to: Place) {
+  if @latest == @start and @start.distance_to(to) < slack { return }
   from = @latest
   steps = (from.distance_to(to) * 20.0).to_int_clamped(1, 1000)
   for step in 1..=steps {
@@ -56,6 +60,6 @@ pub fn Stroke.marks(self, board: Board) -> List<Mark> { moves.draw_line(board, @
 // A stroke that has drawn nothing, and is back on what it started on, is a tap.
 pub fn Stroke.tapped(self) -> Target? {
   target = target_at(@grid, @start)
-  is_still_there = target == target_at(@grid, @latest) or @start.distance_to(@latest) < 0.15
+  is_still_there = target == target_at(@grid, @latest) or @start.distance_to(@latest) < slack
   if @gaps.is_empty() and is_still_there { target } else { none }
 }
