@@ -65,6 +65,16 @@ test "a link brings lights with it, and takes them away again" {
   expect painted_lights(tab, 2) == "...# ...# ??.. ??##"
 }
 
+test "a tap on a light that a link holds says why, and keeps the player's own mark" {
+  tab = open()
+  tap(tab, 2, 1.5, 3.5)
+  drag(tab, 2, [(1.5, 3.5), (2.5, 3.5)])
+  tap(tab, 2, 1.5, 3.5)
+  expect driver.message(tab).starts_with("1B takes its light from a linked window")
+  tap(tab, 2, 2.0, 3.5)
+  expect painted_lights(tab, 2) == "...# ...# ??.. ?###"
+}
+
 test "a tap on a link removes it, even if the hand slips a pixel or two" {
   tab = open()
   drag(tab, 0, [(0.5, 0.5), (1.5, 0.5)])
