@@ -4,7 +4,7 @@ import ../rules/board { Board, Mark, Seam }
 import ../rules/grid { Gap }
 import ../rules/puzzle { Light }
 import ../rules/regions
-import ../rules/sharing { with_shared_lights }
+import ../rules/sharing { common_light, with_shared_lights }
 import ./target { Target }
 
 // The other mouse button links instead of walling, and darkens before it lights.
@@ -33,17 +33,21 @@ table next_light(light: Light, is_backward: Bool) -> Light {
   _        | _     => :unknown
 }
 
-// The rest of the group is cleared, and so follows this window. If one of the group is in plain
-// view, they all follow that instead.
+// The group follows this window, or else those of it that are in plain view. Only the marks that
+// stand in the way of that are cleared.
 fn switch_light(board: Board, hour: Int, window: Int, is_backward: Bool) -> List<Mark> {
   if not board.is_in_mist(hour, window) { return [] }
   group = regions.around(board, :group, window)
-  var marks = group.map(it => Mark.light(hour, it, :unknown))
-  if group.all(it => board.is_in_mist(hour, it)) {
-    shown = with_shared_lights(board).lights[hour][window]
-    marks.push(:light(hour, window, next_light(shown, is_backward)))
+  is_free = group.all(it => board.is_in_mist(hour, it))
+  light = if is_free {
+    next_light(with_shared_lights(board).lights[hour][window], is_backward)
+  } else {
+    common_light(group, board.clues.views[hour].seen) else :unknown
   }
 
+  in_the_way = group.filter(it => board.lights[hour][it] != light)
+  var marks = in_the_way.map(it => Mark.light(hour, it, :unknown))
+  if is_free { marks.push(:light(hour, window, light)) }
   marks
 }
 
