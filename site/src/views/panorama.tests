@@ -1,5 +1,5 @@
 import test_tabs { css }
-import ../driver { color, let_it_paint, open, painted_lights, tap }
+import ../driver { canvas, color, let_it_paint, open, painted_lights, pixel, tap }
 
 with test_tabs
 
@@ -19,4 +19,17 @@ test "on a phone, dots on each window give its whole evening" {
   tab.resize(390, 800)
   let_it_paint()
   expect [3.34, 3.5, 3.66].map(across => color(tab, 0, across, 0.27).r > 220) == [true, false, true]
+}
+
+test "a finger still works after the phone was turned in the middle of a stroke" {
+  tab = open()
+  tab.resize(844, 600)
+  (x, y) = pixel(tab, 2, 3.0, 0.1)
+  tab.finger_down(canvas(2), x, y)
+  tab.resize(390, 844)
+  tab.finger_up()
+  (left, lower) = pixel(tab, 0, 0.5, 1.5)
+  tab.finger_down(canvas(0), left, lower)
+  tab.finger_up()
+  expect painted_lights(tab, 0) == "#### #?.# ..?? ####"
 }
