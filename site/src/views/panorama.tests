@@ -1,5 +1,7 @@
-import test_tabs { css }
-import ../driver { canvas, color, let_it_paint, open, painted_lights, pixel, tap }
+import test_tabs { BrowserTab, css }
+import ../driver {
+  canvas, color, let_it_paint, open, painted_lights, painted_seam, pixel, point, tap,
+}
 
 with test_tabs
 
@@ -30,6 +32,44 @@ test "a finger still works after the phone was turned in the middle of a stroke"
   tab.finger_up()
   (left, lower) = pixel(tab, 0, 0.5, 1.5)
   tab.finger_down(canvas(0), left, lower)
+  tab.finger_up()
+  expect painted_lights(tab, 0) == "#### #?.# ..?? ####"
+}
+
+type Interruption = wider_screen | hour_key | hint | solved_elsewhere | going_back
+
+fn interrupt(tab: BrowserTab, how: Interruption) {
+  match how {
+    :wider_screen => tab.resize(700, 800)
+    :hour_key => for key in ["2", "1"] { tab.press_in(css(".panorama"), key) }
+    :hint => for key in ["h", "escape", "1"] { tab.press_in(css(".panorama"), key) }
+    :solved_elsewhere => for saved in [`{"solved":["1-lantern"]}`, "\{}"] {
+      tab.store(:local, "whose-windows", saved)
+    }
+    :going_back => {
+      tab.back()
+      tab.forward()
+    }
+  }
+}
+
+test "whatever takes a canvas away ends the stroke on it, and leaves the tower ready for the next" {
+  set_time_limit(120s)
+  tab = open("/?at=2-lantern")
+  tab.resize(500, 800)
+  for link in ["2 Lantern Lane", "1 Lantern Lane, new"] { tab.click(link) }
+  point(tab, 0, 3.0, 0.1)
+  tab.pointer_down()
+  point(tab, 0, 3.0, 1.0)
+  expect painted_seam(tab, 0, 3.0, 0.5) == "wall"
+
+  interrupt(tab, each(Interruption.all))
+  tab.point_at(css("h1"), 5.0, 5.0)
+  tab.pointer_up()
+  expect painted_seam(tab, 0, 3.0, 0.5) == "blank" and tab.is_disabled("Undo")
+
+  (x, y) = pixel(tab, 0, 0.5, 1.5)
+  tab.finger_down(canvas(0), x, y)
   tab.finger_up()
   expect painted_lights(tab, 0) == "#### #?.# ..?? ####"
 }
