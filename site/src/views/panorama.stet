@@ -50,6 +50,8 @@ view Tower(hour: Int) {
 }
 
 fn paint(canvas: HTMLCanvasElement, hour: Int) {
+  // A canvas that has gone will never hear the pointer let go.
+  on_exit(() => pointer.cancel())
   await easel.keep_painted(
     canvas,
     () => scene_at(hour),
