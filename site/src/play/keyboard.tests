@@ -33,3 +33,11 @@ test "Escape abandons a stroke" {
   tab.pointer_up()
   expect tab.is_disabled("Undo")
 }
+
+test "the keys work after a click on the tower, where it shows one hour at a time" {
+  tab = open()
+  tab.resize(500, 800)
+  driver.tap(tab, 0, 0.5, 1.5)
+  tab.press("s")
+  expect painted_seam(tab, 0, 0.5, 1.0) == "wall"
+}
