@@ -41,3 +41,29 @@ test "the keys work after a click on the tower, where it shows one hour at a tim
   tab.press("s")
   expect painted_seam(tab, 0, 0.5, 1.0) == "wall"
 }
+
+test "every stop of Tab that holds the tower plays it, and loses its cursor with the focus" {
+  tab = open()
+  tab.resize(each(500, 1280), 800)
+  tab.focus("How to play")
+  tab.press("tab")
+  while not tab.is_focused("Hint") {
+    if tab.count(css(":focus canvas")) > 0 {
+      tab.press("s")
+      expect tab.texts(css(".cursor")) == ["4A at 6 pm: lit, wall below. This floor has 4 lit."]
+      tab.press("ctrl+z")
+    }
+
+    tab.press("tab")
+    expect tab.texts(css(".cursor")) == [""]
+  }
+
+  expect tab.is_enabled("Redo")
+}
+
+test "the arrow keys on the hours' tabs pick an hour, and leave the tower alone" {
+  tab = open()
+  tab.resize(500, 800)
+  tab.press_in("6 pm", "right")
+  expect tab.is_focused("8 pm") and tab.texts(css(".cursor")) == [""]
+}
