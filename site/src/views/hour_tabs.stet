@@ -2,8 +2,8 @@ import widgets/tabs
 import ../play/game
 import ../play/viewport
 
-// Shows one hour at a time, under a row of tabs.
-pub view HourTabs(children: view()) {
+// Shows one hour at a time, under a row of tabs. Any handlers go on the panel, which takes the focus.
+pub view HourTabs(children: view(), ...div) {
   live items = List.filled_by(game.hours.size, hour => Int(hour))
 
   <div class="hour-tabs">
@@ -16,6 +16,6 @@ pub view HourTabs(children: view()) {
     >
       view label(hour) { {game.hours[hour].label} }
     </tabs.Tabs>
-    <tabs.Panel id="hours">children()</tabs.Panel>
+    <tabs.Panel id="hours" ...>children()</tabs.Panel>
   </div>
 }

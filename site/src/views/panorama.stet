@@ -23,7 +23,9 @@ pub view Panorama() {
       if keyboard.cursor is not none { {keyboard.describe_cursor()} }
     </p>
     if viewport.shows_one_hour {
-      <HourTabs><Tower hour={viewport.hour} key={viewport.hour}/></HourTabs>
+      <HourTabs on.keydown={keyboard.press_on_tower(event)} on.blur={keyboard.hide_cursor()}>
+        <Tower hour={viewport.hour} key={viewport.hour}/>
+      </HourTabs>
     } else {
       for hour in 0..game.hours.size { <Tower hour={hour}/> }
     }
