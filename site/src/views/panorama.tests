@@ -73,3 +73,14 @@ test "whatever takes a canvas away ends the stroke on it, and leaves the tower r
   tab.finger_up()
   expect painted_lights(tab, 0) == "#### #?.# ..?? ####"
 }
+
+test "on a phone that's held sideways, a swipe on the sky scrolls down to the list and the tools" {
+  set_time_limit(120s)
+  tab = open("/?at=1-nocturne")
+  tab.set_frame_rate(1)
+  tab.resize(740, 360)
+  tab.finger_down(canvas(0), 60.0, 300.0)
+  tab.finger_move(canvas(0), 60.0, 20.0)
+  tab.finger_up()
+  expect tab.bounding_box(css(".sizes")).y < 360.0
+}
