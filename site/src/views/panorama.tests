@@ -84,3 +84,18 @@ test "on a phone that's held sideways, a swipe on the sky scrolls down to the li
   tab.finger_up()
   expect tab.bounding_box(css(".sizes")).y < 360.0
 }
+
+test "a swipe draws if it starts on the tower, scrolls if it starts beside it, and never does both" {
+  set_time_limit(120s)
+  tab = open()
+  tab.set_frame_rate(1)
+  tab.resize(each(640, 900), 280)
+  (across, is_on_tower) = each((-0.8, false), (0.5, true), (1.0, true), (5.1, false))
+  ((x, from), (_, to)) = (pixel(tab, 0, across, 2.5), pixel(tab, 0, across, 0.5))
+  tab.finger_down(canvas(0), x, from)
+  top = tab.bounding_box(css("h1")).y
+  tab.finger_move(canvas(0), x, to)
+  tab.finger_up()
+  expect tab.is_enabled("Undo") == is_on_tower
+  expect (tab.bounding_box(css("h1")).y == top) == is_on_tower
+}
