@@ -15,6 +15,8 @@ data Press { id: Int, hour: Int, is_other_button: Bool, stroke: Stroke }
 var held: Press? = none
 pub var hovered: Target? = none
 
+pub live is_held = @held is not none
+
 // The board as it would be if the pointer were let go now.
 pub live preview = with_stroke(game.board, @held)
 

@@ -18,7 +18,7 @@ canvas {
   width: 100%;
   height: 100%;
   cursor: crosshair;
-  touch-action: none;
+  touch-action: pan-y;
 }
 
 figcaption {

@@ -40,7 +40,7 @@ view Tower(hour: Int) {
     <canvas
       role="img"
       aria-label="{game.hours[hour].label}. Lit windows on each floor, from the top: {@totals}"
-      on.mount={await paint(element, hour)}
+      on.mount={await attach(element, hour)}
       on.pointerdown={pointer.press(event, hour)}
       on.pointermove={pointer.move(event)}
       on.pointerup={pointer.release(event)}
@@ -51,9 +51,13 @@ view Tower(hour: Int) {
   </figure>
 }
 
-fn paint(canvas: HTMLCanvasElement, hour: Int) {
+fn attach(canvas: HTMLCanvasElement, hour: Int) {
   // A canvas that has gone will never hear the pointer let go.
   on_exit(() => pointer.cancel())
+
+  // The canvas can fill a short screen, so a finger scrolls the page unless it's drawing.
+  canvas.on_touchmove(touch => if pointer.is_held { touch.prevent_default() }, passive: false)
+
   await easel.keep_painted(
     canvas,
     () => scene_at(hour),
