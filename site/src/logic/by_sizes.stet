@@ -11,7 +11,7 @@ import ./leftovers {
   nothing_is_found_at_first, strike_off, unfound,
 }
 import ./shapes { covers, gaps_touching }
-import ./step { Step, is_sound, is_sound_given, is_true }
+import ./step { Step, is_sound, is_sound_given, is_true, outlines }
 
 part proofs/by_sizes
 
@@ -139,15 +139,6 @@ fn agreed_marks(board: Board, shapes: [List<Int>]) -> List<Mark> {
   }
 
   marks
-}
-
-// The mark is a link inside the shape, or a wall on its edge.
-spec fn outlines(mark: Mark, shape: [Int]) -> Bool {
-  match mark {
-    :seam(gap, :link) => gap.is_inside(shape)
-    :seam(gap, :wall) => shape.has(gap.first) != shape.has(gap.second)
-    else => false
-  }
 }
 
 fn exits(board: Board, group: [Int]) -> List<Gap> {

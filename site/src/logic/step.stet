@@ -25,9 +25,11 @@ pub type Reason =
 
 pub type Step { pub readonly reason: Reason, pub readonly marks: List<Mark> }
   claim justifies_links(@reason, @marks)
+  claim every mark in @marks { is_about(@reason, mark) }
 
 pub fn Step.new(take reason: Reason, take marks: List<Mark>) -> Step {
   proved require justifies_links(reason, marks)
+  proved require every mark in marks { is_about(reason, mark) }
   claim identical(result.reason, old reason) and identical(result.marks, old marks)
 
   Step { reason, marks }
@@ -45,6 +47,28 @@ pub spec fn justifies_links(reason: Reason, marks: [Mark]) -> Bool {
         else => false
       }
     }
+  }
+}
+
+// The mark is one that the reason speaks of, and not just some other that happens to be right.
+pub spec fn is_about(reason: Reason, mark: Mark) -> Bool {
+  match reason {
+    :separated(_, gap) | :one_of_two(_, gap) => mark == Mark.seam(gap, :wall)
+    :counted(hour, windows, light) | :outnumbered(hour, windows, light) => any window in windows {
+      mark == Mark.light(hour, window, light)
+    }
+    :one_way_out(_, exit) => mark == Mark.seam(exit, :link)
+    :few_shapes(_, shapes) => every shape in shapes { outlines(mark, shape) }
+    :only_place(shape, _) => outlines(mark, shape)
+  }
+}
+
+// The mark is a link inside the shape, or a wall on its edge.
+pub spec fn outlines(mark: Mark, shape: [Int]) -> Bool {
+  match mark {
+    :seam(gap, :link) => gap.is_inside(shape)
+    :seam(gap, :wall) => shape.has(gap.first) != shape.has(gap.second)
+    else => false
   }
 }
 
