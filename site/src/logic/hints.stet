@@ -80,16 +80,19 @@ pub spec fn is_true_hint(hint: Hint, board: Board, answer: Answer) -> Bool {
     :unfilled(hour, room, light, _) => is_among(room, answer.apartments)
       and (every window in room { agrees(answer, :light(hour, window, light)) })
     :step(step, _, _) => any linked: Board {
-      adds_only_links(linked, board) and allows(linked, answer) and is_true(step, linked, answer)
+      adds_only_links(linked, board, judge_rooms(board).whole)
+        and allows(linked, answer)
+        and is_true(step, linked, answer)
     }
   }
 }
 
-spec fn adds_only_links(linked: Board, board: Board) -> Bool {
+spec fn adds_only_links(linked: Board, board: Board, rooms: [List<Int>]) -> Bool {
   identical(linked.clues, board.clues)
     and linked.lights == board.lights
     and (every gap: Gap {
-      linked.seam(gap) == board.seam(gap) or linked.seam(gap) == :link
+      linked.seam(gap) == board.seam(gap)
+        or (linked.seam(gap) == :link and (any room in rooms { gap.is_inside(room) }))
     })
 }
 
@@ -125,7 +128,7 @@ fn may_rest_on(reason: Reason, room: [Int]) -> Bool {
 
 // Links are only notes, so nobody is asked to add them to a room that the list makes one apartment.
 fn with_rooms_linked(take board: Board, rooms: [List<Int>]) -> Board {
-  claim adds_only_links(result, old board)
+  claim adds_only_links(result, old board, rooms)
   claim every answer: Answer {
     if allows(old board, answer) and are_apartments(rooms, answer) { allows(result, answer) }
   }

@@ -26,6 +26,7 @@ pub type Grounds =
 
 // Small rooms go first, since each that's whole leaves one size fewer to split a larger room with.
 pub fn judge_rooms(board: Board) -> Rooms {
+  claim every room in result.whole { is_region(board, :room, room) }
   claim every answer: Answer {
     if allows(board, answer) { are_apartments(result.whole, answer) }
   }
