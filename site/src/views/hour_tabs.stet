@@ -2,7 +2,7 @@ import widgets/tabs
 import ../play/game
 import ../play/viewport
 
-// Shows one hour at a time, under a row of tabs. Any handlers go on the panel, which takes the focus.
+// Shows one hour at a time, under a row of tabs. Handlers go on the panel, which takes the focus.
 pub view HourTabs(children: view(), ...div) {
   live items = List.filled_by(game.hours.size, hour => Int(hour))
 
