@@ -9,6 +9,13 @@ A logic puzzle on a 2D canvas. You see one tower at several hours of the evening
 
 It's written in Stet, whose pages are experimental. It has only been tried in Chromium.
 
+## Questions for the owner
+
+- **Should the page say that a tick isn't a verdict?** Wall in floor 2 of 1 Lantern Lane, which is parts of two apartments, and it turns green and ticks off a 4, since its lights match. Only this file says that a tick can be wrong. The page could say so too, or tick only the rooms that the list forces.
+- **Should hints spell out their shapes?** "This is the only place where one fits" and "the dotted marks" point at the canvas, so someone with a screen reader can take such a hint but can't follow it. Naming the windows would need a larger box for advice.
+- **Should a tower from a link be listed?** A street shows eight more doors as each row is solved. Marks on `?at=500-lantern` are saved, but only that link leads back to them.
+- **Does progress have to outlast a crash?** It's one entry in local storage. A browser that's killed can lose its last minute, and of two tabs that save in the same few milliseconds, one can lose that move. Stet has sturdier storage, but old saves would have to be moved to it.
+
 ## How to play
 
 - **Walls.** Tap the bricks between two windows, or drag along them. Go over a wall again to rub it out.
@@ -16,9 +23,9 @@ It's written in Stet, whose pages are experimental. It has only been tried in Ch
 - **Links.** Drag from window to window to note that they share an apartment. Links are optional, but linked windows share their lights at every hour.
 - **Hint** explains the next step, and **Compare** looks for an hour that separates any two windows.
 
-A right click darkens a window or links a gap, and "How to play" lists the keys. A narrow screen shows one hour at a time, with dots on each window for the whole evening.
+A right click darkens a window or links a gap, and "How to play" lists the keys. A narrow screen shows one hour at a time, with dots on each window for the whole evening. A finger draws on the tower, and scrolls the page from the sky beside it.
 
-There are four streets, from gentle to hard. A tower is built from its address, so a link such as `?at=3-vesper` gives a friend the same one. The largest can take a second or so to open. Progress is kept in the browser.
+There are four streets, from gentle to hard. A tower is built from its address, so a link such as `?at=3-vesper` gives a friend the same one. The largest can take a second or so to open. Progress is kept in the browser. Tabs share it, and a move in one empties Undo in any other that's on the same tower.
 
 ## The rules it keeps
 
@@ -44,7 +51,7 @@ An answer is *open* on a board if it keeps rules 1 and 2, and agrees with the cl
 
 **Towers**
 
-- The check of an answer accepts exactly those that keep rules 1 and 2, put every window in one apartment, and agree with what was seen. It's run on every tower as it's built, and one that failed it would stop the page instead of being shown.
+- The check of an answer accepts exactly those that keep rules 1 and 2, put every window in one apartment, and agree with what was seen. An answer shows that an apartment is connected by listing each window next to an earlier one. That every connected set can be listed so is taken for granted. The check is run on every tower as it's built, and one that failed it would stop the page instead of being shown.
 - The tower at every address has exactly one answer, and two neighbors in different apartments whom no hour separates.
 - Two windows are neighbors exactly when they're one step apart, across or down. A floor's total counts each of its windows once.
 
@@ -55,13 +62,14 @@ An answer is *open* on a board if it keeps rules 1 and 2, and agrees with the cl
 - A linked group shares a light exactly when its known windows agree. That never rules an answer out, or hides a wrong mark.
 - A board wins exactly when its rooms and lights pass the check of an answer. One that has all of an answer's walls and lights, and no wrong mark, always wins.
 - A board's list of marks has just the marks on it, and a board that's restored from that list has the same ones.
-- Recording a move never takes a tower off the solved list, adds one only for a win, and changes no marks but those saved under that address.
+- Recording a move never takes a tower off the solved list, adds one only for a win, and changes no marks but those saved under that address. It replaces all of those, and that it starts from the latest save is only tested.
 
 **Hints**
 
 - If any wall, link or light on the board is wrong, the hint is about one that is. A right mark is never called a mistake.
 - Otherwise, every mark that a hint offers is true of every open answer. So a hint never guesses, and never links two windows that could still be apart, however well their lights match.
 - So is the reason that it carries, once lights are shared and the rooms that the list forces are linked. A separating hour shows one window lit and the other dark. A group with one way out has just that one, and no apartment of its size is left to find. The shapes offered for a window include its apartment. An "only place" is an apartment, and the number still needed is right.
+- Its marks are ones that its reason speaks of, such as the wall between the two windows that it separates.
 - A room that a hint takes for one apartment is one in every open answer.
 - No deduction from lights or totals makes a link. Only one from the list of sizes can.
 - Two towers give the same hint for the same clues and marks, if no mark is wrong in either. The code that puts a hint into words is never given the answer.
@@ -73,7 +81,8 @@ An answer is *open* on a board if it keeps rules 1 and 2, and agrees with the cl
 - That every address has a tower, and keeps it. The gate pins 36 on each street, and the slow program pins them all.
 - That there's always a next hint, which is the "without guessing" of rule 4. The slow program follows the hints on every tower from an empty board. The gate does so on a sample of addresses and on random small towers, from boards with walls, links and lights that are right or wrong.
 - That a hint which rests on an unlinked room says so and why, that it names the rooms it doesn't count as found, and that someone who has drawn every wall is offered only lights.
-- That a light which a hint takes from a floor's total needs only that total, the lights and the links. The proof just says that the light is right.
+- That a light or a wall which a hint takes from a floor's total needs only that total, the lights and the links. The proof just says that it's right.
+- That "Rub it out" removes the wrong mark and no other.
 - Ticking sizes off the list, the warnings about broken rules, and the words of hints, comparisons and stories.
 - Reading an address from a link, the form of a save, and showing a solved tower again.
 - All that's on the page: gestures, keys, saving, which board it passes to the proved code, and the canvases, whose pixels the tests read back. The text for screen readers hasn't been tried with one.
