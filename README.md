@@ -69,7 +69,7 @@ An answer is *open* on a board if it keeps rules 1 and 2, and agrees with the cl
 - If any wall, link or light on the board is wrong, the hint is about one that is. A right mark is never called a mistake.
 - Otherwise, every mark that a hint offers is true of every open answer. So a hint never guesses, and never links two windows that could still be apart, however well their lights match.
 - So is the reason that it carries, once lights are shared and the rooms that the list forces are linked. A separating hour shows one window lit and the other dark. A group with one way out has just that one, and no apartment of its size is left to find. The shapes offered for a window include its apartment. An "only place" is an apartment, and the number still needed is right.
-- Its marks are ones that its reason speaks of, such as the wall between the two windows that it separates.
+- A step of the solver has only marks that its reason speaks of, such as the wall between the two windows that it separates.
 - A room that a hint takes for one apartment is one in every open answer.
 - No deduction from lights or totals makes a link. Only one from the list of sizes can.
 - Two towers give the same hint for the same clues and marks, if no mark is wrong in either. The code that puts a hint into words is never given the answer.
@@ -82,7 +82,7 @@ An answer is *open* on a board if it keeps rules 1 and 2, and agrees with the cl
 - That there's always a next hint, which is the "without guessing" of rule 4. The slow program follows the hints on every tower from an empty board. The gate does so on a sample of addresses and on random small towers, from boards with walls, links and lights that are right or wrong.
 - That a hint which rests on an unlinked room says so and why, that it names the rooms it doesn't count as found, and that someone who has drawn every wall is offered only lights.
 - That a light or a wall which a hint takes from a floor's total needs only that total, the lights and the links. The proof just says that it's right.
-- That "Rub it out" removes the wrong mark and no other.
+- That "Mark it" makes the marks which the hint spoke of, and that "Rub it out" removes the wrong mark and no other.
 - Ticking sizes off the list, the warnings about broken rules, and the words of hints, comparisons and stories.
 - Reading an address from a link, the form of a save, and showing a solved tower again.
 - All that's on the page: gestures, keys, saving, which board it passes to the proved code, and the canvases, whose pixels the tests read back. The text for screen readers hasn't been tried with one.
