@@ -9,13 +9,6 @@ A logic puzzle on a 2D canvas. You see one tower at several hours of the evening
 
 It's written in Stet, whose pages are experimental. It has only been tried in Chromium.
 
-## Questions for the owner
-
-- **Should the page say that a tick isn't a verdict?** Wall in floor 2 of 1 Lantern Lane, which is parts of two apartments, and it turns green and ticks off a 4, since its lights match. Only this file says that a tick can be wrong. The page could say so too, or tick only the rooms that the list forces.
-- **Should hints spell out their shapes?** "This is the only place where one fits" and "the dotted marks" point at the canvas, so someone with a screen reader can take such a hint but can't follow it. Naming the windows would need a larger box for advice.
-- **Should a tower from a link be listed?** A street shows eight more doors as each row is solved. Marks on `?at=500-lantern` are saved, but only that link leads back to them.
-- **Does progress have to outlast a crash?** It's one entry in local storage. A browser that's killed can lose its last minute, and of two tabs that save in the same few milliseconds, one can lose that move. Stet has sturdier storage, but old saves would have to be moved to it.
-
 ## How to play
 
 - **Walls.** Tap the bricks between two windows, or drag along them. Go over a wall again to rub it out.
@@ -25,7 +18,11 @@ It's written in Stet, whose pages are experimental. It has only been tried in Ch
 
 A right click darkens a window or links a gap, and "How to play" lists the keys. A narrow screen shows one hour at a time, with dots on each window for the whole evening. A finger draws on the tower, and scrolls the page from the sky beside it.
 
-There are four streets, from gentle to hard. A tower is built from its address, so a link such as `?at=3-vesper` gives a friend the same one. The largest can take a second or so to open. Progress is kept in the browser. Tabs share it, and a move in one empties Undo in any other that's on the same tower.
+There are four streets, from gentle to hard. A tower is built from its address, so a link such as `?at=3-vesper` gives a friend the same one. The largest can take a second or so to open.
+
+"Choose a tower" opens a street's next row of eight once the rows before it are solved, and "Next tower" leads to the first unsolved tower in those rows. After them comes every other tower that has saved marks or is solved, once each and in number order. Merely opening a tower doesn't list it, and an unsolved one goes again when it has no marks.
+
+Progress is kept in the browser. Tabs share it, and a move in one empties Undo in any other that's on the same tower. It has two limits: a browser that's killed may lose its last minute, and two tabs that save at the same instant may lose a move.
 
 ## The rules it keeps
 
@@ -34,14 +31,18 @@ There are four streets, from gentle to hard. A tower is built from its address, 
 3. Matching lights alone are never offered as proof that two windows belong together. Every tower has neighbors who keep the same hours.
 4. Every tower has one answer, which can be reached without guessing.
 
-A tower is solved when the walls enclose the apartments and every view is complete. A stub of wall that encloses nothing doesn't matter. A size is ticked off when a room *could* be that apartment, which doesn't say that it's right.
+A tower is solved when the walls enclose the apartments and every view is complete. A stub of wall that encloses nothing doesn't matter.
+
+A room turns green, and its size is ticked off, when it *could* be that apartment. That depends only on the clues and the marks, so a wrong room is ticked just like a right one. While any size is ticked, words beside the list say so at every screen size, and a screen reader is told the same of each ticked size.
 
 Hints have rules of their own:
 
 - A wrong mark is pointed out first. Otherwise a hint depends only on the clues and the marks.
 - A hint takes windows for one apartment only if they're linked, or the list of sizes forces it. An unlinked room counts as one when there are as many rooms as sizes, or when no smaller sizes left on the list add up to its size. A hint that may rest on such a room starts with that reason.
-- Nobody is asked to link such a room, so someone who has drawn every wall is never asked to link. In any other room, a hint may offer links.
+- Nobody is asked to link such a room, so someone who has drawn every wall is never asked to link. In any other room, a hint may offer links, even if the room is right, since anything else would give the answer away.
 - Any other unlinked room doesn't count as found, even if it's right and has ticked off a size. A hint that draws walls or links from the list names those rooms.
+- Hints and warnings are clear from their words alone. A hint names exactly the windows of each shape that it shows, in reading order, and with several shapes, the new walls and links that they agree on. "Only one way to grow" names the window that it grows into. A room or a linked group is named by one of its windows.
+- Showing a hint never moves the tower, and the longest can be read in full on a phone 360 pixels wide.
 
 Links and saved marks name only an address, so a change to the generator, or to what the solver can deduce, changes the towers under them. The tests pin 36 towers on each street, and `slow/every_tower.stet` pins all 39,996. Run that after any change to rules/ or logic/, as its first lines say.
 
