@@ -108,6 +108,7 @@ test "the rules are a click away" {
   tab = open()
   tab.click("How to play")
   expect tab.is_visible("Matching lights prove nothing.")
+  expect tab.is_visible("A tick isn't a verdict.") and tab.has_text(css("dialog"), "turns green")
   tab.press("escape")
   expect tab.count(css("dialog")) == 0
 }

@@ -3,7 +3,7 @@
   display: flex;
   flex: none;
   gap: 20px;
-  height: 112px;
+  height: 128px;
 }
 
 .sizes {
@@ -50,11 +50,19 @@ li.walled {
   text-decoration: line-through;
 }
 
-.progress {
+.progress,
+.caveat {
   margin: 0;
   color: var(--haze);
   font-size: 0.78rem;
   white-space: nowrap;
+}
+
+/* It keeps its line while it's empty, so that the first tick moves nothing. */
+.caveat {
+  height: 1.15em;
+  color: var(--lamp);
+  line-height: 1.15;
 }
 
 .tools {
@@ -141,7 +149,7 @@ li.walled {
 
   .sizes {
     flex-flow: row wrap;
-    gap: 4px 0;
+    gap: 3px 0;
     align-items: baseline;
     width: auto;
   }
@@ -150,12 +158,18 @@ li.walled {
   .progress {
     font-size: 0.68rem;
     letter-spacing: 0;
+    line-height: 1.15;
   }
 
   ul {
     flex-wrap: nowrap;
     order: 1;
     gap: 3px;
+    width: 100%;
+  }
+
+  .caveat {
+    order: 2;
     width: 100%;
   }
 

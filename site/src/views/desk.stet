@@ -7,6 +7,8 @@ import ../rules/review { Listing, unknown_count }
 // About how many letters of advice fit on a phone before the type has to be smaller.
 const longest_in_full_type = 160
 
+const tick_caveat = "A tick only means the room could fit."
+
 pub view Desk() {
   <div class="desk">
     <Sizes/>
@@ -24,6 +26,9 @@ view Sizes() {
     <ul>
       for at, listing in game.listings key at { <SizeTag listing={listing}/> }
     </ul>
+    <p class="caveat">
+      if @walled > 0 { {tick_caveat} }
+    </p>
     <p class="progress">
       "{@walled} of {game.listings.size} walled in · {@unknown.with_noun("window", "windows")} in the mist"
     </p>
@@ -32,7 +37,7 @@ view Sizes() {
 
 view SizeTag(listing: Listing) {
   live is_walled = listing.room is not none
-  live standing = if @is_walled { "walled in" } else { "still to find" }
+  live standing = if @is_walled { "walled in. {tick_caveat}" } else { "still to find" }
 
   <li class.walled={@is_walled} aria-label="{listing.size} windows, {@standing}">
     "{listing.size}"

@@ -25,6 +25,10 @@ view Rules() {
       <b>"Matching lights prove nothing."</b>
       " In every tower, some neighbors keep the very same hours."
     </li>
+    <li>
+      <b>"A tick isn't a verdict."</b>
+      " A room that you wall in turns green, and ticks its size off the list, if it could fit: the size is free, it spans two floors at most, and its lights match so far. It may still be parts of several apartments."
+    </li>
   </ul>
 }
 
