@@ -7,6 +7,7 @@ import ../rules/address { Hour }
 import ../rules/board { Board, Mark }
 import ../rules/grid { Gap }
 import ../rules/puzzle { Light }
+import ../rules/regions
 import ../rules/review { Problem, shortfall }
 import ./target { Target }
 
@@ -34,7 +35,7 @@ pub fn Narrator.hint(self, hint: Hint) -> Advice {
     :mistake(mark) => Advice { ..@mistake(mark), is_warning: true }
     :step(step, grounds, doubtful) => @deduction(step.reason, grounds, doubtful)
     :unfilled(hour, room, light, grounds) => Advice {
-      text: "{@why_whole(grounds)} Part of this room is {light.name} at {@time(hour)}, so all of it is.",
+      text: "{@why_whole(grounds)} Part of the room with {@names([room[0]])} is {light.name} at {@time(hour)}, so all of it is.",
       hour,
       windows: room,
     }
@@ -103,10 +104,7 @@ fn Narrator.reason(self, reason: Reason) -> Advice {
       ends(gap),
       "So just one of {@names(ends(gap))} is lit, and a wall runs between them.",
     )
-    :one_way_out(group, _) => Advice {
-      text: "There's no apartment of {group.size} left on the list, so the one with {@names(group)} is larger. It has only one way to grow.",
-      windows: group,
-    }
+    :one_way_out(group, exit) => @one_way_out(group, exit)
     :few_shapes(window, shapes) => @few_shapes(window, shapes)
     :only_place(shape, needed) => only_place(shape, needed)
   }
@@ -140,6 +138,14 @@ fn Narrator.outnumbered(self, hour: Int, windows: [Int], light: Light) -> Advice
   )
 }
 
+fn Narrator.one_way_out(self, group: [Int], exit: Gap) -> Advice {
+  outside = ends(exit).filter(it => not group.has(it))
+  Advice {
+    text: "There's no apartment of {group.size} left on the list, so the one with {@names(group)} is larger. It has only one way to grow, into {@names(outside)}.",
+    windows: group,
+  }
+}
+
 fn Narrator.few_shapes(self, window: Int, shapes: [List<Int>]) -> Advice {
   name = @names([window])
   text = if shapes.size == 1 {
@@ -168,16 +174,16 @@ pub fn Narrator.problem(self, problem: Problem) -> Advice {
     :too_few_lit(hour, floor) =>
       @about_total(hour, @board.clues.grid.windows_on(floor), "Your marks leave too many dark.")
     :mixed(hour, windows) => Advice {
-      text: "These windows can't be one apartment. At {@time(hour)}, only part of it would be lit.",
+      text: "The {@region(windows)} can't be one apartment. At {@time(hour)}, only part of it would be lit.",
       hour,
       windows,
     }
     :too_tall(windows) => Advice {
-      text: "These windows can't be one apartment. It would span more than two floors.",
+      text: "The {@region(windows)} can't be one apartment. It would span more than two floors.",
       windows,
     }
     :unlisted(windows) => Advice {
-      text: "The list has no apartment of {windows.size} to spare.",
+      text: "The list has no apartment of {windows.size} to spare for the {@region(windows)}.",
       windows,
     }
   }
@@ -216,6 +222,13 @@ pub fn Narrator.refusal(self, hour: Int, target: Target) -> Advice? {
 }
 
 fn Narrator.time(self, hour: Int) -> Str { @hours[hour].label }
+
+// A room or a linked group can have dozens of windows, so it goes by its first.
+fn Narrator.region(self, windows: [Int]) -> Text {
+  is_linked = windows.size > 1 and regions.around(@board, :group, windows[0]).size == windows.size
+  kind = if is_linked { "linked group" } else { "room" }
+  "{kind} with {@names([windows[0]])}"
+}
 
 // Such as "3A, 3B and 2B".
 fn Narrator.names(self, windows: [Int]) -> Text {

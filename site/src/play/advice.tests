@@ -1,8 +1,10 @@
 import random
 import ../logic/brute_force { all_answers, is_forced_by_total, is_true_of }
+import ../logic/generator
 import ../logic/hints { hint_for }
+import ../rules/address { Address }
 import ../rules/puzzle { Answer, Puzzle }
-import ../rules/review { is_solved }
+import ../rules/review { first_problem, is_solved }
 import ../rules/samples {
   first_tower, link, marked, random_progress, random_tower, tower, true_walls, wall,
 }
@@ -28,6 +30,17 @@ fn all_advice(puzzle: Puzzle, marks: [Mark]) -> List<Advice> {
   given
 }
 
+// What the hints say at an address, from an empty board.
+fn by_hints_alone(address: Address) -> List<Text> {
+  all_advice(generator.build(address), []).map(it => it.text)
+}
+
+fn warning(puzzle: Puzzle, marks: [Mark]) -> Text {
+  board = with_shared_lights(marked(puzzle, marks))
+  problem = first_problem(board) else return "no warning"
+  Narrator { board, hours: Hour.all }.problem(problem).text
+}
+
 // The wall below a floor of four windows, counting from 0 at the top.
 fn wall_below(floor: Int) -> List<Mark> {
   List.filled_by(4, column => wall(4 * floor + column, 4 * floor + column + 4))
@@ -47,8 +60,41 @@ test "hints about lights name the hour and the windows" {
 
 test "a hint that links windows argues from the list" {
   expect hint_text("AABB", ["####"], [])
-    == "There's no apartment of 1 left on the list, so the one with 1A is larger. It has only one way to grow."
+    == "There's no apartment of 1 left on the list, so the one with 1A is larger. It has only one way to grow, into 1B."
   expect hint_text("AA BB", ["## ##", ".. .."], []) == "no hint"
+}
+
+test "hints name the room that they fill, and the window that an apartment grows into" {
+  texts = by_hints_alone(Address {})
+  expect texts[7].ends_with("Part of the room with 4D is dark at 8 pm, so all of it is.")
+  expect texts[21].ends_with("so the one with 3A is larger. It has only one way to grow, into 2A.")
+}
+
+test "an apartment can grow into a window that comes before it" {
+  expect hint_text("AAB AAB", ["### ###"], [wall(4, 5)])
+    .ends_with("so the one with 1C is larger. It has only one way to grow, into 2C.")
+}
+
+test "a warning about linked windows names their group" {
+  expect warning(first_tower(), [link(2, 3)])
+    == "The linked group with 4C can't be one apartment. At 10 pm, only part of it would be lit."
+
+  alike = tower("AA BB CC", ["## ## ##"])
+  expect warning(alike, [link(1, 3), link(3, 5)])
+    == "The linked group with 3B can't be one apartment. It would span more than two floors."
+  expect warning(alike, [link(2, 3), link(3, 5)])
+    == "The list has no apartment of 3 to spare for the linked group with 2A."
+}
+
+test "a warning about a walled room names the room" {
+  expect warning(
+    tower("AAAA BBCC", ["#### ##.."]),
+    [wall(0, 1), wall(1, 2)] + wall_below(0)[..2].list(),
+  ) == "The list has no apartment of 1 to spare for the room with 2A."
+  expect warning(tower("AABBB", ["##..."]), [wall(2, 3)])
+    == "The room with 1A can't be one apartment. At 6 pm, only part of it would be lit."
+  expect warning(tower("AA AA BB", ["## ## ##"]), [wall(0, 1), wall(2, 3), wall(4, 5)])
+    == "The room with 3A can't be one apartment. It would span more than two floors."
 }
 
 test "a hint from the list warns of a room that has been ticked off too soon" {
@@ -65,7 +111,7 @@ test "a step that rests on an unlinked room says why that's one apartment" {
   expect hint_text("AAB", ["LLd"], [wall(1, 2)])
     == "There are 2 rooms and 2 sizes on the list, so each room is one apartment. At 6 pm, floor 1 has 2 lit windows. Only 1 more can be dark, and 1A and 1B switch together, so they're lit."
 
-  step = "There's no apartment of 2 left on the list, so the one with 2C and 2D is larger. It has only one way to grow."
+  step = "There's no apartment of 2 left on the list, so the one with 2C and 2D is larger. It has only one way to grow, into 1D."
   marks: List<Mark> = [wall(1, 2), wall(0, 4), wall(1, 5), wall(2, 6), link(2, 3)]
   expect hint_text("AABB CCCB", ["#### ####"], marks + [link(0, 1)]) == step
   expect hint_text("AABB CCCB", ["#### ####"], marks)
@@ -86,14 +132,14 @@ test "a walled floor whose lights match isn't called one apartment" {
 test "a room that the list can't split is one apartment, and the hint says why" {
   advice = all_advice(first_tower(), [wall(2, 3), wall(6, 7), wall(7, 11)])
   expect advice.filter(it => Gap.between(3, 7).is_inside(it.windows)).map(it => it.text) == [
-    "No smaller sizes left on the list add up to 2, so a room of that size is one apartment. Part of this room is dark at 8 pm, so all of it is.",
+    "No smaller sizes left on the list add up to 2, so a room of that size is one apartment. Part of the room with 4D is dark at 8 pm, so all of it is.",
   ]
 }
 
 test "the reason for a large room includes the small rooms that it rests on" {
   walls = wall_below(0) + [wall(5, 6), wall(4, 8), wall(5, 9)]
   expect hint_text("AAAA BBCC DDDD", ["###L .... ...."], walls)
-    == "No smaller sizes left on the list add up to 2 or 4, so a room of that size is one apartment. Part of this room is lit at 6 pm, so all of it is."
+    == "No smaller sizes left on the list add up to 2 or 4, so a room of that size is one apartment. Part of the room with 3A is lit at 6 pm, so all of it is."
 }
 
 test "once every wall is drawn, hints mark only lights, and argue from a total or the list" {

@@ -59,7 +59,7 @@ test "a hint calls a walled room one apartment only with a reason from the list"
   drag(tab, 0, [(3.0, 0.0), (3.0, 2.0), (4.0, 2.0)])
   tab.click("Hint")
   expect message(tab)
-    == "No smaller sizes left on the list add up to 2, so a room of that size is one apartment. Part of this room is dark at 8 pm, so all of it is."
+    == "No smaller sizes left on the list add up to 2, so a room of that size is one apartment. Part of the room with 4D is dark at 8 pm, so all of it is."
 }
 
 test "a hint with both a reason and an aside fits its box" {
@@ -104,7 +104,7 @@ test "a broken rule is pointed out at once" {
   tab.click("Undo")
   drag(tab, 0, [(2.5, 0.5), (3.5, 0.5)])
   expect message(tab)
-    == "These windows can't be one apartment. At 10 pm, only part of it would be lit."
+    == "The linked group with 4C can't be one apartment. At 10 pm, only part of it would be lit."
 }
 
 test "comparing two windows names the hour that separates them, and marks nothing" {
