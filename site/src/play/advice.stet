@@ -2,9 +2,9 @@
 import ../logic/evidence { separating_hour }
 import ../logic/hints { Hint }
 import ../logic/rooms { Grounds }
-import ../logic/step { Reason }
+import ../logic/step { Step }
 import ../rules/address { Hour }
-import ../rules/board { Board, Mark }
+import ../rules/board { Board, Mark, Seam }
 import ../rules/grid { Gap }
 import ../rules/puzzle { Light }
 import ../rules/regions
@@ -33,7 +33,7 @@ pub data Narrator { board: Board, hours: List<Hour> }
 pub fn Narrator.hint(self, hint: Hint) -> Advice {
   advice = match hint {
     :mistake(mark) => Advice { ..@mistake(mark), is_warning: true }
-    :step(step, grounds, doubtful) => @deduction(step.reason, grounds, doubtful)
+    :step(step, grounds, doubtful) => @deduction(step, grounds, doubtful)
     :unfilled(hour, room, light, grounds) => Advice {
       text: "{@why_whole(grounds)} Part of the room with {@names([room[0]])} is {light.name} at {@time(hour)}, so all of it is.",
       hour,
@@ -65,12 +65,12 @@ fn Narrator.mistake(self, mark: Mark) -> Advice {
   }
 }
 
-fn Narrator.deduction(self, reason: Reason, grounds: Grounds?, doubtful: [List<Int>]) -> Advice {
-  var advice = @reason(reason)
+fn Narrator.deduction(self, step: Step, grounds: Grounds?, doubtful: [List<Int>]) -> Advice {
+  var advice = @reason(step)
   if grounds is some(why) { advice.text = "{@why_whole(why)} {advice.text}" }
 
   // An argument from the list would seem wrong to someone who has ticked a size off it too soon.
-  is_about_sizes = reason is :one_way_out(_, _) | :few_shapes(_, _) | :only_place(_, _)
+  is_about_sizes = step.reason is :one_way_out(_, _) | :few_shapes(_, _) | :only_place(_, _)
   if is_about_sizes and not doubtful.is_empty() {
     rooms = if doubtful is [room] { "{room.size}" } else { "rooms" }
     places = @names(doubtful.map(it => it[0]))
@@ -92,8 +92,8 @@ fn Narrator.why_whole(self, grounds: Grounds) -> Text {
   }
 }
 
-fn Narrator.reason(self, reason: Reason) -> Advice {
-  match reason {
+fn Narrator.reason(self, step: Step) -> Advice {
+  match step.reason {
     :separated(hour, gap) => @separation(hour, gap.first, gap.second, "a wall runs between them")
     :counted(hour, windows, :lit) =>
       @about_total(hour, windows, "It can only reach that with {@names(windows)} lit.")
@@ -105,8 +105,8 @@ fn Narrator.reason(self, reason: Reason) -> Advice {
       "So just one of {@names(ends(gap))} is lit, and a wall runs between them.",
     )
     :one_way_out(group, exit) => @one_way_out(group, exit)
-    :few_shapes(window, shapes) => @few_shapes(window, shapes)
-    :only_place(shape, needed) => only_place(shape, needed)
+    :few_shapes(window, shapes) => @few_shapes(window, shapes, step.marks)
+    :only_place(shape, needed) => @only_place(shape, needed)
   }
 }
 
@@ -146,22 +146,23 @@ fn Narrator.one_way_out(self, group: [Int], exit: Gap) -> Advice {
   }
 }
 
-fn Narrator.few_shapes(self, window: Int, shapes: [List<Int>]) -> Advice {
+fn Narrator.few_shapes(self, window: Int, shapes: [List<Int>], marks: [Mark]) -> Advice {
   name = @names([window])
+  choices = shapes.map(it => @names(it)).join("; or ")
   text = if shapes.size == 1 {
-    "Given the sizes left on the list, this is the only apartment that {name} can be in."
+    "Given the sizes left on the list, the only apartment that {name} can be in is {choices}."
   } else {
-    "The sizes left on the list allow {shapes.size} shapes for the apartment with {name}. They all agree on the dotted marks."
+    "The sizes left on the list allow {shapes.size} shapes for the apartment with {name}. It's either {choices}. They agree on {@seams(marks)}."
   }
 
   Advice { text, windows: [window], shapes }
 }
 
-fn only_place(shape: [Int], needed: Int) -> Advice {
+fn Narrator.only_place(self, shape: [Int], needed: Int) -> Advice {
   text = if needed == 1 {
-    "The list still needs an apartment of {shape.size}, and this is the only place where one fits."
+    "The list still needs an apartment of {shape.size}, and the only place where one fits is {@names(shape)}."
   } else {
-    "The list still needs {needed} apartments of {shape.size}, and only {needed} places fit. This is one of them."
+    "The list still needs {needed} apartments of {shape.size}, and only {needed} places fit. One of them is {@names(shape)}."
   }
 
   Advice { text, shapes: [shape] }
@@ -233,6 +234,23 @@ fn Narrator.region(self, windows: [Int]) -> Text {
 // Such as "3A, 3B and 2B".
 fn Narrator.names(self, windows: [Int]) -> Text {
   series(windows.sorted().map(it => @board.clues.grid.name_of(it)), "and")
+}
+
+// Such as "walls between 3A and 2A and between 3B and 2B, and on a link between 3A and 3B".
+fn Narrator.seams(self, marks: [Mark]) -> Text {
+  var phrases = List<Text>()
+  for kind in [Seam.wall, Seam.link] {
+    places = marks.filter_map(mark => match mark {
+      :seam(gap, seam) if seam == kind => some("between {@names(ends(gap))}")
+      else => none
+    })
+
+    if places.is_empty() { continue }
+    noun = if places.size == 1 { "a {kind.name}" } else { "{kind.name}s" }
+    phrases.push("{noun} {series(places, "and")}")
+  }
+
+  phrases.join(", and on ")
 }
 
 fn series(take items: List<Text>, conjunction: Str) -> Text {

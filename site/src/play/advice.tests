@@ -2,7 +2,8 @@ import random
 import ../logic/brute_force { all_answers, is_forced_by_total, is_true_of }
 import ../logic/generator
 import ../logic/hints { hint_for }
-import ../rules/address { Address }
+import ../rules/address { Address, Street }
+import ../rules/grid { Grid }
 import ../rules/puzzle { Answer, Puzzle }
 import ../rules/review { first_problem, is_solved }
 import ../rules/samples {
@@ -75,6 +76,83 @@ test "an apartment can grow into a window that comes before it" {
     .ends_with("so the one with 1C is larger. It has only one way to grow, into 2C.")
 }
 
+test "a hint that shows one shape names its windows" {
+  expect by_hints_alone(Address {})[25]
+    .contains("the only apartment that 3A can be in is 3A and 2A.")
+  expect by_hints_alone(Address { street: :gloaming })[66]
+    .contains("an apartment of 5, and the only place where one fits is 3C, 3D, 3E, 2D and 2E.")
+}
+
+test "a hint that shows several shapes names each, and the walls and links that they agree on" {
+  expect by_hints_alone(Address { street: :gloaming, number: 1497 })[39].ends_with(
+    "It's either 6A, 6B, 5B and 5C; or 6A, 6B, 5B, 5C and 5D. They agree on walls between 6A and 5A, between 5B and 4B and between 5C and 4C, and on links between 6A and 6B, between 6B and 5B and between 5B and 5C."
+  )
+}
+
+// The rest of the sentence that has these words.
+fn words_after(text: Str, opening: Str) -> Text? {
+  (try text.cut_text(opening).1).cut('.').0.text()
+}
+
+fn windows_named(grid: Grid, text: Str) -> List<Int> {
+  var windows = List<Int>()
+  for word in text.words() {
+    if word.size < 2 or not word[0].is_digit() or word[1] is not 'A'..='F' { continue }
+    windows.push((grid.floors - Int(word[0] - '0')) * grid.columns + Int(word[1] - 'A'))
+  }
+
+  windows
+}
+
+fn shapes_named(grid: Grid, text: Str) -> List<List<Int>> {
+  openings = ["It's either ", " can be in is ", " one fits is ", "One of them is "]
+  listed = openings.filter_map(it => words_after(text, it)).first() else return []
+  listed.split(';').list().map(it => windows_named(grid, it))
+}
+
+fn seams_named(grid: Grid, text: Str) -> List<Mark> {
+  listed = words_after(text, "They agree on ") else return []
+  var marks = List<Mark>()
+  for phrase in listed.split_text(", and on ") {
+    for pair in windows_named(grid, phrase).chunks(2) {
+      marks.push(
+        if phrase.contains("wall") { wall(pair[0], pair[1]) } else { link(pair[0], pair[1]) }
+      )
+    }
+  }
+
+  marks
+}
+
+// Someone who only hears the words can rebuild what the canvas shows.
+fn expect_words_to_match(puzzle: Puzzle, marks: [Mark]) {
+  grid = puzzle.clues.grid
+  for advice in all_advice(puzzle, marks) {
+    expect shapes_named(grid, advice.text) == advice.shapes.map(it => it.sorted())
+    if advice.shapes.size > 1 {
+      expect Set.of(seams_named(grid, advice.text)) == Set.of(advice.marks)
+    }
+
+    if words_after(advice.text, "to grow, into ") is some(name) {
+      [grown] = windows_named(grid, name) else panic("it should name one window")
+      expect not advice.windows.has(grown)
+      expect advice.windows.any(it => advice.marks == [link(it, grown)])
+    }
+  }
+}
+
+test "a hint's words give exactly the shapes that it shows, on any small tower" (seed: u32) {
+  var rng = random.new(seed)
+  puzzle = random_tower(edit rng)
+  expect_words_to_match(puzzle, random_progress(puzzle, edit rng))
+}
+
+test "a hint's words give exactly the shapes that it shows, on every street" {
+  set_time_limit(120s)
+  address = Address { street: each(Street.all), number: each(1, 8, 70, 1228) }
+  expect_words_to_match(generator.build(address), [])
+}
+
 test "a warning about linked windows names their group" {
   expect warning(first_tower(), [link(2, 3)])
     == "The linked group with 4C can't be one apartment. At 10 pm, only part of it would be lit."
@@ -121,7 +199,7 @@ test "a step that rests on an unlinked room says why that's one apartment" {
 test "a step about the only place for a size also says why an unlinked room counts as found" {
   marks: List<Mark> = [wall(0, 1), link(0, 2), wall(3, 5), wall(4, 5), wall(6, 7)]
   expect hint_text("AB AA CD CD", ["## ## #. #."], marks)
-    == "No smaller sizes left on the list add up to 2, so a room of that size is one apartment. The list still needs an apartment of 3, and this is the only place where one fits."
+    == "No smaller sizes left on the list add up to 2, so a room of that size is one apartment. The list still needs an apartment of 3, and the only place where one fits is 4A, 3A and 3B."
 }
 
 test "a walled floor whose lights match isn't called one apartment" {

@@ -73,7 +73,7 @@ test "a hint with both a reason and an aside fits its box" {
   }
 
   expect message(tab)
-    == "No smaller sizes left on the list add up to 2 or 3, so a room of that size is one apartment. The sizes left on the list allow 2 shapes for the apartment with 6D. They all agree on the dotted marks. (This doesn't count the 5 at 6A as found yet.)"
+    == "No smaller sizes left on the list add up to 2 or 3, so a room of that size is one apartment. The sizes left on the list allow 2 shapes for the apartment with 6D. It's either 6D and 5D; or 6D, 5C and 5D. They agree on a wall between 5D and 4D. (This doesn't count the 5 at 6A as found yet.)"
   for width in [1280, 920, 360] {
     tab.resize(width, 740)
     expect tab.bounding_box(css(".message p")).height < tab.bounding_box(css(".message")).height
