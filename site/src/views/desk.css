@@ -1,5 +1,8 @@
-/* The height is fixed, so that a longer message never moves the tower under the pointer. */
+/* The height is fixed, so that a longer message never moves the tower under the pointer. One that
+   needs more room rises over the street and the lobby, and stops short of the windows. */
 .desk {
+  --rise: 68px;
+  position: relative;
   display: flex;
   flex: none;
   gap: 20px;
@@ -86,8 +89,11 @@ li.walled {
   display: flex;
   flex: 1;
   align-items: center;
+  align-self: flex-end;
   gap: 16px;
   min-width: 0;
+  min-height: 100%;
+  max-height: calc(100% + var(--rise));
   padding: 8px 20px;
   overflow-y: auto;
   border: 1px solid var(--edge);
@@ -143,8 +149,11 @@ li.walled {
 @media (max-width: 900px) {
   .desk {
     flex-direction: column;
-    gap: 8px;
-    height: auto;
+    justify-content: flex-end;
+    gap: 6px;
+
+    /* This adds up the list, the message and the tools. The rems are the list's two lines of type. */
+    height: calc(194px + 1.68rem);
   }
 
   .sizes {
@@ -152,6 +161,8 @@ li.walled {
     gap: 3px 0;
     align-items: baseline;
     width: auto;
+    background: var(--night);
+    box-shadow: 0 0 0 3px var(--night);
   }
 
   h2,
@@ -180,8 +191,10 @@ li.walled {
 
   .message {
     flex: none;
+    align-self: stretch;
     gap: 10px;
-    height: 106px;
+    min-height: 104px;
+    max-height: calc(104px + var(--rise));
     padding: 4px 12px;
   }
 

@@ -5,7 +5,7 @@ import ../play/game
 import ../rules/review { Listing, unknown_count }
 
 // About how many letters of advice fit on a phone before the type has to be smaller.
-const longest_in_full_type = 160
+const longest_in_full_type = 250
 
 const tick_caveat = "A tick only means the room could fit."
 

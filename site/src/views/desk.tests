@@ -1,5 +1,12 @@
-import test_tabs { BrowserTab, css }
+import json
+import test_tabs { BrowserTab, css, wait }
 import ../driver { canvas, color, drag, let_it_paint, message, open, painted_seam, tap }
+import ../art/layout { Layout }
+import ../logic/generator
+import ../logic/hints { hint_for }
+import ../play/progress { Progress }
+import ../rules/address { Address }
+import ../rules/board { Board }
 
 with test_tabs
 
@@ -78,6 +85,69 @@ test "a hint with both a reason and an aside fits its box" {
     tab.resize(width, 740)
     expect tab.bounding_box(css(".message p")).height < tab.bounding_box(css(".message")).height
   }
+}
+
+// Opens a tower with the marks that this many hints have made.
+fn open_after_hints(address: Address, count: Int) -> BrowserTab {
+  puzzle = generator.build(address)
+  var board = Board(puzzle.clues), saved = Progress {}
+  for _ in 0..count {
+    board.mark_all(hint_for(puzzle, board)?.marks() else panic("no hint"))
+  }
+
+  saved.record(address, board.marks(), false)
+  tab = open("/?at={address.slug()}")
+  tab.set_frame_rate(1)
+  tab.store(:local, "whose-windows", json.encode(saved))
+  tab
+}
+
+// Of all that hints alone reach at any address, the one at 2459 is as long as any in full type, and
+// the one at 6115 is the longest of all.
+test "a long hint can be read in full, and neither moves the tower nor hides its windows" {
+  set_time_limit(120s)
+  (address, taken, length) = each(
+    (Address { street: :vesper, number: 8 }, 32, 289),
+    (Address { street: :vesper, number: 2459 }, 26, 250),
+    (Address { street: :nocturne, number: 6115 }, 66, 458),
+  )
+
+  tab = open_after_hints(address, taken)
+  for (width, height) in [(360, 740), (901, 740), (1241, 800), (1280, 800)] {
+    tab.resize(width, height)
+    fixed = css("html, canvas, .tools")
+    before = tab.bounding_boxes(fixed)
+    tab.press("h")
+    expect message(tab).size == length
+    expect tab.bounding_boxes(fixed) == before
+
+    (words, box) = (tab.bounding_box(css(".message p")), tab.bounding_box(css(".message")))
+    expect box.y < words.y and words.y + words.height < box.y + box.height
+    expect box.y + box.height <= F64(height) and shows_the_caveat(tab, width, height)
+
+    tower = tab.bounding_box(canvas(0))
+    windows = Layout.fit(address.street.grid(), tower.width, tower.height).face
+    expect tower.y + windows.bottom() < min(box.y, tab.bounding_box(css(".sizes")).y)
+    tab.press("escape")
+  }
+}
+
+test "the windows that a hint names are those that it leaves unshaded" {
+  tab = open_after_hints(Address {}, 25)
+  tab.set_frame_rate(10)
+  wait(1s)
+  before = brightness(tab)
+  tab.click("Hint")
+  expect message(tab).contains("can be in is 3A and 2A.")
+  let_it_paint()
+  after = brightness(tab)
+  expect List.filled_by(16, it => Int(it)).filter(it => 4 * after[it] > 3 * before[it]) == [4, 8]
+}
+
+fn brightness(tab: BrowserTab) -> List<Int> {
+  List
+    .filled_by(16, it => color(tab, 0, F64(it % 4) + 0.33, F64(it / 4) + 0.68))
+    .map(it => it.r + it.g + it.b)
 }
 
 test "a hint lapses when the board changes" {
