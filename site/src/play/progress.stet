@@ -74,8 +74,19 @@ fn mark_the_answer(edit board: Board, puzzle: Puzzle) {
 
 const doors_per_row = 8
 
-// The towers to offer on a street. Another row opens once those before it are all solved.
+// The towers to offer on a street: its open rows, and then any other that has been played.
 pub fn Progress.doors(self, street: Street) -> List<Address> {
+  var numbers = Set.of(@open_rows(street).map(it => it.number))
+  for slug in @drafts.keys() + @solved {
+    address = Address.parse(slug) else continue
+    if address.street == street and @standing(address) != :new { numbers.add(address.number) }
+  }
+
+  numbers.keys().sorted().map(number => Address { street, number })
+}
+
+// Another row opens once those before it are all solved.
+fn Progress.open_rows(self, street: Street) -> List<Address> {
   var doors = List<Address>()
   while HouseNumber.of(doors.size + 1) is some(number) {
     if doors.size % doors_per_row == 0 and doors.any(it => @standing(it) != :solved) { break }
@@ -86,5 +97,5 @@ pub fn Progress.doors(self, street: Street) -> List<Address> {
 }
 
 pub fn Progress.next_on(self, street: Street) -> Address? {
-  @doors(street).first_where(it => @standing(it) != :solved)
+  @open_rows(street).first_where(it => @standing(it) != :solved)
 }

@@ -18,3 +18,56 @@ test "a street grows as its towers are solved" {
   expect progress.doors(:lantern).size == 16 and progress.next_on(:lantern) == Address { number: 9 }
   expect progress.doors(:vesper).size == 8
 }
+
+fn numbers_on(progress: Progress, street: Street) -> List<Int> {
+  progress.doors(street).map(it => Int(it.number))
+}
+
+fn up_to(last: Int) -> List<Int> { List.filled_by(last, it => it + 1) }
+
+test "a solved tower beyond the rows is listed once, and opens no row" {
+  var progress = Progress {}
+  progress.record(Address { number: 12 }, [], true)
+  expect numbers_on(progress, :lantern) == up_to(8) + [12]
+  expect progress.next_on(:lantern) == Address { number: 1 }
+  for number in 1..=8 { progress.record(Address { number }, [], true) }
+  expect numbers_on(progress, :lantern) == up_to(16)
+  expect progress.next_on(:lantern) == Address { number: 9 }
+}
+
+test "a save's odd names list no tower that it can't open" {
+  var progress = Progress { solved: ["050-lantern", "0-lantern", "10000-lantern", "9-mars", ""] }
+  progress.drafts["+60-lantern"] = [wall(2, 3)]
+  expect numbers_on(progress, :lantern) == up_to(8)
+}
+
+type Play = mark | clear | solve | solve_its_row
+type Near = Int where 1 <= it <= 24
+type House = near(Near) | far(HouseNumber)
+
+test "the doors agree with a plain model, whatever is played" (plays: List<(Bool, House, Play)>) {
+  var progress = Progress {}, marked = Set<Int>(), solved = Set<Int>()
+  for (is_here, house, play) in plays {
+    street = if is_here { Street.lantern } else { Street.vesper }
+    number = match house {
+      :near(it) => Int(it)
+      :far(it) => Int(it)
+    }
+
+    row = up_to(8).map(it => (number - 1) / 8 * 8 + it).filter(it => it <= 9999)
+    for it in if play == :solve_its_row { row } else { [number] } {
+      is_won = play is :solve | :solve_its_row
+      marks: List<Mark> = if play == :clear { [] } else { [wall(2, 3)] }
+      progress.record(Address { street, number: it }, marks, is_won)
+      if not is_here { continue }
+      if is_won { solved.add(it) }
+      if play == :mark { marked.add(it) } else { marked.swap_remove(it) }
+    }
+  }
+
+  next = up_to(9999).first_where(it => not solved.has(it)) else panic("all are solved")
+  rows_end = next.ceil_div(8) * 8
+  expect numbers_on(progress, :lantern)
+    == up_to(9999).filter(it => it <= rows_end or marked.has(it) or solved.has(it))
+  expect progress.next_on(:lantern) == Address { number: next }
+}

@@ -55,6 +55,11 @@ p {
   gap: 2px;
 }
 
+.door :global(svg) {
+  width: 1em;
+  height: 1em;
+}
+
 .door:hover {
   --brick: #4a5088;
 }
@@ -65,4 +70,11 @@ p {
 
 .door[aria-current] {
   box-shadow: 0 0 0 2px var(--wall);
+}
+
+/* On a phone, one door's width holds only two figures beside a pencil or a check. */
+@media (max-width: 600px) {
+  .door.is-wide {
+    grid-column: span 2;
+  }
 }

@@ -25,6 +25,7 @@ view Door(address: Address, on.enter) {
 
   <a
     class="door is-{@standing.name}"
+    class.is-wide={address.number >= 100}
     href="?at={address.slug()}"
     aria-label="{address.title()}, {@standing.name}"
     aria-current={if address == game.address { "page" }}

@@ -1,4 +1,4 @@
-import test_tabs { css }
+import test_tabs { BrowserTab, css, wait }
 import ../driver {
   canvas, draw_every_wall, fill_every_view, painted_lights, is_revealed, message, open,
   painted_seam, progress, tap,
@@ -34,6 +34,73 @@ test "a solved tower is remembered, and leads on to the next" {
   expect not is_revealed(tab)
   tab.click("2 Lantern Lane")
   expect tab.is_visible("1 Lantern Lane, solved")
+}
+
+// The doors on Lantern Lane, as "Choose a tower" shows them from this tower.
+fn lantern_doors(tab: BrowserTab, here: Str) -> Text {
+  tab.click(here)
+  numbers = tab.texts(css("dialog section:first-of-type .door"))
+  tab.click("Close")
+  numbers.join(" ")
+}
+
+test "a tower from a link is listed for as long as it has marks" {
+  set_time_limit(120s)
+  (here, first_row) = ("500 Lantern Lane", "1 2 3 4 5 6 7 8")
+  tab = open("/?at=500-lantern")
+  tab.set_frame_rate(1)
+  expect lantern_doors(tab, here) == first_row
+  tap(tab, 0, 3.0, 0.5)
+  for link in [here, "1 Vesper Street, new"] { tab.click(link) }
+  expect lantern_doors(tab, "1 Vesper Street") == "{first_row} 500"
+
+  for link in ["1 Vesper Street", "500 Lantern Lane, started"] { tab.click(link) }
+  tab.set_frame_rate(10)
+  wait(1s)
+  expect painted_seam(tab, 0, 3.0, 0.5) == "wall"
+  tab.click("Start over")
+  expect lantern_doors(tab, here) == first_row
+  tab.click("Undo")
+  expect lantern_doors(tab, here) == "{first_row} 500"
+}
+
+test "a tower that's solved from its link is listed, and leads on to the first in the rows" {
+  set_time_limit(120s)
+  tab = open("/?at=12-lantern")
+  tab.set_frame_rate(1)
+  while not is_revealed(tab) {
+    for key in ["h", "m"] { tab.press(key) }
+  }
+
+  expect lantern_doors(tab, "12 Lantern Lane") == "1 2 3 4 5 6 7 8 12"
+  tab.click("Next tower")
+  expect tab.address() == "/?at=1-lantern"
+  tab.click("1 Lantern Lane")
+  expect tab.is_visible("12 Lantern Lane, solved")
+}
+
+test "the last tower is listed from an old save, and its door holds its whole number on a phone" {
+  set_time_limit(120s)
+  tab = open()
+  tab.set_frame_rate(1)
+  wall = `[{"seam":[{"first":2,"second":3},"wall"]}]`
+  drafts = ["9999", "99", "100", "1000", "9998"].map(it => "\"{it}-nocturne\":{wall}").join(",")
+  tab.store(:local, "whose-windows", `{"drafts":{` + drafts + `},"solved":[]}`)
+  tab.reload()
+  tab.resize(each(360, 601), 740)
+  tab.click("1 Lantern Lane")
+  doors = "dialog section:last-of-type .door"
+  expect tab.texts(css(doors))[7..].join(" ") == "8 99 100 1000 9998 9999"
+  expect tab.is_visible("9999 Nocturne Heights, started")
+  expect not tab.overflows_horizontally(css("dialog"))
+
+  boxes = tab.bounding_boxes(css(doors))
+  for at, label in tab.bounding_boxes(css("{doors} span")) {
+    expect label.width <= boxes[at].width and label.height < 25.0
+  }
+
+  // No long number has widened a column of the row above.
+  expect boxes[..8].all(it => (it.width - boxes[0].width).abs() < 1.0)
 }
 
 test "two tabs on one tower keep each other's marks" {
