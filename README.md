@@ -64,6 +64,7 @@ An answer is *open* on a board if it keeps rules 1 and 2, and agrees with the cl
 - A board wins exactly when its rooms and lights pass the check of an answer. One that has all of an answer's walls and lights, and no wrong mark, always wins.
 - A board's list of marks has just the marks on it, and a board that's restored from that list has the same ones.
 - Recording a move never takes a tower off the solved list, adds one only for a win, and changes no marks but those saved under that address. It replaces all of those, and that it starts from the latest save is only tested.
+- A street's list of doors has every tower on it that has saved marks or is solved, the towers in its open rows, and no others. Each comes once, in number order. Which rows are open, and that the dialog draws that list, are only tested.
 
 **Hints**
 
@@ -84,7 +85,8 @@ An answer is *open* on a board if it keeps rules 1 and 2, and agrees with the cl
 - That a hint which rests on an unlinked room says so and why, that it names the rooms it doesn't count as found, and that someone who has drawn every wall is offered only lights.
 - That a light or a wall which a hint takes from a floor's total needs only that total, the lights and the links. The proof just says that it's right.
 - That "Mark it" makes the marks which the hint spoke of, and that "Rub it out" removes the wrong mark and no other.
-- Ticking sizes off the list, the warnings about broken rules, and the words of hints, comparisons and stories.
+- Ticking sizes off the list, the warnings about broken rules, and the words of hints, comparisons and stories. The tests read the shapes, and the walls and links that they agree on, back out of a hint's words, and compare them with what it shows.
+- That a long hint fits, and moves nothing. Its box rises over the tower's lobby and stops short of the windows. The tests try the longest that hints alone reach at any address, of 458 letters. In a wider font or with enlarged text, one that still doesn't fit scrolls inside the box.
 - Reading an address from a link, the form of a save, and showing a solved tower again.
 - All that's on the page: gestures, keys, saving, which board it passes to the proved code, and the canvases, whose pixels the tests read back. The text for screen readers hasn't been tried with one.
 

@@ -1,6 +1,6 @@
 // What's kept between visits. Towers are known by their slugs.
 import json { Json }
-import ../rules/address { Address, HouseNumber, Street }
+import ../rules/address { Address, HouseNumber, Street, slug_reads_back }
 import ../rules/board { Board, Mark }
 import ../rules/puzzle { Puzzle }
 
@@ -76,17 +76,41 @@ const doors_per_row = 8
 
 // The towers to offer on a street: its open rows, and then any other that has been played.
 pub fn Progress.doors(self, street: Street) -> List<Address> {
-  var numbers = Set.of(@open_rows(street).map(it => it.number))
-  for slug in @drafts.keys() + @solved {
-    address = Address.parse(slug) else continue
-    if address.street == street and @standing(address) != :new { numbers.add(address.number) }
+  // Nobody's work is ever out of reach.
+  claim every number: HouseNumber {
+    if is_played(self, Address { street, number }) { result.has(Address { street, number }) }
   }
 
-  numbers.keys().sorted().map(number => Address { street, number })
+  // Nothing else is listed but the open rows, and each door comes once, in order.
+  claim every door in @open_rows(street) { result.has(door) }
+  claim every door in result {
+    door.street == street and (@open_rows(street).has(door) or is_played(self, door))
+  }
+
+  claim every at in 1..result.size { result[at - 1].number < result[at].number }
+
+  offered = @open_rows(street) + @played().filter(it => it.street == street)
+  Set.of(offered.map(it => it.number)).keys().sorted().map(number => Address { street, number })
+}
+
+// A tower that's being solved again comes twice.
+fn Progress.played(self) -> List<Address> {
+  claim every address: Address { result.has(address) == is_played(self, address) } by {
+    slug_reads_back(address)
+  }
+
+  (@drafts.keys() + @solved).filter_map(it => Address.parse(it)).filter(it => @standing(it) != :new)
+}
+
+spec fn is_played(progress: Progress, address: Address) -> Bool {
+  progress.solved.has(address.slug())
+    or (progress.drafts.get(address.slug()) is some(marks) and marks.size > 0)
 }
 
 // Another row opens once those before it are all solved.
 fn Progress.open_rows(self, street: Street) -> List<Address> {
+  claim every door in result { door.street == street }
+
   var doors = List<Address>()
   while HouseNumber.of(doors.size + 1) is some(number) {
     if doors.size % doors_per_row == 0 and doors.any(it => @standing(it) != :solved) { break }

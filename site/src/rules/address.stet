@@ -35,6 +35,10 @@ pub fn Address.parse(slug: Str) -> Address? {
   Address { street: try Street.from_name(name), number: try HouseNumber.of(try digits.to_int()) }
 }
 
+pub proof fn slug_reads_back(address: Address) {
+  claim Address.parse(address.slug()) == address
+}
+
 pub fn Address.seed(self) -> Int { Int(@street) * 10_000 + @number }
 
 expect Address.parse("3-vesper")?.title() == "3 Vesper Street"
