@@ -89,17 +89,20 @@ pub fn Progress.doors(self, street: Street) -> List<Address> {
 
   claim every at in 1..result.size { result[at - 1].number < result[at].number }
 
-  offered = @open_rows(street) + @played().filter(it => it.street == street)
+  offered = @open_rows(street) + @played(street)
   Set.of(offered.map(it => it.number)).keys().sorted().map(number => Address { street, number })
 }
 
 // A tower that's being solved again comes twice.
-fn Progress.played(self) -> List<Address> {
-  claim every address: Address { result.has(address) == is_played(self, address) } by {
+fn Progress.played(self, street: Street) -> List<Address> {
+  claim every address: Address {
+    result.has(address) == (address.street == street and is_played(self, address))
+  } by {
     slug_reads_back(address)
   }
 
-  (@drafts.keys() + @solved).filter_map(it => Address.parse(it)).filter(it => @standing(it) != :new)
+  saved = (@drafts.keys() + @solved).filter_map(it => Address.parse(it))
+  saved.filter(it => it.street == street and @standing(it) != :new)
 }
 
 spec fn is_played(progress: Progress, address: Address) -> Bool {
