@@ -35,9 +35,7 @@ pub fn Address.parse(slug: Str) -> Address? {
   Address { street: try Street.from_name(name), number: try HouseNumber.of(try digits.to_int()) }
 }
 
-pub proof fn slug_reads_back(address: Address) {
-  claim Address.parse(address.slug()) == address
-}
+pub proof fn slug_reads_back(address: Address) { claim Address.parse(address.slug()) == address }
 
 pub fn Address.seed(self) -> Int { Int(@street) * 10_000 + @number }
 
