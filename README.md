@@ -15,10 +15,11 @@ It's written in Stet, whose pages are experimental. It has only been tried in Ch
 - **Lights.** Tap a misted window for lit, again for dark, and again to clear it. Tap a floor's total to fill that floor, when the total leaves no choice.
 - **Links.** Drag from window to window to note that they share an apartment. Links are optional, but linked windows share their lights at every hour.
 - **Hint** explains the next step, and **Compare** looks for an hour that separates any two windows.
+- **Suppose** starts a trial, for trying a mark out. **Keep** makes the trial's marks ordinary, and **Take back** removes them.
 
 A right click darkens a window or links a gap, and "How to play" lists the keys. A narrow screen shows one hour at a time, with dots on each window for the whole evening. A finger draws on the tower, and scrolls the page from the sky beside it.
 
-There are four streets, from gentle to hard. A tower is built from its address, so a link such as `?at=3-vesper` gives a friend the same one. The largest can take a second or so to open.
+There are five streets, from gentle to fiendish. A tower is built from its address, so a link such as `?at=3-vesper` gives a friend the same one. The largest can take a second or so to open.
 
 "Choose a tower" opens a street's next row of eight once the rows before it are solved, and "Next tower" leads to the first unsolved tower in those rows. After them comes every other tower that has saved marks or is solved, once each and in number order. Merely opening a tower doesn't list it, and an unsolved one goes again when it has no marks.
 
@@ -35,7 +36,7 @@ A tower is solved when the walls enclose the apartments and every view is comple
 
 A room turns green, and its size is ticked off, when it *could* be that apartment. That depends only on the clues and the marks, so a wrong room is ticked just like a right one. While any size is ticked, words beside the list say so at every screen size, and a screen reader is told the same of each ticked size.
 
-Hints have rules of their own:
+Hints have rules of their own. Outside a trial:
 
 - A wrong mark is pointed out first. Otherwise a hint depends only on the clues and the marks.
 - A hint takes windows for one apartment only if they're linked, or the list of sizes forces it. An unlinked room counts as one when there are as many rooms as sizes, or when no smaller sizes left on the list add up to its size. A hint that may rest on such a room starts with that reason.
@@ -43,6 +44,26 @@ Hints have rules of their own:
 - Any other unlinked room doesn't count as found, even if it's right and has ticked off a size. A hint that draws walls or links from the list names those rooms.
 - Hints and warnings are clear from their words alone. A hint names exactly the windows of each shape that it shows, in reading order, and with several shapes, the new walls and links that they agree on. "Only one way to grow" names the window that it grows into. A room or a linked group is named by one of its windows.
 - Showing a hint never moves the tower, and the longest can be read in full on a phone 360 pixels wide.
+
+### Trials
+
+- Any unsolved tower can have one trial. Its marks look different, a screen reader is told which they are, and otherwise they work as usual. The oldest that remains is its *supposition*, which the page names. A mark that's switched to something else counts as a new one.
+- Ordinary marks can't be changed in a trial, and trying says why. A drag still does the rest of its work, while a tap that would change one does nothing.
+- "Keep", "Take back" and "Start over" end it. **Taking it back leaves exactly the board that it began with.** Starting or ending one is a single move for Undo and Redo.
+- It's saved and shared between tabs. Its marks make a tower "started", and a win in it counts.
+- A hint in a trial never uses the hidden answer. It gives a broken rule, or else the next ordinary step as if every mark were right, or else says that nothing more follows.
+- The broken rules include a window that no apartment left on the list can hold, and a size with too few places. A room that more walls could still mend isn't broken.
+- With a broken rule, the hint offers "Rule it out" if the supposition and the ordinary marks alone lead to one by ordinary steps, and otherwise "Take back". Ruling out takes the trial back and makes the opposite mark, in one move. **A mark is ruled out only if no answer could have it together with the ordinary marks.**
+
+### Owl Court
+
+Its towers have five floors of five windows, seen at three hours, and open within three seconds. Ordinary steps run out there. Then, if no mark is wrong, Hint names a mark that can be ruled out, and "Try it" starts a trial with it.
+
+By hints alone from an empty board, every tower needs at least three such trials. Each reaches its broken rule within eight hints, counting the one that names it, and none needs a trial inside it. **Every tower has one answer, and hints lead to it from any board with no trial open.**
+
+### The screen and the addresses
+
+At 360 by 740, the windows, the list and all the buttons are wholly in view on every street, in a trial or out. Starting or ending a trial never moves the tower.
 
 Links and saved marks name only an address, so a change to the generator, or to what the solver can deduce, changes the towers under them. The tests pin 36 towers on each street, and `slow/every_tower.stet` pins all 39,996. Run that after any change to rules/ or logic/, as its first lines say.
 
