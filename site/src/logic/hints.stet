@@ -156,8 +156,7 @@ fn easiest_step(board: Board) -> Step? {
 
 pub fn Hint.marks(self) -> List<Mark> {
   match self {
-    :mistake(:seam(gap, _)) => [:seam(gap, :blank)]
-    :mistake(:light(hour, window, _)) => [:light(hour, window, :unknown)]
+    :mistake(mark) => [mark.erased()]
     :unfilled(hour, room, light, _) => room.map(window => Mark.light(hour, window, light))
     :step(step, _, _) => step.marks
   }

@@ -11,6 +11,14 @@ Seam is Json
 pub type Mark = seam(gap: Gap, seam: Seam) | light(hour: Int, window: Int, light: Light)
 Mark is Json
 
+// What rubs this mark out. Two marks are in the same place if that's the same for both.
+pub fn Mark.erased(self) -> Mark {
+  match self {
+    :seam(gap, _) => :seam(gap, :blank)
+    :light(hour, window, _) => :light(hour, window, :unknown)
+  }
+}
+
 pub type Board {
   pub readonly clues: Clues,
   pub readonly lights: List<List<Light>>,

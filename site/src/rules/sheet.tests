@@ -1,0 +1,55 @@
+import random
+import ./samples { careless_marks, first_tower, link, marked, random_tower, wall }
+
+const lit = Mark.light(0, 5, :lit)
+const dark = Mark.light(0, 5, :dark)
+
+fn in_trial(ordinary: [Mark], marks: [Mark]) -> Sheet {
+  var sheet = Sheet(marked(first_tower(), ordinary))
+  sheet.suppose()
+  sheet.mark_all(marks)
+  sheet
+}
+
+test "the supposition is the oldest mark that remains" {
+  expect in_trial([wall(2, 3)], []).supposition() is none
+  expect in_trial([], [lit, wall(0, 1), lit]).supposition() == lit
+  expect in_trial([], [lit, wall(0, 1), lit.erased()]).trial_marks() == [wall(0, 1)]
+  expect in_trial([], [lit, wall(0, 1), dark]).trial_marks() == [wall(0, 1), dark]
+}
+
+test "a trial takes no mark that's ordinary, off the tower or in plain view" {
+  marks = [wall(2, 3), link(2, 3), wall(2, 3).erased(), wall(3, 4), Mark.light(0, 0, :dark)]
+  sheet = in_trial([wall(2, 3)], marks)
+  expect sheet.trial_marks().is_empty() and sheet.board().marks() == [wall(2, 3)]
+  expect marks.map(it => sheet.forbids(it)) == [false, true, true, false, false]
+  expect not Sheet(sheet.ordinary).forbids(link(2, 3))
+}
+
+test "supposing again leaves the open trial as it is" {
+  var sheet = in_trial([], [lit])
+  sheet.suppose()
+  expect sheet == in_trial([], [lit])
+}
+
+test "a trial's marks work as usual, and can all be kept or taken back" (seed: u32) {
+  var rng = random.new(seed)
+  puzzle = random_tower(edit rng)
+  start = marked(puzzle, careless_marks(puzzle, 0.3, 0.3, edit rng))
+  var sheet = Sheet(start), plain = start
+  sheet.suppose()
+  for _ in 0..4 {
+    var marks = careless_marks(puzzle, 0.3, 0.5, edit rng)
+    if rng.chance(0.3) { marks = marks.map(it => it.erased()) }
+    sheet.mark_all(marks)
+
+    // The plain board takes every mark, and then gets its ordinary ones back.
+    plain.mark_all(marks + start.marks())
+    expect sheet.board() == plain
+  }
+
+  var kept = copy sheet
+  kept.keep()
+  sheet.take_back()
+  expect kept == Sheet(plain) and sheet == Sheet(start)
+}
