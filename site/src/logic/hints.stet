@@ -127,7 +127,7 @@ fn may_rest_on(reason: Reason, room: [Int]) -> Bool {
 }
 
 // Links are only notes, so nobody is asked to add them to a room that the list makes one apartment.
-fn with_rooms_linked(take board: Board, rooms: [List<Int>]) -> Board {
+pub fn with_rooms_linked(take board: Board, rooms: [List<Int>]) -> Board {
   claim adds_only_links(result, old board, rooms)
   claim every answer: Answer {
     if allows(old board, answer) and are_apartments(rooms, answer) { allows(result, answer) }

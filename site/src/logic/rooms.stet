@@ -83,7 +83,7 @@ pub fn Rooms.grounds(self, board: Board, size: Int) -> Grounds {
 }
 
 // Whether some of these sizes, each used at most once, make the total.
-fn can_add_up(sizes: [Int], total: Int) -> Bool {
+pub fn can_add_up(sizes: [Int], total: Int) -> Bool {
   claim if makes(sizes, total) { result }
 
   var sums = Set.of([0])
@@ -106,7 +106,7 @@ fn can_add_up(sizes: [Int], total: Int) -> Bool {
   sums.has(total)
 }
 
-spec fn makes(sizes: [Int], total: Int) -> Bool {
+pub spec fn makes(sizes: [Int], total: Int) -> Bool {
   claim if result { total >= 0 }
 
   last = sizes.last() else return total == 0

@@ -1,4 +1,5 @@
 // Puts hints and problems into words, and says what to point at on the tower.
+import ../logic/breaches { Breach }
 import ../logic/evidence { separating_hour }
 import ../logic/hints { Hint }
 import ../logic/rooms { Grounds }
@@ -66,12 +67,19 @@ fn Narrator.mistake(self, mark: Mark) -> Advice {
 }
 
 fn Narrator.deduction(self, step: Step, grounds: Grounds?, doubtful: [List<Int>]) -> Advice {
-  var advice = @reason(step)
-  if grounds is some(why) { advice.text = "{@why_whole(why)} {advice.text}" }
-
-  // An argument from the list would seem wrong to someone who has ticked a size off it too soon.
+  advice = @with_grounds(@reason(step), grounds)
   is_about_sizes = step.reason is :one_way_out(_, _) | :few_shapes(_, _) | :only_place(_, _)
-  if is_about_sizes and not doubtful.is_empty() {
+  if is_about_sizes { @with_doubts(advice, doubtful) } else { advice }
+}
+
+fn Narrator.with_grounds(self, take advice: Advice, grounds: Grounds?) -> Advice {
+  if grounds is some(why) { advice.text = "{@why_whole(why)} {advice.text}" }
+  advice
+}
+
+// An argument from the list would seem wrong to someone who has ticked a size off it too soon.
+fn Narrator.with_doubts(self, take advice: Advice, doubtful: [List<Int>]) -> Advice {
+  if not doubtful.is_empty() {
     rooms = if doubtful is [room] { "{room.size}" } else { "rooms" }
     places = @names(doubtful.map(it => it[0]))
     advice.text.add(" (This doesn't count the {rooms} at {places} as found yet.)")
@@ -187,9 +195,39 @@ pub fn Narrator.problem(self, problem: Problem) -> Advice {
       text: "The list has no apartment of {windows.size} to spare for the {@region(windows)}.",
       windows,
     }
+    :divided(windows, wall) => Advice {
+      text: "The {@region(windows)} has to be one apartment, but it has a wall between {@names(ends(wall))}.",
+      windows: ends(wall),
+    }
+    :unfillable(room) => Advice {
+      text: "The {@region(room)} has {room.size.with_noun("window", "windows")}, and no sizes left on the list add up to that.",
+      windows: room,
+    }
+    :homeless(window) => Advice {
+      text: "No apartment left on the list can hold {@names([window])}.",
+      windows: [window],
+    }
+    :crowded(size, needed, places) => @crowded(size, needed, places)
   }
 
   Advice { ..advice, is_warning: true }
+}
+
+fn Narrator.crowded(self, size: Int, needed: Int, places: Int) -> Advice {
+  wanted = if needed == 1 { "an apartment" } else { "{needed} apartments" }
+  left = match places {
+    0 => "no place fits"
+    1 => "only 1 place fits"
+    else => "only {places} places fit"
+  }
+
+  Advice { text: "The list still needs {wanted} of {size}, and {left}." }
+}
+
+pub fn Narrator.breach(self, breach: Breach) -> Advice {
+  advice = @with_grounds(@problem(breach.problem), breach.grounds)
+  is_about_sizes = breach.problem is :unfillable(_) | :homeless(_) | :crowded(_, _, _)
+  if is_about_sizes { @with_doubts(advice, breach.doubtful) } else { advice }
 }
 
 pub fn Narrator.comparison(self, a: Int, b: Int) -> Advice {

@@ -113,6 +113,11 @@ pub type Problem =
   | mixed(hour: Int, windows: List<Int>)
   | too_tall(windows: List<Int>)
   | unlisted(windows: List<Int>)
+  // The rest take a closer look, and only a hint in a trial points them out.
+  | divided(windows: List<Int>, wall: Gap)
+  | unfillable(room: List<Int>)
+  | homeless(window: Int)
+  | crowded(size: Int, needed: Int, places: Int)
 
 // A rule that the board plainly breaks.
 pub fn first_problem(board: Board) -> Problem? {
