@@ -8,11 +8,11 @@ import ../rules/samples {
 }
 import ../rules/sharing { with_shared_lights }
 import ./brute_force { all_answers, is_true_of }
-import ./shapes { catalog }
+import ./shapes { shapes_for }
 
 fn verdict(puzzle: Puzzle, marks: [Mark]) -> Text {
   board = with_shared_lights(marked(puzzle, marks))
-  var shapes = catalog(puzzle.clues.grid, puzzle.clues.sizes.max() else 1)
+  var shapes = shapes_for(puzzle.clues)
   breach = first_breach(board, edit shapes) else return "unbroken"
   Narrator { board, hours: Hour.all }.breach(breach).text
 }

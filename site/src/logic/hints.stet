@@ -5,9 +5,9 @@ import ../rules/grid { Gap }
 import ../rules/puzzle { Answer, Light, Puzzle, obeys_rules }
 import ../rules/sharing { common_light, with_shared_lights }
 import ./rooms { Grounds, Rooms, are_apartments, judge_rooms }
-import ./shapes { catalog, catalog_covers, covers }
+import ./shapes { covers, shapes_for }
 import ./solver { most_shapes, next_steps }
-import ./step { Reason, Step, is_sound, is_true }
+import ./step { Reason, Step, is_sound_given, is_true }
 
 pub type Hint =
   | mistake(Mark)
@@ -40,7 +40,7 @@ pub fn hint_for(puzzle: Puzzle, board: Board) -> Hint? {
     return Hint.mistake(mark)
   }
 
-  deduce(with_shared_lights(board))
+  deduce(with_shared_lights(board), shapes_for(board.clues))
 }
 
 // While no mark is wrong, a hint gives away nothing about the hidden answer.
@@ -60,15 +60,18 @@ fn is_wrong(answer: Answer, mark: Mark) -> Bool {
   }
 }
 
-fn deduce(board: Board) -> Hint? {
+// The next ordinary step, as if every mark were right.
+pub fn deduce(board: Board, shapes: [List<Int>]) -> Hint? {
   claim result is not some(:mistake(_))
   claim every answer: Answer {
-    if allows(board, answer) and result is some(hint) { is_true_hint(hint, board, answer) }
+    if allows(board, answer) and covers(shapes, answer) and result is some(hint) {
+      is_true_hint(hint, board, answer)
+    }
   }
 
   rooms = judge_rooms(board)
   if unfilled_room(board, rooms) is some(hint) { return hint }
-  step = try easiest_step(with_rooms_linked(board, rooms.whole))
+  step = try easiest_step(with_rooms_linked(board, rooms.whole), shapes)
   largest = rooms.whole.filter(it => may_rest_on(step.reason, it)).map(it => it.size).max()
   Hint.step(step, largest.map(size => rooms.grounds(board, size)), rooms.doubtful)
 }
@@ -140,18 +143,10 @@ pub fn with_rooms_linked(take board: Board, rooms: [List<Int>]) -> Board {
   board
 }
 
-fn easiest_step(board: Board) -> Step? {
-  claim if result is some(step) { is_sound(step, board) }
+fn easiest_step(board: Board, take shapes: List<List<Int>>) -> Step? {
+  claim if result is some(step) { is_sound_given(step, board, old shapes) }
 
-  largest = try board.clues.sizes.max()
-  var candidates = catalog(board.clues.grid, largest)
-  prove every answer: Answer {
-    if allows(board, answer) { covers(candidates, answer) }
-  } by {
-    catalog_covers(candidates, largest, board.clues, answer)
-  }
-
-  next_steps(board, edit candidates, most_shapes).first()
+  next_steps(board, edit shapes, most_shapes).first()
 }
 
 pub fn Hint.marks(self) -> List<Mark> {

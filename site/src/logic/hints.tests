@@ -8,6 +8,7 @@ import ./brute_force { is_true_of }
 import ./by_lights { from_totals, separations }
 import ./by_sizes { forced_exits }
 import ./generator
+import ./shapes { catalog }
 import ./solver { can_solve }
 
 test "a wrong mark comes before any deduction" {

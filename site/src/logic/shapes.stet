@@ -30,6 +30,17 @@ pub fn catalog(grid: Grid, largest: Int) -> List<List<Int>> {
   shapes
 }
 
+// Every shape that an apartment in this tower could have.
+pub fn shapes_for(clues: Clues) -> List<List<Int>> {
+  claim every answer: Answer {
+    if obeys_rules(clues, answer) { covers(result, answer) }
+  } by {
+    catalog_covers(result, clues.sizes.max() else 1, clues, answer)
+  }
+
+  catalog(clues.grid, clues.sizes.max() else 1)
+}
+
 fn grown_by_one(grid: Grid, shapes: [List<Int>]) -> List<List<Int>> {
   claim every larger in result {
     any shape in shapes { larger.size == shape.size + 1 }

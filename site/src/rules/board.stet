@@ -19,6 +19,17 @@ pub fn Mark.erased(self) -> Mark {
   }
 }
 
+// Dark for lit, a link for a wall, and the reverse.
+pub fn Mark.opposite(self) -> Mark {
+  match self {
+    :seam(gap, :wall) => :seam(gap, :link)
+    :seam(gap, :link) => :seam(gap, :wall)
+    :light(hour, window, :lit) => :light(hour, window, :dark)
+    :light(hour, window, :dark) => :light(hour, window, :lit)
+    else => self
+  }
+}
+
 pub type Board {
   pub readonly clues: Clues,
   pub readonly lights: List<List<Light>>,

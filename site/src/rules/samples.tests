@@ -3,6 +3,7 @@ import random
 import ./board { Board, Mark }
 import ./grid { Gap, Grid }
 import ./puzzle { Answer, Clues, Light, Puzzle, View }
+import ./sheet { Sheet }
 
 // A plan has a letter for each apartment. In a view, # is lit and . is dark, while L and d are lit
 // and dark behind the mist. Nothing here checks the rules.
@@ -65,6 +66,13 @@ pub fn marked(puzzle: Puzzle, marks: [Mark]) -> Board {
   var board = Board(puzzle.clues)
   board.mark_all(marks)
   board
+}
+
+pub fn supposing(puzzle: Puzzle, ordinary: [Mark], trial: [Mark]) -> Sheet {
+  var sheet = Sheet(marked(puzzle, ordinary))
+  sheet.suppose()
+  sheet.mark_all(trial)
+  sheet
 }
 
 pub fn true_walls(puzzle: Puzzle) -> List<Mark> {

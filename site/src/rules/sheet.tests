@@ -1,15 +1,10 @@
 import random
-import ./samples { careless_marks, first_tower, link, marked, random_tower, wall }
+import ./samples { careless_marks, first_tower, link, marked, random_tower, supposing, wall }
 
 const lit = Mark.light(0, 5, :lit)
 const dark = Mark.light(0, 5, :dark)
 
-fn in_trial(ordinary: [Mark], marks: [Mark]) -> Sheet {
-  var sheet = Sheet(marked(first_tower(), ordinary))
-  sheet.suppose()
-  sheet.mark_all(marks)
-  sheet
-}
+fn in_trial(ordinary: [Mark], marks: [Mark]) -> Sheet { supposing(first_tower(), ordinary, marks) }
 
 test "the supposition is the oldest mark that remains" {
   expect in_trial([wall(2, 3)], []).supposition() is none

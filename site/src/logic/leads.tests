@@ -1,0 +1,81 @@
+import random
+import ../rules/board { Mark }
+import ../rules/review { is_solved }
+import ../rules/samples {
+  careless_marks, first_tower, link, marked, random_progress, random_tower, supposing, tower, wall,
+}
+import ../rules/sharing { with_shared_lights }
+import ./brute_force { all_answers, is_true_of }
+
+// Takes ordinary steps for as long as there are any, and returns the hint after them.
+fn follow_steps(puzzle: Puzzle, edit sheet: Sheet) -> Lead {
+  loop {
+    lead = lead_for(puzzle, sheet) else panic("a trial always has a hint")
+    :ordinary(hint) = lead else return lead
+    before = sheet.trial_marks().size
+    lead.follow(edit sheet)
+    expect hint is not :mistake(_) and sheet.trial_marks().size > before
+  }
+}
+
+test "a wrong supposition is followed to a broken rule, and ruled out" {
+  (wrong, right) = each(
+    (Mark.light(0, 5, :dark), Mark.light(0, 5, :lit)),
+    (wall(0, 1), link(0, 1)),
+    (link(0, 4), wall(0, 4)),
+  )
+  var sheet = supposing(first_tower(), [], [wrong])
+  follow_steps(first_tower(), edit sheet).follow(edit sheet)
+  expect sheet == Sheet(marked(first_tower(), [right]))
+}
+
+test "a supposition isn't blamed for the trial's other marks" {
+  var sheet = supposing(first_tower(), [], [wall(2, 3), link(0, 4)])
+  expect lead_for(first_tower(), sheet) is some(:broken(_, false))
+  rule_out(edit sheet)
+  expect sheet.trial_marks() == [wall(2, 3), link(0, 4)]
+}
+
+test "a trial with no marks has nothing to rule out, even if the board is broken" {
+  expect lead_for(first_tower(), supposing(first_tower(), [link(0, 4)], []))
+    is some(:broken(_, false))
+}
+
+test "nothing more follows where the marks leave two answers" {
+  puzzle = tower("AA BB", ["## ##"])
+  expect lead_for(puzzle, supposing(puzzle, [], [])) == Lead.nothing_more
+}
+
+test "a trial of right marks gets the hints that ordinary marks would" (seed: u32) {
+  var rng = random.new(seed)
+  puzzle = random_tower(edit rng)
+  var sheet =
+    supposing(puzzle, random_progress(puzzle, edit rng), random_progress(puzzle, edit rng))
+  while hint_for(puzzle, sheet.board()) is some(hint) {
+    expect lead_for(puzzle, sheet) == Lead.ordinary(hint)
+    sheet.mark_all(hint.marks())
+  }
+
+  expect lead_for(puzzle, sheet) == Lead.nothing_more
+}
+
+test "a mark is ruled out only if no answer has it together with the ordinary marks" (seed: u32) {
+  var rng = random.new(seed)
+  puzzle = random_tower(edit rng)
+  answers = all_answers(puzzle.clues)
+  for _ in 0..8 {
+    ordinary = random_progress(puzzle, edit rng) + careless_marks(puzzle, 0.02, 0.5, edit rng)
+    var tried = careless_marks(puzzle, 0.1, 0.5, edit rng)
+    rng.shuffle(edit tried)
+    var sheet = supposing(puzzle, ordinary, tried)
+    (start, supposed) = (copy sheet.ordinary.marks(), sheet.supposition() else continue)
+    lead = follow_steps(puzzle, edit sheet)
+    lead.follow(edit sheet)
+    if lead is :broken(_, true) {
+      expect not answers.any(answer => (start + [supposed]).all(it => is_true_of(answer, it)))
+      expect sheet == Sheet(marked(puzzle, start + [supposed.opposite()]))
+    } else {
+      expect sheet.ordinary.marks() == start and (sheet.trial is none) == (lead is :broken(_, _))
+    }
+  }
+}
