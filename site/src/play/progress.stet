@@ -3,19 +3,36 @@ import json { Json }
 import ../rules/address { Address, HouseNumber, Street, slug_reads_back }
 import ../rules/board { Board, Mark }
 import ../rules/puzzle { Puzzle }
+import ../rules/sheet { Sheet }
 
-// A solved tower needs no draft, unless it's being solved again.
-pub data Progress { drafts: Map<Text, List<Mark>> = Map(), solved: List<Text> = [] }
+// A solved tower needs no draft, unless it's being solved again. A draft has the ordinary marks,
+// and an open trial has its own, oldest first.
+pub data Progress {
+  drafts: Map<Text, List<Mark>> = Map(),
+  solved: List<Text> = [],
+  trials: Map<Text, List<Mark>> = Map(),
+}
+
 Progress is Json
 
 pub type Standing = new | started | solved
 
 pub fn Progress.standing(self, address: Address) -> Standing {
   if @solved.has(address.slug()) { return :solved }
-  if @drafts.get(address.slug()) is some(marks) and not marks.is_empty() { :started } else { :new }
+  if has_marks(@drafts, address) or has_marks(@trials, address) { :started } else { :new }
 }
 
-pub fn Progress.record(edit self, address: Address, marks: [Mark], is_solved: Bool) {
+fn has_marks(saved: Map<Text, List<Mark>>, address: Address) -> Bool {
+  saved.get(address.slug()) is some(marks) and not marks.is_empty()
+}
+
+pub fn Progress.record(
+  edit self,
+  address: Address,
+  marks: [Mark],
+  is_solved: Bool,
+  trial: List<Mark>? = none,
+) {
   // Nothing that a player does takes a solved tower away from them.
   claim every slug in old @solved { @solved.has(slug) }
 
@@ -25,10 +42,19 @@ pub fn Progress.record(edit self, address: Address, marks: [Mark], is_solved: Bo
   }
 
   claim every slug: Text {
-    slug == address.slug() or @drafts.get(slug) == (old @drafts).get(slug)
+    slug == address.slug()
+      or (@drafts.get(slug) == (old @drafts).get(slug)
+        and @trials.get(slug) == (old @trials).get(slug))
   }
 
   claim if is_solved { @solved.has(address.slug()) } else { @drafts.get(address.slug()) == marks }
+  claim @trials.get(address.slug()) == if is_solved { none } else { trial }
+
+  if not is_solved and trial is some(tried) {
+    @trials[address.slug()] = tried
+  } else {
+    _ = @trials.swap_remove(address.slug())
+  }
 
   if is_solved {
     _ = @drafts.swap_remove(address.slug())
@@ -58,6 +84,16 @@ pub fn Progress.board_for(self, address: Address, puzzle: Puzzle) -> Board {
   }
 
   board
+}
+
+pub fn Progress.sheet_for(self, address: Address, puzzle: Puzzle) -> Sheet {
+  var sheet = Sheet(@board_for(address, puzzle))
+  if @trials.get(address.slug()) is some(marks) {
+    sheet.suppose()
+    sheet.mark_all(marks)
+  }
+
+  sheet
 }
 
 fn mark_the_answer(edit board: Board, puzzle: Puzzle) {
@@ -93,7 +129,7 @@ pub fn Progress.doors(self, street: Street) -> List<Address> {
   Set.of(offered.map(it => it.number)).keys().sorted().map(number => Address { street, number })
 }
 
-// A tower that's being solved again comes twice.
+// A tower can come more than once.
 fn Progress.played(self, street: Street) -> List<Address> {
   claim every address: Address {
     result.has(address) == (address.street == street and is_played(self, address))
@@ -101,13 +137,14 @@ fn Progress.played(self, street: Street) -> List<Address> {
     slug_reads_back(address)
   }
 
-  saved = (@drafts.keys() + @solved).filter_map(it => Address.parse(it))
+  saved = (@drafts.keys() + @trials.keys() + @solved).filter_map(it => Address.parse(it))
   saved.filter(it => it.street == street and @standing(it) != :new)
 }
 
 spec fn is_played(progress: Progress, address: Address) -> Bool {
   progress.solved.has(address.slug())
     or (progress.drafts.get(address.slug()) is some(marks) and marks.size > 0)
+    or (progress.trials.get(address.slug()) is some(tried) and tried.size > 0)
 }
 
 // Another row opens once those before it are all solved.

@@ -1,5 +1,5 @@
 import ../rules/review { is_solved }
-import ../rules/samples { first_tower, wall }
+import ../rules/samples { first_tower, supposing, wall }
 
 test "a solved tower comes back solved, and stays ticked while it's solved again" {
   var progress = Progress {}
@@ -8,6 +8,29 @@ test "a solved tower comes back solved, and stays ticked while it's solved again
   progress.record(Address {}, [], false)
   expect progress.board_for(Address {}, first_tower()).marks().is_empty()
   expect progress.standing(Address {}) == :solved
+}
+
+test "a trial comes back with its marks in order, and only its marks start a tower" {
+  var progress = Progress {}
+  far = Address { number: 500 }
+  for marks in [[wall(4, 8), wall(0, 1)].list(), []] {
+    progress.record(far, [], false, trial: marks)
+    expect progress.sheet_for(far, first_tower()) == supposing(first_tower(), [], marks)
+    expect progress.standing(far) == if marks.is_empty() { Standing.new } else { Standing.started }
+    expect progress.doors(:lantern).has(far) != marks.is_empty()
+  }
+
+  progress.record(far, [], false)
+  expect progress.sheet_for(far, first_tower()).trial is none
+}
+
+test "a win in a trial counts, and leaves no trial behind" {
+  var progress = Progress {}
+  for is_won in [false, true] { progress.record(Address {}, [], is_won, trial: [wall(2, 3)]) }
+  sheet = progress.sheet_for(Address {}, first_tower())
+  expect progress.standing(Address {}) == :solved
+    and sheet.trial is none
+    and is_solved(sheet.ordinary)
 }
 
 test "a street grows as its towers are solved" {
