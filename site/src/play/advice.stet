@@ -260,6 +260,29 @@ pub fn Narrator.refusal(self, hour: Int, target: Target) -> Advice? {
   }
 }
 
+// Why a trial refuses this mark.
+pub fn Narrator.lock(self, refused: Mark) -> Advice {
+  why = "was marked before this trial, so it can't be changed until you keep the trial or take it back."
+  match refused {
+    :seam(gap, _) => Advice {
+      text: "The {@board.seam(gap).name} between {@names(ends(gap))} {why}",
+      windows: ends(gap),
+    }
+    :light(hour, window, _) => Advice {
+      text: "{@names([window])} at {@time(hour)} {why}",
+      windows: [window],
+    }
+  }
+}
+
+// Such as "the wall between 4A and 4B", or "3B lit at 6 pm".
+pub fn Narrator.name_mark(self, mark: Mark) -> Text {
+  match mark {
+    :seam(gap, seam) => "the {seam.name} between {@names(ends(gap))}"
+    :light(hour, window, light) => "{@names([window])} {light.name} at {@time(hour)}"
+  }
+}
+
 fn Narrator.time(self, hour: Int) -> Str { @hours[hour].label }
 
 // A room or a linked group can have dozens of windows, so it goes by its first.

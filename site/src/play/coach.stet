@@ -1,15 +1,16 @@
 // What the page is telling the player.
 import ../logic/hints { hint_for }
-import ../rules/board { Board }
+import ../rules/board { Mark }
 import ../rules/review { first_problem }
+import ../rules/sheet { Sheet }
 import ./advice { Advice, Narrator }
 import ./game
 import ./moves
 import ./target { Target }
 import ./viewport
 
-// A reply is kept with the board that it was about, and so lapses as soon as that changes.
-data Reply { board: Board, advice: Advice }
+// A reply is kept with the sheet that it was about, and so lapses as soon as that changes.
+data Reply { sheet: Sheet, advice: Advice }
 
 type Comparison = off | begun | picked(Int)
 
@@ -19,7 +20,7 @@ var comparison = Comparison.off
 live narrator = Narrator { board: game.shown, hours: game.hours }
 live problem = first_problem(game.shown).map(it => @narrator.problem(it))
 
-live requested: Advice? = if @reply is some(it) and it.board == game.board {
+live requested: Advice? = if @reply is some(it) and it.sheet == game.sheet {
   it.advice
 } else {
   none
@@ -33,6 +34,7 @@ live prompt: Advice? = match @comparison {
 
 pub live current = @prompt else @requested else @problem
 pub live is_comparing = @comparison != :off
+pub live supposition = game.sheet.supposition().map(it => @narrator.name_mark(it))
 
 pub fn tap(hour: Int, target: Target, is_other_button: Bool = false) {
   if @is_comparing {
@@ -42,8 +44,35 @@ pub fn tap(hour: Int, target: Target, is_other_button: Bool = false) {
 
   dismiss()
   before = game.board.marks()
-  game.play(moves.tap(game.board, hour, target, is_other_button: is_other_button))
+  marks = moves.tap(game.board, hour, target, is_other_button: is_other_button)
+  game.catch_up()
+  if explain_lock(marks) { return }
+  game.play(marks)
   if game.board.marks() == before and @narrator.refusal(hour, target) is some(why) { say(why) }
+}
+
+// Unlike a tap, a line that meets an ordinary mark in a trial still does the rest of its work.
+pub fn draw(marks: [Mark]) {
+  game.play(marks)
+  _ = explain_lock(marks)
+}
+
+// Returns false if none of these would change an ordinary mark in a trial.
+fn explain_lock(marks: [Mark]) -> Bool {
+  mark = marks.first_where(it => game.sheet.forbids(it)) else return false
+  say(@narrator.lock(mark))
+  true
+}
+
+pub fn suppose() { make_move(it => it.suppose()) }
+
+pub fn keep() { make_move(it => it.keep()) }
+
+pub fn take_back() { make_move(it => it.take_back()) }
+
+fn make_move(move: fn(edit Sheet)) {
+  game.make_move(move)
+  dismiss()
 }
 
 pub fn toggle_comparing() {
@@ -77,5 +106,5 @@ pub fn dismiss() {
 fn say(take advice: Advice) {
   if advice.hour is some(hour) { viewport.turn_to(hour) }
   @comparison = :off
-  @reply = Reply { board: game.board, advice }
+  @reply = Reply { sheet: game.sheet, advice }
 }

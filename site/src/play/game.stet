@@ -7,16 +7,19 @@ import ../rules/address { Address }
 import ../rules/board { Board, Mark }
 import ../rules/review
 import ../rules/sharing { with_shared_lights }
+import ../rules/sheet { Sheet }
 import ./progress { Progress }
 
 live slot = storage.slot("whose-windows", Progress {}, on.outside_change: catch_up())
 
 pub var address = linked_address()
 pub var puzzle = generator.build(@address)
-pub var board = @slot.value.board_for(@address, @puzzle)
-pub var history = undo.History<Board>.new()
+pub var sheet = @slot.value.sheet_for(@address, @puzzle)
+pub var history = undo.History<Sheet>.new()
 
 pub live saved = @slot.value
+pub live board = @sheet.board()
+pub live is_in_trial = @sheet.trial is not none
 pub live grid = @puzzle.clues.grid
 pub live hours = @address.street.hours()
 
@@ -30,37 +33,40 @@ pub fn linked_address() -> Address { Address.parse(router.query("at") else "") e
 pub fn open(next: Address) {
   @address = next
   @puzzle = generator.build(next)
-  @board = @saved.board_for(next, @puzzle)
+  @sheet = @saved.sheet_for(next, @puzzle)
   @history.clear()
 }
 
-pub fn play(marks: [Mark]) {
+pub fn play(marks: [Mark]) { make_move(it => it.mark_all(marks)) }
+
+// Whatever this does is one step for Undo.
+pub fn make_move(move: fn(edit Sheet)) {
   catch_up()
   if @is_solved { return }
-  @history.change(edit @board, it => it.mark_all(marks))
+  @history.change(edit @sheet, move)
   save()
 }
 
 pub fn clear() {
   catch_up()
-  @history.change(edit @board, it => it = Board(it.clues))
+  @history.change(edit @sheet, it => it = Sheet(Board(it.ordinary.clues)))
   save()
 }
 
 pub fn step_back() {
   catch_up()
-  if @history.undo(edit @board) { save() }
+  if @history.undo(edit @sheet) { save() }
 }
 
 pub fn step_forward() {
   catch_up()
-  if @history.redo(edit @board) { save() }
+  if @history.redo(edit @sheet) { save() }
 }
 
 // This replaces all of the tower's saved marks, so each change has to begin with catch_up.
 fn save() {
-  (here, marks, is_done) = (@address, @board.marks(), @is_solved)
-  @slot.change(it => it.record(here, marks, is_done))
+  (here, marks, trial, is_done) = (@address, @sheet.ordinary.marks(), @sheet.trial, @is_solved)
+  @slot.change(it => it.record(here, marks, is_done, trial: trial))
 }
 
 // A tab that's frozen doesn't hear other tabs save.
@@ -72,10 +78,10 @@ task wake_up {
 }
 
 // If another tab has marked this tower, Undo would wipe out its work, so the history goes.
-fn catch_up() {
+pub fn catch_up() {
   @slot.read_again()
-  latest = @slot.value.board_for(@address, @puzzle)
-  if latest == @board { return }
-  @board = latest
+  latest = @slot.value.sheet_for(@address, @puzzle)
+  if latest == @sheet { return }
+  @sheet = latest
   @history.clear()
 }

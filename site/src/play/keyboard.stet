@@ -15,7 +15,7 @@ pub table Side | down: Int | across: Int {
   right        | 0         | 1
 }
 
-pub type Shortcut = hint | accept | compare | undo | redo | dismiss
+pub type Shortcut = hint | accept | compare | suppose | keep | take_back | undo | redo | dismiss
 
 fn command(id: Shortcut, label: Str, keys: Keys) -> Command<Shortcut> {
   Command { id, label, keys }
@@ -25,6 +25,9 @@ pub const commands = [
   command(:hint, "Hint", "h"),
   command(:accept, "Mark what the hint says", "m"),
   command(:compare, "Compare two windows", "c"),
+  command(:suppose, "Suppose, which starts a trial", "t"),
+  command(:keep, "Keep the trial", "k"),
+  command(:take_back, "Take the trial back", "b"),
   command(:undo, "Undo", "mod+z"),
   command(:redo, "Redo", "mod+shift+z"),
   command(:dismiss, "Cancel", "escape"),
@@ -45,6 +48,9 @@ pub fn press_anywhere(event: KeyEvent) {
     :hint => coach.give_hint()
     :accept => coach.accept()
     :compare => coach.toggle_comparing()
+    :suppose => coach.suppose()
+    :keep => coach.keep()
+    :take_back => coach.take_back()
     :undo => game.step_back()
     :redo => game.step_forward()
     :dismiss => coach.dismiss()
@@ -80,7 +86,7 @@ fn step(side: Side, is_linking: Bool) {
 
 fn toggle(side: Side, seam: Seam) {
   other = neighbor(side) else return
-  game.play(moves.draw_line(game.board, [Gap.between(@window, other)], seam))
+  coach.draw(moves.draw_line(game.board, [Gap.between(@window, other)], seam))
 }
 
 fn neighbor(side: Side) -> Int? {

@@ -1,8 +1,8 @@
 // Follows the mouse or a finger. A stroke only reaches the board when it's let go, so one that's
 // interrupted leaves nothing behind.
 import ../art/layout { Layout }
-import ../rules/board { Board }
 import ../rules/sharing { with_shared_lights }
+import ../rules/sheet { Sheet }
 import ./coach
 import ./game
 import ./stroke { Stroke }
@@ -17,12 +17,13 @@ pub var hovered: Target? = none
 
 pub live is_held = @held is not none
 
-// The board as it would be if the pointer were let go now.
-pub live preview = with_stroke(game.board, @held)
+// The marks as they would be if the pointer were let go now.
+live sheet = with_stroke(game.sheet, @held)
+pub live preview = with_shared_lights(@sheet.board())
 
-fn with_stroke(take board: Board, press: Press?) -> Board {
-  if press is some(it) { board.mark_all(it.stroke.marks(board)) }
-  with_shared_lights(board)
+fn with_stroke(take sheet: Sheet, press: Press?) -> Sheet {
+  if press is some(it) { sheet.mark_all(it.stroke.marks(sheet.board())) }
+  sheet
 }
 
 pub fn press(event: PointerEvent, hour: Int) {
@@ -46,7 +47,7 @@ pub fn release(event: PointerEvent) {
     coach.tap(ended.hour, target, is_other_button: ended.is_other_button)
   } else {
     coach.dismiss()
-    game.play(ended.stroke.marks(game.board))
+    coach.draw(ended.stroke.marks(game.board))
   }
 }
 

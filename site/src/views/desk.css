@@ -68,21 +68,25 @@ li.walled {
   line-height: 1.15;
 }
 
+/* The width is fixed, so that a trial's buttons move nothing else. */
 .tools {
   display: grid;
   flex: none;
-  gap: 8px;
+  gap: 4px;
   align-content: center;
+  width: 180px;
 }
 
 .tools div {
   display: flex;
-  gap: 8px;
+  gap: 4px;
 }
 
 .tools button {
   flex: auto;
-  min-height: 44px;
+  gap: 4px;
+  min-height: 40px;
+  padding-inline: 4px;
 }
 
 .message {
@@ -204,10 +208,26 @@ li.walled {
   }
 
   .tools {
-    grid-template-columns: 1fr auto;
+    grid-template-columns: repeat(3, minmax(0, 1fr));
+    width: auto;
   }
 
-  .tools div + div {
+  .tools button {
+    min-height: 44px;
+  }
+
+  .tools .history {
     gap: 0;
+  }
+}
+
+/* Seven buttons fit in a row on a phone if their words go under their icons. */
+@media (max-width: 600px) {
+  .tools button {
+    flex-direction: column;
+    gap: 2px;
+    padding: 0;
+    font-size: 0.72rem;
+    line-height: 1.1;
   }
 }

@@ -82,7 +82,8 @@ view Tools() {
         <Icon name={icons.binoculars}/>"Compare"
       </button>
     </div>
-    <div>
+    <TrialTools/>
+    <div class="history">
       <button
         class="ghost"
         aria-label="Undo"
@@ -105,11 +106,27 @@ view Tools() {
         class="ghost"
         aria-label="Start over"
         data-tip="Start over"
-        disabled={game.board.marks().is_empty()}
+        disabled={game.board.marks().is_empty() and not game.is_in_trial}
         on.click={game.clear()}
       >
         <Icon name={icons.eraser}/>
       </button>
     </div>
+  </div>
+}
+
+// One button both starts a trial and takes it back, so that it keeps the focus.
+view TrialTools() {
+  <div class="trial-tools" tabindex="-1">
+    <button on.click={if game.is_in_trial { coach.take_back() } else { coach.suppose() }}>
+      if game.is_in_trial {
+        <Icon name={icons.x}/>"Take back"
+      } else {
+        <Icon name={icons.flask_conical}/>"Suppose"
+      }
+    </button>
+    if game.is_in_trial {
+      <button on.click={coach.keep()}><Icon name={icons.check}/>"Keep"</button>
+    }
   </div>
 }

@@ -22,6 +22,11 @@ pub view Panorama() {
     <p class="cursor sr-only" aria-live="polite">
       if keyboard.cursor is not none { {keyboard.describe_cursor()} }
     </p>
+    <div class="trial" class.under-tabs={viewport.shows_one_hour} role="status">
+      if game.is_in_trial {
+        <p>"Trial · Supposition: {coach.supposition else "your next mark"}"</p>
+      }
+    </div>
     if viewport.shows_one_hour {
       <HourTabs on.keydown={keyboard.press_on_tower(event)} on.blur={keyboard.hide_cursor()}>
         <Tower hour={viewport.hour} key={viewport.hour}/>

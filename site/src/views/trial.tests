@@ -1,0 +1,116 @@
+import json
+import test_tabs { BrowserTab, css, role }
+import ../driver { drag, message, open, tap }
+import ../play/progress { Progress }
+import ../rules/address { Address }
+import ../rules/board { Mark }
+import ../rules/samples { first_tower, link, marked, supposing, wall }
+import ../rules/sheet { Sheet }
+
+with test_tabs
+
+const lit_3a = Mark.light(0, 4, :lit)
+const lit_3b = Mark.light(0, 5, :lit)
+
+const locked =
+  "was marked before this trial, so it can't be changed until you keep the trial or take it back."
+
+fn open_calmly() -> BrowserTab {
+  tab = open()
+  tab.set_frame_rate(1)
+  tab
+}
+
+fn saved(tab: BrowserTab) -> Sheet {
+  text = tab.stored(:local, "whose-windows") else "\{}"
+  json.decode<Progress>(text).sheet_for(Address {}, first_tower())
+}
+
+fn ordinary(marks: [Mark]) -> Sheet { Sheet(marked(first_tower(), marks)) }
+
+fn trial(before: [Mark], marks: [Mark]) -> Sheet { supposing(first_tower(), before, marks) }
+
+fn supposition(tab: BrowserTab) -> Text? {
+  tab.texts(css(".trial p")).first()?.strip_prefix("Trial · Supposition: ")?.text()
+}
+
+test "a trial spares the ordinary marks, survives a reload, and can be taken back or kept" {
+  set_time_limit(120s)
+  tab = open_calmly()
+  tap(tab, 0, 3.0, 0.5)
+  tab.click("Suppose")
+  expect supposition(tab) == "your next mark" and not tab.is_visible("Suppose")
+  tap(tab, 0, 1.0, 0.5)
+  tap(tab, 0, 0.5, 1.5)
+  expect supposition(tab) == "the wall between 4A and 4B"
+  tap(tab, 0, 3.0, 0.5)
+  expect message(tab) == "The wall between 4C and 4D {locked}"
+
+  tab.reload()
+  expect supposition(tab) == "the wall between 4A and 4B"
+  expect saved(tab) == trial([wall(2, 3)], [wall(0, 1), lit_3a])
+  tab.click("Take back")
+  expect supposition(tab) is none and saved(tab) == ordinary([wall(2, 3)])
+  tab.click(role(:button, "Undo"))
+  expect saved(tab) == trial([wall(2, 3)], [wall(0, 1), lit_3a])
+  tab.click("Keep")
+  expect saved(tab) == ordinary([wall(2, 3), wall(0, 1), lit_3a])
+  tab.click("Hint")
+  expect message(tab) == "There's no wall between 4A and 4B."
+}
+
+test "no drag, key or linked window changes an ordinary mark in a trial" {
+  set_time_limit(120s)
+  tab = open_calmly()
+  drag(tab, 0, [(0.5, 0.5), (0.5, 1.5), (1.5, 1.5)])
+  tap(tab, 2, 0.5, 2.5)
+  drag(tab, 0, [(0.5, 2.5), (1.5, 2.5)])
+  before = [link(0, 4), link(4, 5), link(8, 9), Mark.light(2, 8, :lit)]
+  tab.click("Suppose")
+
+  tap(tab, 2, 1.5, 2.5)
+  expect message(tab) == "2A at 10 pm {locked}"
+  tab.press_in(css(".panorama"), "s")
+  expect message(tab) == "The link between 4A and 3A {locked}" and saved(tab) == trial(before, [])
+  drag(tab, 0, [(1.0, 0.0), (1.0, 2.0)])
+  expect message(tab) == "The link between 3A and 3B {locked}"
+  expect saved(tab) == trial(before, [wall(0, 1)])
+}
+
+test "keys start and end a trial, as does starting over, and each is one move" {
+  set_time_limit(120s)
+  tab = open_calmly()
+  tab.press("t")
+  expect tab.is_enabled("Start over")
+  tab.click(role(:button, "Undo"))
+  expect supposition(tab) is none and tab.is_disabled(role(:button, "Undo"))
+  tab.click("Redo")
+  tap(tab, 0, 1.5, 1.5)
+  tab.press("t")
+  expect supposition(tab) == "3B lit at 6 pm"
+
+  for (ending, left) in [("k", [lit_3b].list()), ("b", []), ("Start over", [])] {
+    if ending.size == 1 { tab.press(ending) } else { tab.click(ending) }
+    expect saved(tab) == ordinary(left) and tab.is_visible("Suppose")
+    tab.click(role(:button, "Undo"))
+    expect saved(tab) == trial([], [lit_3b])
+  }
+}
+
+test "two tabs share a trial, whose marks make the tower started" {
+  set_time_limit(120s)
+  (first, second) = (open_calmly(), open_calmly())
+  first.click("Suppose")
+  tap(first, 0, 1.5, 1.5)
+  expect supposition(second) == "3B lit at 6 pm"
+  expect driver.progress(second) == "0 of 5 walled in · 11 windows in the mist"
+  first.click("1 Lantern Lane")
+  expect first.is_visible("1 Lantern Lane, started")
+
+  second.click("Take back")
+  expect first.is_visible("1 Lantern Lane, new")
+  first.click("Close")
+  for tab in [first, second] {
+    expect supposition(tab) is none and tab.is_disabled("Start over")
+  }
+}
