@@ -1,10 +1,10 @@
 // The windows, the mist over them, and the figures round the edge.
 import browser
-import ../rules/board { Board }
+import ../rules/board { Board, Mark }
 import ../rules/grid { column_letter }
 import ../rules/puzzle { Light }
 import ../rules/review { Tally, shortfall }
-import ./ink { Pen, box, disc, glow, label, outline, scatter, wash }
+import ./ink { Pen, box, disc, glow, label, lines, outline, scatter, wash }
 import ./layout { Layout, Point, Rect, left_wing, rect, right_wing }
 import ./scenery { lamplight }
 
@@ -78,6 +78,24 @@ fn paint_hidden(pen: Pen, glass: Rect, light: Light) {
   }
 }
 
+// A trial's lights are hatched.
+pub fn paint_hatching(pen: Pen, layout: Layout, tentative: [Mark], hour: Int) {
+  for mark in tentative {
+    :light(its_hour, window, light) = mark else continue
+    if its_hour != hour { continue }
+    glass = layout.glass(window).grown(-2.5)
+    strokes = [0.4, 0.8, 1.2, 1.6].map(reach => {
+      (near, far) = (max(reach - 1.0, 0.0), min(reach, 1.0))
+      (
+        Point { x: glass.x + glass.width * near, y: glass.y + glass.height * far },
+        Point { x: glass.x + glass.width * far, y: glass.y + glass.height * near },
+      )
+    })
+
+    lines(pen, strokes, pencil(light).1, 1.5)
+  }
+}
+
 table dot_color(light: Light) -> Str {
   :lit     => "#ffd580"
   :dark    => "#05060f"
@@ -85,7 +103,8 @@ table dot_color(light: Light) -> Str {
 }
 
 // When only one hour fits on the screen, each window wears a row of dots with its whole evening.
-pub fn paint_evenings(pen: Pen, layout: Layout, board: Board) {
+// A trial's lights are bars instead.
+pub fn paint_evenings(pen: Pen, layout: Layout, board: Board, tentative: [Mark]) {
   pitch = layout.cell_width() * 0.16
   for window in 0..layout.grid.size() {
     cell = layout.cell(window)
@@ -93,8 +112,12 @@ pub fn paint_evenings(pen: Pen, layout: Layout, board: Board) {
     box(pen, center.box(pitch * F64(board.hours()) + 2.0, pitch + 2.0), "#4a4e7d", radius: pitch)
     for hour, lights in board.lights {
       x = center.x + pitch * (F64(hour) - F64(board.hours() - 1) / 2.0)
-      radius = pitch * (if lights[window] == :unknown { 0.16 } else { 0.4 })
-      disc(pen, Point { x, y: center.y }, radius, dot_color(lights[window]))
+      (at, light) = (Point { x, y: center.y }, lights[window])
+      if tentative.has(:light(hour, window, light)) {
+        box(pen, at.box(pitch * 0.4, pitch + 2.0), dot_color(light))
+      } else {
+        disc(pen, at, pitch * (if light == :unknown { 0.16 } else { 0.4 }), dot_color(light))
+      }
     }
   }
 }

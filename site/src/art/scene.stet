@@ -2,7 +2,7 @@
 import ../play/advice { Advice }
 import ../play/target { Target }
 import ../rules/address { Address }
-import ../rules/board { Board }
+import ../rules/board { Board, Mark }
 import ./facade
 import ./ink { Frame, Pen }
 import ./layout { Layout }
@@ -13,6 +13,7 @@ import ./spotlight
 pub data Scene {
   address: Address,
   board: Board,
+  tentative: List<Mark>,
   hour: Int,
   hovered: Target?,
   cursor: Int?,
@@ -26,10 +27,11 @@ pub fn Scene.paint(self, pen: Pen, frame: Frame) {
   facade.paint_names(pen, layout)
   markings.paint_rooms(pen, layout, @board)
   facade.paint_windows(pen, layout, @board, @hour, frame.seconds)
+  facade.paint_hatching(pen, layout, @tentative, @hour)
   facade.paint_totals(pen, layout, @board, @hour)
   if @hovered is some(target) { markings.paint_hover(pen, layout, target) }
-  markings.paint_seams(pen, layout, @board)
-  if @is_alone { facade.paint_evenings(pen, layout, @board) }
+  markings.paint_seams(pen, layout, @board, @tentative)
+  if @is_alone { facade.paint_evenings(pen, layout, @board, @tentative) }
   if @advice is some(it) { spotlight.paint(pen, layout, it, @hour, frame.beat) }
   if @cursor is some(window) { markings.paint_cursor(pen, layout, window) }
 }

@@ -1,6 +1,6 @@
 // The page's shortcuts, and the cursor that plays the tower without a pointer.
 import widgets/shortcuts { Command, Keys }
-import ../rules/board { Seam }
+import ../rules/board { Mark, Seam }
 import ../rules/grid { Gap }
 import ./coach
 import ./game
@@ -99,12 +99,17 @@ fn neighbor(side: Side) -> Int? {
 // All that the canvas shows at the cursor, for a screen reader.
 pub fn describe_cursor() -> Text {
   hour = viewport.hour
-  var text = "{game.grid.name_of(@window)} at {game.hours[hour].label}: {game.shown.lights[hour][@window].name}"
+  light = game.shown.lights[hour][@window]
+  var text = "{game.grid.name_of(@window)} at {game.hours[hour].label}: {light.name}"
+  text.add(if_on_trial(:light(hour, @window, light)))
   if game.board.is_in_mist(hour, @window) { text.add(", in the mist") }
   for side in Side.all {
-    seam = game.board.seam(Gap.between(@window, neighbor(side) else continue))
-    if seam != :blank { text.add(", {seam.name} {side.name}") }
+    gap = Gap.between(@window, neighbor(side) else continue)
+    seam = game.board.seam(gap)
+    if seam != :blank { text.add(", {seam.name} {side.name}{if_on_trial(:seam(gap, seam))}") }
   }
 
   "{text}. This floor has {game.board.clues.views[hour].totals[game.grid.floor_of(@window)]} lit."
 }
+
+fn if_on_trial(mark: Mark) -> Str { if game.sheet.tentative().has(mark) { " on trial" } else { "" } }

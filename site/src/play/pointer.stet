@@ -20,6 +20,7 @@ pub live is_held = @held is not none
 // The marks as they would be if the pointer were let go now.
 live sheet = with_stroke(game.sheet, @held)
 pub live preview = with_shared_lights(@sheet.board())
+pub live tentative = @sheet.tentative()
 
 fn with_stroke(take sheet: Sheet, press: Press?) -> Sheet {
   if press is some(it) { sheet.mark_all(it.stroke.marks(sheet.board())) }

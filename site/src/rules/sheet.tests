@@ -48,3 +48,9 @@ test "a trial's marks work as usual, and can all be kept or taken back" (seed: u
   sheet.take_back()
   expect kept == Sheet(plain) and sheet == Sheet(start)
 }
+
+test "a light that's only shared because of the trial is tentative too" {
+  expect in_trial([link(4, 5), link(8, 9)], [lit]).tentative() == [Mark.light(0, 4, :lit), lit]
+  expect in_trial([lit], [link(4, 5)]).tentative() == [link(4, 5), Mark.light(0, 4, :lit)]
+  expect Sheet(marked(first_tower(), [lit])).tentative().is_empty()
+}

@@ -25,7 +25,7 @@ canvas {
 figcaption {
   position: absolute;
   z-index: 1;
-  top: 14px;
+  top: 20px;
   left: 16px;
   margin: 0;
   color: white;

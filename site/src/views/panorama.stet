@@ -74,6 +74,7 @@ fn scene_at(hour: Int) -> Scene {
   Scene {
     address: game.address,
     board: pointer.preview,
+    tentative: pointer.tentative,
     hour,
     hovered: pointer.hovered,
     cursor: if hour == viewport.hour { keyboard.cursor } else { none },

@@ -1,6 +1,6 @@
 import json
 import test_tabs { BrowserTab, css, role }
-import ../driver { drag, message, open, tap }
+import ../driver { color, drag, let_it_paint, message, open, tap }
 import ../play/progress { Progress }
 import ../rules/address { Address }
 import ../rules/board { Mark }
@@ -113,4 +113,34 @@ test "two tabs share a trial, whose marks make the tower started" {
   for tab in [first, second] {
     expect supposition(tab) is none and tab.is_disabled("Start over")
   }
+}
+
+// Which of the points along a line are bright, whatever their hue.
+fn pattern(tab: BrowserTab, from: (F64, F64), to: (F64, F64)) -> Set<Bool> {
+  let_it_paint()
+  Set.of(List.filled_by(12, step => {
+    share = F64(step) / 11.0
+    found = color(tab, 0, from.0 + (to.0 - from.0) * share, from.1 + (to.1 - from.1) * share)
+    found.r + found.g + found.b > 500
+  }))
+}
+
+test "a trial's marks differ in shape from ordinary ones, and a screen reader is told" {
+  set_time_limit(120s)
+  tab = open()
+  for key in ["t", "right", "shift+down", "space", "s"] { tab.press_in(css(".panorama"), key) }
+  expect tab.texts(css(".cursor")) == [
+    "3B at 6 pm: lit on trial, in the mist, link above on trial, wall below on trial. This floor has 2 lit.",
+  ]
+  expect tab.texts(css("[role=status] p"))[0] == "Trial · Supposition: the link between 4B and 3B"
+
+  // These run across the light, and along the wall and the link, which the cursor would cover.
+  tab.press("left")
+  lines = [((1.32, 1.5), (1.68, 1.5)), ((1.1, 2.0), (1.9, 2.0)), ((1.5, 0.85), (1.5, 1.15))]
+  for (from, to) in lines { expect pattern(tab, from, to).size == 2 }
+  tab.press("k")
+  for (from, to) in lines { expect pattern(tab, from, to) == Set.of([true]) }
+  tab.press("right")
+  expect tab.texts(css(".cursor"))
+    == ["3B at 6 pm: lit, in the mist, link above, wall below. This floor has 2 lit."]
 }
