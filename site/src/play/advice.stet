@@ -2,6 +2,7 @@
 import ../logic/breaches { Breach }
 import ../logic/evidence { separating_hour }
 import ../logic/hints { Hint }
+import ../logic/leads { Lead }
 import ../logic/rooms { Grounds }
 import ../logic/step { Step }
 import ../rules/address { Hour }
@@ -26,10 +27,32 @@ pub data Advice {
 
   // What the page offers to mark for the player.
   marks: List<Mark> = [],
+
+  // The words on the button that takes a hint's offer.
+  offer: Text? = none,
 }
 
 // It speaks about the board as the player sees it.
 pub data Narrator { board: Board, hours: List<Hour> }
+
+pub fn Narrator.lead(self, lead: Lead) -> Advice {
+  match lead {
+    :ordinary(hint) => @hint(hint)
+    :broken(breach, is_to_blame) => {
+      advice = @breach(breach)
+      (verdict, offer) = if is_to_blame {
+        ("The supposition can be ruled out.", "Rule it out")
+      } else {
+        ("This doesn't show which mark is wrong.", "Take back")
+      }
+
+      Advice { ..advice, text: "{advice.text} {verdict}", offer }
+    }
+    :nothing_more => Advice {
+      text: "Nothing more follows from these marks. No rule is broken so far, but that doesn't show that they're right.",
+    }
+  }
+}
 
 pub fn Narrator.hint(self, hint: Hint) -> Advice {
   advice = match hint {
@@ -42,7 +65,7 @@ pub fn Narrator.hint(self, hint: Hint) -> Advice {
     }
   }
 
-  Advice { ..advice, marks: hint.marks() }
+  Advice { ..advice, marks: hint.marks(), offer: if hint is :mistake(_) { "Rub it out" } else { "Mark it" } }
 }
 
 fn Narrator.mistake(self, mark: Mark) -> Advice {

@@ -1,5 +1,5 @@
 // What the page is telling the player.
-import ../logic/hints { hint_for }
+import ../logic/leads { Lead, lead_for }
 import ../rules/board { Mark }
 import ../rules/review { first_problem }
 import ../rules/sheet { Sheet }
@@ -10,7 +10,7 @@ import ./target { Target }
 import ./viewport
 
 // A reply is kept with the sheet that it was about, and so lapses as soon as that changes.
-data Reply { sheet: Sheet, advice: Advice }
+data Reply { sheet: Sheet, advice: Advice, lead: Lead? }
 
 type Comparison = off | begun | picked(Int)
 
@@ -20,11 +20,7 @@ var comparison = Comparison.off
 live narrator = Narrator { board: game.shown, hours: game.hours }
 live problem = first_problem(game.shown).map(it => @narrator.problem(it))
 
-live requested: Advice? = if @reply is some(it) and it.sheet == game.sheet {
-  it.advice
-} else {
-  none
-}
+live standing_reply: Reply? = if @reply?.sheet == game.sheet { @reply } else { none }
 
 live prompt: Advice? = match @comparison {
   :off => none
@@ -32,7 +28,7 @@ live prompt: Advice? = match @comparison {
   :picked(first) => Advice { text: "Now pick the other window.", windows: [first] }
 }
 
-pub live current = @prompt else @requested else @problem
+pub live current = @prompt else @standing_reply?.advice else @problem
 pub live is_comparing = @comparison != :off
 pub live supposition = game.sheet.supposition().map(it => @narrator.name_mark(it))
 
@@ -89,13 +85,15 @@ fn pick(window: Int) {
 }
 
 pub fn give_hint() {
-  if hint_for(game.puzzle, game.board) is some(hint) { say(@narrator.hint(hint)) }
+  game.catch_up()
+  if lead_for(game.puzzle, game.sheet) is some(lead) { say(@narrator.lead(lead), lead: lead) }
 }
 
+// Another tab may have ended the trial that the hint was about, and then the offer lapses.
 pub fn accept() {
-  marks = @requested?.marks else return
-  game.play(marks)
-  dismiss()
+  game.catch_up()
+  lead = @standing_reply?.lead else return
+  make_move(it => lead.follow(edit it))
 }
 
 pub fn dismiss() {
@@ -103,8 +101,8 @@ pub fn dismiss() {
   @comparison = :off
 }
 
-fn say(take advice: Advice) {
+fn say(take advice: Advice, lead: Lead? = none) {
   if advice.hour is some(hour) { viewport.turn_to(hour) }
   @comparison = :off
-  @reply = Reply { sheet: game.sheet, advice }
+  @reply = Reply { sheet: game.sheet, advice, lead }
 }

@@ -23,7 +23,7 @@ fn command(id: Shortcut, label: Str, keys: Keys) -> Command<Shortcut> {
 
 pub const commands = [
   command(:hint, "Hint", "h"),
-  command(:accept, "Mark what the hint says", "m"),
+  command(:accept, "Do what the hint offers", "m"),
   command(:compare, "Compare two windows", "c"),
   command(:suppose, "Suppose, which starts a trial", "t"),
   command(:keep, "Keep the trial", "k"),

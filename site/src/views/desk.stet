@@ -53,11 +53,7 @@ view Message() {
         <Instructions/>
       }
     </div>
-    if coach.current is some(advice) and not advice.marks.is_empty() {
-      <button on.click={coach.accept()}>
-        if advice.is_warning { "Rub it out" } else { "Mark it" }
-      </button>
-    }
+    if coach.current?.offer is some(offer) { <button on.click={coach.accept()}>{offer}</button> }
   </section>
 }
 

@@ -144,3 +144,95 @@ test "a trial's marks differ in shape from ordinary ones, and a screen reader is
   expect tab.texts(css(".cursor"))
     == ["3B at 6 pm: lit, in the mist, link above, wall below. This floor has 2 lit."]
 }
+
+fn offers(tab: BrowserTab) -> List<Text> { tab.texts(css(".message button")) }
+
+// Takes hints for as long as they offer marks, and leaves the next one up.
+fn follow_steps(tab: BrowserTab) {
+  tab.press("h")
+  while offers(tab) == ["Mark it"] {
+    for key in ["m", "h"] { tab.press(key) }
+  }
+}
+
+test "hints follow a wrong supposition without giving it away, and then rule it out in one move" {
+  set_time_limit(120s)
+  tab = open_calmly()
+  tab.click("Suppose")
+  for _ in 0..2 { tap(tab, 0, 1.5, 1.5) }
+  tab.click("Hint")
+  expect supposition(tab) == "3B dark at 6 pm"
+  expect message(tab) == "At 8 pm, 3A is lit and 4A is dark, so a wall runs between them."
+  follow_steps(tab)
+  whole = saved(tab)
+  tab.click("Rule it out")
+  expect saved(tab) == ordinary([lit_3b]) and supposition(tab) is none
+  tab.click("Undo")
+  expect saved(tab) == whole and whole.trial_marks().size > 1
+}
+
+test "a wall that leaves a window no apartment is ruled out at once" {
+  tab = open_calmly()
+  tab.click("Suppose")
+  tap(tab, 0, 1.0, 0.5)
+  tab.click("Hint")
+  expect message(tab)
+    == "No apartment left on the list can hold 4A. The supposition can be ruled out."
+  expect offers(tab) == ["Rule it out"]
+  tab.press("m")
+  expect saved(tab) == ordinary([link(0, 1)])
+}
+
+test "of the same two marks, only the wrong one can be ruled out, and only as the supposition" {
+  set_time_limit(120s)
+  broken = "The linked group with 4A can't be one apartment. At 8 pm, only part of it would be lit."
+  tab = open_calmly()
+  tab.click("Suppose")
+  tap(tab, 0, 3.0, 0.5)
+  drag(tab, 0, [(0.5, 0.5), (0.5, 1.5)])
+  tab.click("Hint")
+  expect message(tab) == "{broken} This doesn't show which mark is wrong."
+    and offers(tab) == ["Take back"]
+  tab.press("m")
+  expect saved(tab) == ordinary([])
+
+  tab.click("Suppose")
+  drag(tab, 0, [(0.5, 0.5), (0.5, 1.5)])
+  tap(tab, 0, 3.0, 0.5)
+  tab.click("Hint")
+  expect message(tab).starts_with(broken)
+  tab.click("Rule it out")
+  expect saved(tab) == ordinary([wall(0, 4)])
+}
+
+test "hints can solve a tower inside a trial, and the win counts" {
+  set_time_limit(120s)
+  tab = open_calmly()
+  tab.click("Suppose")
+  drag(tab, 0, [(0.0, 3.0), (4.0, 3.0)])
+  while not driver.is_revealed(tab) {
+    tab.press("h")
+    expect offers(tab) == ["Mark it"] and supposition(tab) == "the wall between 2A and 1A"
+    tab.press("m")
+  }
+
+  tab.click("1 Lantern Lane")
+  expect tab.is_visible("1 Lantern Lane, solved")
+  for button in ["Close", "Solve it again"] { tab.click(button) }
+  expect saved(tab) == ordinary([]) and supposition(tab) is none and tab.is_visible("Suppose")
+}
+
+test "an offer lapses if a tab that this one didn't hear has changed the trial" {
+  set_time_limit(120s)
+  tab = open_calmly()
+  tab.click("Suppose")
+  tap(tab, 0, each(1.0, 3.0), 0.5)
+  tab.click("Hint")
+  expect offers(tab).size == 1
+  elsewhere = each(ordinary([]), trial([], [lit_3b]))
+  var progress = Progress {}
+  progress.record(Address {}, [], false, trial: elsewhere.trial)
+  tab.store(:local, "whose-windows", json.encode(progress), is_heard: false)
+  tab.press("m")
+  expect saved(tab) == elsewhere and offers(tab).is_empty()
+}
