@@ -1,10 +1,8 @@
 import random
 import ../rules/board { Mark }
-import ../rules/review { is_solved }
 import ../rules/samples {
   careless_marks, first_tower, link, marked, random_progress, random_tower, supposing, tower, wall,
 }
-import ../rules/sharing { with_shared_lights }
 import ./brute_force { all_answers, is_true_of }
 
 // Takes ordinary steps for as long as there are any, and returns the hint after them.
@@ -76,6 +74,25 @@ test "a mark is ruled out only if no answer has it together with the ordinary ma
       expect sheet == Sheet(marked(puzzle, start + [supposed.opposite()]))
     } else {
       expect sheet.ordinary.marks() == start and (sheet.trial is none) == (lead is :broken(_, _))
+    }
+  }
+}
+
+test "when ordinary steps run out, a hint names a mark that no answer has, and can rule it out" (
+  seed: u32,
+) {
+  var rng = random.new(seed)
+  for _ in 0..4 {
+    puzzle = random_tower(edit rng)
+    answers = all_answers(puzzle.clues)
+    var sheet = Sheet(marked(puzzle, []))
+    while lead_for(puzzle, sheet) is some(lead) {
+      start = copy sheet.ordinary.marks()
+      lead.follow(edit sheet)
+      :worth_trying(mark) = lead else continue
+      expect sheet.trial_marks() == [mark] and not answers.any(it => is_true_of(it, mark))
+      follow_steps(puzzle, edit sheet).follow(edit sheet)
+      expect sheet == Sheet(marked(puzzle, start + [mark.opposite()]))
     }
   }
 }

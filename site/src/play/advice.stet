@@ -38,6 +38,7 @@ pub data Narrator { board: Board, hours: List<Hour> }
 pub fn Narrator.lead(self, lead: Lead) -> Advice {
   match lead {
     :ordinary(hint) => @hint(hint)
+    :worth_trying(mark) => @invitation(mark)
     :broken(breach, is_to_blame) => {
       advice = @breach(breach)
       (verdict, offer) = if is_to_blame {
@@ -51,6 +52,15 @@ pub fn Narrator.lead(self, lead: Lead) -> Advice {
     :nothing_more => Advice {
       text: "Nothing more follows from these marks. No rule is broken so far, but that doesn't show that they're right.",
     }
+  }
+}
+
+fn Narrator.invitation(self, mark: Mark) -> Advice {
+  text = "No ordinary step is left. Suppose {@name_mark(mark)}, and follow it: that leads to a broken rule, so it can be ruled out."
+  advice = Advice { text, marks: [mark], offer: "Try it" }
+  match mark {
+    :seam(gap, _) => Advice { ..advice, windows: ends(gap) }
+    :light(hour, window, _) => Advice { ..advice, hour, windows: [window] }
   }
 }
 
