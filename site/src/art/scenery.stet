@@ -19,6 +19,7 @@ table brick_hue(street: Street) -> Int {
   :vesper   => 330
   :gloaming => 270
   :nocturne => 225
+  :owl      => 385
 }
 
 // As the daylight goes, every brick drifts toward the blue of the night.

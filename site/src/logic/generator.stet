@@ -1,14 +1,18 @@
 // Builds the tower at an address. It proposes towers at random, and keeps one that the solver can
-// finish without a guess.
+// finish without a guess. On Owl Court, that has to take trials.
 import random { Rng }
 import ../rules/address { Address, Street }
 import ../rules/answers { allows, is_same_answer }
 import ../rules/board { Board }
 import ../rules/grid { Gap, Grid }
 import ../rules/puzzle { Answer, Clues, Light, Puzzle, View, count_showing, obeys_rules, sizes_of }
+import ../rules/review { first_problem, is_solved }
+import ../rules/sharing { with_shared_lights }
 import ./floor_plan { random_apartments }
-import ./shapes { catalog, catalog_covers, covers }
-import ./solver { Patience, can_solve }
+import ./hints { deduce, is_wrong }
+import ./shapes { catalog, catalog_covers, covers, fits, gaps_touching }
+import ./solver { Patience, can_solve, exhaust }
+import ./trials { soonest_refuted, suppositions }
 
 data Recipe { largest: Int, mist_percent: Int, patience: Patience }
 
@@ -17,9 +21,19 @@ table recipe_for(street: Street) -> Recipe {
   :vesper   => Recipe { largest: 5, mist_percent: 42, patience: 2 }
   :gloaming => Recipe { largest: 5, mist_percent: 52, patience: 3 }
   :nocturne => Recipe { largest: 6, mist_percent: 58, patience: 4 }
+  :owl      => Recipe { largest: 5, mist_percent: 52, patience: 4 }
 }
 
 pub const most_apartments = 14
+
+const fewest_trials = 3
+const most_hints_in_a_trial = 8
+const mists_for_each_plan = 6
+
+// How many gaps and lights ordinary steps may leave undecided on Owl Court. With fewer, a tower
+// seldom needs enough trials, and with more, it's slow to build.
+const fewest_undecided = 24
+const most_undecided = 48
 
 pub fn build(address: Address) -> Puzzle {
   claim result.clues.grid == address.street.grid()
@@ -46,7 +60,12 @@ pub fn build(address: Address) -> Puzzle {
     clear = clues_on_a_clear_night(grid, answer)
     if not is_interesting(grid, answer) or not is_fair(clear, shapes, recipe) { continue }
 
-    misty = roll_in_mist(clear, shapes, recipe, edit rng)
+    misty = if address.street == :owl {
+      roll_in_fiendish_mist(clear, answer, shapes, recipe, edit rng) else continue
+    } else {
+      roll_in_mist(clear, shapes, recipe, edit rng)
+    }
+
     prove every other: Answer {
       if obeys_rules(misty, other) { covers(shapes, other) }
     } by {
@@ -150,6 +169,90 @@ fn roll_in_mist(take clues: Clues, shapes: [List<Int>], recipe: Recipe, edit rng
   }
 
   clues
+}
+
+// Tries a few mists, for one in which the hints need enough trials. Following them is slow, so
+// quicker tests come first.
+fn roll_in_fiendish_mist(
+  clear: Clues,
+  answer: Answer,
+  shapes: [List<Int>],
+  recipe: Recipe,
+  edit rng: Rng,
+) -> Clues? {
+  claim if result is some(it) { has_one_answer(it, shapes) and is_same_tower(it, clear) }
+
+  for _ in 0..mists_for_each_plan {
+    misty = with_random_mist(copy clear, recipe, edit rng)
+    stuck = exhaust(Board(copy misty), copy shapes, recipe.patience)
+    undecided = suppositions(stuck).size / 2
+    if not (fewest_undecided <= undecided <= most_undecided) { continue }
+    if count_answers(stuck, shapes.filter(it => fits(stuck, it)), misty.sizes) != 1 { continue }
+    if count_trials(misty, answer, copy shapes) is some(trials) and trials >= fewest_trials {
+      return misty
+    }
+  }
+
+  none
+}
+
+fn with_random_mist(take clues: Clues, recipe: Recipe, edit rng: Rng) -> Clues {
+  claim is_same_tower(result, old clues)
+
+  enough = clues.grid.size() * recipe.mist_percent / 100
+  for (hour, windows) in random_wisps(clues.grid, clues.views.size, edit rng) {
+    if clues.views[hour].seen.count(it => it == :unknown) >= enough { continue }
+    for window in windows { clues.views[hour].seen[window] = :unknown }
+  }
+
+  clues
+}
+
+// A rough count, by trying each shape for the first window that's left. It stops once it's past
+// one, and only saves time, since nothing that's proved rests on it.
+fn count_answers(board: Board, shapes: [List<Int>], sizes: [Int]) -> Int {
+  if sizes.is_empty() {
+    return if can_solve(board, [], 1) { 1 } else { 2 }
+  }
+
+  first = shapes.map(it => it[0]).min() else return 0
+  var count = 0
+  for shape in shapes {
+    if shape[0] != first or count > 1 { continue }
+    at = sizes.find(shape.size) else continue
+    var next = copy board
+    for gap in gaps_touching(board.clues.grid, shape) {
+      next.mark(:seam(gap, if gap.is_inside(shape) { :link } else { :wall }))
+    }
+
+    next = with_shared_lights(next)
+    if first_problem(next) is not none { continue }
+    apart = shapes.filter(other => not other.any(it => shape.has(it)))
+    count += count_answers(next, apart, sizes[..at] + sizes[at + 1..])
+  }
+
+  count
+}
+
+// Takes the hints that a player would get from an empty board. It's none if they run out, or if a
+// trial is too long. The answer only saves trying the marks that can't be refuted.
+fn count_trials(clues: Clues, answer: Answer, take shapes: List<List<Int>>) -> Int? {
+  claim if result is not none { has_one_answer(clues, old shapes) }
+
+  var board = Board(clues), trials = 0
+  loop {
+    shown = with_shared_lights(copy board)
+    if is_solved(shown) { return trials }
+    shapes.retain(it => fits(shown, it))
+    if deduce(shown, shapes) is some(hint) {
+      board.mark_all(hint.marks())
+    } else {
+      wrong = suppositions(board).filter(it => is_wrong(answer, it))
+      refuted = try soonest_refuted(board, wrong, shapes, most_hints: most_hints_in_a_trial)
+      board.mark(refuted.opposite())
+      trials += 1
+    }
+  }
 }
 
 spec fn is_same_tower(one: Clues, other: Clues) -> Bool {

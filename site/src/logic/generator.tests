@@ -1,4 +1,6 @@
-import ./brute_force { all_answers }
+import ./brute_force { all_answers, is_true_of }
+import ./hints { hint_for }
+import ./leads { run_trial }
 
 fn expect_one_answer(puzzle: Puzzle) {
   answers = all_answers(puzzle.clues)
@@ -27,4 +29,26 @@ test "a tower has neighbors who keep the same hours" {
 fn has_lookalike_neighbors(puzzle: Puzzle) -> Bool {
   walls = puzzle.clues.grid.gaps().filter(it => not puzzle.answer.are_together(it.first, it.second))
   walls.any(gap => puzzle.answer.lights.all(it => it[gap.first] == it[gap.second]))
+}
+
+test "an Owl Court tower has one answer, which hints alone reach by three or more short trials" {
+  set_time_limit(120s)
+  puzzle = build(Address { street: :owl, number: each(each(1..=40), 9999) })
+  expect puzzle.clues.grid == Grid { floors: 5, columns: 5 } and puzzle.clues.views.size == 3
+  expect_one_answer(puzzle)
+
+  var board = Board(puzzle.clues), trials = 0
+  while not is_solved(with_shared_lights(copy board)) {
+    if hint_for(puzzle, board) is some(hint) {
+      board.mark_all(hint.marks())
+      continue
+    }
+
+    outcome = run_trial(puzzle, board) else panic("the hints ran out")
+    expect outcome.hints <= 8 and not is_true_of(puzzle.answer, outcome.ruled_out)
+    board.mark(outcome.ruled_out.opposite())
+    trials += 1
+  }
+
+  expect trials >= 3
 }

@@ -49,7 +49,7 @@ pub proof fn hints_keep_the_secret(one: Puzzle, other: Puzzle, board: Board) {
   claim hint_for(one, board) == hint_for(other, board)
 }
 
-fn is_wrong(answer: Answer, mark: Mark) -> Bool {
+pub fn is_wrong(answer: Answer, mark: Mark) -> Bool {
   claim result != agrees(answer, mark)
 
   match mark {

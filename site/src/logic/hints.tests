@@ -8,6 +8,7 @@ import ./brute_force { is_true_of }
 import ./by_lights { from_totals, separations }
 import ./by_sizes { forced_exits }
 import ./generator
+import ./leads { run_trial }
 import ./shapes { catalog }
 import ./solver { can_solve }
 
@@ -23,12 +24,19 @@ test "someone who has drawn every wall is never told to link" {
   puzzle =
     each(small_tower(), generator.build(Address { street: each(Street.all), number: each(1..=3) }))
   var board = marked(puzzle, true_walls(puzzle))
-  while hint_for(puzzle, board) is some(hint) {
-    expect hint.marks().all(it => it is :light(_, _, _))
-    board.mark_all(hint.marks())
+  while next_marks(puzzle, board) is some(marks) {
+    expect marks.all(it => it is :light(_, _, _))
+    board.mark_all(marks)
   }
 
   expect is_solved(board)
+}
+
+// What the next hint marks. Only on Owl Court may that take a trial.
+fn next_marks(puzzle: Puzzle, board: Board) -> List<Mark>? {
+  if hint_for(puzzle, board) is some(hint) { return hint.marks() }
+  if puzzle.clues.grid != Street.owl.grid() { return none }
+  [(try run_trial(puzzle, board)).ruled_out.opposite()]
 }
 
 test "with every wall drawn, hints offer only lights on any tower, whatever else is marked" (
@@ -103,9 +111,9 @@ test "no marks leave the hints stuck on a tower that the solver can finish" (see
 // Each hint has to rub out a wrong mark while there is one, and otherwise add only right ones.
 fn follow_hints_to_the_end(puzzle: Puzzle, take board: Board) {
   while not is_solved(with_shared_lights(board)) {
-    hint = hint_for(puzzle, board) else panic("the hints ran out")
+    marks = next_marks(puzzle, board) else panic("the hints ran out")
     (right, wrong) = right_and_wrong(puzzle, board)
-    board.mark_all(hint.marks())
+    board.mark_all(marks)
     (now_right, now_wrong) = right_and_wrong(puzzle, board)
     expect now_wrong == max(wrong - 1, 0)
     expect if wrong > 0 { now_right == right } else { now_right > right }

@@ -1,8 +1,10 @@
 import random
-import ../rules/board { Mark }
+import ../rules/board { Board, Mark }
+import ../rules/review { is_solved }
 import ../rules/samples {
   careless_marks, first_tower, link, marked, random_progress, random_tower, supposing, tower, wall,
 }
+import ../rules/sharing { with_shared_lights }
 import ./brute_force { all_answers, is_true_of }
 
 // Takes ordinary steps for as long as there are any, and returns the hint after them.
@@ -14,6 +16,25 @@ fn follow_steps(puzzle: Puzzle, edit sheet: Sheet) -> Lead {
     lead.follow(edit sheet)
     expect hint is not :mistake(_) and sheet.trial_marks().size > before
   }
+}
+
+pub data Outcome { ruled_out: Mark, hints: Int }
+
+// Takes the offer to try a mark, if that's the hint, and then every offer until it's ruled out.
+pub fn run_trial(puzzle: Puzzle, board: Board) -> Outcome? {
+  var sheet = Sheet(board), hints = 0
+  some(:worth_trying(mark)) = lead_for(puzzle, sheet) else return none
+  Lead.worth_trying(mark).follow(edit sheet)
+  while sheet.trial is not none {
+    lead = lead_for(puzzle, sheet) else panic("a trial always has a hint")
+    expect sheet.supposition() == mark and lead is :ordinary(_) | :broken(_, true)
+    expect not is_solved(with_shared_lights(sheet.board()))
+    lead.follow(edit sheet)
+    hints += 1
+  }
+
+  expect sheet == Sheet(marked(puzzle, board.marks() + [mark.opposite()]))
+  Outcome { ruled_out: mark, hints }
 }
 
 test "a wrong supposition is followed to a broken rule, and ruled out" {

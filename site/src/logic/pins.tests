@@ -36,6 +36,7 @@ test "the first four rows of each street, and some far along it, are always the 
     (Street.vesper, "0f0521f387b0253c"),
     (Street.gloaming, "7001239a2c8953ba"),
     (Street.nocturne, "f5b3d47915e1c594"),
+    (Street.owl, "ea735b8b620d5a21"),
   )
   numbers = List.filled_by(32, it => it + 1) + [100, 1000, 5000, 9999]
   expect fingerprint(numbers.map(number => picture(build(Address { street, number })))) == pinned

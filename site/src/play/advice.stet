@@ -56,7 +56,7 @@ pub fn Narrator.lead(self, lead: Lead) -> Advice {
 }
 
 fn Narrator.invitation(self, mark: Mark) -> Advice {
-  text = "No ordinary step is left. Suppose {@name_mark(mark)}, and follow it: that leads to a broken rule, so it can be ruled out."
+  text = "No ordinary step is left, but {@name_mark(mark)} can be ruled out. Suppose it, and follow it to a broken rule."
   advice = Advice { text, marks: [mark], offer: "Try it" }
   match mark {
     :seam(gap, _) => Advice { ..advice, windows: ends(gap) }
@@ -75,7 +75,11 @@ pub fn Narrator.hint(self, hint: Hint) -> Advice {
     }
   }
 
-  Advice { ..advice, marks: hint.marks(), offer: if hint is :mistake(_) { "Rub it out" } else { "Mark it" } }
+  Advice {
+    ..advice,
+    marks: hint.marks(),
+    offer: if hint is :mistake(_) { "Rub it out" } else { "Mark it" },
+  }
 }
 
 fn Narrator.mistake(self, mark: Mark) -> Advice {
@@ -295,7 +299,8 @@ pub fn Narrator.refusal(self, hour: Int, target: Target) -> Advice? {
 
 // Why a trial refuses this mark.
 pub fn Narrator.lock(self, refused: Mark) -> Advice {
-  why = "was marked before this trial, so it can't be changed until you keep the trial or take it back."
+  why =
+    "was marked before this trial, so it can't be changed until you keep the trial or take it back."
   match refused {
     :seam(gap, _) => Advice {
       text: "The {@board.seam(gap).name} between {@names(ends(gap))} {why}",

@@ -106,10 +106,14 @@ pub fn describe_cursor() -> Text {
   for side in Side.all {
     gap = Gap.between(@window, neighbor(side) else continue)
     seam = game.board.seam(gap)
-    if seam != :blank { text.add(", {seam.name} {side.name}{if_on_trial(:seam(gap, seam))}") }
+    if seam != :blank {
+      text.add(", {seam.name} {side.name}{if_on_trial(:seam(gap, seam))}")
+    }
   }
 
   "{text}. This floor has {game.board.clues.views[hour].totals[game.grid.floor_of(@window)]} lit."
 }
 
-fn if_on_trial(mark: Mark) -> Str { if game.sheet.tentative().has(mark) { " on trial" } else { "" } }
+fn if_on_trial(mark: Mark) -> Str {
+  if game.sheet.tentative().has(mark) { " on trial" } else { "" }
+}

@@ -35,10 +35,13 @@ test "a win in a trial counts, and leaves no trial behind" {
 
 test "a street grows as its towers are solved" {
   var progress = Progress {}
-  for number in 2..=8 { progress.record(Address { number }, [], true) }
-  expect progress.doors(:lantern).size == 8 and progress.next_on(:lantern) == Address { number: 1 }
-  progress.record(Address { number: 1 }, [], true)
-  expect progress.doors(:lantern).size == 16 and progress.next_on(:lantern) == Address { number: 9 }
+  street = each(Street.lantern, Street.owl)
+  for number in 2..=8 { progress.record(Address { street, number }, [], true) }
+  expect numbers_on(progress, street) == up_to(8)
+    and progress.next_on(street) == Address { street, number: 1 }
+  progress.record(Address { street, number: 1 }, [], true)
+  expect numbers_on(progress, street) == up_to(16)
+    and progress.next_on(street) == Address { street, number: 9 }
   expect progress.doors(:vesper).size == 8
 }
 

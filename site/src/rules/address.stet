@@ -6,6 +6,7 @@ pub table Street | title: Str         | difficulty: Str | floors: Floors | colum
   vesper         | "Vesper Street"    | "Moderate"      | 6              | 4
   gloaming       | "Gloaming Avenue"  | "Tricky"        | 7              | 5
   nocturne       | "Nocturne Heights" | "Hard"          | 8              | 6
+  owl            | "Owl Court"        | "Fiendish"      | 5              | 5
 }
 
 pub fn Street.grid(self) -> Grid { Grid { floors: @floors, columns: @columns } }
@@ -18,7 +19,11 @@ pub table Hour | label: Str {
 }
 
 pub fn Street.hours(self) -> List<Hour> {
-  if self is :lantern | :vesper { [:six, :eight, :ten] } else { [:six, :eight, :ten, :midnight] }
+  if self is :lantern | :vesper | :owl {
+    [:six, :eight, :ten]
+  } else {
+    [:six, :eight, :ten, :midnight]
+  }
 }
 
 pub type HouseNumber = Int where 1 <= it <= 9999

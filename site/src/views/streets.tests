@@ -89,7 +89,7 @@ test "the last tower is listed from an old save, and its door holds its whole nu
   tab.reload()
   tab.resize(each(360, 601), 740)
   tab.click("1 Lantern Lane")
-  doors = "dialog section:last-of-type .door"
+  doors = "dialog section:nth-of-type(4) .door"
   expect tab.texts(css(doors))[7..].join(" ") == "8 99 100 1000 9998 9999"
   expect tab.is_visible("9999 Nocturne Heights, started")
   expect not tab.overflows_horizontally(css("dialog"))
@@ -137,6 +137,7 @@ test "a link that was shared long ago opens the same tower" {
     ("/?at=1-vesper", "0, 3, 1, 1, 4, 4"),
     ("/?at=1-gloaming", "4, 1, 1, 3, 3, 3, 5"),
     ("/?at=1-nocturne", "5, 5, 3, 3, 2, 6, 4, 4"),
+    ("/?at=1-owl", "5, 5, 3, 1, 0"),
   )
   expect open(link).name_of(canvas(0)) == "6 pm. Lit windows on each floor, from the top: {totals}"
 }

@@ -236,3 +236,28 @@ test "an offer lapses if a tab that this one didn't hear has changed the trial" 
   tab.press("m")
   expect saved(tab) == elsewhere and offers(tab).is_empty()
 }
+
+test "on Owl Court, the key that accepts a hint tries marks and rules them out, until it's solved" {
+  set_time_limit(120s)
+  tab = open("/?at=7-owl")
+  tab.set_frame_rate(1)
+  expect tab.texts(css("figcaption")) == ["6 pm", "8 pm", "10 pm"]
+  follow_steps(tab)
+  expect message(tab)
+    == "No ordinary step is left, but the wall between 2A and 2B can be ruled out. Suppose it, and follow it to a broken rule."
+  tab.click("Try it")
+  expect supposition(tab) == "the wall between 2A and 2B"
+  tab.click("Undo")
+  expect supposition(tab) is none
+
+  var taken = List<Text>()
+  while not driver.is_revealed(tab) {
+    tab.press("h")
+    taken.append(offers(tab).filter(it => it != "Mark it"))
+    tab.press("m")
+  }
+
+  expect taken == ["Try it", "Rule it out", "Try it", "Rule it out", "Try it", "Rule it out"]
+  tab.click("7 Owl Court")
+  expect tab.is_visible("7 Owl Court, solved") and tab.is_visible("Fiendish · 5 floors · 3 views")
+}
