@@ -1,12 +1,13 @@
 import json
-import test_tabs { BrowserTab, css, wait }
+import test_tabs { BoundingBox, BrowserTab, css, wait }
 import ../driver { canvas, color, drag, let_it_paint, message, open, painted_seam, tap }
 import ../art/layout { Layout }
 import ../logic/generator
-import ../logic/hints { hint_for }
+import ../logic/leads { lead_for }
 import ../play/progress { Progress }
-import ../rules/address { Address }
+import ../rules/address { Address, Street }
 import ../rules/board { Board }
+import ../rules/sheet { Sheet }
 
 with test_tabs
 
@@ -90,12 +91,13 @@ test "a hint with both a reason and an aside fits its box" {
 // Opens a tower with the marks that this many hints have made.
 fn open_after_hints(address: Address, count: Int) -> BrowserTab {
   puzzle = generator.build(address)
-  var board = Board(puzzle.clues), saved = Progress {}
+  var sheet = Sheet(Board(puzzle.clues)), saved = Progress {}
   for _ in 0..count {
-    board.mark_all(hint_for(puzzle, board)?.marks() else panic("no hint"))
+    lead = lead_for(puzzle, sheet) else panic("no hint")
+    lead.follow(edit sheet)
   }
 
-  saved.record(address, board.marks(), false)
+  saved.record(address, sheet.ordinary.marks(), false, trial: sheet.trial)
   tab = open("/?at={address.slug()}")
   tab.set_frame_rate(1)
   tab.store(:local, "whose-windows", json.encode(saved))
@@ -103,13 +105,16 @@ fn open_after_hints(address: Address, count: Int) -> BrowserTab {
 }
 
 // Of all that hints alone reach at any address, the one at 2459 is as long as any in full type, and
-// the one at 6115 is the longest of all.
+// the one at 6115 is the longest of all. Owl Court's longest is at 8047, and its longest broken
+// rule at 1545.
 test "a long hint can be read in full, and neither moves the tower nor hides its windows" {
   set_time_limit(120s)
   (address, taken, length) = each(
     (Address { street: :vesper, number: 8 }, 32, 289),
     (Address { street: :vesper, number: 2459 }, 26, 250),
     (Address { street: :nocturne, number: 6115 }, 66, 458),
+    (Address { street: :owl, number: 8047 }, 32, 435),
+    (Address { street: :owl, number: 1545 }, 46, 257),
   )
 
   tab = open_after_hints(address, taken)
@@ -129,6 +134,62 @@ test "a long hint can be read in full, and neither moves the tower nor hides its
     windows = Layout.fit(address.street.grid(), tower.width, tower.height).face
     expect tower.y + windows.bottom() < min(box.y, tab.bounding_box(css(".sizes")).y)
     tab.press("escape")
+  }
+}
+
+// Returns where the canvas is.
+fn expect_all_in_view(tab: BrowserTab, street: Street) -> BoundingBox {
+  parts = tab.bounding_boxes(css("button, .sizes li, .message, .trial p"))
+  tower = tab.bounding_box(canvas(0))
+  for part in parts {
+    expect part.x >= 0.0 and part.x + part.width <= 360.0
+    expect part.y >= 0.0 and part.y + part.height <= 740.0
+  }
+
+  face = Layout.fit(street.grid(), tower.width, tower.height).face
+  windows = BoundingBox {
+    x: tower.x + face.x,
+    y: tower.y + face.y,
+    width: face.width,
+    height: face.height,
+  }
+
+  expect windows.x >= 0.0 and windows.x + windows.width <= 360.0 and windows.y >= 0.0
+  expect not parts.any(it => it.overlaps(windows)) and face.height >= 34.0 * F64(street.floors)
+  expect tab.bounding_box(css("html")).height <= 740.0
+
+  tools = tab.bounding_boxes(css(".tools button"))
+  for at, tool in tools {
+    expect tool.width >= 32.0 and not tools[..at].any(it => it.overlaps(tool))
+  }
+
+  tower
+}
+
+test "on a small phone, everything is in view, and a trial never moves the tower" {
+  set_time_limit(120s)
+  street = each(Street.all)
+  tab = open("/?at=1-{street.name}")
+  tab.set_frame_rate(1)
+  tab.resize(360, 740)
+  tower = expect_all_in_view(tab, street)
+  for button in ["Suppose", "Hint", "Mark it", "Hint", "Keep", "Suppose", "Take back"] {
+    tab.click(button)
+    expect expect_all_in_view(tab, street) == tower
+  }
+}
+
+test "a trial doesn't move the tower on a wider screen either" {
+  set_time_limit(120s)
+  tab = open()
+  tab.set_frame_rate(1)
+  for width in [601, 901, 1280] {
+    tab.resize(width, 740)
+    before = tab.bounding_boxes(css("html, canvas, .message"))
+    tab.click("Suppose")
+    expect tab.bounding_boxes(css("html, canvas, .message")) == before
+    expect not tab.overflows_horizontally(css(".tools"))
+    tab.click("Take back")
   }
 }
 

@@ -42,7 +42,7 @@ figcaption {
 }
 
 .trial.under-tabs {
-  top: 41px;
+  top: 40px;
 }
 
 .trial p {

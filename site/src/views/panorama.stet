@@ -9,6 +9,9 @@ import ../play/viewport
 import ./easel
 import ./hour_tabs { HourTabs }
 
+// A screen that's 740 pixels high has room for this much canvas, with a little to spare.
+const tallest_on_a_phone = 400
+
 pub view Panorama() {
   <div
     class="panorama"
@@ -40,7 +43,7 @@ pub view Panorama() {
 view Tower(hour: Int) {
   live totals = game.puzzle.clues.views[hour].totals.map(it => "{it}").join(", ")
 
-  <figure style.min-height="{game.grid.floors * 38 + 130}px">
+  <figure style.min-height="{min(game.grid.floors * 38 + 130, tallest_on_a_phone)}px">
     if not viewport.shows_one_hour { <figcaption>{game.hours[hour].label}</figcaption> }
     <canvas
       role="img"
