@@ -113,6 +113,15 @@ test "the rules are a click away" {
   expect tab.count(css("dialog")) == 0
 }
 
+test "the rules teach supposing, and list its keys" {
+  tab = open()
+  for control in ["How to play", "Keyboard"] { tab.click(control) }
+  expect tab.has_text(css("dialog"), "at 1 Lantern Lane, suppose a wall between 4A and 4B.")
+  expect ["Suppose, which starts a trial", "Keep the trial", "Take the trial back"].all(
+    it => tab.is_visible(it)
+  )
+}
+
 test "the largest tower fits a small phone" {
   tab = open("/?at=9999-nocturne")
   tab.resize(360, 740)

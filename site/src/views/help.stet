@@ -10,6 +10,7 @@ pub view Help(on.close) {
     </p>
     <Rules/>
     <Moves/>
+    <Supposing/>
     <Keys/>
   </Modal>
 }
@@ -50,6 +51,23 @@ view Moves() {
   </ul>
   <p>
     "Every tower has one answer, and you never have to guess. On a small screen, the dots on a window show its light at each hour."
+  </p>
+}
+
+view Supposing() {
+  <h3>"Supposing"</h3>
+  <p>
+    <b>"Suppose"</b>
+    " starts a trial, where walls and links are zigzags and lights are hatched. Its oldest mark is the supposition. "
+    <b>"Keep"</b>
+    " makes its marks ordinary, and "
+    <b>"Take back"</b>
+    " removes them all. If a supposition leads to a broken rule, its opposite is true. Owl Court can't be solved without this."
+  </p>
+  <p>
+    "For example, at 1 Lantern Lane, suppose a wall between 4A and 4B. At 8 pm, 3A is lit and 4A is dark, so 4A would be alone, and the list has no 1. Press Hint and then "
+    <b>"Rule it out"</b>
+    ", and the wall becomes a link."
   </p>
 }
 
