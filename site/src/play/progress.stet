@@ -3,7 +3,7 @@ import json { Json }
 import ../rules/address { Address, HouseNumber, Street, slug_reads_back }
 import ../rules/board { Board, Mark }
 import ../rules/puzzle { Puzzle }
-import ../rules/sheet { Sheet }
+import ../rules/sheet { Sheet, are_free }
 
 // A solved tower needs no draft, unless it's being solved again. A draft has the ordinary marks,
 // and an open trial has its own, oldest first.
@@ -87,6 +87,15 @@ pub fn Progress.board_for(self, address: Address, puzzle: Puzzle) -> Board {
 }
 
 pub fn Progress.sheet_for(self, address: Address, puzzle: Puzzle) -> Sheet {
+  spec saved = @trials.get(address.slug())
+  claim identical(result.ordinary, @board_for(address, puzzle))
+    and (result.trial is none) == (saved is none)
+
+  // A trial comes back with its marks in order, and so with the same supposition.
+  claim if saved is some(marks) and are_free(result.ordinary, marks) {
+    result.trial_marks() == marks
+  }
+
   var sheet = Sheet(@board_for(address, puzzle))
   if @trials.get(address.slug()) is some(marks) {
     sheet.suppose()

@@ -23,6 +23,10 @@ pub spec fn allows(board: Board, answer: Answer) -> Bool {
     })
 }
 
+pub spec fn is_impossible(board: Board) -> Bool {
+  every answer: Answer { not allows(board, answer) }
+}
+
 pub spec fn has_its_lights(board: Board, answer: Answer) -> Bool {
   obeys_rules(board.clues, answer)
     and (every hour, shown in board.lights { fills_in(shown, answer.lights[hour]) })

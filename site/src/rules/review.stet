@@ -1,7 +1,7 @@
 // Judges a board by the clues alone. Nothing here looks at the hidden answer.
 import ./answers {
-  allows, apartment_is_inside, apartments_tile, fills_in, has_its_lights, home_of, is_among,
-  is_same, is_same_answer,
+  allows, apartment_is_inside, apartments_tile, fills_in, group_is_inside, has_its_lights, home_of,
+  is_among, is_impossible, is_same, is_same_answer,
 }
 import ./board { Board }
 import ./grid { Gap }
@@ -93,8 +93,30 @@ pub data Listing { size: Int, room: List<Int>? = none }
 
 // A room only counts if it could be an apartment. That doesn't make it the right one.
 pub fn listings(board: Board) -> List<Listing> {
+  claim if match_the_list(board, regions.all(board, :room)) {
+    every room in regions.all(board, :room) {
+      any it in result { it.room == room }
+    }
+  }
+
   var listed = board.clues.sizes.map(size => Listing { size })
-  for room in regions.all(board, :room) {
+  rooms = regions.all(board, :room)
+  spec is_match = match_the_list(board, rooms)
+  for done, room in rooms {
+    invariant if is_match {
+      every other in rooms[..done] {
+        any it in listed { it.room == other }
+      }
+    }
+
+    invariant if is_match {
+      every size: Int {
+        unticked(listed, size) + of_size(rooms[..done], size) == of_size(rooms, size)
+      }
+    }
+
+    prove of_size(rooms[..done], room.size) < of_size(rooms, room.size)
+    prove if is_match { unticked(listed, room.size) > 0 }
     if shape_problem(board, room) is not none { continue }
     at = listed.find_where(it => it.size == room.size and it.room is none) else continue
     listed[at].room = room
@@ -121,16 +143,40 @@ pub type Problem =
 
 // A rule that the board plainly breaks.
 pub fn first_problem(board: Board) -> Problem? {
+  claim result is none or is_impossible(board)
+
   group_problem(board) else total_problem(board) else room_problem(board)
 }
 
 pub fn shape_problem(board: Board, windows: [Int]) -> Problem? {
+  // No part of a real apartment has one.
+  claim every answer: Answer {
+    if allows(board, answer) and is_in_one_apartment(windows, answer) { result is none }
+  }
+
   if mixed_hour(board, windows) is some(hour) { return Problem.mixed(hour, windows) }
   if is_too_tall(board.clues.grid, windows) { Problem.too_tall(windows) } else { none }
 }
 
+pub spec fn is_in_one_apartment(windows: [Int], answer: Answer) -> Bool {
+  any apartment in answer.apartments {
+    every window in windows { apartment.has(window) }
+  }
+}
+
 fn group_problem(board: Board) -> Problem? {
+  claim result is none or is_impossible(board)
+
   for group in regions.all(board, :group) {
+    prove every answer: Answer {
+      if allows(board, answer) {
+        is_in_one_apartment(group, answer)
+          and (any size in board.clues.sizes { size >= group.size })
+      }
+    } by {
+      group_has_a_home(board, answer, group)
+    }
+
     if shape_problem(board, group) is some(problem) { return problem }
     if board.clues.sizes.all(size => size < group.size) { return Problem.unlisted(group) }
   }
@@ -139,6 +185,8 @@ fn group_problem(board: Board) -> Problem? {
 }
 
 fn total_problem(board: Board) -> Problem? {
+  claim result is none or is_impossible(board)
+
   for hour in 0..board.hours() {
     for floor in 0..board.clues.grid.floors {
       missing = shortfall(board, hour, floor)
@@ -152,8 +200,16 @@ fn total_problem(board: Board) -> Problem? {
 
 // Until there are enough rooms, one that doesn't fit may just be waiting for another wall.
 fn room_problem(board: Board) -> Problem? {
+  claim result is none or is_impossible(board)
+
   rooms = regions.all(board, :room)
   if rooms.size < board.clues.sizes.size { return none }
+  prove every answer: Answer {
+    if allows(board, answer) { match_the_list(board, rooms) }
+  } by {
+    enough_rooms_match_the_list(board, answer, rooms)
+  }
+
   listed = listings(board)
   misfit = try rooms.first_where(room => not listed.any(it => it.room == room))
   shape_problem(board, misfit) else Problem.unlisted(misfit)

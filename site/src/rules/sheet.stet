@@ -1,5 +1,7 @@
 // All of a player's work on a tower: the ordinary marks, and those of a trial if one is open.
+import ./answers { agrees, allows }
 import ./board { Board, Mark }
+import ./puzzle { Answer }
 import ./sharing { with_shared_lights }
 
 // A trial's marks are kept apart from the board that it began with, and the oldest comes first.
@@ -66,6 +68,10 @@ pub fn Sheet.mark_all(edit self, marks: [Mark]) {
   // Nothing that's marked in a trial touches the ordinary marks.
   claim if @trial is not none { identical(@ordinary, old @ordinary) }
 
+  claim if old @trial is some(before) and are_free(@ordinary, before + marks) {
+    @trial_marks() == before + marks
+  }
+
   if @trial is some(before) {
     @trial = with_marks(@ordinary, before, marks)
   } else {
@@ -77,9 +83,11 @@ pub fn Sheet.mark_all(edit self, marks: [Mark]) {
 fn with_marks(ordinary: Board, take trial: List<Mark>, marks: [Mark]) -> List<Mark> {
   proved require are_free(ordinary, trial)
   claim are_free(ordinary, result)
+  claim if are_free(ordinary, old trial + marks) { result == old trial + marks }
 
-  for mark in marks {
+  for at, mark in marks {
     invariant are_free(ordinary, trial)
+    invariant if are_free(ordinary, old trial + marks) { trial == old trial + marks[..at] }
 
     if trial.has(mark) { continue }
     trial.retain(it => it.erased() != mark.erased())
@@ -105,6 +113,12 @@ pub fn Sheet.take_back(edit self) {
 pub fn Sheet.forbids(self, mark: Mark) -> Bool {
   there = mark_at(@ordinary, mark) else return false
   @trial is not none and there != mark and there != mark.erased()
+}
+
+// A mark that could be made is true of an answer exactly when its opposite isn't.
+pub proof fn one_is_right(board: Board, answer: Answer, mark: Mark) {
+  require allows(board, answer) and is_free(board, mark)
+  claim agrees(answer, mark) != agrees(answer, mark.opposite())
 }
 
 // It's a wall, a link or a light, and its place is empty.

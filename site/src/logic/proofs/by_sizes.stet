@@ -74,7 +74,7 @@ proof fn finished_has_no_exit(board: Board, group: [Int], gap: Gap) {
   claim not is_exit(board, group, gap)
 }
 
-spec fn has_the_rest(possible: [List<Int>], answer: Answer, found: [List<Int>]) -> Bool {
+pub spec fn has_the_rest(possible: [List<Int>], answer: Answer, found: [List<Int>]) -> Bool {
   every apartment in answer.apartments {
     apartment.size == 0 or is_among(apartment, found) or is_among(apartment, possible)
   }
@@ -84,7 +84,7 @@ spec fn is_clear_of(shape: [Int], found: [List<Int>]) -> Bool {
   every group in found { are_apart(shape, group) }
 }
 
-proof fn unfound_is_possible(
+pub proof fn unfound_is_possible(
   board: Board,
   answer: Answer,
   found: [List<Int>],
@@ -108,7 +108,7 @@ proof fn unfound_is_possible(
   }
 }
 
-proof fn home_is_possible(
+pub proof fn home_is_possible(
   board: Board,
   answer: Answer,
   found: [List<Int>],
@@ -175,4 +175,30 @@ proof fn none_is_spare(apartments: [List<Int>], places: [List<Int>]) {
 
 spec fn position(apartment: [Int], places: [List<Int>]) -> Int {
   places.find_where(it => is_same(it, apartment)) else -1
+}
+
+// Each apartment that's left needs a place of its own.
+pub proof fn has_enough_places(
+  board: Board,
+  answer: Answer,
+  found: [List<Int>],
+  possible: [List<Int>],
+  size: Int,
+) {
+  require allows(board, answer) and has_the_rest(possible, answer, found) and size > 0
+  claim unfound(answer, found, size).size <= possible.count(it => it.size == size)
+
+  apartments_tile(board.clues, answer)
+  spec rest = unfound(answer, found, size)
+  spec places = possible.filter(it => it.size == size)
+  prove are_all_apart(rest)
+  each_has_a_place(rest, places)
+}
+
+proof fn each_has_a_place(apartments: [List<Int>], places: [List<Int>]) {
+  require are_all_apart(apartments)
+  require every apartment in apartments { apartment.size > 0 and is_among(apartment, places) }
+  claim apartments.size <= places.size
+
+  pigeonhole_in_range(apartments, it => position(it, places), 0, places.size)
 }

@@ -14,7 +14,7 @@ proof fn unlinked_room_is_not_found(board: Board, room: [Int], group: [Int], fou
 
 // The apartments in a room fill it, and are all still on the list. If each were smaller than the
 // room, their sizes would add up to it.
-proof fn indivisible_room_is_whole(
+pub proof fn indivisible_room_is_whole(
   board: Board,
   answer: Answer,
   room: [Int],

@@ -1,4 +1,4 @@
-// Why a win and a floor's tally mean what they say.
+// Why a win, a floor's tally and a broken rule mean what they say.
 part of review
 
 // There are as many rooms as apartments, and each room needs one of its own, so none has two.
@@ -26,7 +26,7 @@ proof fn no_room_hides_a_wall(board: Board, drawn: Answer, answer: Answer) {
 }
 
 proof fn each_room_has_one(rooms: [List<Int>], apartments: [List<Int>]) {
-  require rooms.size == apartments.size and regions.are_all_apart(rooms)
+  require rooms.size >= apartments.size and regions.are_all_apart(rooms)
   require every room in rooms {
     room.size > 0
       and (every window in room {
@@ -47,6 +47,8 @@ proof fn each_room_has_one(rooms: [List<Int>], apartments: [List<Int>]) {
     }
   }
 
+  claim every apartment in apartments { apartment.size > 0 }
+
   prove every room in rooms {
     0 <= first_tenant(room, apartments) < apartments.size
       and apartments[first_tenant(room, apartments)].has(room[0])
@@ -58,6 +60,10 @@ proof fn each_room_has_one(rooms: [List<Int>], apartments: [List<Int>]) {
       regions.are_apart(room, apartment) or at == first_tenant(room, apartments)
     }
   } by {
+    prove any it in rooms { first_tenant(it, apartments) == at }
+  }
+
+  prove every at, apartment in apartments { apartment.size > 0 } by {
     prove any it in rooms { first_tenant(it, apartments) == at }
   }
 }
@@ -143,4 +149,76 @@ proof fn same_plan_has_same_sizes(rooms: [List<Int>], apartments: [List<Int>]) {
     prove apartments.without(at).map(it => Int(it.size))
       == apartments.map(it => Int(it.size)).without(at)
   }
+}
+
+proof fn group_has_a_home(board: Board, answer: Answer, group: [Int]) {
+  require allows(board, answer) and is_region(board, :group, group)
+  claim is_in_one_apartment(group, answer)
+  claim any size in board.clues.sizes { size >= group.size }
+
+  spec home = home_of(answer, group[0])
+  apartments_tile(board.clues, answer)
+  group_is_inside(board, answer, group, home)
+  pigeonhole(group, it => it, home)
+  prove board.clues.sizes.has(home.size)
+}
+
+spec fn match_the_list(board: Board, rooms: [List<Int>]) -> Bool {
+  (every room in rooms { shape_problem(board, room) is none })
+    and (every size: Int { of_size(rooms, size) == board.clues.sizes.count_of(size) })
+}
+
+spec fn of_size(rooms: [List<Int>], size: Int) -> Int { rooms.count(it => it.size == size) }
+
+spec fn unticked(listed: [Listing], size: Int) -> Int {
+  listed.count(it => it.size == size and it.room is none)
+}
+
+// With at least as many rooms as sizes, each room is one apartment.
+proof fn enough_rooms_match_the_list(board: Board, answer: Answer, rooms: [List<Int>]) {
+  require allows(board, answer) and rooms.size >= board.clues.sizes.size
+  require regions.are_all_apart(rooms) and (every room in rooms { is_region(board, :room, room) })
+  require every window in 0..board.clues.grid.size() {
+    any room in rooms { room.has(window) }
+  }
+
+  claim match_the_list(board, rooms)
+
+  apartments_tile(board.clues, answer)
+  prove every room in rooms {
+    every apartment in answer.apartments {
+      every window in apartment { room.has(window) == room.has(apartment[0]) }
+    }
+  } by {
+    apartment_is_inside(board, answer, apartment, room)
+  }
+
+  each_room_has_one(rooms, answer.apartments)
+  prove every room in rooms {
+    every apartment in answer.apartments {
+      regions.are_apart(room, apartment) or is_same(room, apartment)
+    }
+  } by {
+    if not regions.are_apart(room, apartment) {
+      pigeonhole(room, it => it, apartment)
+      pigeonhole(apartment, it => it, room)
+    }
+  }
+
+  prove every room in rooms { is_among(room, answer.apartments) } by {
+    prove any it in answer.apartments { it.has(room[0]) }
+  }
+
+  prove every apartment in answer.apartments { is_among(apartment, rooms) } by {
+    prove any it in rooms { it.has(apartment[0]) }
+  }
+
+  same_plan_has_same_sizes(rooms, answer.apartments)
+  prove every size: Int {
+    rooms.count(it => it.size == size) == board.clues.sizes.count_of(size)
+  } by {
+    permutation_count_of(rooms.map(it => Int(it.size)), board.clues.sizes, size)
+  }
+
+  prove every room in rooms { is_in_one_apartment(room, answer) }
 }
