@@ -2,13 +2,12 @@
 // finish without a guess. On Owl Court, that has to take trials.
 import random { Rng }
 import ../rules/address { Address, Street }
-import ../rules/answers { agrees, allows, is_same_answer }
+import ../rules/answers { allows, is_same_answer }
 import ../rules/board { Board }
 import ../rules/grid { Gap, Grid }
 import ../rules/puzzle { Answer, Clues, Light, Puzzle, View, count_showing, obeys_rules, sizes_of }
 import ../rules/review { first_problem, is_solved }
 import ../rules/sharing { with_shared_lights }
-import ../rules/sheet { one_is_right }
 import ./floor_plan { random_apartments }
 import ./hints { deduce, is_wrong }
 import ./shapes { catalog, catalog_covers, covers, fits, gaps_touching }
@@ -242,7 +241,6 @@ fn count_trials(clues: Clues, answer: Answer, take shapes: List<List<Int>>) -> I
 
   var board = Board(clues), trials = 0
   loop {
-    invariant identical(board.clues, clues)
     invariant every it: Answer {
       if obeys_rules(clues, it) and covers(old shapes, it) {
         allows(board, it) and covers(shapes, it)
@@ -257,12 +255,6 @@ fn count_trials(clues: Clues, answer: Answer, take shapes: List<List<Int>>) -> I
     } else {
       wrong = suppositions(board).filter(it => is_wrong(answer, it))
       refuted = try soonest_refuted(board, wrong, shapes, most_hints: most_hints_in_a_trial)
-      prove every it: Answer {
-        if allows(board, it) and covers(shapes, it) { agrees(it, refuted.opposite()) }
-      } by {
-        one_is_right(board, it, refuted)
-      }
-
       board.mark(refuted.opposite())
       trials += 1
     }

@@ -4,7 +4,7 @@ import ../rules/board { Mark }
 import ../rules/puzzle { Answer, Puzzle }
 import ../rules/sheet { Sheet }
 import ./breaches { Breach }
-import ./hints { Hint, hint_for, hints_keep_the_secret }
+import ./hints { Hint, hint_for }
 import ./trials { can_rule_out, examine, is_ruled_out, rule_out, worth_trying }
 
 pub type Lead =
@@ -39,8 +39,6 @@ pub proof fn leads_keep_the_secret(one: Puzzle, other: Puzzle, sheet: Sheet) {
   require sheet.trial is not none
     or (is_all_right(sheet.ordinary, one.answer) and is_all_right(sheet.ordinary, other.answer))
   claim lead_for(one, sheet) == lead_for(other, sheet)
-
-  if sheet.trial is none { hints_keep_the_secret(one, other, sheet.ordinary) }
 }
 
 spec fn is_true_in_trial(lead: Lead, sheet: Sheet) -> Bool {

@@ -4,7 +4,7 @@ import ../rules/answers { agrees, allows }
 import ../rules/board { Board, Mark }
 import ../rules/puzzle { Answer }
 import ../rules/sharing { with_shared_lights }
-import ../rules/sheet { Sheet, is_free, one_is_right }
+import ../rules/sheet { Sheet, is_free }
 import ./breaches { Breach, first_breach }
 import ./hints { Hint, deduce, with_rooms_linked }
 import ./rooms { judge_rooms }
@@ -171,11 +171,5 @@ pub fn rule_out(edit sheet: Sheet) {
 
   supposed = copy sheet.supposition() else return
   if not can_rule_out(sheet) { return }
-  prove every answer: Answer {
-    if allows(start, answer) { agrees(answer, supposed.opposite()) }
-  } by {
-    one_is_right(start, answer, supposed)
-  }
-
   sheet = Sheet(with_mark(sheet.ordinary, supposed.opposite()))
 }

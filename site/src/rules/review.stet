@@ -116,7 +116,6 @@ pub fn listings(board: Board) -> List<Listing> {
     }
 
     prove of_size(rooms[..done], room.size) < of_size(rooms, room.size)
-    prove if is_match { unticked(listed, room.size) > 0 }
     if shape_problem(board, room) is not none { continue }
     at = listed.find_where(it => it.size == room.size and it.room is none) else continue
     listed[at].room = room

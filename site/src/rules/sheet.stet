@@ -1,7 +1,5 @@
 // All of a player's work on a tower: the ordinary marks, and those of a trial if one is open.
-import ./answers { agrees, allows }
 import ./board { Board, Mark }
-import ./puzzle { Answer }
 import ./sharing { with_shared_lights }
 
 // A trial's marks are kept apart from the board that it began with, and the oldest comes first.
@@ -85,9 +83,8 @@ fn with_marks(ordinary: Board, take trial: List<Mark>, marks: [Mark]) -> List<Ma
   claim are_free(ordinary, result)
   claim if are_free(ordinary, old trial + marks) { result == old trial + marks }
 
-  for at, mark in marks {
+  for mark in marks {
     invariant are_free(ordinary, trial)
-    invariant if are_free(ordinary, old trial + marks) { trial == old trial + marks[..at] }
 
     if trial.has(mark) { continue }
     trial.retain(it => it.erased() != mark.erased())
@@ -113,12 +110,6 @@ pub fn Sheet.take_back(edit self) {
 pub fn Sheet.forbids(self, mark: Mark) -> Bool {
   there = mark_at(@ordinary, mark) else return false
   @trial is not none and there != mark and there != mark.erased()
-}
-
-// A mark that could be made is true of an answer exactly when its opposite isn't.
-pub proof fn one_is_right(board: Board, answer: Answer, mark: Mark) {
-  require allows(board, answer) and is_free(board, mark)
-  claim agrees(answer, mark) != agrees(answer, mark.opposite())
 }
 
 // It's a wall, a link or a light, and its place is empty.

@@ -62,10 +62,6 @@ proof fn each_room_has_one(rooms: [List<Int>], apartments: [List<Int>]) {
   } by {
     prove any it in rooms { first_tenant(it, apartments) == at }
   }
-
-  prove every at, apartment in apartments { apartment.size > 0 } by {
-    prove any it in rooms { first_tenant(it, apartments) == at }
-  }
 }
 
 spec fn first_tenant(room: [Int], apartments: [List<Int>]) -> Int {
@@ -214,11 +210,4 @@ proof fn enough_rooms_match_the_list(board: Board, answer: Answer, rooms: [List<
   }
 
   same_plan_has_same_sizes(rooms, answer.apartments)
-  prove every size: Int {
-    rooms.count(it => it.size == size) == board.clues.sizes.count_of(size)
-  } by {
-    permutation_count_of(rooms.map(it => Int(it.size)), board.clues.sizes, size)
-  }
-
-  prove every room in rooms { is_in_one_apartment(room, answer) }
 }
