@@ -1,16 +1,22 @@
 import random
 import ../rules/board { Board, Mark }
+import ../play/advice { Narrator }
+import ../rules/address { Address, Hour, Street }
 import ../rules/review { is_solved }
 import ../rules/samples {
   careless_marks, first_tower, link, marked, random_progress, random_tower, supposing, tower, wall,
 }
 import ../rules/sharing { with_shared_lights }
 import ./brute_force { all_answers, is_true_of }
+import ./generator
+import ./trials { suppositions }
 
 // Takes ordinary steps for as long as there are any, and returns the hint after them.
 fn follow_steps(puzzle: Puzzle, edit sheet: Sheet) -> Lead {
   loop {
     lead = lead_for(puzzle, sheet) else panic("a trial always has a hint")
+    narrator = Narrator { board: with_shared_lights(sheet.board()), hours: copy Hour.all }
+    expect (narrator.lead(lead).offer is none) == (lead == :nothing_more)
     :ordinary(hint) = lead else return lead
     before = sheet.trial_marks().size
     lead.follow(edit sheet)
@@ -116,4 +122,31 @@ test "when ordinary steps run out, a hint names a mark that no answer has, and c
       expect sheet == Sheet(marked(puzzle, start + [mark.opposite()]))
     }
   }
+}
+
+// Supposes a mark at random, on a board that may have wrong marks of its own.
+fn expect_blame_to_follow_the_hints(puzzle: Puzzle, edit rng: random.Rng) {
+  ordinary = random_progress(puzzle, edit rng) + careless_marks(puzzle, 0.01, 0.5, edit rng)
+  choices = suppositions(marked(puzzle, ordinary))
+  if choices.is_empty() { return }
+  var sheet = supposing(puzzle, ordinary, [choices[rng.below(choices.size)]])
+  is_to_blame = can_rule_out(sheet)
+  end = follow_steps(puzzle, edit sheet)
+  expect if is_to_blame { end is :broken(_, true) } else { end == :nothing_more }
+}
+
+test "a supposition can be ruled out exactly when hints alone lead from it to a broken rule" (
+  seed: u32,
+) {
+  var rng = random.new(seed)
+  puzzle = random_tower(edit rng)
+  for _ in 0..8 { expect_blame_to_follow_the_hints(puzzle, edit rng) }
+}
+
+test "the same goes for a supposition on every street" {
+  set_time_limit(120s)
+  address = Address { street: each(Street.all), number: each(1, 2) }
+  puzzle = generator.build(address)
+  var rng = random.new(address.seed())
+  for _ in 0..8 { expect_blame_to_follow_the_hints(puzzle, edit rng) }
 }
