@@ -9,6 +9,11 @@ A logic puzzle on a 2D canvas. You see one tower at several hours of the evening
 
 It's written in Stet, whose pages are experimental. It has only been tried in Chromium.
 
+## Open questions
+
+- **Does a switched mark keep its age in a trial?** It's taken to be a new one. So if the supposition is a lit window, and it's tapped to dark after other marks were made, the next oldest mark becomes the supposition.
+- **Does "wholly in view" cover a solved tower?** It's taken to be about a tower that's being solved. On a phone, a solved tower's directory still scrolls, with its two buttons at the end.
+
 ## How to play
 
 - **Walls.** Tap the bricks between two windows, or drag along them. Go over a wall again to rub it out.
@@ -17,7 +22,7 @@ It's written in Stet, whose pages are experimental. It has only been tried in Ch
 - **Hint** explains the next step, and **Compare** looks for an hour that separates any two windows.
 - **Suppose** starts a trial, for trying a mark out. **Keep** makes the trial's marks ordinary, and **Take back** removes them.
 
-A right click darkens a window or links a gap, and "How to play" lists the keys. A narrow screen shows one hour at a time, with dots on each window for the whole evening. A finger draws on the tower, and scrolls the page from the sky beside it.
+A right click darkens a window or links a gap, and "How to play" lists the keys. T supposes, K keeps, B takes back, and M takes whatever a hint offers. A narrow screen shows one hour at a time, with dots on each window for the whole evening. A finger draws on the tower, and scrolls the page from the sky beside it.
 
 There are five streets, from gentle to fiendish. A tower is built from its address, so a link such as `?at=3-vesper` gives a friend the same one. The largest can take a second or so to open.
 
@@ -47,25 +52,25 @@ Hints have rules of their own. Outside a trial:
 
 ### Trials
 
-- Any unsolved tower can have one trial. Its marks look different, a screen reader is told which they are, and otherwise they work as usual. The oldest that remains is its *supposition*, which the page names. A mark that's switched to something else counts as a new one.
+- Any unsolved tower can have one trial. Its walls and links are zigzags, and its lights are hatched, as are those that links share because of it. A screen reader is told that they're "on trial". Otherwise they work as usual. The oldest that remains is its *supposition*, which the page names.
 - Ordinary marks can't be changed in a trial, and trying says why. A drag still does the rest of its work, while a tap that would change one does nothing.
 - "Keep", "Take back" and "Start over" end it. **Taking it back leaves exactly the board that it began with.** Starting or ending one is a single move for Undo and Redo.
-- It's saved and shared between tabs. Its marks make a tower "started", and a win in it counts.
+- It's saved and shared between tabs. Its marks make a tower "started", and a win in it counts. A hint's offer lapses if another tab has changed the tower since.
 - A hint in a trial never uses the hidden answer. It gives a broken rule, or else the next ordinary step as if every mark were right, or else says that nothing more follows.
-- The broken rules include a window that no apartment left on the list can hold, and a size with too few places. A room that more walls could still mend isn't broken.
+- The broken rules include a window that no apartment left on the list can hold, and a size with too few places. A room that more walls could still mend isn't broken. It's broken if no sizes left on the list add up to it, or if it has to be one apartment and can't be.
 - With a broken rule, the hint offers "Rule it out" if the supposition and the ordinary marks alone lead to one by ordinary steps, and otherwise "Take back". Ruling out takes the trial back and makes the opposite mark, in one move. **A mark is ruled out only if no answer could have it together with the ordinary marks.**
 
 ### Owl Court
 
-Its towers have five floors of five windows, seen at three hours, and open within three seconds. Ordinary steps run out there. Then, if no mark is wrong, Hint names a mark that can be ruled out, and "Try it" starts a trial with it.
+Its towers have five floors of five windows, seen at three hours, and open within three seconds. Ordinary steps run out there. Then, if no mark is wrong, Hint names the mark that the fewest hints rule out, and "Try it" starts a trial with it.
 
 By hints alone from an empty board, every tower needs at least three such trials. Each reaches its broken rule within eight hints, counting the one that names it, and none needs a trial inside it. **Every tower has one answer, and hints lead to it from any board with no trial open.**
 
-### The screen and the addresses
+### The screen, and the towers' addresses
 
 At 360 by 740, the windows, the list and all the buttons are wholly in view on every street, in a trial or out. Starting or ending a trial never moves the tower.
 
-Links and saved marks name only an address, so a change to the generator, or to what the solver can deduce, changes the towers under them. The tests pin 36 towers on each street, and `slow/every_tower.stet` pins all 39,996. Run that after any change to rules/ or logic/, as its first lines say.
+Links and saved marks name only an address, so a change to the generator, or to what the solver can deduce, changes the towers under them. On Owl Court, so does a change to the order of hints, or to what counts as a broken rule. The tests pin 36 towers on each street, and `slow/every_tower.stet` pins all 49,995. Run that after any change to rules/ or logic/, as its first lines say.
 
 ## What's proved
 
@@ -84,10 +89,10 @@ An answer is *open* on a board if it keeps rules 1 and 2, and agrees with the cl
 - A linked group shares a light exactly when its known windows agree. That never rules an answer out, or hides a wrong mark.
 - A board wins exactly when its rooms and lights pass the check of an answer. One that has all of an answer's walls and lights, and no wrong mark, always wins.
 - A board's list of marks has just the marks on it, and a board that's restored from that list has the same ones.
-- Recording a move never takes a tower off the solved list, adds one only for a win, and changes no marks but those saved under that address. It replaces all of those, and that it starts from the latest save is only tested.
-- A street's list of doors has every tower on it that has saved marks or is solved, the towers in its open rows, and no others. Each comes once, in number order. Which rows are open, and that the dialog draws that list, are only tested.
+- Recording a move never takes a tower off the solved list, adds one only for a win, and changes no marks but those saved under that address. It replaces all of those, with the trial's, and that it starts from the latest save is only tested.
+- A street's list of doors has every tower on it that has saved marks of either kind or is solved, the towers in its open rows, and no others. Each comes once, in number order. Which rows are open, and that the dialog draws that list, are only tested.
 
-**Hints**
+**Ordinary hints, outside a trial**
 
 - If any wall, link or light on the board is wrong, the hint is about one that is. A right mark is never called a mistake.
 - Otherwise, every mark that a hint offers is true of every open answer. So a hint never guesses, and never links two windows that could still be apart, however well their lights match.
@@ -99,26 +104,38 @@ An answer is *open* on a board if it keeps rules 1 and 2, and agrees with the cl
 - The search for a separating hour, which Compare uses, finds one exactly when the board shows one window lit and the other dark. If the board's lights are right, it never separates two windows of one apartment.
 - When a total fills in all the rest of a floor, every answer that fits the board's lights has those lights too.
 
+**Trials**
+
+- Starting a trial, marking in it and taking it back each leave the ordinary marks exactly as they were. So taking it back leaves the board that it began with. Keeping it leaves just the marks of both kinds.
+- A trial's marks are never in an ordinary mark's place, or in each other's. A trial that's restored from its list of marks has them in the same order.
+- A warning or a hint says that a rule is broken only if no answer is open. So a room that more walls could mend into an answer is never called broken. That the rule it *names* is the broken one is only tested.
+- A hint in a trial is the same whatever the hidden answer, and never points out a mistake. Any mark that it offers is true of every answer that the marks of both kinds leave open.
+- A mark is ruled out, or offered for trying, only if no answer has it together with the ordinary marks. Ruling it out ends the trial and adds just the opposite mark. No offer that's taken in a trial loses an answer that the ordinary marks left open.
+- Outside a trial, a mark is offered for trying only when there's no mistake and no ordinary step. That offer doesn't depend on the hidden answer either.
+
 ## What's only tested
 
 - That every address has a tower, and keeps it. The gate pins 36 on each street, and the slow program pins them all.
-- That there's always a next hint, which is the "without guessing" of rule 4. The slow program follows the hints on every tower from an empty board. The gate does so on a sample of addresses and on random small towers, from boards with walls, links and lights that are right or wrong.
+- That there's always a next hint, which is the "without guessing" of rule 4. The slow program follows the hints on every tower from an empty board. The gate does so on a sample of addresses and on random small towers, from boards with walls, links and lights that are right or wrong. On Owl Court, this includes that there's always a mark to try.
+- That an Owl Court tower needs three or more trials, of at most eight hints each. The slow program checks every tower, and the gate 41 of them. How soon one opens was measured by hand: the slowest to build, 4377 Owl Court, took a second in Chromium.
+- That a broken rule is found when there is one, and that "Rule it out" is offered whenever ordinary steps lead to one. The proofs only say that neither is ever wrong.
+- Which mark is the supposition once some have been changed, and that a trial's marks work as usual.
 - That a hint which rests on an unlinked room says so and why, that it names the rooms it doesn't count as found, and that someone who has drawn every wall is offered only lights.
 - That a light or a wall which a hint takes from a floor's total needs only that total, the lights and the links. The proof just says that it's right.
 - That "Mark it" makes the marks which the hint spoke of, and that "Rub it out" removes the wrong mark and no other.
 - Ticking sizes off the list, the warnings about broken rules, and the words of hints, comparisons and stories. The tests read the shapes, and the walls and links that they agree on, back out of a hint's words, and compare them with what it shows.
 - That a long hint fits, and moves nothing. Its box rises over the tower's lobby and stops short of the windows. The tests try the longest that hints alone reach at any address, of 458 letters. In a wider font or with enlarged text, one that still doesn't fit scrolls inside the box.
 - Reading an address from a link, the form of a save, and showing a solved tower again.
-- All that's on the page: gestures, keys, saving, which board it passes to the proved code, and the canvases, whose pixels the tests read back. The text for screen readers hasn't been tried with one.
+- All that's on the page: gestures, keys, Undo, saving, what's in view on a phone, which board it passes to the proved code, and the canvases, whose pixels the tests read back. The text for screen readers hasn't been tried with one.
 
-Beside the proofs, the solver and the hints are compared with a brute-force search that shares none of their reasoning. It runs on random plans of one to six floors with one to four views, from empty and half-done boards, and confirms the single answer on a sample of addresses.
+Beside the proofs, the solver, the hints and the broken rules are compared with a brute-force search that shares none of their reasoning. It runs on random plans of one to six floors with one to four views, from empty and half-done boards, and confirms the single answer on a sample of addresses.
 
 ## The code
 
 | In site/src | What it has |
 |-|-|
-| rules/ | The grid, the rules, the board of marks, and judging it |
-| logic/ | The solver, the hints and the generator |
+| rules/ | The grid, the rules, the board of marks, the sheet that adds a trial to it, and judging a board |
+| logic/ | The solver, the hints, trials and the generator. leads.stet decides what Hint gives |
 | rules/proofs/, logic/proofs/ | Lemmas. An open answer is `allows`, in rules/answers.stet |
 | play/ | Gestures, advice, households, saving and the page's state |
 | art/ | Everything that's painted on a canvas |
