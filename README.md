@@ -11,14 +11,15 @@ It's written in Stet, whose pages are experimental. It has only been tried in Ch
 
 ## Open questions
 
-- **Does a switched mark keep its age in a trial?** It's taken to be a new one. So if the supposition is a lit window, and it's tapped to dark after other marks were made, the next oldest mark becomes the supposition.
-- **Does "wholly in view" cover a solved tower?** It's taken to be about a tower that's being solved. On a phone, a solved tower's directory still scrolls, with its two buttons at the end.
+- **Should totals and warnings count room lights?** A green room can be parts of several apartments, so its lights can be wrong when every mark is right. It's taken that they shouldn't raise a false alarm, or let a tap on a total make a wrong mark. So they only count for those once there are as many rooms as sizes.
+- **Should Hint skip a light that a room already shows?** It doesn't, since hints are unchanged and Owl Court's towers depend on them. It gives the reason why that light is certain, and offers to mark it.
 
 ## How to play
 
 - **Walls.** Tap the bricks between two windows, or drag along them. Go over a wall again to rub it out.
 - **Lights.** Tap a misted window for lit, again for dark, and again to clear it. Tap a floor's total to fill that floor, when the total leaves no choice.
 - **Links.** Drag from window to window to note that they share an apartment. Links are optional, but linked windows share their lights at every hour.
+- **Green rooms** fill in their own lights, which wear a small house.
 - **Hint** explains the next step, and **Compare** looks for an hour that separates any two windows.
 - **Suppose** starts a trial, for trying a mark out. **Keep** makes the trial's marks ordinary, and **Take back** removes them.
 
@@ -50,9 +51,20 @@ Hints have rules of their own. Outside a trial:
 - Hints and warnings are clear from their words alone. A hint names exactly the windows of each shape that it shows, in reading order, and with several shapes, the new walls and links that they agree on. "Only one way to grow" names the window that it grows into. A room or a linked group is named by one of its windows.
 - Showing a hint never moves the tower, and the longest can be read in full on a phone 360 pixels wide.
 
+### Room lights
+
+While a room is green, it fills itself in. At each hour when one of its windows is in plain view, marked, or lit or dark by a link, its windows that have no light yet show the same. An hour with none known stays misted.
+
+- **A room light never replaces a window in plain view, a mark, or a light from a link. The same marks always show the same room lights, in whatever order they were made.**
+- They wear a small house, their dots on a narrow screen are triangles, and a screen reader is told "from its room". One that shows only because of a trial is also hatched, has a bar for its dot, and is "on trial".
+- They come off the count of windows in the mist, and count toward a win. So the last wall can solve a tower. An older save that they complete is listed as solved once it's opened.
+- They aren't marks. They aren't saved, take no step of Undo, and go as soon as the room stops being green. Tapping one marks that window like any misted one.
+- They aren't evidence, since a green room may be wrong. They never decide which rooms are green, and no hint uses them. Compare uses them only if no other hour separates the two windows, and says so.
+- A total's circle dims when the lights that show meet it. But they only turn it red, raise a warning or help a tap on it to fill the floor once there are as many rooms as sizes, when each room has to be one apartment.
+
 ### Trials
 
-- Any unsolved tower can have one trial. Its walls and links are zigzags, and its lights are hatched, as are those that links share because of it. A screen reader is told that they're "on trial". Otherwise they work as usual. The oldest that remains is its *supposition*, which the page names.
+- Any unsolved tower can have one trial. Its walls and links are zigzags, and its lights are hatched, as are those that links share because of it. A screen reader is told that they're "on trial". Otherwise they work as usual. The oldest that remains is its *supposition*, which the page names. A mark that's switched, as from lit to dark, is a new one.
 - Ordinary marks can't be changed in a trial, and trying says why. A drag still does the rest of its work, while a tap that would change one does nothing.
 - "Keep", "Take back" and "Start over" end it. **Taking it back leaves exactly the board that it began with.** Starting or ending one is a single move for Undo and Redo.
 - It's saved and shared between tabs. Its marks make a tower "started", and a win in it counts. A hint's offer lapses if another tab has changed the tower since.
@@ -68,7 +80,7 @@ By hints alone from an empty board, every tower needs at least three such trials
 
 ### The screen, and the towers' addresses
 
-At 360 by 740, the windows, the list and all the buttons are wholly in view on every street, in a trial or out. Starting or ending a trial never moves the tower.
+At 360 by 740, the windows, the list and all the buttons are wholly in view on every street, in a trial or out. Starting or ending a trial never moves the tower. A solved tower's directory may scroll.
 
 Links and saved marks name only an address, so a change to the generator, or to what the solver can deduce, changes the towers under them. On Owl Court, so does a change to the order of hints, or to what counts as a broken rule. The tests pin 36 towers on each street, and `slow/every_tower.stet` pins all 49,995. Run that after any change to rules/ or logic/, as its first lines say.
 
