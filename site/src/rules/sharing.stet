@@ -68,7 +68,7 @@ pub fn with_shared_lights(take board: Board) -> Board {
   board
 }
 
-fn share_within(edit board: Board, group: [Int]) {
+pub fn share_within(edit board: Board, group: [Int]) {
   spec start = old board
   proved require every window in group { board.clues.grid.has(window) }
   claim has_same_seams(board, start)
