@@ -23,7 +23,7 @@ test "a wall shows at every hour, ticks off a size, and is undone in one step" {
   tab.click("Undo")
   expect painted_seam(tab, 2, 3.0, 0.5) == "blank" and tab.is_disabled("Undo")
   tab.click("Redo")
-  expect progress(tab) == "1 of 5 walled in · 12 windows in the mist"
+  expect progress(tab) == "1 of 5 walled in · 11 windows in the mist"
 }
 
 test "a tap switches a misted window at its own hour, and never one in plain view" {

@@ -1,7 +1,12 @@
 // Plays the page as a person would, and reads its canvases back. Places are measured in cells.
+import json
 import test_tabs { BrowserTab, TestColor, css, open_tab, wait }
 import ./art/layout { Layout }
+import ./play/progress { Progress }
+import ./rules/address { Address }
 import ./rules/grid { Grid }
+import ./rules/samples { first_tower }
+import ./rules/sheet { Sheet }
 
 // Every tower on Lantern Lane has this shape. samples.first_tower has the one that the page opens
 // on.
@@ -73,6 +78,12 @@ pub fn painted_seam(tab: BrowserTab, hour: Int, across: F64, down: F64) -> Str {
 pub fn progress(tab: BrowserTab) -> Text { tab.texts(css(".progress")).join("") }
 
 pub fn message(tab: BrowserTab) -> Text { tab.texts(css(".message p")).join("") }
+
+// What's saved of the first tower.
+pub fn saved(tab: BrowserTab) -> Sheet {
+  text = tab.stored(:local, "whose-windows") else "\{}"
+  json.decode<Progress>(text).sheet_for(Address {}, first_tower())
+}
 
 pub fn draw_every_wall(tab: BrowserTab) {
   drag(tab, 0, [(0.0, 3.0), (4.0, 3.0)])

@@ -2,15 +2,17 @@
 import browser
 import ../rules/board { Board, Mark }
 import ../rules/grid { column_letter }
+import ../rules/lighting { Lighting }
 import ../rules/puzzle { Light }
 import ../rules/review { Tally, shortfall }
-import ./ink { Pen, box, disc, glow, label, lines, outline, scatter, wash }
+import ./ink { Pen, box, disc, glow, label, lines, outline, polygon, scatter, wash }
 import ./layout { Layout, Point, Rect, left_wing, rect, right_wing }
 import ./scenery { lamplight }
 
 const mist = "206 208 232"
 
-pub fn paint_windows(pen: Pen, layout: Layout, board: Board, hour: Int, seconds: F64) {
+pub fn paint_windows(pen: Pen, layout: Layout, lighting: Lighting, hour: Int, seconds: F64) {
+  board = lighting.shown
   lights = board.lights[hour]
   for window, light in lights {
     if light == :lit { glow(pen, layout.cell(window).grown(5.0), lamplight, 0.5) }
@@ -24,7 +26,11 @@ pub fn paint_windows(pen: Pen, layout: Layout, board: Board, hour: Int, seconds:
   }
 
   for window, light in lights {
-    if board.is_in_mist(hour, window) { paint_hidden(pen, layout.glass(window), light) }
+    if lighting.is_from_room(hour, window) {
+      paint_room_light(pen, layout.glass(window), light)
+    } else if board.is_in_mist(hour, window) {
+      paint_hidden(pen, layout.glass(window), light)
+    }
   }
 }
 
@@ -78,6 +84,26 @@ fn paint_hidden(pen: Pen, glass: Rect, light: Light) {
   }
 }
 
+// A room light wears a small house, where a mark has a dashed edge.
+fn paint_room_light(pen: Pen, glass: Rect, light: Light) {
+  (fill, edge) = pencil(light)
+  box(pen, glass, fill, radius: 3.0)
+  (center, size) = (glass.center(), min(glass.width, glass.height) * 0.5)
+  roof = Point { x: center.x, y: center.y - size * 0.15 }.box(size * 1.15, size * 0.5)
+  polygon(pen, triangle(roof), edge)
+  front = rect(center.x - size * 0.42, roof.bottom() - 0.5, size * 0.84, size * 0.55)
+  box(pen, front, edge)
+  box(pen, rect(center.x - size * 0.12, front.bottom() - size * 0.35, size * 0.24, size * 0.35), fill)
+}
+
+fn triangle(area: Rect) -> [Point; 3] {
+  [
+    Point { x: area.center().x, y: area.y },
+    Point { x: area.right(), y: area.bottom() },
+    Point { x: area.x, y: area.bottom() },
+  ]
+}
+
 // A trial's lights are hatched.
 pub fn paint_hatching(pen: Pen, layout: Layout, tentative: [Mark], hour: Int) {
   for mark in tentative {
@@ -103,8 +129,9 @@ table dot_color(light: Light) -> Str {
 }
 
 // When only one hour fits on the screen, each window wears a row of dots with its whole evening.
-// A trial's lights are bars instead.
-pub fn paint_evenings(pen: Pen, layout: Layout, board: Board, tentative: [Mark]) {
+// A trial's lights are bars instead, and other room lights are triangles.
+pub fn paint_evenings(pen: Pen, layout: Layout, lighting: Lighting, tentative: [Mark]) {
+  board = lighting.shown
   pitch = layout.cell_width() * 0.16
   for window in 0..layout.grid.size() {
     cell = layout.cell(window)
@@ -115,6 +142,8 @@ pub fn paint_evenings(pen: Pen, layout: Layout, board: Board, tentative: [Mark])
       (at, light) = (Point { x, y: center.y }, lights[window])
       if tentative.has(:light(hour, window, light)) {
         box(pen, at.box(pitch * 0.4, pitch + 2.0), dot_color(light))
+      } else if lighting.is_from_room(hour, window) {
+        polygon(pen, triangle(at.box(pitch * 0.95, pitch * 0.9)), dot_color(light))
       } else {
         disc(pen, at, pitch * (if light == :unknown { 0.16 } else { 0.4 }), dot_color(light))
       }

@@ -63,6 +63,13 @@ pub fn disc(pen: Pen, center: Point, radius: F64, color: Str) {
   pen.fill()
 }
 
+pub fn polygon(pen: Pen, corners: [Point], color: Str) {
+  pen.fill_style = color
+  pen.begin_path()
+  for corner in corners { pen.line_to(corner.x, corner.y) }
+  pen.fill()
+}
+
 // A soft oval that fills `area`. `rgb` is three numbers, such as "255 200 110".
 pub fn glow(pen: Pen, area: Rect, rgb: Str, strength: F64) {
   pen.save()

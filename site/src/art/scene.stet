@@ -2,7 +2,8 @@
 import ../play/advice { Advice }
 import ../play/target { Target }
 import ../rules/address { Address }
-import ../rules/board { Board, Mark }
+import ../rules/board { Mark }
+import ../rules/lighting { Lighting }
 import ./facade
 import ./ink { Frame, Pen }
 import ./layout { Layout }
@@ -12,7 +13,7 @@ import ./spotlight
 
 pub data Scene {
   address: Address,
-  board: Board,
+  lighting: Lighting,
   tentative: List<Mark>,
   hour: Int,
   hovered: Target?,
@@ -22,16 +23,17 @@ pub data Scene {
 }
 
 pub fn Scene.paint(self, pen: Pen, frame: Frame) {
-  layout = Layout.fit(@board.clues.grid, frame.width, frame.height)
+  board = @lighting.linked
+  layout = Layout.fit(board.clues.grid, frame.width, frame.height)
   scenery.paint(pen, layout, @address, @address.street.hours()[@hour], frame.seconds)
   facade.paint_names(pen, layout)
-  markings.paint_rooms(pen, layout, @board)
-  facade.paint_windows(pen, layout, @board, @hour, frame.seconds)
+  markings.paint_rooms(pen, layout, board)
+  facade.paint_windows(pen, layout, @lighting, @hour, frame.seconds)
   facade.paint_hatching(pen, layout, @tentative, @hour)
-  facade.paint_totals(pen, layout, @board, @hour)
+  facade.paint_totals(pen, layout, board, @hour)
   if @hovered is some(target) { markings.paint_hover(pen, layout, target) }
-  markings.paint_seams(pen, layout, @board, @tentative)
-  if @is_alone { facade.paint_evenings(pen, layout, @board, @tentative) }
+  markings.paint_seams(pen, layout, board, @tentative)
+  if @is_alone { facade.paint_evenings(pen, layout, @lighting, @tentative) }
   if @advice is some(it) { spotlight.paint(pen, layout, it, @hour, frame.beat) }
   if @cursor is some(window) { markings.paint_cursor(pen, layout, window) }
 }

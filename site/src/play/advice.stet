@@ -32,7 +32,7 @@ pub data Advice {
   offer: Text? = none,
 }
 
-// It speaks about the board as the player sees it.
+// It speaks about the board with the lights that links share.
 pub data Narrator { board: Board, hours: List<Hour> }
 
 pub fn Narrator.lead(self, lead: Lead) -> Advice {

@@ -17,8 +17,8 @@ type Comparison = off | begun | picked(Int)
 var reply: Reply? = none
 var comparison = Comparison.off
 
-live narrator = Narrator { board: game.shown, hours: game.hours }
-live problem = first_problem(game.shown).map(it => @narrator.problem(it))
+live narrator = Narrator { board: game.lighting.linked, hours: game.hours }
+live problem = first_problem(game.lighting.linked).map(it => @narrator.problem(it))
 
 live standing_reply: Reply? = if @reply?.sheet == game.sheet { @reply } else { none }
 

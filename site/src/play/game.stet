@@ -5,8 +5,8 @@ import extra/undo
 import ../logic/generator
 import ../rules/address { Address }
 import ../rules/board { Board, Mark }
+import ../rules/lighting { Lighting }
 import ../rules/review
-import ../rules/sharing { with_shared_lights }
 import ../rules/sheet { Sheet }
 import ./progress { Progress }
 
@@ -23,10 +23,9 @@ pub live is_in_trial = @sheet.trial is not none
 pub live grid = @puzzle.clues.grid
 pub live hours = @address.street.hours()
 
-// The board as the player sees it, with the lights that their links imply.
-pub live shown = with_shared_lights(@board)
-pub live listings = review.listings(@shown)
-pub live is_solved = review.is_solved(@shown)
+pub live lighting = Lighting(@board)
+pub live listings = review.listings(@lighting.linked)
+pub live is_solved = review.is_solved(@lighting.linked)
 
 pub fn linked_address() -> Address { Address.parse(router.query("at") else "") else Address {} }
 

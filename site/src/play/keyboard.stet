@@ -99,9 +99,10 @@ fn neighbor(side: Side) -> Int? {
 // All that the canvas shows at the cursor, for a screen reader.
 pub fn describe_cursor() -> Text {
   hour = viewport.hour
-  light = game.shown.lights[hour][@window]
+  light = game.lighting.shown.lights[hour][@window]
   var text = "{game.grid.name_of(@window)} at {game.hours[hour].label}: {light.name}"
   text.add(if_on_trial(:light(hour, @window, light)))
+  if game.lighting.is_from_room(hour, @window) { text.add(", from its room") }
   if game.board.is_in_mist(hour, @window) { text.add(", in the mist") }
   for side in Side.all {
     gap = Gap.between(@window, neighbor(side) else continue)

@@ -1,7 +1,7 @@
 // Follows the mouse or a finger. A stroke only reaches the board when it's let go, so one that's
 // interrupted leaves nothing behind.
 import ../art/layout { Layout }
-import ../rules/sharing { with_shared_lights }
+import ../rules/lighting { Lighting }
 import ../rules/sheet { Sheet }
 import ./coach
 import ./game
@@ -19,7 +19,7 @@ pub live is_held = @held is not none
 
 // The marks as they would be if the pointer were let go now.
 live sheet = with_stroke(game.sheet, @held)
-pub live preview = with_shared_lights(@sheet.board())
+pub live preview = Lighting(@sheet.board())
 pub live tentative = @sheet.tentative()
 
 fn with_stroke(take sheet: Sheet, press: Press?) -> Sheet {

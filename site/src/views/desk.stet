@@ -19,7 +19,7 @@ pub view Desk() {
 
 view Sizes() {
   live walled = game.listings.count(it => it.room is not none)
-  live unknown = unknown_count(game.shown)
+  live unknown = unknown_count(game.lighting.shown)
 
   <section class="sizes">
     <h2>"Apartment sizes"</h2>

@@ -24,7 +24,7 @@ fn lit_rooms(tab: BrowserTab) -> Text {
 test "the households appear once both the walls and the views are done" {
   tab = open()
   draw_every_wall(tab)
-  expect progress(tab) == "5 of 5 walled in · 12 windows in the mist" and not is_revealed(tab)
+  expect progress(tab) == "5 of 5 walled in · 0 windows in the mist" and not is_revealed(tab)
   fill_every_view(tab)
   expect is_revealed(tab) and tab.count(css(".directory li")) == 5
   tab.click("Solve it again")

@@ -76,7 +76,7 @@ fn attach(canvas: HTMLCanvasElement, hour: Int) {
 fn scene_at(hour: Int) -> Scene {
   Scene {
     address: game.address,
-    board: pointer.preview,
+    lighting: pointer.preview,
     tentative: pointer.tentative,
     hour,
     hovered: pointer.hovered,

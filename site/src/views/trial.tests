@@ -1,6 +1,6 @@
 import json
 import test_tabs { BrowserTab, css, role }
-import ../driver { color, drag, let_it_paint, message, open, tap }
+import ../driver { color, drag, let_it_paint, message, open, saved, tap }
 import ../play/progress { Progress }
 import ../rules/address { Address }
 import ../rules/board { Mark }
@@ -19,11 +19,6 @@ fn open_calmly() -> BrowserTab {
   tab = open()
   tab.set_frame_rate(1)
   tab
-}
-
-fn saved(tab: BrowserTab) -> Sheet {
-  text = tab.stored(:local, "whose-windows") else "\{}"
-  json.decode<Progress>(text).sheet_for(Address {}, first_tower())
 }
 
 fn ordinary(marks: [Mark]) -> Sheet { Sheet(marked(first_tower(), marks)) }
