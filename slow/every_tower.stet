@@ -9,9 +9,9 @@ import ../site/src/logic/leads { lead_for }
 import ../site/src/logic/pins { fingerprint, picture }
 import ../site/src/rules/address { Address, Street }
 import ../site/src/rules/board { Board }
+import ../site/src/rules/lighting { Lighting }
 import ../site/src/rules/puzzle { Puzzle }
 import ../site/src/rules/review { is_solved }
-import ../site/src/rules/sharing { with_shared_lights }
 import ../site/src/rules/sheet { Sheet }
 
 table pinned(street: Street) -> Str {
@@ -24,7 +24,7 @@ table pinned(street: Street) -> Str {
 
 fn hints_finish(street: Street, puzzle: Puzzle) -> Bool {
   var sheet = Sheet(Board(puzzle.clues)), trials = 0, hints_in_trial = 0
-  while not is_solved(with_shared_lights(sheet.board())) {
+  while not is_solved(Lighting(sheet.board()).shown) {
     lead = lead_for(puzzle, sheet) else return false
     hints_in_trial = if sheet.trial is none { 0 } else { hints_in_trial + 1 }
     before = (sheet.ordinary.marks().size, sheet.trial_marks().size)

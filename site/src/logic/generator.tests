@@ -1,3 +1,4 @@
+import ../rules/lighting { Lighting }
 import ./brute_force { all_answers, is_true_of }
 import ./hints { hint_for }
 import ./leads { run_trial }
@@ -38,7 +39,7 @@ test "an Owl Court tower has one answer, which hints alone reach by three or mor
   expect_one_answer(puzzle)
 
   var board = Board(puzzle.clues), trials = 0
-  while not is_solved(with_shared_lights(copy board)) {
+  while not is_solved(Lighting(copy board).shown) {
     if hint_for(puzzle, board) is some(hint) {
       board.mark_all(hint.marks())
       continue

@@ -2,6 +2,7 @@ import random
 import ../rules/board { Board, Mark }
 import ../play/advice { Narrator }
 import ../rules/address { Address, Hour, Street }
+import ../rules/lighting { Lighting }
 import ../rules/review { is_solved }
 import ../rules/samples {
   careless_marks, first_tower, link, marked, random_progress, random_tower, supposing, tower, wall,
@@ -34,7 +35,7 @@ pub fn run_trial(puzzle: Puzzle, board: Board) -> Outcome? {
   while sheet.trial is not none {
     lead = lead_for(puzzle, sheet) else panic("a trial always has a hint")
     expect sheet.supposition() == mark and lead is :ordinary(_) | :broken(_, true)
-    expect not is_solved(with_shared_lights(sheet.board()))
+    expect not is_solved(Lighting(sheet.board()).shown)
     lead.follow(edit sheet)
     hints += 1
   }

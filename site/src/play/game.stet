@@ -25,7 +25,7 @@ pub live hours = @address.street.hours()
 
 pub live lighting = Lighting(@board)
 pub live listings = review.listings(@lighting.linked)
-pub live is_solved = review.is_solved(@lighting.linked)
+pub live is_solved = review.is_solved(@lighting.shown)
 
 pub fn linked_address() -> Address { Address.parse(router.query("at") else "") else Address {} }
 
@@ -66,6 +66,14 @@ pub fn step_forward() {
 fn save() {
   (here, marks, trial, is_done) = (@address, @sheet.ordinary.marks(), @sheet.trial, @is_solved)
   @slot.change(it => it.record(here, marks, is_done, trial: trial))
+}
+
+// Marks that were saved before rooms filled themselves in can be a win that was never recorded.
+task record_old_win {
+  run while @is_solved and @saved.standing(@address) != :solved
+
+  catch_up()
+  if @is_solved { save() }
 }
 
 // A tab that's frozen doesn't hear other tabs save.

@@ -1,5 +1,5 @@
 import test_tabs { BrowserTab, css, wait }
-import ../driver { draw_every_wall, fill_every_view, is_revealed, open, progress }
+import ../driver { drag, draw_every_wall, fill_every_view, is_revealed, open, progress, tap }
 import ../rules/address { Street }
 
 with test_tabs
@@ -22,10 +22,15 @@ fn lit_rooms(tab: BrowserTab) -> Text {
 }
 
 test "the households appear once both the walls and the views are done" {
-  tab = open()
-  draw_every_wall(tab)
-  expect progress(tab) == "5 of 5 walled in · 0 windows in the mist" and not is_revealed(tab)
-  fill_every_view(tab)
+  tab = open("/?at=2-lantern")
+  drag(tab, 0, [(0.0, 1.0), (1.0, 1.0), (1.0, 3.0), (0.0, 3.0)])
+  drag(tab, 0, [(1.0, 2.0), (4.0, 2.0)])
+  drag(tab, 0, [(2.0, 0.0), (2.0, 2.0)])
+  drag(tab, 0, [(3.0, 2.0), (3.0, 3.0), (2.0, 3.0), (2.0, 4.0)])
+  expect progress(tab) == "5 of 5 walled in · 2 windows in the mist" and not is_revealed(tab)
+
+  // No window of the room with 3A is in plain view at 8 pm.
+  tap(tab, 1, 4.3, 2.5)
   expect is_revealed(tab) and tab.count(css(".directory li")) == 5
   tab.click("Solve it again")
   expect progress(tab) == "0 of 5 walled in · 12 windows in the mist"

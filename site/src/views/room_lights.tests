@@ -1,7 +1,13 @@
+import json
 import test_tabs { BrowserTab, css }
-import ../driver { color, drag, let_it_paint, open, painted_lights, progress, saved, tap }
+import ../driver {
+  color, drag, draw_every_wall, is_revealed, let_it_paint, open, painted_lights, progress, saved,
+  tap,
+}
+import ../play/progress as saves { Progress }
+import ../rules/address { Address }
 import ../rules/board { Mark }
-import ../rules/samples { wall }
+import ../rules/samples { first_tower, true_walls, wall }
 
 with test_tabs
 
@@ -115,4 +121,60 @@ test "an hour stays misted until one of the room's windows is known, and the dot
   tab.resize(360, 740)
   let_it_paint()
   expect [0.34, 0.5, 0.66].map(across => color(tab, 0, across, 2.27).r) == [255, 5, 255]
+}
+
+fn is_listed_as_solved(tab: BrowserTab) -> Bool {
+  tab.click("1 Lantern Lane")
+  is_listed = tab.is_visible("1 Lantern Lane, solved")
+  tab.click("Close")
+  is_listed
+}
+
+test "the last wall solves a tower, in a trial or out" {
+  set_time_limit(120s)
+  tab = open()
+  tab.set_frame_rate(1)
+  if each(false, true) { tab.click("Suppose") }
+  draw_every_wall(tab)
+  for _ in 0..2 {
+    expect is_revealed(tab) and is_listed_as_solved(tab)
+    tab.reload()
+  }
+}
+
+test "an older save that room lights complete is listed as solved once it's opened" {
+  set_time_limit(120s)
+  var old_save = Progress {}
+  if each(false, true) {
+    old_save.record(Address {}, [], false, trial: true_walls(first_tower()))
+  } else {
+    old_save.record(Address {}, true_walls(first_tower()), false)
+  }
+
+  tab = open("/?at=2-lantern")
+  tab.set_frame_rate(1)
+  tab.store(:local, "whose-windows", json.encode(old_save))
+  if each(false, true) {
+    tab.visit("/")
+  } else {
+    for link in ["2 Lantern Lane", "1 Lantern Lane, started"] { tab.click(link) }
+  }
+
+  expect is_revealed(tab) and is_listed_as_solved(tab)
+  tab.click("Next tower")
+  expect tab.address() == "/?at=2-lantern" and not is_revealed(tab)
+}
+
+test "two tabs that both find an older save complete agree that it's solved, and can start over" {
+  set_time_limit(120s)
+  var old_save = Progress {}
+  old_save.record(Address {}, true_walls(first_tower()), false)
+  tabs = [open(), open()]
+  for tab in tabs { tab.set_frame_rate(1) }
+  tabs[0].store(:local, "whose-windows", json.encode(old_save))
+  for tab in tabs { expect is_revealed(tab) and is_listed_as_solved(tab) }
+  tabs[1].click("Solve it again")
+  for tab in tabs {
+    expect progress(tab) == "0 of 5 walled in · 12 windows in the mist"
+  }
 }

@@ -1,7 +1,6 @@
 import test_tabs { BrowserTab, css, wait }
 import ../driver {
-  canvas, draw_every_wall, fill_every_view, painted_lights, is_revealed, message, open,
-  painted_seam, progress, tap,
+  canvas, draw_every_wall, painted_lights, is_revealed, message, open, painted_seam, progress, tap,
 }
 
 with test_tabs
@@ -27,7 +26,6 @@ test "a solved tower is remembered, and leads on to the next" {
   set_time_limit(120s)
   tab = open()
   draw_every_wall(tab)
-  fill_every_view(tab)
   tab.reload()
   expect is_revealed(tab)
   tab.click("Next tower")
