@@ -1,6 +1,6 @@
 // All of a player's work on a tower: the ordinary marks, and those of a trial if one is open.
 import ./board { Board, Mark }
-import ./sharing { with_shared_lights }
+import ./lighting { Lighting }
 
 // A trial's marks are kept apart from the board that it began with, and the oldest comes first.
 pub type Sheet { pub readonly ordinary: Board, pub readonly trial: List<Mark>? }
@@ -45,12 +45,14 @@ pub fn Sheet.board(self) -> Board {
   board
 }
 
-// What the player sees only because of the trial: its marks, and the lights that links share
-// because of them.
+// What the player sees only because of the trial: its marks, and the lights that links share or
+// rooms fill in because of them.
 pub fn Sheet.tentative(self) -> List<Mark> {
   own = @trial else return []
-  settled = with_shared_lights(copy @ordinary).marks()
-  with_shared_lights(@board()).marks().filter(it => own.has(it) or not settled.has(it))
+  (before, now) = (Lighting(copy @ordinary), Lighting(@board()))
+  (settled, shown) = (before.linked.marks(), before.shown.marks())
+  now.linked.marks().filter(it => own.has(it) or not settled.has(it))
+    + now.room_lights().filter(it => not shown.has(it))
 }
 
 // There's one trial at a time, so this leaves an open one as it is.

@@ -1,5 +1,5 @@
 import random
-import ./samples { careless_marks, first_tower, link, marked, random_tower, supposing, wall }
+import ./samples { careless_marks, first_tower, link, marked, random_tower, supposing, tower, wall }
 
 const lit = Mark.light(0, 5, :lit)
 const dark = Mark.light(0, 5, :dark)
@@ -53,4 +53,16 @@ test "a light that's only shared because of the trial is tentative too" {
   expect in_trial([link(4, 5), link(8, 9)], [lit]).tentative() == [Mark.light(0, 4, :lit), lit]
   expect in_trial([lit], [link(4, 5)]).tentative() == [link(4, 5), Mark.light(0, 4, :lit)]
   expect Sheet(marked(first_tower(), [lit])).tentative().is_empty()
+}
+
+test "a room light is tentative only if it wouldn't show without the trial" {
+  (walls, dark_3d) = ([wall(2, 3), wall(6, 7), wall(7, 11)], Mark.light(1, 7, :dark))
+  expect in_trial(walls[..2], walls[2..]).tentative() == [walls[2], dark_3d]
+  expect in_trial(walls, [lit]).tentative() == [lit]
+  expect in_trial(walls, [dark_3d]).tentative() == [dark_3d]
+
+  // Here the room is ordinary, but its only known light isn't.
+  misted = tower("AA BB", ["dd ##"])
+  expect supposing(misted, [wall(0, 2), wall(1, 3)], [:light(0, 0, :dark)]).tentative()
+    == [Mark.light(0, 0, :dark), Mark.light(0, 1, :dark)]
 }

@@ -7,7 +7,8 @@ import ../driver {
 import ../play/progress as saves { Progress }
 import ../rules/address { Address }
 import ../rules/board { Mark }
-import ../rules/samples { first_tower, true_walls, wall }
+import ../rules/samples { first_tower, marked, true_walls, wall }
+import ../rules/sheet { Sheet }
 
 with test_tabs
 
@@ -121,6 +122,32 @@ test "an hour stays misted until one of the room's windows is known, and the dot
   tab.resize(360, 740)
   let_it_paint()
   expect [0.34, 0.5, 0.66].map(across => color(tab, 0, across, 2.27).r) == [255, 5, 255]
+}
+
+// Whether the corner of 1D at 8 pm, which is clear of its house, has stripes across it.
+fn is_1d_hatched(tab: BrowserTab) -> Bool {
+  let_it_paint()
+  List.filled_by(8, it => color(tab, 1, 3.27 + F64(it) * 0.025, 3.3)).any(it => it.r < 200)
+}
+
+test "a room light that only a trial brings is on trial too, until it's kept" {
+  set_time_limit(120s)
+  tab = open()
+  tab.click("Suppose")
+  wall_in_floor_1(tab)
+  expect_floor_1_filled_in(tab)
+  expect told_of_1d(tab)
+    == "1D at 8 pm: lit on trial, from its room, in the mist, wall above on trial. This floor has 4 lit."
+  expect is_1d_hatched(tab) and wears_a_house(tab, 1, 3.5, 3.5)
+
+  tab.click("Take back")
+  expect progress(tab) == "0 of 5 walled in · 12 windows in the mist"
+  for key in ["ctrl+z", "k"] { tab.press(key) }
+  expect_floor_1_filled_in(tab)
+  expect saved(tab) == Sheet(marked(first_tower(), walls_above_floor_1))
+  expect told_of_1d(tab)
+    == "1D at 8 pm: lit, from its room, in the mist, wall above. This floor has 4 lit."
+  expect not is_1d_hatched(tab)
 }
 
 fn is_listed_as_solved(tab: BrowserTab) -> Bool {
