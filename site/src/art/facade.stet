@@ -1,10 +1,11 @@
 // The windows, the mist over them, and the figures round the edge.
 import browser
-import ../rules/board { Board, Mark }
+import ../logic/totals { tally_of }
+import ../rules/board { Mark }
 import ../rules/grid { column_letter }
 import ../rules/lighting { Lighting }
 import ../rules/puzzle { Light }
-import ../rules/review { Tally, shortfall }
+import ../rules/review { Tally }
 import ./ink { Pen, box, disc, glow, label, lines, outline, polygon, scatter, wash }
 import ./layout { Layout, Point, Rect, left_wing, rect, right_wing }
 import ./scenery { lamplight }
@@ -93,7 +94,11 @@ fn paint_room_light(pen: Pen, glass: Rect, light: Light) {
   polygon(pen, triangle(roof), edge)
   front = rect(center.x - size * 0.42, roof.bottom() - 0.5, size * 0.84, size * 0.55)
   box(pen, front, edge)
-  box(pen, rect(center.x - size * 0.12, front.bottom() - size * 0.35, size * 0.24, size * 0.35), fill)
+  box(
+    pen,
+    rect(center.x - size * 0.12, front.bottom() - size * 0.35, size * 0.24, size * 0.35),
+    fill,
+  )
 }
 
 fn triangle(area: Rect) -> [Point; 3] {
@@ -157,9 +162,9 @@ table tally_colors(tally: Tally) -> (Str, Str) {
   :broken => ("#e5384f", "#ffffff")
 }
 
-pub fn paint_totals(pen: Pen, layout: Layout, board: Board, hour: Int) {
-  for floor, total in board.clues.views[hour].totals {
-    (fill, text) = tally_colors(shortfall(board, hour, floor).tally())
+pub fn paint_totals(pen: Pen, layout: Layout, lighting: Lighting, hour: Int) {
+  for floor, total in lighting.shown.clues.views[hour].totals {
+    (fill, text) = tally_colors(tally_of(lighting, hour, floor))
     at = total_center(layout, floor)
 
     disc(pen, at, 11.5, fill)

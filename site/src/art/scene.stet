@@ -30,7 +30,7 @@ pub fn Scene.paint(self, pen: Pen, frame: Frame) {
   markings.paint_rooms(pen, layout, board)
   facade.paint_windows(pen, layout, @lighting, @hour, frame.seconds)
   facade.paint_hatching(pen, layout, @tentative, @hour)
-  facade.paint_totals(pen, layout, board, @hour)
+  facade.paint_totals(pen, layout, @lighting, @hour)
   if @hovered is some(target) { markings.paint_hover(pen, layout, target) }
   markings.paint_seams(pen, layout, board, @tentative)
   if @is_alone { facade.paint_evenings(pen, layout, @lighting, @tentative) }

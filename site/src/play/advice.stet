@@ -5,9 +5,11 @@ import ../logic/hints { Hint }
 import ../logic/leads { Lead }
 import ../logic/rooms { Grounds }
 import ../logic/step { Step }
+import ../logic/totals { certain_lights }
 import ../rules/address { Hour }
 import ../rules/board { Board, Mark, Seam }
 import ../rules/grid { Gap }
+import ../rules/lighting { Lighting }
 import ../rules/puzzle { Light }
 import ../rules/regions
 import ../rules/review { Problem, shortfall }
@@ -290,11 +292,19 @@ pub fn Narrator.refusal(self, hour: Int, target: Target) -> Advice? {
       text: "{@names([window])} is in plain view at {@time(hour)}. Only a window in the mist can be switched.",
       windows: [window],
     }
+    :total(floor) if @has_uncertain_light(hour, floor) => Advice {
+      text: "Tapping a circle fills its floor when that leaves no choice. It doesn't count the lights of a green room that might still be several apartments.",
+    }
     :total(_) => Advice {
       text: "A circle counts its floor's lit windows, mist and all. Tapping it fills the floor when that leaves no choice.",
     }
     :gap(_) | :outer_wall => none
   }
+}
+
+fn Narrator.has_uncertain_light(self, hour: Int, floor: Int) -> Bool {
+  lighting = Lighting(@board)
+  shortfall(lighting.shown, hour, floor) != shortfall(certain_lights(lighting), hour, floor)
 }
 
 // Why a trial refuses this mark.

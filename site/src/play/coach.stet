@@ -1,7 +1,7 @@
 // What the page is telling the player.
 import ../logic/leads { Lead, lead_for }
+import ../logic/totals { warning_for }
 import ../rules/board { Mark }
-import ../rules/review { first_problem }
 import ../rules/sheet { Sheet }
 import ./advice { Advice, Narrator }
 import ./game
@@ -18,7 +18,7 @@ var reply: Reply? = none
 var comparison = Comparison.off
 
 live narrator = Narrator { board: game.lighting.linked, hours: game.hours }
-live problem = first_problem(game.lighting.linked).map(it => @narrator.problem(it))
+live problem = warning_for(game.lighting).map(it => @narrator.breach(it))
 
 live standing_reply: Reply? = if @reply?.sheet == game.sheet { @reply } else { none }
 

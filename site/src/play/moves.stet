@@ -1,7 +1,9 @@
 // The marks that each of the player's moves makes.
 import ../logic/evidence { counted_light }
+import ../logic/totals { certain_lights }
 import ../rules/board { Board, Mark, Seam }
 import ../rules/grid { Gap }
+import ../rules/lighting { Lighting }
 import ../rules/puzzle { Light }
 import ../rules/regions
 import ../rules/sharing { common_light, with_shared_lights }
@@ -13,7 +15,7 @@ pub fn tap(board: Board, hour: Int, target: Target, is_other_button: Bool = fals
     :window(window) => switch_light(board, hour, window, is_other_button)
     :gap(gap) if board.seam(gap) != :blank => [:seam(gap, :blank)]
     :gap(gap) => [:seam(gap, if is_other_button { :link } else { :wall })]
-    :total(floor) => finish_floor(with_shared_lights(board), hour, floor)
+    :total(floor) => finish_floor(certain_lights(Lighting(board)), hour, floor)
     :outer_wall => []
   }
 }
@@ -51,8 +53,8 @@ fn switch_light(board: Board, hour: Int, window: Int, is_backward: Bool) -> List
   marks
 }
 
-fn finish_floor(shown: Board, hour: Int, floor: Int) -> List<Mark> {
-  light = counted_light(shown, hour, floor) else return []
-  unknown = shown.clues.grid.windows_on(floor).filter(it => shown.lights[hour][it] == :unknown)
+fn finish_floor(known: Board, hour: Int, floor: Int) -> List<Mark> {
+  light = counted_light(known, hour, floor) else return []
+  unknown = known.clues.grid.windows_on(floor).filter(it => known.lights[hour][it] == :unknown)
   unknown.map(window => Mark.light(hour, window, light))
 }

@@ -18,8 +18,10 @@ pub fn Lighting.new(take board: Board) -> Lighting {
   Lighting { linked, shown: with_room_lights(linked) }
 }
 
+pub fn green_rooms(board: Board) -> List<List<Int>> { listings(board).filter_map(it => it.room) }
+
 fn with_room_lights(take board: Board) -> Board {
-  for room in listings(board).filter_map(it => it.room) { share_within(edit board, room) }
+  for room in green_rooms(board) { share_within(edit board, room) }
   board
 }
 

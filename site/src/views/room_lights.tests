@@ -1,8 +1,8 @@
 import json
 import test_tabs { BrowserTab, css }
 import ../driver {
-  color, drag, draw_every_wall, is_revealed, let_it_paint, open, painted_lights, progress, saved,
-  tap,
+  color, drag, draw_every_wall, is_revealed, let_it_paint, message, open, painted_lights, progress,
+  saved, tap,
 }
 import ../play/progress as saves { Progress }
 import ../rules/address { Address }
@@ -204,4 +204,56 @@ test "two tabs that both find an older save complete agree that it's solved, and
   for tab in tabs {
     expect progress(tab) == "0 of 5 walled in · 12 windows in the mist"
   }
+}
+
+// A circle's fill, which is gold while it's open, dim when it's met and red when it's broken.
+fn circle(tab: BrowserTab, hour: Int, down: F64) -> Str {
+  let_it_paint()
+  match color(tab, hour, 4.16, down).r {
+    255 => "open"
+    26 => "met"
+    229 => "broken"
+    else => panic("that's no circle")
+  }
+}
+
+test "a circle counts the lights of a room that has to be one apartment, and leaves them unmarked" {
+  set_time_limit(120s)
+  tab = open()
+  drag(tab, 0, [(3.0, 0.0), (3.0, 2.0), (4.0, 2.0)])
+  expect circle(tab, 1, 1.5) == "open"
+  tap(tab, 1, 4.3, 1.5)
+  expect painted_lights(tab, 1) == ".... #.#. ###? ###?" and circle(tab, 1, 1.5) == "met"
+  expect saved(tab).board().marks().filter(it => it is :light(_, _, _)) == [Mark.light(1, 6, :lit)]
+
+  tap(tab, 1, 2.5, 1.5)
+  expect circle(tab, 1, 1.5) == "broken"
+  expect message(tab)
+    == "No smaller sizes left on the list add up to 2, so a room of that size is one apartment. At 8 pm, floor 3 has 2 lit windows. Your marks leave too many dark."
+}
+
+test "a circle dims for the lights of any green room, but a tap on it says if they might be wrong" {
+  set_time_limit(120s)
+  tab = open()
+  drag(tab, 0, [(0.0, 1.0), (1.0, 1.0), (1.0, 2.0), (2.0, 2.0), (2.0, 1.0), (3.0, 1.0), (3.0, 0.0)])
+  expect painted_lights(tab, 0) == "#### ?#.# ..?? ####"
+  tap(tab, 0, 4.3, 1.5)
+  expect painted_lights(tab, 0) == "#### ?#.# ..?? ####"
+  expect message(tab).ends_with("a green room that might still be several apartments.")
+  for _ in 0..2 { tap(tab, 0, 0.5, 1.5) }
+  expect circle(tab, 0, 1.5) == "met"
+}
+
+// These walls are all right, but the room holds two apartments, and the lower is lit at 6 pm.
+test "a green room's wrong lights raise no alarm, and mislead neither a hint nor a circle" {
+  set_time_limit(120s)
+  tab = open("/?at=1097-lantern")
+  drag(tab, 0, [(0.0, 2.0), (2.0, 2.0), (2.0, 4.0)])
+  expect painted_lights(tab, 0).ends_with(".... ....") and circle(tab, 0, 3.5) == "open"
+  expect message(tab).starts_with("Find this tower's apartments.")
+  tab.click("Hint")
+  expect tab.is_visible("Mark it") and not message(tab).contains("room")
+  tab.press("escape")
+  tap(tab, 0, 4.3, 3.5)
+  expect painted_lights(tab, 0).ends_with(".... ##..") and progress(tab).starts_with("0 of 5")
 }
