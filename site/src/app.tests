@@ -113,6 +113,12 @@ test "the rules are a click away" {
   expect tab.count(css("dialog")) == 0
 }
 
+test "the rules say that a green room fills itself in" {
+  tab = open()
+  tab.click("How to play")
+  expect tab.is_visible("A green room fills itself in.")
+}
+
 test "the rules teach supposing, and list its keys" {
   tab = open()
   for control in ["How to play", "Keyboard"] { tab.click(control) }

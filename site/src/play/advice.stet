@@ -276,6 +276,13 @@ pub fn Narrator.comparison(self, a: Int, b: Int) -> Advice {
     return @separation(hour, a, b, "they're in different apartments{proviso}")
   }
 
+  // The player can see this hour separate them, but only by a light that might be wrong.
+  shown = Lighting(@board).shown
+  if separating_hour(shown, a, b) is some(hour) {
+    conclusion = "they're in different apartments, if your marks are right and each green room is one apartment"
+    return Narrator { ..self, board: shown }.separation(hour, a, b, conclusion)
+  }
+
   Advice {
     text: "So far, no hour separates {@names([a, b])}. That proves nothing: two households can keep the same hours.",
     windows: [a, b],

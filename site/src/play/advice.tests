@@ -275,3 +275,14 @@ test "a comparison says when it rests on the player's own marks" {
   expect Narrator { board, hours: [:six] }.comparison(0, 1).text
     .ends_with("if your marks are right.")
 }
+
+test "a comparison uses a room light only if no other hour will do, and then says so" {
+  walls = [wall(0, 2), wall(1, 3)]
+  board = marked(tower("AA BB", ["#L ..", "d. #L"]), walls)
+  narrator = Narrator { board, hours: [:six, :eight] }
+  expect narrator.comparison(1, 3).text
+    == "At 6 pm, 2B is lit and 1B is dark, so they're in different apartments, if your marks are right and each green room is one apartment."
+  expect narrator.comparison(1, 2).text
+    == "At 8 pm, 1A is lit and 2B is dark, so they're in different apartments."
+  expect narrator.comparison(0, 1).text.starts_with("So far, no hour separates 2A and 2B.")
+}

@@ -48,6 +48,10 @@ view Moves() {
       <b class="tie">"Link."</b>
       " Drag from window to window when you're sure they share a home. Links are optional, but they fill in lights for you."
     </li>
+    <li>
+      <b>"A green room fills itself in."</b>
+      " When one of its windows is known, its misted ones show the same light, and wear a small house. These count toward a win, but aren't marks, and go when the green does. They may be wrong if the room is, so hints don't rely on them."
+    </li>
   </ul>
   <p>
     "Every tower has one answer, and you never have to guess. On a small screen, the dots on a window show its light at each hour."
