@@ -1,18 +1,25 @@
 // Holds room lights up against the floors' totals. A green room's lights can be wrong when every
 // mark is right, so they only count as certain if the list makes that room one apartment.
+import ../rules/answers { allows, is_impossible }
 import ../rules/board { Board }
 import ../rules/lighting { Lighting, green_rooms }
+import ../rules/puzzle { Answer }
 import ../rules/review { Tally, first_problem, shortfall }
-import ../rules/sharing { share_within }
+import ../rules/sharing { apartments_may_share, share_within_each }
 import ./breaches { Breach }
 import ./rooms { judge_rooms }
 
 // The lights that links share, and the room lights that are certain.
 pub fn certain_lights(lighting: Lighting) -> Board {
+  // They never rule an answer out, or hide a wrong mark.
+  claim every answer: Answer { allows(result, answer) == allows(lighting.linked, answer) }
+
+  whole = judge_rooms(lighting.linked).whole
+  rooms = green_rooms(lighting.linked).filter(it => whole.has(it))
   var board = copy lighting.linked
-  green = green_rooms(lighting.linked)
-  for room in judge_rooms(lighting.linked).whole {
-    if green.has(room) { share_within(edit board, room) }
+  share_within_each(edit board, rooms)
+  prove every answer: Answer { allows(board, answer) == allows(lighting.linked, answer) } by {
+    apartments_may_share(lighting.linked, board, rooms, answer)
   }
 
   board
@@ -20,6 +27,8 @@ pub fn certain_lights(lighting: Lighting) -> Board {
 
 // Any room light can meet a total, but only a certain one can break it.
 pub fn tally_of(lighting: Lighting, hour: Int, floor: Int) -> Tally {
+  claim result != :broken or is_impossible(lighting.linked)
+
   tally = shortfall(lighting.shown, hour, floor).tally()
   if tally == :broken { shortfall(certain_lights(lighting), hour, floor).tally() } else { tally }
 }
@@ -27,6 +36,8 @@ pub fn tally_of(lighting: Lighting, hour: Int, floor: Int) -> Tally {
 // What the page points out unasked. Without the room lights, a tower could have every room green
 // and no mist, and be unsolved for no stated reason.
 pub fn warning_for(lighting: Lighting) -> Breach? {
+  claim result is none or is_impossible(lighting.linked)
+
   if first_problem(lighting.linked) is some(problem) { return Breach { problem } }
   problem = try first_problem(certain_lights(lighting))
   rooms = judge_rooms(lighting.linked)

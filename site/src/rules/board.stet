@@ -1,7 +1,7 @@
 // The marks that a player, or the solver, has made on a tower.
 import json { Json }
 import ./answers { agrees, allows }
-import ./grid { Gap }
+import ./grid { Gap, Grid }
 import ./puzzle { Answer, Clues, Light }
 
 // What's marked in a gap. A link is a note that two windows share an apartment.
@@ -38,6 +38,9 @@ pub type Board {
   seams: List<Seam>,
 }
   claim @seams.size == 2 * @clues.grid.size()
+  claim every slot, seam in @seams {
+    seam == :blank or @clues.grid.has_gap(gap_in(@clues.grid, slot))
+  }
   claim @lights.size == @clues.views.size
   claim every lights in @lights { lights.size == @clues.grid.size() }
 
@@ -59,6 +62,10 @@ fn slot_of(gap: Gap) -> Int {
   2 * gap.first + (if gap.second == gap.first + 1 { 0 } else { 1 })
 }
 
+spec fn gap_in(grid: Grid, slot: Int) -> Gap {
+  Gap { first: slot / 2, second: slot / 2 + (if slot % 2 == 0 { 1 } else { grid.columns }) }
+}
+
 pub fn Board.hours(self) -> Int { @lights.size }
 
 // There's always a wall between windows that aren't neighbors.
@@ -77,6 +84,28 @@ pub spec fn Board.shows(self, mark: Mark) -> Bool {
     :seam(gap, seam) => @clues.grid.has_gap(gap) and seam != :blank and @seam(gap) == seam
     :light(hour, window, light) =>
       @is_in_mist(hour, window) and light != :unknown and @lights[hour][window] == light
+  }
+}
+
+// A board remembers nothing but its clues and its marks.
+pub proof fn is_decided_by_marks(one: Board, other: Board) {
+  require identical(one.clues, other.clues)
+  require every mark: Mark { one.shows(mark) == other.shows(mark) }
+  claim identical(one, other)
+
+  prove every slot, seam in one.seams { seam == other.seams[slot] } by {
+    spec gap = gap_in(one.clues.grid, slot)
+    prove slot_of(gap) == slot
+    prove one.shows(:seam(gap, seam)) == other.shows(:seam(gap, seam))
+    prove one.shows(:seam(gap, other.seams[slot])) == other.shows(:seam(gap, other.seams[slot]))
+  }
+
+  prove every hour, lights in one.lights { lights == other.lights[hour] } by {
+    prove every window, light in lights { light == other.lights[hour][window] } by {
+      spec theirs = Mark.light(hour, window, other.lights[hour][window])
+      prove one.shows(:light(hour, window, light)) == other.shows(:light(hour, window, light))
+      prove one.shows(theirs) == other.shows(theirs)
+    }
   }
 }
 

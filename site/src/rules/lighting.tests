@@ -1,7 +1,7 @@
 import random
 import ./puzzle { Light, Puzzle }
 import ./samples {
-  careless_marks, first_tower, link, marked, random_progress, random_tower, tower, wall,
+  careless_marks, first_tower, link, marked, random_progress, random_tower, tower, true_walls, wall,
 }
 
 const floor_1: List<Mark> = [wall(8, 12), wall(9, 13), wall(10, 14), wall(11, 15)]
@@ -76,4 +76,15 @@ test "the same marks show the same room lights, whatever came before them" (seed
   rng.shuffle(edit marks)
   detour = random_marks(puzzle, edit rng)
   expect room_lights_after(puzzle, detour + detour.map(it => it.erased()) + marks) == expected
+}
+
+test "the right walls win exactly when each apartment has a known window at each hour" (seed: u32) {
+  var rng = random.new(seed)
+  puzzle = random_tower(edit rng)
+  board = marked(puzzle, random_progress(puzzle, edit rng) + true_walls(puzzle))
+  is_enough = puzzle.answer.apartments.all(
+    home => board.lights.all(lights => home.any(it => lights[it] != :unknown))
+  )
+
+  expect is_solved(Lighting(board).shown) == is_enough
 }

@@ -9,7 +9,7 @@ import ./puzzle {
   Answer, Light, count_showing, is_solution, is_too_tall, obeys_rules, switches_together,
 }
 import ./regions { is_region }
-import ./sharing { mixed_hour }
+import ./sharing { is_never_mixed, mixed_hour }
 
 part proofs/review
 
@@ -93,6 +93,10 @@ pub data Listing { size: Int, room: List<Int>? = none }
 
 // A room only counts if it could be an apartment. That doesn't make it the right one.
 pub fn listings(board: Board) -> List<Listing> {
+  claim every it in result {
+    if it.room is some(room) { regions.all(board, :room).has(room) and is_never_mixed(board, room) }
+  }
+
   claim if match_the_list(board, regions.all(board, :room)) {
     every room in regions.all(board, :room) {
       any it in result { it.room == room }

@@ -1,9 +1,9 @@
 // An apartment switches all its lights together, so linked windows share what's known of them.
-import ./answers { allows, fills_in, group_switches_together }
+import ./answers { allows, fills_in, group_switches_together, is_among }
 import ./board { Board }
 import ./grid { Gap }
 import ./puzzle { Answer, Light, switches_together }
-import ./regions { is_region }
+import ./regions { are_all_apart, is_region }
 
 part proofs/sharing
 
@@ -24,6 +24,10 @@ pub spec fn is_mixed(windows: [Int], lights: [Light]) -> Bool {
     and (any window in windows { lights.get(window) == Light.dark })
 }
 
+pub spec fn is_never_mixed(board: Board, windows: [Int]) -> Bool {
+  every lights in board.lights { not is_mixed(windows, lights) }
+}
+
 // The first hour at which one of these windows is lit and another is dark.
 pub fn mixed_hour(board: Board, windows: [Int]) -> Int? {
   claim (result is none) == (every lights in board.lights { not is_mixed(windows, lights) })
@@ -38,7 +42,7 @@ pub fn mixed_hour(board: Board, windows: [Int]) -> Int? {
 // own marks, so that taking a link away also takes away the lights that it brought.
 pub fn with_shared_lights(take board: Board) -> Board {
   spec start = old board
-  claim has_same_seams(result, start)
+  claim has_same_seams(result, start) and keeps_lights(start, result)
   claim every group in regions.all(start, :group) {
     every hour, lights in start.lights { is_shared(group, lights, result.lights[hour]) }
   }
@@ -47,8 +51,34 @@ pub fn with_shared_lights(take board: Board) -> Board {
   claim every answer: Answer { allows(result, answer) == allows(start, answer) }
 
   groups = regions.all(board, :group)
-  for at, group in groups {
-    invariant every i, other in groups {
+  share_within_each(edit board, groups)
+  prove every answer: Answer { allows(board, answer) == allows(start, answer) } by {
+    if allows(start, answer) {
+      prove every group in groups {
+        every lights in answer.lights { switches_together(group, lights) }
+      } by {
+        group_switches_together(start, answer, group)
+      }
+    }
+
+    sharing_is_sound(start, board, groups, answer)
+  }
+
+  board
+}
+
+// Shares lights within each of these sets of windows, and leaves all other windows alone.
+pub fn share_within_each(edit board: Board, sets: [List<Int>]) {
+  spec start = old board
+  proved require are_all_apart(sets)
+  proved require every set in sets {
+    every window in set { board.clues.grid.has(window) }
+  }
+
+  claim shares_just_within(sets, start, board)
+
+  for at, set in sets {
+    invariant every i, other in sets {
       every hour, lights in start.lights {
         if i < at {
           is_shared(other, lights, board.lights[hour])
@@ -58,17 +88,36 @@ pub fn with_shared_lights(take board: Board) -> Board {
       }
     }
 
-    share_within(edit board, group)
-  }
+    invariant every hour, lights in start.lights {
+      every window, light in lights {
+        sets.any(it => it.has(window)) or board.lights[hour][window] == light
+      }
+    }
 
-  prove every answer: Answer { allows(board, answer) == allows(start, answer) } by {
-    sharing_is_sound(start, board, groups, answer)
+    share_within(edit board, set)
   }
-
-  board
 }
 
-pub fn share_within(edit board: Board, group: [Int]) {
+pub spec fn shares_just_within(sets: [List<Int>], before: Board, after: Board) -> Bool {
+  has_same_seams(after, before)
+    and (every set in sets {
+      every hour, lights in before.lights { is_shared(set, lights, after.lights[hour]) }
+    })
+    and (every hour, lights in before.lights {
+      every window, light in lights {
+        sets.any(it => it.has(window)) or after.lights[hour][window] == light
+      }
+    })
+}
+
+// Every light that was known is still there.
+pub spec fn keeps_lights(before: Board, after: Board) -> Bool {
+  every hour, lights in before.lights {
+    every window, light in lights { light == :unknown or after.lights[hour][window] == light }
+  }
+}
+
+fn share_within(edit board: Board, group: [Int]) {
   spec start = old board
   proved require every window in group { board.clues.grid.has(window) }
   claim has_same_seams(board, start)

@@ -171,7 +171,7 @@ spec fn unticked(listed: [Listing], size: Int) -> Int {
 }
 
 // With at least as many rooms as sizes, each room is one apartment.
-proof fn enough_rooms_match_the_list(board: Board, answer: Answer, rooms: [List<Int>]) {
+pub proof fn enough_rooms_match_the_list(board: Board, answer: Answer, rooms: [List<Int>]) {
   require allows(board, answer) and rooms.size >= board.clues.sizes.size
   require regions.are_all_apart(rooms) and (every room in rooms { is_region(board, :room, room) })
   require every window in 0..board.clues.grid.size() {
@@ -179,6 +179,7 @@ proof fn enough_rooms_match_the_list(board: Board, answer: Answer, rooms: [List<
   }
 
   claim match_the_list(board, rooms)
+  claim every room in rooms { is_among(room, answer.apartments) }
 
   apartments_tile(board.clues, answer)
   prove every room in rooms {

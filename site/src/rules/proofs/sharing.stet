@@ -1,34 +1,41 @@
-// Why linked windows may share their lights.
+// Why linked windows, or those of one apartment, may share their lights.
 part of sharing
 
 spec fn is_unchanged(group: [Int], before: [Light], after: [Light]) -> Bool {
   every window in group { after.get(window) == before.get(window) }
 }
 
-proof fn sharing_is_sound(before: Board, after: Board, groups: [List<Int>], answer: Answer) {
-  require has_same_seams(after, before)
-  require every group in groups { is_region(before, :group, group) }
-  require every window in 0..before.clues.grid.size() {
-    any group in groups { group.has(window) }
-  }
-
-  require every group in groups {
-    every hour, lights in before.lights { is_shared(group, lights, after.lights[hour]) }
+// Sharing loses no answer in which each of these sets switches together.
+proof fn sharing_is_sound(before: Board, after: Board, sets: [List<Int>], answer: Answer) {
+  require shares_just_within(sets, before, after)
+  require if allows(before, answer) {
+    every set in sets {
+      every lights in answer.lights { switches_together(set, lights) }
+    }
   }
 
   claim allows(after, answer) == allows(before, answer)
 
-  prove every hour, lights in before.lights {
-    every window, light in lights { light == :unknown or after.lights[hour][window] == light }
-  }
+  prove keeps_lights(before, after)
 
   if allows(before, answer) {
-    prove every group in groups {
-      every lights in answer.lights { switches_together(group, lights) }
-    } by {
-      group_switches_together(before, answer, group)
-    }
-
     prove every hour, shown in after.lights { fills_in(shown, answer.lights[hour]) }
   }
+}
+
+pub proof fn apartments_may_share(before: Board, after: Board, rooms: [List<Int>], answer: Answer) {
+  require shares_just_within(rooms, before, after)
+  require if allows(before, answer) {
+    every room in rooms { is_among(room, answer.apartments) }
+  }
+
+  claim allows(after, answer) == allows(before, answer)
+
+  if allows(before, answer) {
+    prove every room in rooms {
+      every lights in answer.lights { switches_together(room, lights) }
+    }
+  }
+
+  sharing_is_sound(before, after, rooms, answer)
 }
