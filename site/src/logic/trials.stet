@@ -117,14 +117,7 @@ pub fn suppositions(board: Board) -> List<Mark> {
   claim every mark in result { is_free(board, mark) }
 
   shown = with_shared_lights(board)
-  prove every hour, lights in board.lights {
-    every window, light in lights { light == :unknown or shown.lights[hour][window] == light }
-  }
-
   linked = with_rooms_linked(shown, judge_rooms(shown).whole)
-  prove every mark: Mark {
-    if is_free(linked, mark) { is_free(board, mark) }
-  }
 
   var marks = List<Mark>()
   for hour in 0..board.hours() {

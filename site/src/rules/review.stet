@@ -94,7 +94,9 @@ pub data Listing { size: Int, room: List<Int>? = none }
 // A room only counts if it could be an apartment. That doesn't make it the right one.
 pub fn listings(board: Board) -> List<Listing> {
   claim every it in result {
-    if it.room is some(room) { regions.all(board, :room).has(room) and is_never_mixed(board, room) }
+    if it.room is some(room) {
+      regions.all(board, :room).has(room) and is_never_mixed(board, room)
+    }
   }
 
   claim if match_the_list(board, regions.all(board, :room)) {

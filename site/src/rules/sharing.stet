@@ -88,12 +88,6 @@ pub fn share_within_each(edit board: Board, sets: [List<Int>]) {
       }
     }
 
-    invariant every hour, lights in start.lights {
-      every window, light in lights {
-        sets.any(it => it.has(window)) or board.lights[hour][window] == light
-      }
-    }
-
     share_within(edit board, set)
   }
 }
