@@ -60,7 +60,7 @@ While a room is green, it fills itself in. At each hour when one of its windows 
 - They come off the count of windows in the mist, and count toward a win. So the last wall can solve a tower. An older save that they complete is listed as solved once it's opened.
 - They aren't marks. They aren't saved, take no step of Undo, and go as soon as the room stops being green. Tapping one marks that window like any misted one.
 - They aren't evidence, since a green room may be wrong. They never decide which rooms are green, and no hint uses them. Compare uses them only if no other hour separates the two windows, and says so.
-- A total's circle dims when the lights that show meet it. But they only turn it red, raise a warning or help a tap on it to fill the floor if the list makes their room one apartment, as it would for a hint. Such a warning starts with that reason.
+- A total's circle dims when the lights that show meet it. But they only turn it red, raise a warning or help a tap on it to fill the floor if the list makes their room one apartment, as it would for a hint. Such a warning starts with that reason. A hint in a trial offers to mark those lights before it names that broken rule.
 
 ### Trials
 
@@ -104,6 +104,14 @@ An answer is *open* on a board if it keeps rules 1 and 2, and agrees with the cl
 - Recording a move never takes a tower off the solved list, adds one only for a win, and changes no marks but those saved under that address. It replaces all of those, with the trial's, and that it starts from the latest save is only tested.
 - A street's list of doors has every tower on it that has saved marks of either kind or is solved, the towers in its open rows, and no others. Each comes once, in number order. Which rows are open, and that the dialog draws that list, are only tested.
 
+**Room lights**
+
+- In a green room, whose known lights never disagree, every window with no light takes the room's at each hour when one is known. No other window is filled in, and no wall or link changes. Which rooms are green is only tested.
+- A room light never replaces a window in plain view, a mark, or a light from a link.
+- Two boards with the same clues and marks are the same board, and so show the same room lights.
+- Room lights never cost a win to a board that has all of an answer's walls and lights. A win that they bring leaves no other answer open. That the right walls win as soon as each apartment has a known window at each hour is only tested.
+- The room lights that totals and warnings take for certain are true of every open answer. So a circle is red only if no answer is open.
+
 **Ordinary hints, outside a trial**
 
 - If any wall, link or light on the board is wrong, the hint is about one that is. A right mark is never called a mistake.
@@ -113,8 +121,8 @@ An answer is *open* on a board if it keeps rules 1 and 2, and agrees with the cl
 - A room that a hint takes for one apartment is one in every open answer.
 - No deduction from lights or totals makes a link. Only one from the list of sizes can.
 - Two towers give the same hint for the same clues and marks, if no mark is wrong in either. The code that puts a hint into words is never given the answer.
-- The search for a separating hour, which Compare uses, finds one exactly when the board shows one window lit and the other dark. If the board's lights are right, it never separates two windows of one apartment.
-- When a total fills in all the rest of a floor, every answer that fits the board's lights has those lights too.
+- The search for a separating hour, which Compare uses, finds one exactly when the board shows one window lit and the other dark. If the lights that it's given are right, it never separates two windows of one apartment.
+- When a total fills in all the rest of a floor, every answer that fits the board's lights, with the certain room lights, has those lights too.
 
 **Trials**
 
@@ -132,12 +140,13 @@ An answer is *open* on a board if it keeps rules 1 and 2, and agrees with the cl
 - That an Owl Court tower needs three or more trials, of at most eight hints each. The slow program checks every tower, and the gate 41 of them. How soon one opens was measured by hand: the slowest to build, 4377 Owl Court, took a second in Chromium.
 - That a broken rule is found when there is one, and that "Rule it out" is offered whenever ordinary steps lead to one. The proofs only say that neither is ever wrong.
 - Which mark is the supposition once some have been changed, and that a trial's marks work as usual.
+- Which room lights are on trial, and which count as certain. That a tower with every room green and no mist is either solved or has a warning.
 - That a hint which rests on an unlinked room says so and why, that it names the rooms it doesn't count as found, and that someone who has drawn every wall is offered only lights.
 - That a light or a wall which a hint takes from a floor's total needs only that total, the lights and the links. The proof just says that it's right.
 - That "Mark it" makes the marks which the hint spoke of, and that "Rub it out" removes the wrong mark and no other.
 - Ticking sizes off the list, the warnings about broken rules, and the words of hints, comparisons and stories. The tests read the shapes, and the walls and links that they agree on, back out of a hint's words, and compare them with what it shows.
 - That a long hint fits, and moves nothing. Its box rises over the tower's lobby and stops short of the windows. The tests try the longest that hints alone reach at any address, of 458 letters. In a wider font or with enlarged text, one that still doesn't fit scrolls inside the box.
-- Reading an address from a link, the form of a save, and showing a solved tower again.
+- Reading an address from a link, the form of a save, and showing a solved tower again, or recording an older save's win.
 - All that's on the page: gestures, keys, Undo, saving, what's in view on a phone, which board it passes to the proved code, and the canvases, whose pixels the tests read back. The text for screen readers hasn't been tried with one.
 
 Beside the proofs, the solver, the hints and the broken rules are compared with a brute-force search that shares none of their reasoning. It runs on random plans of one to six floors with one to four views, from empty and half-done boards, and confirms the single answer on a sample of addresses.
@@ -146,8 +155,8 @@ Beside the proofs, the solver, the hints and the broken rules are compared with 
 
 | In site/src | What it has |
 |-|-|
-| rules/ | The grid, the rules, the board of marks, the sheet that adds a trial to it, and judging a board |
-| logic/ | The solver, the hints, trials and the generator. leads.stet decides what Hint gives |
+| rules/ | The grid, the rules, the board of marks, the sheet that adds a trial to it, room lights, and judging a board |
+| logic/ | The solver, the hints, trials and the generator. leads.stet decides what Hint gives, and totals.stet which room lights are certain |
 | rules/proofs/, logic/proofs/ | Lemmas. An open answer is `allows`, in rules/answers.stet |
 | play/ | Gestures, advice, households, saving and the page's state |
 | art/ | Everything that's painted on a canvas |
