@@ -86,7 +86,9 @@ Links and saved marks name only an address, so a change to the generator, or to 
 
 ## What's proved
 
-An answer is *open* on a board if it keeps rules 1 and 2, and agrees with the clues and with every mark. The proofs cover calls that return, so none says that a call ends or never panics.
+A *board* is a tower's clues and the player's marks. An answer is *open* on a board if it keeps rules 1 and 2, and agrees with the clues and with every mark. A tower has one answer, so that's open until a mark is wrong, and then none is. The proofs about hints also hold for clues with several answers, where a guess would show.
+
+Two limits apply throughout. No proof says that the code finishes, or never panics. And what's proved of every open answer says nothing once a mark is wrong, as it is in a trial of a wrong supposition.
 
 **Towers**
 
@@ -101,36 +103,41 @@ An answer is *open* on a board if it keeps rules 1 and 2, and agrees with the cl
 - A linked group shares a light exactly when its known windows agree. That never rules an answer out, or hides a wrong mark.
 - A board wins exactly when its rooms and lights pass the check of an answer. One that has all of an answer's walls and lights, and no wrong mark, always wins.
 - A board's list of marks has just the marks on it, and a board that's restored from that list has the same ones.
-- Recording a move never takes a tower off the solved list, adds one only for a win, and changes no marks but those saved under that address. It replaces all of those, with the trial's, and that it starts from the latest save is only tested.
-- A street's list of doors has every tower on it that has saved marks of either kind or is solved, the towers in its open rows, and no others. Each comes once, in number order. Which rows are open, and that the dialog draws that list, are only tested.
+- Saving a move never takes a tower off the solved list, adds one only for a win, and leaves other towers' marks alone. It replaces all of this tower's saved marks, so keeping another tab's move depends on reading the latest save first, which is only tested.
+- The list for "Choose a tower" has a street's open rows, every tower that's solved or has saved marks, even a trial's, and no others. Each comes once, in number order. Which rows are open, and that the dialog draws that list, are only tested.
 
 **Room lights**
 
-- In a green room, whose known lights never disagree, every window with no light takes the room's at each hour when one is known. No other window is filled in, and no wall or link changes. Which rooms are green is only tested.
+- A green room's known lights never disagree. At each hour when one is known, its windows with no light show the same. No other window is filled in, and no wall or link changes. Which rooms are green is only tested.
 - A room light never replaces a window in plain view, a mark, or a light from a link.
-- Two boards with the same clues and marks are the same board, and so show the same room lights.
-- Room lights never cost a win to a board that has all of an answer's walls and lights. A win that they bring leaves no other answer open. That the right walls win as soon as each apartment has a known window at each hour is only tested.
-- The room lights that totals and warnings take for certain are true of every open answer. So a circle is red only if no answer is open.
+- The same marks on a tower show the same room lights, in whatever order they were made.
+- Room lights never spoil a complete, right board, and never win with a wrong answer. That the right walls win as soon as each apartment has a known window at each hour is only tested.
+- A room light can be wrong when every mark is right, but those that totals and warnings take for certain can't. So a circle is red only if a mark is wrong.
+- When a total leaves no choice for the rest of its floor, the light that's worked out for those windows is true of every open answer. That a tap on the total marks just those is only tested.
 
 **Ordinary hints, outside a trial**
 
 - If any wall, link or light on the board is wrong, the hint is about one that is. A right mark is never called a mistake.
 - Otherwise, every mark that a hint offers is true of every open answer. So a hint never guesses, and never links two windows that could still be apart, however well their lights match.
-- So is the reason that it carries, once lights are shared and the rooms that the list forces are linked. A separating hour shows one window lit and the other dark. A group with one way out has just that one, and no apartment of its size is left to find. The shapes offered for a window include its apartment. An "only place" is an apartment, and the number still needed is right.
-- A step of the solver has only marks that its reason speaks of, such as the wall between the two windows that it separates.
+- These parts of a hint's reason are true too, counting a room that has to be one apartment as linked:
+  - An hour that separates two windows shows one lit and the other dark.
+  - A group with "only one way to grow" has just that one, and no apartment of its size is left to find.
+  - The shapes offered for a window include its apartment.
+  - An "only place" is an apartment, and the number still needed is right. The proof doesn't say that no other place fits.
+- A deduction has only marks that its reason speaks of, such as the wall between the two windows that it separates.
 - A room that a hint takes for one apartment is one in every open answer.
 - No deduction from lights or totals makes a link. Only one from the list of sizes can.
 - Two towers give the same hint for the same clues and marks, if no mark is wrong in either. The code that puts a hint into words is never given the answer.
 - The search for a separating hour, which Compare uses, finds one exactly when the board shows one window lit and the other dark. If the lights that it's given are right, it never separates two windows of one apartment.
-- When a total fills in all the rest of a floor, every answer that fits the board's lights, with the certain room lights, has those lights too.
 
 **Trials**
 
 - Starting a trial, marking in it and taking it back each leave the ordinary marks exactly as they were. So taking it back leaves the board that it began with. Keeping it leaves just the marks of both kinds.
 - A trial's marks are never in an ordinary mark's place, or in each other's. A trial that's restored from its list of marks has them in the same order.
-- A warning or a hint says that a rule is broken only if no answer is open. So a room that more walls could mend into an answer is never called broken. That the rule it *names* is the broken one is only tested.
-- A hint in a trial is the same whatever the hidden answer, and never points out a mistake. Any mark that it offers is true of every answer that the marks of both kinds leave open.
-- A mark is ruled out, or offered for trying, only if no answer has it together with the ordinary marks. Ruling it out ends the trial and adds just the opposite mark. No offer that's taken in a trial loses an answer that the ordinary marks left open.
+- In a trial or out, a warning or a hint says that a rule is broken only if no answer is open. So a room that more walls could mend into an answer is never called broken. That the rule it *names* is the broken one is only tested.
+- A hint in a trial is the same whatever the hidden answer, and never points out a mistake. While every mark is right, ordinary or on trial, so is any that it offers.
+- A mark is ruled out, or offered for trying, only if no answer has it together with the ordinary marks. Ruling it out ends the trial and adds just the opposite mark.
+- If the ordinary marks are all right, no offer that's taken in a trial adds a wrong one to them. If one is already wrong, "Rule it out" can rule out a right mark.
 - Outside a trial, a mark is offered for trying only when there's no mistake and no ordinary step. That offer doesn't depend on the hidden answer either.
 
 ## What's only tested
