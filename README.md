@@ -11,7 +11,6 @@ It's written in Stet, whose pages are experimental. It has only been tried in Ch
 
 ## Open questions
 
-- **Should totals and warnings count room lights?** A green room can be parts of several apartments, so its lights can be wrong when every mark is right. It's taken that they shouldn't raise a false alarm, or let a tap on a total make a wrong mark. So they only count for those when the list makes their room one apartment.
 - **Should Hint skip a light that a room already shows?** It doesn't, since hints are unchanged and Owl Court's towers depend on them. It gives the reason why that light is certain, and offers to mark it.
 
 ## How to play
@@ -60,7 +59,8 @@ While a room is green, it fills itself in. At each hour when one of its windows 
 - They come off the count of windows in the mist, and count toward a win. So the last wall can solve a tower. An older save that they complete is listed as solved once it's opened.
 - They aren't marks. They aren't saved, take no step of Undo, and go as soon as the room stops being green. Tapping one marks that window like any misted one.
 - They aren't evidence, since a green room may be wrong. They never decide which rooms are green, and no hint uses them. Compare uses them only if no other hour separates the two windows, and says so.
-- A total's circle dims when the lights that show meet it. But they only turn it red, raise a warning or help a tap on it to fill the floor if the list makes their room one apartment, as it would for a hint. Such a warning starts with that reason. A hint in a trial offers to mark those lights before it names that broken rule.
+- A green room can be parts of several apartments, so its lights can be wrong when every mark is right. **They never raise a false alarm, or let a tap on a total make a wrong mark.**
+- So a total's circle dims when the lights that show meet it. But they only turn it red, raise a warning or help a tap on it to fill the floor if the list makes their room one apartment, as it would for a hint. Such a warning starts with that reason. A hint in a trial offers to mark those lights before it names that broken rule.
 
 ### Trials
 
