@@ -2,6 +2,15 @@
 """Only a mouse's left and right buttons make a move."""
 from support.chromium import run
 
+# Each kind of move at 1 Lantern Lane, as the places that the pointer goes through.
+MOVES = {
+    "a light": [(0.5, 1.5)],
+    "a gap": [(3, 0.5)],
+    "a total": [(4.3, 2.5)],
+    "a line of wall": [(0, 3), (4, 3)],
+    "a line of links": [(0.5, 0.5), (2.5, 0.5)],
+}
+
 
 def back_leaves_the_page_and_the_wall_under_the_pointer(tab):
     tab.open("2-lantern")
@@ -26,4 +35,15 @@ def back_leaves_the_page_and_the_wall_under_the_pointer(tab):
     assert tab.marks() == {"1-lantern": drawn["1-lantern"] + [{"light": [0, 4, "dark"]}]}
 
 
-run(back_leaves_the_page_and_the_wall_under_the_pointer)
+def every_move_takes_the_left_or_right_button(tab):
+    tab.open("1-lantern")
+    tab.call("Page.resetNavigationHistory")  # Back now has nowhere to go.
+    for button in ["left", "right", "middle", "back", "forward"]:
+        for move, places in MOVES.items():
+            tab.press(*[tab.place(*it) for it in places], button=button)
+            is_move = button in ["left", "right"]
+            assert bool(tab.marks()) == tab.can_undo() == is_move, f"{move} by the {button} button"
+            tab.press(tab.middle("[aria-label=Undo]"))
+
+
+run(back_leaves_the_page_and_the_wall_under_the_pointer, every_move_takes_the_left_or_right_button)
