@@ -4,6 +4,7 @@ A logic puzzle on a 2D canvas. You see one tower at several hours of the evening
 
     stet run --watch    # serves the page
     stet test           # needs Node 22.15 or later, and Chromium
+    stet test --scripts # also plays the built site, and needs Python 3
     stet prove          # proves the claims
     stet release        # writes the site to site/dist
 
@@ -49,6 +50,12 @@ Hints have rules of their own. Outside a trial:
 - Any other unlinked room doesn't count as found, even if it's right and has ticked off a size. A hint that draws walls or links from the list names those rooms.
 - Hints and warnings are clear from their words alone. A hint names exactly the windows of each shape that it shows, in reading order, and with several shapes, the new walls and links that they agree on. "Only one way to grow" names the window that it grows into. A room or a linked group is named by one of its windows.
 - Showing a hint never moves the tower, and the longest can be read in full on a phone 360 pixels wide.
+
+### Presses
+
+**A press that's meant to leave the page never changes a mark.**
+
+- Only a mouse's left and right buttons make a move. The others do just what the browser does with them.
 
 ### Room lights
 

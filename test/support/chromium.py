@@ -91,7 +91,8 @@ class Tab:
 
     def marks(self):
         """The saved marks of each tower that has any."""
-        return json.loads(self.ask("localStorage['whose-windows'] ?? '{}'")).get("drafts", {})
+        saved = json.loads(self.ask("localStorage['whose-windows'] ?? '{}'"))
+        return {slug: marks for slug, marks in saved.get("drafts", {}).items() if marks}
 
     def can_undo(self):
         return not self.ask("document.querySelector('[aria-label=Undo]').disabled")

@@ -8,6 +8,8 @@ import ./game
 import ./stroke { Stroke }
 import ./target { Place, Target, target_at }
 
+// Any button but the left and the right is the browser's, such as the one that goes back a page.
+const main_button = 0
 const other_button = 2
 
 data Press { id: Int, hour: Int, is_other_button: Bool, stroke: Stroke }
@@ -30,6 +32,7 @@ fn with_stroke(take sheet: Sheet, press: Press?) -> Sheet {
 pub fn press(event: PointerEvent, hour: Int) {
   if @held is some(first) and first.id != event.id { return }
   is_other_button = event.button == other_button
+  if event.button != main_button and not is_other_button { return cancel() }
   @held = Stroke.begin(game.grid, place_of(event))
     .map(stroke => Press { id: event.id, hour, is_other_button, stroke })
 }
