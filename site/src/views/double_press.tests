@@ -1,5 +1,6 @@
-import test_tabs { BrowserTab, css }
-import ../driver { canvas, message, open, point, saved }
+import test_tabs { BrowserTab, css, wait }
+import ../driver { canvas, message, open, pixel, point, saved }
+import ../rules/address { Street }
 import ../rules/board { Mark }
 
 with test_tabs
@@ -47,6 +48,52 @@ test "a double click or a double tap on 4 Vesper Street opens it with no marks" 
   expect message(tab).starts_with("Find this tower's apartments.")
   tab.click("4 Vesper Street")
   expect tab.is_visible("4 Vesper Street, new")
+}
+
+// The first half has to do something, and the second nothing.
+fn expect_to_count_once(tab: BrowserTab, device: Device, spot: (F64, F64)) {
+  before = shown_and_saved(tab)
+  press(tab, device, spot)
+  after = shown_and_saved(tab)
+  wait(200ms)
+  press(tab, device, (spot.0 + 3.0, spot.1 - 3.0))
+  expect after != before and shown_and_saved(tab) == after
+  wait(1s)
+}
+
+fn shown_and_saved(tab: BrowserTab) -> (Text, Text?) {
+  (tab.screen(), tab.stored(:local, "whose-windows"))
+}
+
+test "on every street, a double press on an address does just what a single one does" {
+  set_time_limit(120s)
+  (device, street) = (each(Device.all), each(Street.all))
+  tab = open_on(device)
+  for number in [2, 5, 8] {
+    tab.click(css("main > header button:first-of-type"))
+    expect_to_count_once(tab, device, middle(tab, "{number} {street.title}, new"))
+  }
+}
+
+test "a double press that closes a dialog doesn't reach the tower behind it" {
+  set_time_limit(120s)
+  (device, opener) = (each(Device.all), each("1 Lantern Lane", "How to play"))
+  tab = open()
+  tab.set_frame_rate(1)
+  (tower, (x, y)) = (tab.bounding_box(canvas(0)), pixel(tab, 0, 0.5, 1.5))
+  tab.click(opener)
+  expect_to_count_once(tab, device, each(middle(tab, "Close"), (tower.x + x, tower.y + y)))
+}
+
+test "a double press that leaves a solved tower doesn't reach the one that takes its place" {
+  set_time_limit(120s)
+  tab = open("/?at=1-nocturne")
+  tab.set_frame_rate(1)
+  tab.resize(740, 360)
+  tab.store(:local, "whose-windows", `{"solved":["1-nocturne"]}`)
+  control = each("Next tower", "Solve it again")
+  tab.hover(control)
+  expect_to_count_once(tab, each(Device.all), middle(tab, control))
 }
 
 test "on a tower that's open, a double click is two taps" {
