@@ -11,6 +11,7 @@ import ./views/desk { Desk }
 import ./views/help { Help }
 import ./views/open_house { OpenHouse }
 import ./views/panorama { Panorama }
+import ./views/shield { Shield }
 import ./views/streets { Streets }
 
 const config = site.Config { base: "./" }
@@ -37,6 +38,7 @@ view Page() {
       <Panorama/>
       <Desk/>
     }
+    <Shield/>
     <tooltips.Tooltips/>
   </main>
 }

@@ -96,6 +96,20 @@ test "a double press that leaves a solved tower doesn't reach the one that takes
   expect_to_count_once(tab, each(Device.all), middle(tab, control))
 }
 
+test "a press on the chosen tower counts once it's half a second later, or 40 pixels away" {
+  set_time_limit(120s)
+  device = each(Device.all)
+  (pause, down, counts) = each((400ms, 38.0, false), (500ms, 0.0, true), (0ms, 42.0, true))
+  tab = open_on(device)
+  tab.click("1 Lantern Lane")
+  (x, y) = middle(tab, "4 Vesper Street, new")
+  press(tab, device, (x, y))
+  opened = shown_and_saved(tab)
+  wait(pause)
+  press(tab, device, (x, y + down))
+  expect (shown_and_saved(tab) != opened) == counts
+}
+
 test "on a tower that's open, a double click is two taps" {
   tab = open()
   point(tab, 0, 0.5, 1.5)

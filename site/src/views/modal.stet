@@ -1,9 +1,10 @@
 import icons { Icon }
 import widgets/dialog
+import ./shield
 
 // A dialog with a heading and a button that closes it.
 pub view Modal(title: Str, children: view(), on.close) {
-  <dialog.Dialog aria-label={title} on.close={on.close()}>
+  <dialog.Dialog aria-label={title} on.close={on.close()} on.click={shield.raise(event)}>
     <header>
       <h2>{title}</h2>
       <button class="ghost icon" aria-label="Close" on.click={on.close()}>

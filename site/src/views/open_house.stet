@@ -7,6 +7,7 @@ import ../play/households { Household, move_in }
 import ../play/viewport
 import ./easel
 import ./hour_tabs { HourTabs }
+import ./shield
 
 const opening_ms = 2400.0
 
@@ -43,7 +44,7 @@ pub view OpenHouse() {
       <ol on.pointerleave={let_go(event)}>
         for household in @residents { <Entry household={household}/> }
       </ol>
-      <footer>
+      <footer on.click={shield.raise(event)}>
         <button class="ghost" on.click={game.clear()}>"Solve it again"</button>
         if game.saved.next_on(game.address.street) is some(next) {
           <a class="button primary" href="?at={next.slug()}">"Next tower"</a>
