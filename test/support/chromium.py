@@ -114,6 +114,24 @@ class Tab:
         self.mouse("Released", path[-1], button)
         self.settle()
 
+    def touch(self, *fingers):
+        """Puts down any of these fingers that isn't down yet."""
+        self.send_touch("touchStart", fingers)
+
+    def slide(self, *moves):
+        """Each finger that's down has a move, from one point to another."""
+        for step in range(1, 9):
+            fingers = [[a + (b - a) * step / 8 for a, b in zip(*move)] for move in moves]
+            self.send_touch("touchMove", fingers)
+
+    def lift(self):
+        self.send_touch("touchEnd", [])
+
+    def send_touch(self, kind, fingers):
+        points = [{"id": at, "x": x, "y": y} for at, (x, y) in enumerate(fingers)]
+        self.call("Input.dispatchTouchEvent", type=kind, touchPoints=points)
+        self.settle()
+
 
 class QuietFiles(http.server.SimpleHTTPRequestHandler):
     def log_message(self, *_):
