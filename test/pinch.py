@@ -29,4 +29,34 @@ def a_pinch_on_the_tower_zooms_and_then_one_finger_taps(tab):
     assert tab.marks() == {"1-nocturne": [{"seam": [{"first": 20, "second": 21}, "wall"]}]}
 
 
-run(a_pinch_on_the_tower_zooms_and_then_one_finger_taps)
+def a_pinch_zooms_even_if_its_first_finger_had_begun_a_stroke(tab):
+    tab.open("1-nocturne", is_phone=True)
+    start, fingers = tab.place(2.5, 1.5), (tab.place(*ON_5C), tab.place(*ON_5D))
+    tab.touch(start)
+    tab.slide((start, fingers[0]))
+    tab.touch(*fingers)
+    spread_and_lift(tab, *fingers)
+
+
+def zoomed_in_one_finger_draws_on_the_tower_and_scrolls_from_the_sky(tab):
+    tab.open("1-nocturne", is_phone=True)
+    tab.call("Emulation.setPageScaleFactor", pageScaleFactor=2)
+    corner = "[visualViewport.pageLeft, visualViewport.pageTop]"
+    for start, end in [((0, 1), (2, 1)), ((1, 2), (1, 0)), ((2, 2), (0, 2))]:
+        tab.touch(in_view(tab, *start))
+        tab.slide((in_view(tab, *start), in_view(tab, *end)))
+        tab.lift()
+    assert len(tab.marks()["1-nocturne"]) == 6 and tab.ask(corner) == [0, 0]
+
+    x, y = in_view(tab, 1.5, -1.2)
+    tab.touch((x, y))
+    tab.slide(((x, y), (x - 60, y)))
+    tab.lift()
+    assert len(tab.marks()["1-nocturne"]) == 6 and tab.ask(corner)[0] > 0, "it didn't scroll"
+
+
+run(
+    a_pinch_on_the_tower_zooms_and_then_one_finger_taps,
+    a_pinch_zooms_even_if_its_first_finger_had_begun_a_stroke,
+    zoomed_in_one_finger_draws_on_the_tower_and_scrolls_from_the_sky,
+)

@@ -74,6 +74,59 @@ test "whatever takes a canvas away ends the stroke on it, and leaves the tower r
   expect painted_lights(tab, 0) == "#### #?.# ..?? ####"
 }
 
+type Perch = window | bricks | total | sky | another_hour | message | disabled_button
+
+fn touch(tab: BrowserTab, perch: Perch, finger: Int) {
+  (target, (x, y)) = match perch {
+    :window => (canvas(0), pixel(tab, 0, 0.5, 1.5))
+    :bricks => (canvas(0), pixel(tab, 0, 3.0, 0.5))
+    :total => (canvas(0), pixel(tab, 0, 4.3, 2.5))
+    :sky => (canvas(0), pixel(tab, 0, 2.0, -1.0))
+    :another_hour => (canvas(1), pixel(tab, 1, 2.5, 1.5))
+    :message => (css(".message"), (20.0, 20.0))
+    :disabled_button => (css(".history"), (90.0, 20.0))
+  }
+
+  tab.finger_down(target, x, y, finger: finger)
+}
+
+test "two fingers mark nothing, wherever they land and whichever is lifted first" {
+  set_time_limit(120s)
+  tab = open()
+  tab.set_frame_rate(1)
+  (on_tower, lifted_first) = (each(Perch.window, Perch.bricks, Perch.total), each(1, 2))
+  for other in Perch.all.filter(it => it != on_tower) {
+    for (first, second) in [(on_tower, other), (other, on_tower)] {
+      touch(tab, first, 1)
+      touch(tab, second, 2)
+      for finger in [lifted_first, 3 - lifted_first] { tab.finger_up(finger: finger) }
+      expect tab.is_disabled("Undo")
+    }
+  }
+
+  touch(tab, on_tower, 1)
+  tab.finger_up()
+  expect tab.is_enabled("Undo")
+}
+
+test "a second finger ends a stroke, and nothing more is drawn until every finger is lifted" {
+  set_time_limit(120s)
+  tab = open()
+  (x, y) = pixel(tab, 0, 3.0, 2.0)
+  touch(tab, :bricks, 1)
+  tab.finger_move(canvas(0), x, y)
+  expect painted_seam(tab, 0, 3.0, 1.5) == "wall"
+  for _ in 0..2 {
+    touch(tab, :window, 2)
+    expect painted_seam(tab, 0, 3.0, 1.5) == "blank"
+    tab.finger_up(finger: 2)
+  }
+
+  tab.finger_move(canvas(0), x, y + 100.0)
+  tab.finger_up()
+  expect tab.is_disabled("Undo")
+}
+
 test "on a phone that's held sideways, a swipe on the sky scrolls down to the list and the tools" {
   set_time_limit(120s)
   tab = open("/?at=1-nocturne")
