@@ -53,10 +53,11 @@ Hints have rules of their own. Outside a trial:
 
 ### Presses
 
-**A press that's meant to leave the page or choose a tower never changes a mark.**
+**A press that's meant to leave the page, choose a tower or zoom never changes a mark.**
 
 - Only a mouse's left and right buttons make a move. The others do just what the browser does with them.
 - A double click or double tap on an address opens that tower just as a single one does. For half a second after it opens, the page ignores any press within 40 pixels of the one that chose it. The same goes for a press that closes a dialog, and for "Next tower" and "Solve it again". On a tower that's already open, two quick taps count as two.
+- Two fingers zoom the page, on the tower or off it. They mark nothing, even if the first had begun a stroke, and nothing more is drawn until every finger is lifted. One finger draws on the tower, zoomed or not, and scrolls from the sky.
 
 ### Room lights
 

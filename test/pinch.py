@@ -12,7 +12,7 @@ def in_view(tab, across, down):
 
 
 def spread_and_lift(tab, left, right):
-    tab.slide((left, (left[0] - 40, left[1])), (right, (right[0] + 40, right[1])))
+    tab.slide((left, (left[0] - 80, left[1])), (right, (right[0] + 80, right[1])))
     tab.lift()
     assert not tab.marks() and not tab.can_undo(), "the pinch made a mark"
     assert tab.ask("visualViewport.scale") > 1.1, "the pinch didn't zoom"

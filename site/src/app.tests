@@ -91,13 +91,11 @@ test "starting over can be undone" {
   expect painted_seam(tab, 0, 1.0, 1.5) == "wall"
 }
 
-test "a second finger is ignored, and an interrupted stroke leaves nothing" {
+test "an interrupted stroke leaves nothing" {
   tab = open()
   (x, top) = pixel(tab, 0, 3.0, 0.1)
-  (left, lower) = pixel(tab, 0, 0.5, 1.7)
+  (_, lower) = pixel(tab, 0, 3.0, 1.7)
   tab.finger_down(canvas(0), x, top)
-  tab.finger_down(canvas(0), left, lower, finger: 2)
-  tab.finger_up(finger: 2)
   tab.finger_move(canvas(0), x, lower)
   expect painted_seam(tab, 0, 3.0, 1.5) == "wall"
   tab.cancel_touch()

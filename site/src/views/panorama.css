@@ -19,7 +19,7 @@ canvas {
   width: 100%;
   height: 100%;
   cursor: crosshair;
-  touch-action: pan-y;
+  touch-action: manipulation;
 }
 
 figcaption {
