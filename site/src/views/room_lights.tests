@@ -257,3 +257,26 @@ test "a green room's wrong lights raise no alarm, and mislead neither a hint nor
   tap(tab, 0, 4.3, 3.5)
   expect painted_lights(tab, 0).ends_with(".... ##..") and progress(tab).starts_with("0 of 5")
 }
+
+test "one hint offers every room light that's certain, and one Undo gives them back to their rooms" {
+  set_time_limit(120s)
+  tab = open()
+  wall_in_floor_1(tab)
+  drag(tab, 0, [(3.0, 0.0), (3.0, 2.0), (4.0, 2.0)])
+  drag(tab, 0, [(0.0, 1.0), (1.0, 1.0), (1.0, 3.0)])
+  walled = saved(tab)
+  lights: List<Mark> = [
+    :light(0, 4, :dark), :light(1, 7, :dark), :light(1, 15, :lit), :light(2, 8, :dark),
+    :light(2, 12, :lit), :light(2, 13, :lit),
+  ]
+
+  for button in ["Hint", "Mark it"] { tab.click(button) }
+  expect saved(tab).board().marks() == walled.board().marks() + lights
+  expect progress(tab) == "3 of 5 walled in · 6 windows in the mist"
+  tab.click("Hint")
+  expect message(tab) == "At 6 pm, 4C is lit and 3C is dark, so a wall runs between them."
+
+  tab.click("Undo")
+  expect saved(tab) == walled and wears_a_house(tab, 1, 3.5, 3.5)
+  expect progress(tab) == "3 of 5 walled in · 6 windows in the mist"
+}
