@@ -3,7 +3,7 @@ import ../rules/answers { agrees, allows, is_all_right, is_allowed_by_right_mark
 import ../rules/board { Board, Mark }
 import ../rules/grid { Gap }
 import ../rules/puzzle { Answer, Light, Puzzle, obeys_rules }
-import ../rules/sharing { common_light, with_shared_lights }
+import ../rules/sharing { common_light, is_mixed, with_shared_lights }
 import ./rooms { Grounds, Rooms, are_apartments, judge_rooms }
 import ./shapes { covers, shapes_for }
 import ./solver { most_shapes, next_steps }
@@ -36,11 +36,34 @@ pub fn hint_for(puzzle: Puzzle, board: Board) -> Hint? {
     is_allowed_by_right_marks(board, answer)
   }
 
+  // Nobody has to take hint after hint for lights that already show.
+  spec shown = with_shared_lights(board)
+  claim if is_all_right(board, puzzle.answer) and (any mark: Mark { is_certain(shown, mark) }) {
+    result is some(hint)
+      and (every mark: Mark { hint.marks().has(mark) == is_certain(shown, mark) })
+  }
+
   if board.marks().first_where(it => is_wrong(puzzle.answer, it)) is some(mark) {
     return Hint.mistake(mark)
   }
 
   deduce(with_shared_lights(board), shapes_for(board.clues))
+}
+
+// It's a room light, and the list makes its room one apartment.
+pub spec fn is_certain(board: Board, mark: Mark) -> Bool {
+  any room in judge_rooms(board).whole { is_room_light(board, room, mark) }
+}
+
+// It gives a window that has no light the one that the known windows of its room agree on.
+spec fn is_room_light(board: Board, room: [Int], mark: Mark) -> Bool {
+  :light(hour, window, light) = mark else return false
+  lights = board.lights.get(hour) else return false
+  room.has(window)
+    and lights.get(window) == Light.unknown
+    and light != :unknown
+    and (any other in room { lights.get(other) == light })
+    and not is_mixed(room, lights)
 }
 
 // While no mark is wrong, a hint gives away nothing about the hidden answer.

@@ -1,5 +1,6 @@
 import random
 import ../rules/address { Address, Street }
+import ../rules/lighting { Lighting }
 import ../rules/review { is_solved }
 import ../rules/samples {
   careless_marks, link, marked, random_progress, random_tower, small_tower, tower, true_walls, wall,
@@ -11,6 +12,7 @@ import ./generator
 import ./leads { run_trial }
 import ./shapes { catalog }
 import ./solver { can_solve }
+import ./totals { certain_lights }
 
 test "a wrong mark comes before any deduction" {
   for wrong in [wall(0, 1), link(6, 7), Mark.light(1, 3, :dark)] {
@@ -65,6 +67,37 @@ test "a step that gives no grounds follows without taking any room for one apart
 
     board.mark_all(hint.marks())
   }
+}
+
+// These are found as the totals find them, from the rooms that are green.
+fn certain_room_lights(board: Board) -> List<Mark> {
+  lighting = Lighting(board)
+  certain = certain_lights(lighting).marks()
+  lighting.room_lights().filter(it => certain.has(it))
+}
+
+fn expect_room_lights_to_come_together(puzzle: Puzzle, edit rng: random.Rng) {
+  var board = marked(puzzle, random_progress(puzzle, edit rng))
+  while hint_for(puzzle, board) is some(hint) {
+    lights = certain_room_lights(board)
+    board.mark_all(hint.marks())
+    if lights.is_empty() { continue }
+    expect Set.of(hint.marks()) == Set.of(lights) and certain_room_lights(board).is_empty()
+  }
+}
+
+test "a hint offers just the certain room lights if there are any, and leaves none" (seed: u32) {
+  var rng = random.new(seed)
+  puzzle = random_tower(edit rng)
+  expect_room_lights_to_come_together(puzzle, edit rng)
+}
+
+test "room lights come in one hint on every street" {
+  set_time_limit(120s)
+  address = Address { street: each(Street.all), number: each(1, 2) }
+  puzzle = generator.build(address)
+  var rng = random.new(address.seed())
+  for _ in 0..4 { expect_room_lights_to_come_together(puzzle, edit rng) }
 }
 
 // Most of the marks are right, and a few are wrong.
