@@ -10,10 +10,6 @@ A logic puzzle on a 2D canvas. You see one tower at several hours of the evening
 
 It's written in Stet, whose pages are experimental. It has only been tried in Chromium.
 
-## Open questions
-
-- **Should Hint skip a light that a room already shows?** It doesn't, since hints are unchanged and Owl Court's towers depend on them. It gives the reason why that light is certain, and offers to mark it.
-
 ## How to play
 
 - **Walls.** Tap the bricks between two windows, or drag along them. Go over a wall again to rub it out.
@@ -46,6 +42,7 @@ Hints have rules of their own. Outside a trial:
 
 - A wrong mark is pointed out first. Otherwise a hint depends only on the clues and the marks.
 - A hint takes windows for one apartment only if they're linked, or the list of sizes forces it. An unlinked room counts as one when there are as many rooms as sizes, or when no smaller sizes left on the list add up to its size. A hint that may rest on such a room starts with that reason.
+- Such a room's lights are certain. One hint offers all of them together, for every such room and at every hour, and names each room that has any. Taking it is one move for Undo, and two such hints never come in a row. A green room that could still be split gives it no light.
 - Nobody is asked to link such a room, so someone who has drawn every wall is never asked to link. In any other room, a hint may offer links, even if the room is right, since anything else would give the answer away.
 - Any other unlinked room doesn't count as found, even if it's right and has ticked off a size. A hint that draws walls or links from the list names those rooms.
 - Hints and warnings are clear from their words alone. A hint names exactly the windows of each shape that it shows, in reading order, and with several shapes, the new walls and links that they agree on. "Only one way to grow" names the window that it grows into. A room or a linked group is named by one of its windows.
@@ -67,7 +64,7 @@ While a room is green, it fills itself in. At each hour when one of its windows 
 - They wear a small house, their dots on a narrow screen are triangles, and a screen reader is told "from its room". One that shows only because of a trial is also hatched, has a bar for its dot, and is "on trial".
 - They come off the count of windows in the mist, and count toward a win. So the last wall can solve a tower. An older save that they complete is listed as solved once it's opened.
 - They aren't marks. They aren't saved, take no step of Undo, and go as soon as the room stops being green. Tapping one marks that window like any misted one.
-- They aren't evidence, since a green room may be wrong. They never decide which rooms are green, and no hint uses them. Compare uses them only if no other hour separates the two windows, and says so.
+- They aren't evidence, since a green room may be wrong. They never decide which rooms are green, and no hint argues from them. Compare uses them only if no other hour separates the two windows, and says so.
 - A green room can be parts of several apartments, so its lights can be wrong when every mark is right. **They never raise a false alarm, or let a tap on a total make a wrong mark.**
 - So a total's circle dims when the lights that show meet it. But they only turn it red, raise a warning or help a tap on it to fill the floor if the list makes their room one apartment, as it would for a hint. Such a warning starts with that reason. A hint in a trial offers to mark those lights before it names that broken rule.
 
@@ -77,7 +74,7 @@ While a room is green, it fills itself in. At each hour when one of its windows 
 - Ordinary marks can't be changed in a trial, and trying says why. A drag still does the rest of its work, while a tap that would change one does nothing.
 - "Keep", "Take back" and "Start over" end it. **Taking it back leaves exactly the board that it began with.** Starting or ending one is a single move for Undo and Redo.
 - It's saved and shared between tabs. Its marks make a tower "started", and a win in it counts. A hint's offer lapses if another tab has changed the tower since.
-- A hint in a trial never uses the hidden answer. It gives a broken rule, or else the next ordinary step as if every mark were right, or else says that nothing more follows.
+- A hint in a trial never uses the hidden answer. It gives a broken rule, or else the next ordinary step as if every mark were right, or else says that nothing more follows. It offers certain room lights for one room and one hour at a time.
 - The broken rules include a window that no apartment left on the list can hold, and a size with too few places. A room that more walls could still mend isn't broken. It's broken if no sizes left on the list add up to it, or if it has to be one apartment and can't be.
 - With a broken rule, the hint offers "Rule it out" if the supposition and the ordinary marks alone lead to one by ordinary steps, and otherwise "Take back". Ruling out takes the trial back and makes the opposite mark, in one move. **A mark is ruled out only if no answer could have it together with the ordinary marks.**
 
@@ -128,6 +125,7 @@ Two limits apply throughout. No proof says that the code finishes, or never pani
 
 - If any wall, link or light on the board is wrong, the hint is about one that is. A right mark is never called a mistake.
 - Otherwise, every mark that a hint offers is true of every open answer. So a hint never guesses, and never links two windows that could still be apart, however well their lights match.
+- If no mark is wrong, and the rooms that a hint takes for one apartment have lights to fill in, the hint offers all of those and nothing else. Which rooms those are is only tested.
 - These parts of a hint's reason are true too, counting a room that has to be one apartment as linked:
   - An hour that separates two windows shows one lit and the other dark.
   - A group with "only one way to grow" has just that one, and no apartment of its size is left to find.
@@ -158,6 +156,7 @@ Two limits apply throughout. No proof says that the code finishes, or never pani
 - Which mark is the supposition once some have been changed, and that a trial's marks work as usual.
 - Which room lights are on trial, and which count as certain. That a tower with every room green and no mist is either solved or has a warning.
 - That a hint which rests on an unlinked room says so and why, that it names the rooms it doesn't count as found, and that someone who has drawn every wall is offered only lights.
+- That the room lights which a hint offers are those that show and that the totals take for certain, and that taking them leaves none for the next hint.
 - That a light or a wall which a hint takes from a floor's total needs only that total, the lights and the links. The proof just says that it's right.
 - That "Mark it" makes the marks which the hint spoke of, and that "Rub it out" removes the wrong mark and no other.
 - Ticking sizes off the list, the warnings about broken rules, and the words of hints, comparisons and stories. The tests read the shapes, and the walls and links that they agree on, back out of a hint's words, and compare them with what it shows.

@@ -11,7 +11,9 @@ import ./step { Reason, Step, is_sound_given, is_true }
 
 pub type Hint =
   | mistake(Mark)
-  // The list makes this room one apartment, and some of it shows its light at this hour.
+  // The list makes each of these rooms one apartment, and these are all their room lights.
+  | room_lights(rooms: List<List<Int>>, lights: List<Mark>, grounds: Grounds)
+  // The same for one room at one hour, which is how a trial takes them.
   | unfilled(hour: Int, room: List<Int>, light: Light, grounds: Grounds)
   // There are grounds if the step takes an unlinked room for one apartment. It doesn't count the
   // doubtful rooms as found, though the player's list may.
@@ -37,17 +39,18 @@ pub fn hint_for(puzzle: Puzzle, board: Board) -> Hint? {
   }
 
   // Nobody has to take hint after hint for lights that already show.
-  spec shown = with_shared_lights(board)
-  claim if is_all_right(board, puzzle.answer) and (any mark: Mark { is_certain(shown, mark) }) {
+  spec linked = with_shared_lights(board)
+  claim if is_all_right(board, puzzle.answer) and (any mark: Mark { is_certain(linked, mark) }) {
     result is some(hint)
-      and (every mark: Mark { hint.marks().has(mark) == is_certain(shown, mark) })
+      and (every mark: Mark { hint.marks().has(mark) == is_certain(linked, mark) })
   }
 
   if board.marks().first_where(it => is_wrong(puzzle.answer, it)) is some(mark) {
     return Hint.mistake(mark)
   }
 
-  deduce(with_shared_lights(board), shapes_for(board.clues))
+  shown = with_shared_lights(board)
+  all_room_lights(shown) else deduce(shown, shapes_for(board.clues))
 }
 
 // It's a room light, and the list makes its room one apartment.
@@ -83,7 +86,42 @@ pub fn is_wrong(answer: Answer, mark: Mark) -> Bool {
   }
 }
 
-// The next ordinary step, as if every mark were right.
+fn all_room_lights(board: Board) -> Hint? {
+  claim result is none or result is some(:room_lights(_, _, _))
+  claim every mark: Mark {
+    is_certain(board, mark) == (result is some(hint) and hint.marks().has(mark))
+  }
+
+  claim every answer: Answer {
+    if allows(board, answer) and result is some(hint) { is_true_hint(hint, board, answer) }
+  }
+
+  rooms = judge_rooms(board)
+  unfilled = rooms.whole.filter(it => not lights_from(board, it).is_empty())
+  largest = try unfilled.map(it => it.size).max()
+  lights = unfilled.flat_map(it => lights_from(board, it))
+  Hint.room_lights(unfilled, lights, rooms.grounds(board, largest))
+}
+
+fn lights_from(board: Board, room: [Int]) -> List<Mark> {
+  claim every mark: Mark { result.has(mark) == is_room_light(board, room, mark) }
+  claim every answer: Answer {
+    if allows(board, answer) and is_among(room, answer.apartments) {
+      every mark in result { agrees(answer, mark) }
+    }
+  }
+
+  var marks = List<Mark>()
+  for hour, lights in board.lights {
+    light = common_light(room, lights) else continue
+    marks += room.filter(it => lights[it] != light).map(it => Mark.light(hour, it, light))
+  }
+
+  marks
+}
+
+// The next ordinary step, as if every mark were right. Owl Court's towers are chosen by how many of
+// these a trial takes, so joining any would move them.
 pub fn deduce(board: Board, shapes: [List<Int>]) -> Hint? {
   claim result is not some(:mistake(_))
   claim every answer: Answer {
@@ -103,6 +141,8 @@ pub fn deduce(board: Board, shapes: [List<Int>]) -> Hint? {
 pub spec fn is_true_hint(hint: Hint, board: Board, answer: Answer) -> Bool {
   match hint {
     :mistake(_) => false
+    :room_lights(rooms, lights, _) =>
+      are_apartments(rooms, answer) and (every mark in lights { agrees(answer, mark) })
     :unfilled(hour, room, light, _) => is_among(room, answer.apartments)
       and (every window in room { agrees(answer, :light(hour, window, light)) })
     :step(step, _, _) => any linked: Board {
@@ -175,6 +215,7 @@ fn easiest_step(board: Board, take shapes: List<List<Int>>) -> Step? {
 pub fn Hint.marks(self) -> List<Mark> {
   match self {
     :mistake(mark) => [mark.erased()]
+    :room_lights(_, lights, _) => lights
     :unfilled(hour, room, light, _) => room.map(window => Mark.light(hour, window, light))
     :step(step, _, _) => step.marks
   }

@@ -72,14 +72,22 @@ test "nothing more follows where the marks leave two answers" {
   expect lead_for(puzzle, supposing(puzzle, [], [])) == Lead.nothing_more
 }
 
-test "a trial of right marks gets the hints that ordinary marks would" (seed: u32) {
+test "a trial of right marks gets the hints that ordinary marks would, but room lights in parts" (
+  seed: u32,
+) {
   var rng = random.new(seed)
   puzzle = random_tower(edit rng)
   var sheet =
     supposing(puzzle, random_progress(puzzle, edit rng), random_progress(puzzle, edit rng))
   while hint_for(puzzle, sheet.board()) is some(hint) {
-    expect lead_for(puzzle, sheet) == Lead.ordinary(hint)
-    sheet.mark_all(hint.marks())
+    some(:ordinary(given)) = lead_for(puzzle, sheet) else panic("the trial has no step")
+    if hint is :room_lights(rooms, lights, _) {
+      expect given is :unfilled(_, room, _, _) and room == rooms[0] and given.marks().has(lights[0])
+    } else {
+      expect given == hint
+    }
+
+    sheet.mark_all(given.marks())
   }
 
   expect lead_for(puzzle, sheet) == Lead.nothing_more

@@ -70,11 +70,8 @@ pub fn Narrator.hint(self, hint: Hint) -> Advice {
   advice = match hint {
     :mistake(mark) => Advice { ..@mistake(mark), is_warning: true }
     :step(step, grounds, doubtful) => @deduction(step, grounds, doubtful)
-    :unfilled(hour, room, light, grounds) => Advice {
-      text: "{@why_whole(grounds)} Part of the room with {@names([room[0]])} is {light.name} at {@time(hour)}, so all of it is.",
-      hour,
-      windows: room,
-    }
+    :room_lights(rooms, lights, grounds) => @with_grounds(@room_lights(rooms, lights), grounds)
+    :unfilled(hour, room, light, grounds) => @with_grounds(@unfilled(hour, room, light), grounds)
   }
 
   Advice {
@@ -105,13 +102,33 @@ fn Narrator.mistake(self, mark: Mark) -> Advice {
   }
 }
 
+fn Narrator.room_lights(self, rooms: [List<Int>], lights: [Mark]) -> Advice {
+  :light(hour, _, light) = lights[0] else panic("a room fills in only lights")
+  is_one_hour = lights.all(it => it is :light(when, _, _) and when == hour)
+  if is_one_hour and rooms is [room] { return @unfilled(hour, room, light) }
+  noun = if rooms.size == 1 { "room" } else { "rooms" }
+  Advice {
+    text: "That settles the {lights.size} lights filled in by the {noun} with {@names(rooms.map(it => it[0]))}.",
+    hour: if is_one_hour { hour } else { none },
+    windows: rooms.flat_map(it => it),
+  }
+}
+
+fn Narrator.unfilled(self, hour: Int, room: [Int], light: Light) -> Advice {
+  Advice {
+    text: "Part of the room with {@names([room[0]])} is {light.name} at {@time(hour)}, so all of it is.",
+    hour,
+    windows: room,
+  }
+}
+
 fn Narrator.deduction(self, step: Step, grounds: Grounds?, doubtful: [List<Int>]) -> Advice {
   advice = @with_grounds(@reason(step), grounds)
   is_about_sizes = step.reason is :one_way_out(_, _) | :few_shapes(_, _) | :only_place(_, _)
   if is_about_sizes { @with_doubts(advice, doubtful) } else { advice }
 }
 
-fn Narrator.with_grounds(self, take advice: Advice, grounds: Grounds?) -> Advice {
+fn Narrator.with_grounds(self, take advice: Advice, grounds: read Grounds?) -> Advice {
   if grounds is some(why) { advice.text = "{@why_whole(why)} {advice.text}" }
   advice
 }

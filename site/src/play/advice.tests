@@ -68,7 +68,7 @@ test "a hint that links windows argues from the list" {
 test "hints name the room that they fill, and the window that an apartment grows into" {
   texts = by_hints_alone(Address {})
   expect texts[7].ends_with("Part of the room with 4D is dark at 8 pm, so all of it is.")
-  expect texts[21].ends_with("so the one with 3A is larger. It has only one way to grow, into 2A.")
+  expect texts[20].ends_with("so the one with 3A is larger. It has only one way to grow, into 2A.")
 }
 
 test "an apartment can grow into a window that comes before it" {
@@ -77,14 +77,14 @@ test "an apartment can grow into a window that comes before it" {
 }
 
 test "a hint that shows one shape names its windows" {
-  expect by_hints_alone(Address {})[25]
+  expect by_hints_alone(Address {})[24]
     .contains("the only apartment that 3A can be in is 3A and 2A.")
-  expect by_hints_alone(Address { street: :gloaming })[66]
+  expect by_hints_alone(Address { street: :gloaming })[64]
     .contains("an apartment of 5, and the only place where one fits is 3C, 3D, 3E, 2D and 2E.")
 }
 
 test "a hint that shows several shapes names each, and the walls and links that they agree on" {
-  expect by_hints_alone(Address { street: :gloaming, number: 1497 })[39].ends_with(
+  expect by_hints_alone(Address { street: :gloaming, number: 1497 })[37].ends_with(
     "It's either 6A, 6B, 5B and 5C; or 6A, 6B, 5B, 5C and 5D. They agree on walls between 6A and 5A, between 5B and 4B and between 5C and 4C, and on links between 6A and 6B, between 6B and 5B and between 5B and 5C."
   )
 }
@@ -218,6 +218,19 @@ test "the reason for a large room includes the small rooms that it rests on" {
   walls = wall_below(0) + [wall(5, 6), wall(4, 8), wall(5, 9)]
   expect hint_text("AAAA BBCC DDDD", ["###L .... ...."], walls)
     == "No smaller sizes left on the list add up to 2 or 4, so a room of that size is one apartment. Part of the room with 3A is lit at 6 pm, so all of it is."
+}
+
+test "a hint about room lights names the rooms that have any, and an hour if there's only one" {
+  reason = "There are 3 rooms and 3 sizes on the list, so each room is one apartment."
+  (views, words, hour, windows) = each(
+    (["#L.d##", "..####"], "the 2 lights filled in by the rooms with 1A and 1C", some(0), 4),
+    (["#L..##", "d.LL##"], "the 2 lights filled in by the room with 1A", none, 2),
+  )
+
+  puzzle = tower("AABBCC", views)
+  advice = all_advice(puzzle, true_walls(puzzle))[0]
+  expect advice.text == "{reason} That settles {words}."
+  expect advice.hour == hour and advice.windows == List.filled_by(windows, it => Int(it))
 }
 
 test "once every wall is drawn, hints mark only lights, and argue from a total or the list" {

@@ -1,12 +1,14 @@
 import json
 import test_tabs { BoundingBox, BrowserTab, css, wait }
-import ../driver { canvas, color, drag, let_it_paint, message, open, painted_seam, tap }
+import ../driver { canvas, color, drag, let_it_paint, message, open, painted_seam, progress, tap }
 import ../art/layout { Layout }
 import ../logic/generator
 import ../logic/leads { lead_for }
-import ../play/progress { Progress }
+import ../play/progress as saves { Progress }
 import ../rules/address { Address, Street }
 import ../rules/board { Board }
+import ../rules/review { unknown_count }
+import ../rules/samples { marked, true_walls }
 import ../rules/sheet { Sheet }
 
 with test_tabs
@@ -67,7 +69,7 @@ test "a hint calls a walled room one apartment only with a reason from the list"
   drag(tab, 0, [(3.0, 0.0), (3.0, 2.0), (4.0, 2.0)])
   tab.click("Hint")
   expect message(tab)
-    == "No smaller sizes left on the list add up to 2, so a room of that size is one apartment. Part of the room with 4D is dark at 8 pm, so all of it is."
+    == "No smaller sizes left on the list add up to 2 or 4, so a room of that size is one apartment. That settles the 4 lights filled in by the rooms with 4D and 1A."
 }
 
 test "a hint with both a reason and an aside fits its box" {
@@ -91,12 +93,17 @@ test "a hint with both a reason and an aside fits its box" {
 // Opens a tower with the marks that this many hints have made.
 fn open_after_hints(address: Address, count: Int) -> BrowserTab {
   puzzle = generator.build(address)
-  var sheet = Sheet(Board(puzzle.clues)), saved = Progress {}
+  var sheet = Sheet(Board(puzzle.clues))
   for _ in 0..count {
     lead = lead_for(puzzle, sheet) else panic("no hint")
     lead.follow(edit sheet)
   }
 
+  open_with(address, sheet)
+}
+
+fn open_with(address: Address, sheet: Sheet) -> BrowserTab {
+  var saved = Progress {}
   saved.record(address, sheet.ordinary.marks(), false, trial: sheet.trial)
   tab = open("/?at={address.slug()}")
   tab.set_frame_rate(1)
@@ -113,11 +120,14 @@ test "a long hint can be read in full, and neither moves the tower nor hides its
     (Address { street: :vesper, number: 8 }, 32, 289),
     (Address { street: :vesper, number: 2459 }, 26, 250),
     (Address { street: :nocturne, number: 6115 }, 66, 458),
-    (Address { street: :owl, number: 8047 }, 32, 435),
+    (Address { street: :owl, number: 8047 }, 31, 435),
     (Address { street: :owl, number: 1545 }, 46, 257),
   )
 
-  tab = open_after_hints(address, taken)
+  expect_hint_to_fit(open_after_hints(address, taken), address.street, length)
+}
+
+fn expect_hint_to_fit(tab: BrowserTab, street: Street, length: Int) {
   for (width, height) in [(360, 740), (901, 740), (1241, 800), (1280, 800)] {
     tab.resize(width, height)
     fixed = css("html, canvas, .tools")
@@ -131,10 +141,32 @@ test "a long hint can be read in full, and neither moves the tower nor hides its
     expect box.y + box.height <= F64(height) and shows_the_caveat(tab, width, height)
 
     tower = tab.bounding_box(canvas(0))
-    windows = Layout.fit(address.street.grid(), tower.width, tower.height).face
+    windows = Layout.fit(street.grid(), tower.width, tower.height).face
     expect tower.y + windows.bottom() < min(box.y, tab.bounding_box(css(".sizes")).y)
     tab.press("escape")
   }
+}
+
+test "one hint that fits has the room lights of the six smallest apartments on the largest tower" {
+  set_time_limit(120s)
+  address = Address { street: :nocturne }
+  puzzle = generator.build(address)
+  small = puzzle.answer.apartments.filter(it => it.size <= 3).flat_map(it => it)
+  walls = true_walls(puzzle)
+    .filter(it => it is :seam(gap, _) and (small.has(gap.first) or small.has(gap.second)))
+  tab = open_with(address, Sheet(marked(puzzle, walls)))
+  expect progress(tab) == "6 of 13 walled in · 93 windows in the mist"
+  expect unknown_count(marked(puzzle, walls)) == 93 + 18
+
+  words = "No smaller sizes left on the list add up to 2 or 3, so a room of that size is one apartment. That settles the 18 lights filled in by the rooms with 8E, 8F, 6C, 5A, 2A and 1B."
+  tab.click("Hint")
+  expect message(tab) == words
+  tab.press("escape")
+  expect_hint_to_fit(tab, :nocturne, words.size)
+
+  for button in ["Hint", "Mark it", "Hint"] { tab.click(button) }
+  expect progress(tab) == "6 of 13 walled in · 93 windows in the mist"
+  expect message(tab) == "At midnight, 5D is lit and 5E is dark, so a wall runs between them."
 }
 
 // Returns where the canvas is.
@@ -194,7 +226,7 @@ test "a trial doesn't move the tower on a wider screen either" {
 }
 
 test "the windows that a hint names are those that it leaves unshaded" {
-  tab = open_after_hints(Address {}, 25)
+  tab = open_after_hints(Address {}, 24)
   tab.set_frame_rate(10)
   wait(1s)
   before = brightness(tab)

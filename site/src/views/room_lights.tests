@@ -270,7 +270,10 @@ test "one hint offers every room light that's certain, and one Undo gives them b
     :light(2, 12, :lit), :light(2, 13, :lit),
   ]
 
-  for button in ["Hint", "Mark it"] { tab.click(button) }
+  tab.click("Hint")
+  expect message(tab)
+    == "No smaller sizes left on the list add up to 2 or 4, so a room of that size is one apartment. That settles the 6 lights filled in by the rooms with 4D, 3A and 1A."
+  tab.click("Mark it")
   expect saved(tab).board().marks() == walled.board().marks() + lights
   expect progress(tab) == "3 of 5 walled in · 6 windows in the mist"
   tab.click("Hint")
