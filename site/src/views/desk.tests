@@ -1,5 +1,5 @@
 import json
-import test_tabs { BoundingBox, BrowserTab, css, wait }
+import test_tabs { BoundingBox, BrowserTab, css, open_blank_tab, wait }
 import ../driver { canvas, color, drag, let_it_paint, message, open, painted_seam, progress, tap }
 import ../art/layout { Layout }
 import ../logic/generator
@@ -209,6 +209,21 @@ test "on a small phone, everything is in view, and a trial never moves the tower
     tab.click(button)
     expect expect_all_in_view(tab, street) == tower
   }
+}
+
+fn small_screen(is_touch: Bool) -> BrowserTab {
+  tab = open_blank_tab()
+  if is_touch { tab.add_touch_screen() }
+  tab.set_frame_rate(1)
+  tab.resize(360, 740)
+  tab
+}
+
+test "on a touch screen, a long address leaves room for How to play" {
+  tab = small_screen(is_touch: true)
+  tab.visit("/?at=1000-gloaming")
+  help = tab.bounding_box("How to play")
+  expect help.x + help.width <= 360.0 and not tab.overflows_horizontally(css("html"))
 }
 
 test "a trial doesn't move the tower on a wider screen either" {
