@@ -226,6 +226,18 @@ test "on a touch screen, a long address leaves room for How to play" {
   expect help.x + help.width <= 360.0 and not tab.overflows_horizontally(css("html"))
 }
 
+test "on a small screen, by touch or mouse, an address of any length leaves everything in view" {
+  set_time_limit(120s)
+  (tab, street) = (small_screen(is_touch: each(true, false)), each(Street.all))
+  for number in [1, 10, 1000, 9999] {
+    address = Address { street, number }
+    tab.visit("/?at={address.slug()}")
+    _ = expect_all_in_view(tab, street)
+    expect not tab.overflows_horizontally(css("html, header, header > *"))
+    expect not tab.bounding_box(address.title()).overlaps(tab.bounding_box(css("h1")))
+  }
+}
+
 test "a trial doesn't move the tower on a wider screen either" {
   set_time_limit(120s)
   tab = open()
