@@ -86,7 +86,7 @@ By hints alone from an empty board, every tower needs at least three such trials
 
 ### The screen, and the towers' addresses
 
-At 360 by 740, the windows, the list and all the buttons are wholly in view on every street, in a trial or out. Starting or ending a trial never moves the tower. A solved tower's directory may scroll.
+At 360 by 740, by touch or mouse, the windows, the list and all the buttons are wholly in view at every address, in a trial or out. The address can be read in full, on two lines if need be, and the page doesn't scroll sideways. Starting or ending a trial never moves the tower. A solved tower's directory may scroll.
 
 Links and saved marks name only an address, so a change to the generator, or to what the solver can deduce, changes the towers under them. On Owl Court, so does a change to the order of hints, or to what counts as a broken rule. The tests pin 36 towers on each street, and `slow/every_tower.stet` pins all 49,995. Run that after any change to rules/ or logic/, as its first lines say.
 

@@ -111,4 +111,13 @@ dialog h2 {
   main > header {
     gap: 2px;
   }
+
+  /* An address that's too long for the row takes two lines, in a button of the same height. */
+  button.address {
+    flex-shrink: 1;
+    margin-left: 6px;
+    padding-inline: 8px;
+    line-height: 1.05;
+    white-space: normal;
+  }
 }

@@ -49,7 +49,7 @@ view Header() {
 
   <header>
     <h1>"Whose Windows " <em>"Are Those"</em></h1>
-    <button aria-haspopup="dialog" on.click={@is_choosing = true}>
+    <button class="address" aria-haspopup="dialog" on.click={@is_choosing = true}>
       <Icon name={icons.building} class="wide-only"/>
       {game.address.title()}<Icon name={icons.chevron_down}/>
     </button>
