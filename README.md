@@ -163,6 +163,7 @@ Two limits apply throughout. No proof says that the code finishes, or never pani
 - That a long hint fits, and moves nothing. Its box rises over the tower's lobby and stops short of the windows. The tests try the longest that hints alone reach at any address, of 458 letters. In a wider font or with enlarged text, one that still doesn't fit scrolls inside the box.
 - Reading an address from a link, the form of a save, and showing a solved tower again, or recording an older save's win.
 - All that's on the page: gestures, keys, Undo, saving, what's in view on a phone, which board it passes to the proved code, and the canvases, whose pixels the tests read back. The text for screen readers hasn't been tried with one.
+- That a press to leave the page, choose a tower or zoom changes no mark. Stet's page tests have no middle, Back or Forward button and can't measure a zoom, so the scripts in test/ try those on the built site. All of that input is emulated, and none has been tried with a real mouse or phone.
 
 Beside the proofs, the solver, the hints and the broken rules are compared with a brute-force search that shares none of their reasoning. It runs on random plans of one to six floors with one to four views, from empty and half-done boards, and confirms the single answer on a sample of addresses.
 
