@@ -134,8 +134,7 @@ test "the largest tower fits a small phone" {
 
 test "random use never breaks the page" {
   set_time_limit(120s)
-  tab = open()
-  tab.set_frame_rate(1)
+  tab = open(pace: :calm)
   tab.run_random_steps(30)
   expect tab.count(css("canvas")) > 0
 }

@@ -1,6 +1,6 @@
 // Plays the page as a person would, and reads its canvases back. Places are measured in cells.
 import json
-import test_tabs { BrowserTab, TestColor, css, open_tab, wait }
+import test_tabs { BrowserTab, TestColor, css, open_blank_tab, wait }
 import ./art/layout { Layout }
 import ./play/progress { Progress }
 import ./rules/address { Address }
@@ -12,10 +12,33 @@ import ./rules/sheet { Sheet }
 // on.
 const lantern_grid = Grid { floors: 4, columns: 4 }
 
-pub fn open(address: Str = "/") -> BrowserTab {
-  tab = open_tab(address)
-  tab.set_frame_rate(10)
+pub const phone = (360, 740)
+
+// The mist never stops moving, so every frame is painted afresh, and that takes most of a test's
+// time. A long test should be calm, unless it needs a frame after each move to read a canvas back.
+pub table Pace | frames_a_second: Int {
+  lively       | 10
+  calm         | 1
+}
+
+pub fn open(
+  address: Str = "/",
+  pace: Pace = :lively,
+  size: (Int, Int)? = none,
+  has_touch: Bool = false,
+) -> BrowserTab {
+  tab = open_blank_tab()
+  tab.set_frame_rate(pace.frames_a_second)
+  if size is some((width, height)) { tab.resize(width, height) }
+  if has_touch { tab.add_touch_screen() }
+  tab.visit(address)
   tab
+}
+
+// Lets a test read the canvases of a calm tab, whose next frame may be a second away.
+pub fn liven(tab: BrowserTab) {
+  tab.set_frame_rate(Pace.lively.frames_a_second)
+  wait(1s)
 }
 
 pub fn canvas(hour: Int) -> Text { css("figure:nth-of-type({hour + 1}) canvas") }

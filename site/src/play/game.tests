@@ -47,8 +47,7 @@ fn make(tab: BrowserTab, move: Move) {
 
 test "every kind of move starts from the latest save, even one that this tab didn't hear of" {
   set_time_limit(120s)
-  tab = driver.open()
-  tab.set_frame_rate(1)
+  tab = driver.open(pace: :calm)
 
   // These leave something to undo and something to redo.
   for across in [0.5, 1.5] { driver.tap(tab, 0, across, 3.0) }

@@ -1,6 +1,8 @@
 import json
-import test_tabs { BoundingBox, BrowserTab, css, open_blank_tab, wait }
-import ../driver { canvas, color, drag, let_it_paint, message, open, painted_seam, progress, tap }
+import test_tabs { BoundingBox, BrowserTab, css }
+import ../driver {
+  canvas, color, drag, let_it_paint, liven, message, open, painted_seam, phone, progress, tap,
+}
 import ../art/layout { Layout }
 import ../logic/generator
 import ../logic/leads { lead_for }
@@ -74,8 +76,7 @@ test "a hint calls a walled room one apartment only with a reason from the list"
 
 test "a hint with both a reason and an aside fits its box" {
   set_time_limit(120s)
-  tab = open("/?at=8-vesper")
-  tab.set_frame_rate(1)
+  tab = open("/?at=8-vesper", pace: :calm)
   tab.click("Hint")
   while not (message(tab).starts_with("No smaller") and message(tab).ends_with("found yet.)")) {
     tab.click("Mark it")
@@ -105,8 +106,7 @@ fn open_after_hints(address: Address, count: Int) -> BrowserTab {
 fn open_with(address: Address, sheet: Sheet) -> BrowserTab {
   var saved = Progress {}
   saved.record(address, sheet.ordinary.marks(), false, trial: sheet.trial)
-  tab = open("/?at={address.slug()}")
-  tab.set_frame_rate(1)
+  tab = open("/?at={address.slug()}", pace: :calm)
   tab.store(:local, "whose-windows", json.encode(saved))
   tab
 }
@@ -201,8 +201,7 @@ fn expect_all_in_view(tab: BrowserTab, street: Street) -> BoundingBox {
 test "on a small phone, everything is in view, and a trial never moves the tower" {
   set_time_limit(120s)
   street = each(Street.all)
-  tab = open("/?at=1-{street.name}")
-  tab.set_frame_rate(1)
+  tab = open("/?at=1-{street.name}", pace: :calm)
   tab.resize(360, 740)
   tower = expect_all_in_view(tab, street)
   for button in ["Suppose", "Hint", "Mark it", "Hint", "Keep", "Suppose", "Take back"] {
@@ -211,24 +210,16 @@ test "on a small phone, everything is in view, and a trial never moves the tower
   }
 }
 
-fn small_screen(is_touch: Bool) -> BrowserTab {
-  tab = open_blank_tab()
-  if is_touch { tab.add_touch_screen() }
-  tab.set_frame_rate(1)
-  tab.resize(360, 740)
-  tab
-}
-
 test "on a touch screen, a long address leaves room for How to play" {
-  tab = small_screen(is_touch: true)
-  tab.visit("/?at=1000-gloaming")
+  tab = open("/?at=1000-gloaming", pace: :calm, size: phone, has_touch: true)
   help = tab.bounding_box("How to play")
   expect help.x + help.width <= 360.0 and not tab.overflows_horizontally(css("html"))
 }
 
 test "on a small screen, by touch or mouse, an address of any length leaves everything in view" {
   set_time_limit(120s)
-  (tab, street) = (small_screen(is_touch: each(true, false)), each(Street.all))
+  tab = open(pace: :calm, size: phone, has_touch: each(true, false))
+  street = each(Street.all)
   for number in [1, 10, 1000, 9999] {
     address = Address { street, number }
     tab.visit("/?at={address.slug()}")
@@ -240,8 +231,7 @@ test "on a small screen, by touch or mouse, an address of any length leaves ever
 
 test "a trial doesn't move the tower on a wider screen either" {
   set_time_limit(120s)
-  tab = open()
-  tab.set_frame_rate(1)
+  tab = open(pace: :calm)
   for width in [601, 901, 1280] {
     tab.resize(width, 740)
     before = tab.bounding_boxes(css("html, canvas, .message"))
@@ -254,8 +244,7 @@ test "a trial doesn't move the tower on a wider screen either" {
 
 test "the windows that a hint names are those that it leaves unshaded" {
   tab = open_after_hints(Address {}, 24)
-  tab.set_frame_rate(10)
-  wait(1s)
+  liven(tab)
   before = brightness(tab)
   tab.click("Hint")
   expect message(tab).contains("can be in is 3A and 2A.")

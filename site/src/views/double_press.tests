@@ -1,20 +1,13 @@
 import test_tabs { BrowserTab, css, wait }
-import ../driver { canvas, message, open, pixel, point, saved }
+import ../driver { canvas, message, open, phone, pixel, point, saved }
 import ../rules/address { Street }
 import ../rules/board { Mark }
 
 with test_tabs
 
-table Device | width: Int | height: Int {
-  mouse      | 1280       | 800
-  finger     | 360        | 740
-}
-
-fn open_on(device: Device) -> BrowserTab {
-  tab = open()
-  tab.set_frame_rate(1)
-  tab.resize(device.width, device.height)
-  tab
+table Device | size: (Int, Int) {
+  mouse      | (1280, 800)
+  finger     | phone
 }
 
 fn middle(tab: BrowserTab, target: Str) -> (F64, F64) {
@@ -40,7 +33,7 @@ fn press(tab: BrowserTab, device: Device, spot: (F64, F64)) {
 test "a double click or a double tap on 4 Vesper Street opens it with no marks" {
   set_time_limit(120s)
   device = each(Device.all)
-  tab = open_on(device)
+  tab = open(pace: :calm, size: device.size)
   tab.click("1 Lantern Lane")
   door = middle(tab, "4 Vesper Street, new")
   for _ in 0..2 { press(tab, device, door) }
@@ -68,7 +61,7 @@ fn shown_and_saved(tab: BrowserTab) -> (Text, Text?) {
 test "on every street, a double press on an address does just what a single one does" {
   set_time_limit(120s)
   (device, street) = (each(Device.all), each(Street.all))
-  tab = open_on(device)
+  tab = open(pace: :calm, size: device.size)
   for number in [2, 5, 8] {
     tab.click(css("main > header button:first-of-type"))
     expect_to_count_once(tab, device, middle(tab, "{number} {street.title}, new"))
@@ -78,8 +71,7 @@ test "on every street, a double press on an address does just what a single one 
 test "a double press that closes a dialog doesn't reach the tower behind it" {
   set_time_limit(120s)
   (device, opener) = (each(Device.all), each("1 Lantern Lane", "How to play"))
-  tab = open()
-  tab.set_frame_rate(1)
+  tab = open(pace: :calm)
   (tower, (x, y)) = (tab.bounding_box(canvas(0)), pixel(tab, 0, 0.5, 1.5))
   tab.click(opener)
   expect_to_count_once(tab, device, each(middle(tab, "Close"), (tower.x + x, tower.y + y)))
@@ -87,8 +79,7 @@ test "a double press that closes a dialog doesn't reach the tower behind it" {
 
 test "a double press that leaves a solved tower doesn't reach the one that takes its place" {
   set_time_limit(120s)
-  tab = open("/?at=1-nocturne")
-  tab.set_frame_rate(1)
+  tab = open("/?at=1-nocturne", pace: :calm)
   tab.resize(740, 360)
   tab.store(:local, "whose-windows", `{"solved":["1-nocturne"]}`)
   control = each("Next tower", "Solve it again")
@@ -100,7 +91,7 @@ test "a press on the chosen tower counts once it's half a second later, or 40 pi
   set_time_limit(120s)
   device = each(Device.all)
   (pause, down, counts) = each((400ms, 38.0, false), (500ms, 0.0, true), (0ms, 42.0, true))
-  tab = open_on(device)
+  tab = open(pace: :calm, size: device.size)
   tab.click("1 Lantern Lane")
   (x, y) = middle(tab, "4 Vesper Street, new")
   press(tab, device, (x, y))

@@ -92,8 +92,7 @@ fn touch(tab: BrowserTab, perch: Perch, finger: Int) {
 
 test "two fingers mark nothing, wherever they land and whichever is lifted first" {
   set_time_limit(120s)
-  tab = open()
-  tab.set_frame_rate(1)
+  tab = open(pace: :calm)
   (on_tower, lifted_first) = (each(Perch.window, Perch.bricks, Perch.total), each(1, 2))
   for other in Perch.all.filter(it => it != on_tower) {
     for (first, second) in [(on_tower, other), (other, on_tower)] {
@@ -129,8 +128,7 @@ test "a second finger ends a stroke, and nothing more is drawn until every finge
 
 test "on a phone that's held sideways, a swipe on the sky scrolls down to the list and the tools" {
   set_time_limit(120s)
-  tab = open("/?at=1-nocturne")
-  tab.set_frame_rate(1)
+  tab = open("/?at=1-nocturne", pace: :calm)
   tab.resize(740, 360)
   tab.finger_down(canvas(0), 60.0, 300.0)
   tab.finger_move(canvas(0), 60.0, 20.0)
@@ -140,8 +138,7 @@ test "on a phone that's held sideways, a swipe on the sky scrolls down to the li
 
 test "a swipe draws if it starts on the tower, scrolls if it starts beside it, and never does both" {
   set_time_limit(120s)
-  tab = open()
-  tab.set_frame_rate(1)
+  tab = open(pace: :calm)
   tab.resize(each(640, 900), 280)
   (across, is_on_tower) = each((-0.8, false), (0.5, true), (1.0, true), (5.1, false))
   ((x, from), (_, to)) = (pixel(tab, 0, across, 2.5), pixel(tab, 0, across, 0.5))

@@ -159,8 +159,7 @@ fn is_listed_as_solved(tab: BrowserTab) -> Bool {
 
 test "the last wall solves a tower, in a trial or out" {
   set_time_limit(120s)
-  tab = open()
-  tab.set_frame_rate(1)
+  tab = open(pace: :calm)
   if each(false, true) { tab.click("Suppose") }
   draw_every_wall(tab)
   for _ in 0..2 {
@@ -178,8 +177,7 @@ test "an older save that room lights complete is listed as solved once it's open
     old_save.record(Address {}, true_walls(first_tower()), false)
   }
 
-  tab = open("/?at=2-lantern")
-  tab.set_frame_rate(1)
+  tab = open("/?at=2-lantern", pace: :calm)
   tab.store(:local, "whose-windows", json.encode(old_save))
   if each(false, true) {
     tab.visit("/")
@@ -196,8 +194,7 @@ test "two tabs that both find an older save complete agree that it's solved, and
   set_time_limit(120s)
   var old_save = Progress {}
   old_save.record(Address {}, true_walls(first_tower()), false)
-  tabs = [open(), open()]
-  for tab in tabs { tab.set_frame_rate(1) }
+  tabs = [open(pace: :calm), open(pace: :calm)]
   tabs[0].store(:local, "whose-windows", json.encode(old_save))
   for tab in tabs { expect is_revealed(tab) and is_listed_as_solved(tab) }
   tabs[1].click("Solve it again")

@@ -1,6 +1,7 @@
-import test_tabs { BrowserTab, css, wait }
+import test_tabs { BrowserTab, css }
 import ../driver {
-  canvas, draw_every_wall, painted_lights, is_revealed, message, open, painted_seam, progress, tap,
+  canvas, draw_every_wall, is_revealed, liven, message, open, painted_lights, painted_seam,
+  progress, tap,
 }
 
 with test_tabs
@@ -45,16 +46,14 @@ fn lantern_doors(tab: BrowserTab, here: Str) -> Text {
 test "a tower from a link is listed for as long as it has marks" {
   set_time_limit(120s)
   (here, first_row) = ("500 Lantern Lane", "1 2 3 4 5 6 7 8")
-  tab = open("/?at=500-lantern")
-  tab.set_frame_rate(1)
+  tab = open("/?at=500-lantern", pace: :calm)
   expect lantern_doors(tab, here) == first_row
   tap(tab, 0, 3.0, 0.5)
   for link in [here, "1 Vesper Street, new"] { tab.click(link) }
   expect lantern_doors(tab, "1 Vesper Street") == "{first_row} 500"
 
   for link in ["1 Vesper Street", "500 Lantern Lane, started"] { tab.click(link) }
-  tab.set_frame_rate(10)
-  wait(1s)
+  liven(tab)
   expect painted_seam(tab, 0, 3.0, 0.5) == "wall"
   tab.click("Start over")
   expect lantern_doors(tab, here) == first_row
@@ -64,8 +63,7 @@ test "a tower from a link is listed for as long as it has marks" {
 
 test "a tower that's solved from its link is listed, and leads on to the first in the rows" {
   set_time_limit(120s)
-  tab = open("/?at=12-lantern")
-  tab.set_frame_rate(1)
+  tab = open("/?at=12-lantern", pace: :calm)
   while not is_revealed(tab) {
     for key in ["h", "m"] { tab.press(key) }
   }
@@ -79,8 +77,7 @@ test "a tower that's solved from its link is listed, and leads on to the first i
 
 test "the last tower is listed from an old save, and its door holds its whole number on a phone" {
   set_time_limit(120s)
-  tab = open()
-  tab.set_frame_rate(1)
+  tab = open(pace: :calm)
   wall = `[{"seam":[{"first":2,"second":3},"wall"]}]`
   drafts = ["9999", "99", "100", "1000", "9998"].map(it => "\"{it}-nocturne\":{wall}").join(",")
   tab.store(:local, "whose-windows", `{"drafts":{` + drafts + `},"solved":[]}`)

@@ -15,12 +15,6 @@ const lit_3b = Mark.light(0, 5, :lit)
 const locked =
   "was marked before this trial, so it can't be changed until you keep the trial or take it back."
 
-fn open_calmly() -> BrowserTab {
-  tab = open()
-  tab.set_frame_rate(1)
-  tab
-}
-
 fn ordinary(marks: [Mark]) -> Sheet { Sheet(marked(first_tower(), marks)) }
 
 fn trial(before: [Mark], marks: [Mark]) -> Sheet { supposing(first_tower(), before, marks) }
@@ -31,7 +25,7 @@ fn supposition(tab: BrowserTab) -> Text? {
 
 test "a trial spares the ordinary marks, survives a reload, and can be taken back or kept" {
   set_time_limit(120s)
-  tab = open_calmly()
+  tab = open(pace: :calm)
   tap(tab, 0, 3.0, 0.5)
   tab.click("Suppose")
   expect supposition(tab) == "your next mark" and not tab.is_visible("Suppose")
@@ -56,7 +50,7 @@ test "a trial spares the ordinary marks, survives a reload, and can be taken bac
 
 test "no drag, key or linked window changes an ordinary mark in a trial" {
   set_time_limit(120s)
-  tab = open_calmly()
+  tab = open(pace: :calm)
   drag(tab, 0, [(0.5, 0.5), (0.5, 1.5), (1.5, 1.5)])
   tap(tab, 2, 0.5, 2.5)
   drag(tab, 0, [(0.5, 2.5), (1.5, 2.5)])
@@ -74,7 +68,7 @@ test "no drag, key or linked window changes an ordinary mark in a trial" {
 
 test "keys start and end a trial, as does starting over, and each is one move" {
   set_time_limit(120s)
-  tab = open_calmly()
+  tab = open(pace: :calm)
   tab.press("t")
   expect tab.is_enabled("Start over")
   tab.click(role(:button, "Undo"))
@@ -94,7 +88,7 @@ test "keys start and end a trial, as does starting over, and each is one move" {
 
 test "two tabs share a trial, whose marks make the tower started" {
   set_time_limit(120s)
-  (first, second) = (open_calmly(), open_calmly())
+  (first, second) = (open(pace: :calm), open(pace: :calm))
   first.click("Suppose")
   tap(first, 0, 1.5, 1.5)
   expect supposition(second) == "3B lit at 6 pm"
@@ -152,7 +146,7 @@ fn follow_steps(tab: BrowserTab) {
 
 test "hints follow a wrong supposition without giving it away, and then rule it out in one move" {
   set_time_limit(120s)
-  tab = open_calmly()
+  tab = open(pace: :calm)
   tab.click("Suppose")
   for _ in 0..2 { tap(tab, 0, 1.5, 1.5) }
   tab.click("Hint")
@@ -167,7 +161,7 @@ test "hints follow a wrong supposition without giving it away, and then rule it 
 }
 
 test "a wall that leaves a window no apartment is ruled out at once" {
-  tab = open_calmly()
+  tab = open(pace: :calm)
   tab.click("Suppose")
   tap(tab, 0, 1.0, 0.5)
   tab.click("Hint")
@@ -181,7 +175,7 @@ test "a wall that leaves a window no apartment is ruled out at once" {
 test "of the same two marks, only the wrong one can be ruled out, and only as the supposition" {
   set_time_limit(120s)
   broken = "The linked group with 4A can't be one apartment. At 8 pm, only part of it would be lit."
-  tab = open_calmly()
+  tab = open(pace: :calm)
   tab.click("Suppose")
   tap(tab, 0, 3.0, 0.5)
   drag(tab, 0, [(0.5, 0.5), (0.5, 1.5)])
@@ -202,7 +196,7 @@ test "of the same two marks, only the wrong one can be ruled out, and only as th
 
 test "hints can solve a tower inside a trial, and the win counts" {
   set_time_limit(120s)
-  tab = open_calmly()
+  tab = open(pace: :calm)
   tab.click("Suppose")
   drag(tab, 0, [(0.0, 3.0), (4.0, 3.0)])
   while not driver.is_revealed(tab) {
@@ -219,7 +213,7 @@ test "hints can solve a tower inside a trial, and the win counts" {
 
 test "an offer lapses if a tab that this one didn't hear has changed the trial" {
   set_time_limit(120s)
-  tab = open_calmly()
+  tab = open(pace: :calm)
   tab.click("Suppose")
   tap(tab, 0, each(1.0, 3.0), 0.5)
   tab.click("Hint")
@@ -234,8 +228,7 @@ test "an offer lapses if a tab that this one didn't hear has changed the trial" 
 
 test "on Owl Court, the key that accepts a hint tries marks and rules them out, until it's solved" {
   set_time_limit(120s)
-  tab = open("/?at=7-owl")
-  tab.set_frame_rate(1)
+  tab = open("/?at=7-owl", pace: :calm)
   expect tab.texts(css("figcaption")) == ["6 pm", "8 pm", "10 pm"]
   follow_steps(tab)
   expect message(tab)
