@@ -12,6 +12,8 @@ import ./rules/sheet { Sheet }
 // on.
 const lantern_grid = Grid { floors: 4, columns: 4 }
 
+const storage_key = "whose-windows"
+
 pub const phone = (360, 740)
 
 // The mist never stops moving, so every frame is painted afresh, and that takes most of a test's
@@ -102,10 +104,27 @@ pub fn progress(tab: BrowserTab) -> Text { tab.texts(css(".progress")).join("") 
 
 pub fn message(tab: BrowserTab) -> Text { tab.texts(css(".message p")).join("") }
 
+pub fn saved_text(tab: BrowserTab) -> Text? { tab.stored(:local, storage_key) }
+
 // What's saved of the first tower.
 pub fn saved(tab: BrowserTab) -> Sheet {
-  text = tab.stored(:local, "whose-windows") else "\{}"
-  json.decode<Progress>(text).sheet_for(Address {}, first_tower())
+  json.decode<Progress>(saved_text(tab) else "\{}").sheet_for(Address {}, first_tower())
+}
+
+// Replaces the whole save, as another tab would. A tab that's frozen doesn't hear of it.
+pub fn save_text(tab: BrowserTab, text: Str, is_heard: Bool = true) {
+  tab.store(:local, storage_key, text, is_heard: is_heard)
+}
+
+// Leaves just this tower in the save, and not as solved, even if the sheet is complete.
+pub fn save(tab: BrowserTab, sheet: Sheet, at: Address = Address {}, is_heard: Bool = true) {
+  var only = Progress {}
+  only.record(at, sheet.ordinary.marks(), false, trial: sheet.trial)
+  save_text(tab, json.encode(only), is_heard: is_heard)
+}
+
+pub fn save_win(tab: BrowserTab, at: Address = Address {}, is_heard: Bool = true) {
+  save_text(tab, json.encode(Progress { solved: [at.slug()] }), is_heard: is_heard)
 }
 
 pub fn draw_every_wall(tab: BrowserTab) {

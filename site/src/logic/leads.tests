@@ -5,7 +5,8 @@ import ../rules/address { Address, Hour, Street }
 import ../rules/lighting { Lighting }
 import ../rules/review { is_solved }
 import ../rules/samples {
-  careless_marks, first_tower, link, marked, random_progress, random_tower, supposing, tower, wall,
+  careless_marks, first_sheet, first_tower, first_trial, link, marked, random_progress,
+  random_tower, supposing, tower, wall,
 }
 import ../rules/sharing { with_shared_lights }
 import ./brute_force { all_answers, is_true_of }
@@ -50,21 +51,20 @@ test "a wrong supposition is followed to a broken rule, and ruled out" {
     (wall(0, 1), link(0, 1)),
     (link(0, 4), wall(0, 4)),
   )
-  var sheet = supposing(first_tower(), [], [wrong])
+  var sheet = first_trial([], [wrong])
   follow_steps(first_tower(), edit sheet).follow(edit sheet)
-  expect sheet == Sheet(marked(first_tower(), [right]))
+  expect sheet == first_sheet([right])
 }
 
 test "a supposition isn't blamed for the trial's other marks" {
-  var sheet = supposing(first_tower(), [], [wall(2, 3), link(0, 4)])
+  var sheet = first_trial([], [wall(2, 3), link(0, 4)])
   expect lead_for(first_tower(), sheet) is some(:broken(_, false))
   rule_out(edit sheet)
   expect sheet.trial_marks() == [wall(2, 3), link(0, 4)]
 }
 
 test "a trial with no marks has nothing to rule out, even if the board is broken" {
-  expect lead_for(first_tower(), supposing(first_tower(), [link(0, 4)], []))
-    is some(:broken(_, false))
+  expect lead_for(first_tower(), first_trial([link(0, 4)], [])) is some(:broken(_, false))
 }
 
 test "nothing more follows where the marks leave two answers" {

@@ -1,29 +1,16 @@
-import json
 import test_tabs { BrowserTab, css }
 import ../driver
-import ../rules/samples { first_tower, wall }
+import ../rules/samples { first_sheet, wall }
 
 with test_tabs
 
-// Saves marks on the first tower as another tab would while this one is frozen, and hears nothing.
-fn save_unheard(tab: BrowserTab, marks: [Mark]) {
-  var progress = Progress {}
-  progress.record(Address {}, marks, false)
-  tab.store(:local, "whose-windows", json.encode(progress), is_heard: false)
-}
-
 test "a move in a tab that has slept keeps the marks that were made elsewhere" {
   tab = driver.open()
-  save_unheard(tab, [wall(2, 3)])
+  driver.save(tab, first_sheet([wall(2, 3)]), is_heard: false)
   driver.tap(tab, 0, 0.5, 1.0)
   tab.reload()
   expect driver.painted_seam(tab, 0, 0.5, 1.0) == "wall"
     and driver.painted_seam(tab, 0, 3.0, 0.5) == "wall"
-}
-
-fn saved_marks(tab: BrowserTab) -> List<Mark> {
-  text = tab.stored(:local, "whose-windows") else return []
-  json.decode<Progress>(text).board_for(Address {}, first_tower()).marks()
 }
 
 type Move = tap | drag | key | hint | undo | redo | start_over_and_undo | visit_and_tap
@@ -53,25 +40,25 @@ test "every kind of move starts from the latest save, even one that this tab did
   for across in [0.5, 1.5] { driver.tap(tab, 0, across, 3.0) }
   tab.click("Undo")
 
-  elsewhere = saved_marks(tab) + [wall(2, 3), :light(0, 5, :lit)]
-  save_unheard(tab, elsewhere)
+  elsewhere = driver.saved(tab).ordinary.marks() + [wall(2, 3), :light(0, 5, :lit)]
+  driver.save(tab, first_sheet(elsewhere), is_heard: false)
   move = each(Move.all)
   make(tab, move)
   added: List<Mark> = if move is :undo | :redo | :start_over_and_undo { [] } else { [wall(0, 4)] }
-  expect Set.of(saved_marks(tab)) == Set.of(elsewhere + added)
+  expect Set.of(driver.saved(tab).ordinary.marks()) == Set.of(elsewhere + added)
 }
 
 test "a tab shows what it missed as soon as it's looked at" {
   tab = driver.open()
   tab.hide()
-  save_unheard(tab, [wall(2, 3)])
+  driver.save(tab, first_sheet([wall(2, 3)]), is_heard: false)
   tab.show()
   expect driver.painted_seam(tab, 0, 3.0, 0.5) == "wall"
 }
 
 test "a move in a tab that has slept doesn't reopen a tower that was solved elsewhere" {
   tab = driver.open()
-  tab.store(:local, "whose-windows", `{"drafts":{},"solved":["1-lantern"]}`, is_heard: false)
+  driver.save_win(tab, is_heard: false)
   driver.tap(tab, 0, 1.0, 0.5)
   tab.reload()
   expect driver.is_revealed(tab)
@@ -84,5 +71,5 @@ test "moves that can't be saved stay on the board, and are saved once there's ro
   tab.click("Undo")
   tab.set_storage_full(false)
   driver.tap(tab, 0, 3.5, 3.0)
-  expect saved_marks(tab) == [wall(8, 12), wall(9, 13), wall(11, 15)]
+  expect driver.saved(tab).ordinary.marks() == [wall(8, 12), wall(9, 13), wall(11, 15)]
 }

@@ -1,5 +1,5 @@
 import ../rules/review { is_solved }
-import ../rules/samples { first_tower, supposing, wall }
+import ../rules/samples { first_tower, first_trial, wall }
 
 test "a solved tower comes back solved, and stays ticked while it's solved again" {
   var progress = Progress {}
@@ -15,7 +15,7 @@ test "a trial comes back with its marks in order, and only its marks start a tow
   far = Address { number: 500 }
   for marks in [[wall(4, 8), wall(0, 1)].list(), []] {
     progress.record(far, [], false, trial: marks)
-    expect progress.sheet_for(far, first_tower()) == supposing(first_tower(), [], marks)
+    expect progress.sheet_for(far, first_tower()) == first_trial([], marks)
     expect progress.standing(far) == if marks.is_empty() { Standing.new } else { Standing.started }
     expect progress.doors(:lantern).has(far) != marks.is_empty()
   }

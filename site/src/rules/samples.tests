@@ -75,6 +75,13 @@ pub fn supposing(puzzle: Puzzle, ordinary: [Mark], trial: [Mark]) -> Sheet {
   sheet
 }
 
+// Sheets for 1 Lantern Lane, with no trial and with one.
+pub fn first_sheet(ordinary: [Mark]) -> Sheet { Sheet(marked(first_tower(), ordinary)) }
+
+pub fn first_trial(ordinary: [Mark], trial: [Mark]) -> Sheet {
+  supposing(first_tower(), ordinary, trial)
+}
+
 pub fn true_walls(puzzle: Puzzle) -> List<Mark> {
   gaps = puzzle.clues.grid.gaps().filter(it => not puzzle.answer.are_together(it.first, it.second))
   gaps.map(gap => Mark.seam(gap, :wall))

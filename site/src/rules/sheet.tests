@@ -1,30 +1,30 @@
 import random
-import ./samples { careless_marks, first_tower, link, marked, random_tower, supposing, tower, wall }
+import ./samples {
+  careless_marks, first_sheet, first_trial, link, marked, random_tower, supposing, tower, wall,
+}
 
 const lit = Mark.light(0, 5, :lit)
 const dark = Mark.light(0, 5, :dark)
 
-fn in_trial(ordinary: [Mark], marks: [Mark]) -> Sheet { supposing(first_tower(), ordinary, marks) }
-
 test "the supposition is the oldest mark that remains" {
-  expect in_trial([wall(2, 3)], []).supposition() is none
-  expect in_trial([], [lit, wall(0, 1), lit]).supposition() == lit
-  expect in_trial([], [lit, wall(0, 1), lit.erased()]).trial_marks() == [wall(0, 1)]
-  expect in_trial([], [lit, wall(0, 1), dark]).trial_marks() == [wall(0, 1), dark]
+  expect first_trial([wall(2, 3)], []).supposition() is none
+  expect first_trial([], [lit, wall(0, 1), lit]).supposition() == lit
+  expect first_trial([], [lit, wall(0, 1), lit.erased()]).trial_marks() == [wall(0, 1)]
+  expect first_trial([], [lit, wall(0, 1), dark]).trial_marks() == [wall(0, 1), dark]
 }
 
 test "a trial takes no mark that's ordinary, off the tower or in plain view" {
   marks = [wall(2, 3), link(2, 3), wall(2, 3).erased(), wall(3, 4), Mark.light(0, 0, :dark)]
-  sheet = in_trial([wall(2, 3)], marks)
+  sheet = first_trial([wall(2, 3)], marks)
   expect sheet.trial_marks().is_empty() and sheet.board().marks() == [wall(2, 3)]
   expect marks.map(it => sheet.forbids(it)) == [false, true, true, false, false]
   expect not Sheet(sheet.ordinary).forbids(link(2, 3))
 }
 
 test "supposing again leaves the open trial as it is" {
-  var sheet = in_trial([], [lit])
+  var sheet = first_trial([], [lit])
   sheet.suppose()
-  expect sheet == in_trial([], [lit])
+  expect sheet == first_trial([], [lit])
 }
 
 test "a trial's marks work as usual, and can all be kept or taken back" (seed: u32) {
@@ -50,16 +50,16 @@ test "a trial's marks work as usual, and can all be kept or taken back" (seed: u
 }
 
 test "a light that's only shared because of the trial is tentative too" {
-  expect in_trial([link(4, 5), link(8, 9)], [lit]).tentative() == [Mark.light(0, 4, :lit), lit]
-  expect in_trial([lit], [link(4, 5)]).tentative() == [link(4, 5), Mark.light(0, 4, :lit)]
-  expect Sheet(marked(first_tower(), [lit])).tentative().is_empty()
+  expect first_trial([link(4, 5), link(8, 9)], [lit]).tentative() == [Mark.light(0, 4, :lit), lit]
+  expect first_trial([lit], [link(4, 5)]).tentative() == [link(4, 5), Mark.light(0, 4, :lit)]
+  expect first_sheet([lit]).tentative().is_empty()
 }
 
 test "a room light is tentative only if it wouldn't show without the trial" {
   (walls, dark_3d) = ([wall(2, 3), wall(6, 7), wall(7, 11)], Mark.light(1, 7, :dark))
-  expect in_trial(walls[..2], walls[2..]).tentative() == [walls[2], dark_3d]
-  expect in_trial(walls, [lit]).tentative() == [lit]
-  expect in_trial(walls, [dark_3d]).tentative() == [dark_3d]
+  expect first_trial(walls[..2], walls[2..]).tentative() == [walls[2], dark_3d]
+  expect first_trial(walls, [lit]).tentative() == [lit]
+  expect first_trial(walls, [dark_3d]).tentative() == [dark_3d]
 
   // Here the room is ordinary, but its only known light isn't.
   misted = tower("AA BB", ["dd ##"])

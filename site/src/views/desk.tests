@@ -1,12 +1,10 @@
-import json
 import test_tabs { BoundingBox, BrowserTab, css }
 import ../driver {
-  canvas, color, drag, let_it_paint, liven, message, open, painted_seam, phone, progress, tap,
+  canvas, color, drag, let_it_paint, liven, message, open, painted_seam, phone, progress, save, tap,
 }
 import ../art/layout { Layout }
 import ../logic/generator
 import ../logic/leads { lead_for }
-import ../play/progress as saves { Progress }
 import ../rules/address { Address, Street }
 import ../rules/board { Board }
 import ../rules/review { unknown_count }
@@ -100,14 +98,8 @@ fn open_after_hints(address: Address, count: Int) -> BrowserTab {
     lead.follow(edit sheet)
   }
 
-  open_with(address, sheet)
-}
-
-fn open_with(address: Address, sheet: Sheet) -> BrowserTab {
-  var saved = Progress {}
-  saved.record(address, sheet.ordinary.marks(), false, trial: sheet.trial)
   tab = open("/?at={address.slug()}", pace: :calm)
-  tab.store(:local, "whose-windows", json.encode(saved))
+  save(tab, sheet, at: address)
   tab
 }
 
@@ -154,7 +146,8 @@ test "one hint that fits has the room lights of the six smallest apartments on t
   small = puzzle.answer.apartments.filter(it => it.size <= 3).flat_map(it => it)
   walls = true_walls(puzzle)
     .filter(it => it is :seam(gap, _) and (small.has(gap.first) or small.has(gap.second)))
-  tab = open_with(address, Sheet(marked(puzzle, walls)))
+  tab = open("/?at={address.slug()}", pace: :calm)
+  save(tab, Sheet(marked(puzzle, walls)), at: address)
   expect progress(tab) == "6 of 13 walled in · 93 windows in the mist"
   expect unknown_count(marked(puzzle, walls)) == 93 + 18
 

@@ -1,6 +1,6 @@
 import test_tabs { BrowserTab, css, wait }
-import ../driver { canvas, message, open, phone, pixel, point, saved }
-import ../rules/address { Street }
+import ../driver { canvas, message, open, phone, pixel, point, save_win, saved, saved_text }
+import ../rules/address { Address, Street }
 import ../rules/board { Mark }
 
 with test_tabs
@@ -54,9 +54,7 @@ fn expect_to_count_once(tab: BrowserTab, device: Device, spot: (F64, F64)) {
   wait(1s)
 }
 
-fn shown_and_saved(tab: BrowserTab) -> (Text, Text?) {
-  (tab.screen(), tab.stored(:local, "whose-windows"))
-}
+fn shown_and_saved(tab: BrowserTab) -> (Text, Text?) { (tab.screen(), saved_text(tab)) }
 
 test "on every street, a double press on an address does just what a single one does" {
   set_time_limit(120s)
@@ -81,7 +79,7 @@ test "a double press that leaves a solved tower doesn't reach the one that takes
   set_time_limit(120s)
   tab = open("/?at=1-nocturne", pace: :calm)
   tab.resize(740, 360)
-  tab.store(:local, "whose-windows", `{"solved":["1-nocturne"]}`)
+  save_win(tab, at: Address { street: :nocturne })
   control = each("Next tower", "Solve it again")
   tab.hover(control)
   expect_to_count_once(tab, each(Device.all), middle(tab, control))

@@ -1,6 +1,7 @@
 import test_tabs { BrowserTab, css }
 import ../driver {
-  canvas, color, let_it_paint, open, painted_lights, painted_seam, pixel, point, tap,
+  canvas, color, let_it_paint, open, painted_lights, painted_seam, pixel, point, save_text,
+  save_win, tap,
 }
 
 with test_tabs
@@ -43,8 +44,9 @@ fn interrupt(tab: BrowserTab, how: Interruption) {
     :wider_screen => tab.resize(700, 800)
     :hour_key => for key in ["2", "1"] { tab.press_in(css(".panorama"), key) }
     :hint => for key in ["h", "escape", "1"] { tab.press_in(css(".panorama"), key) }
-    :solved_elsewhere => for saved in [`{"solved":["1-lantern"]}`, "\{}"] {
-      tab.store(:local, "whose-windows", saved)
+    :solved_elsewhere => {
+      save_win(tab)
+      save_text(tab, "\{}")
     }
     :going_back => {
       tab.back()

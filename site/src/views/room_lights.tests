@@ -1,14 +1,10 @@
-import json
 import test_tabs { BrowserTab, css }
 import ../driver {
   color, drag, draw_every_wall, is_revealed, let_it_paint, message, open, painted_lights, progress,
-  saved, tap,
+  save, saved, tap,
 }
-import ../play/progress as saves { Progress }
-import ../rules/address { Address }
 import ../rules/board { Mark }
-import ../rules/samples { first_tower, marked, true_walls, wall }
-import ../rules/sheet { Sheet }
+import ../rules/samples { first_sheet, first_tower, first_trial, true_walls, wall }
 
 with test_tabs
 
@@ -144,7 +140,7 @@ test "a room light that only a trial brings is on trial too, until it's kept" {
   expect progress(tab) == "0 of 5 walled in · 12 windows in the mist"
   for key in ["ctrl+z", "k"] { tab.press(key) }
   expect_floor_1_filled_in(tab)
-  expect saved(tab) == Sheet(marked(first_tower(), walls_above_floor_1))
+  expect saved(tab) == first_sheet(walls_above_floor_1)
   expect told_of_1d(tab)
     == "1D at 8 pm: lit, from its room, in the mist, wall above. This floor has 4 lit."
   expect not is_1d_hatched(tab)
@@ -170,15 +166,9 @@ test "the last wall solves a tower, in a trial or out" {
 
 test "an older save that room lights complete is listed as solved once it's opened" {
   set_time_limit(120s)
-  var old_save = Progress {}
-  if each(false, true) {
-    old_save.record(Address {}, [], false, trial: true_walls(first_tower()))
-  } else {
-    old_save.record(Address {}, true_walls(first_tower()), false)
-  }
-
   tab = open("/?at=2-lantern", pace: :calm)
-  tab.store(:local, "whose-windows", json.encode(old_save))
+  walls = true_walls(first_tower())
+  save(tab, each(first_sheet(walls), first_trial([], walls)))
   if each(false, true) {
     tab.visit("/")
   } else {
@@ -192,10 +182,8 @@ test "an older save that room lights complete is listed as solved once it's open
 
 test "two tabs that both find an older save complete agree that it's solved, and can start over" {
   set_time_limit(120s)
-  var old_save = Progress {}
-  old_save.record(Address {}, true_walls(first_tower()), false)
   tabs = [open(pace: :calm), open(pace: :calm)]
-  tabs[0].store(:local, "whose-windows", json.encode(old_save))
+  save(tabs[0], first_sheet(true_walls(first_tower())))
   for tab in tabs { expect is_revealed(tab) and is_listed_as_solved(tab) }
   tabs[1].click("Solve it again")
   for tab in tabs {

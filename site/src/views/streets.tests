@@ -1,7 +1,7 @@
 import test_tabs { BrowserTab, css }
 import ../driver {
   canvas, draw_every_wall, is_revealed, liven, message, open, painted_lights, painted_seam,
-  progress, tap,
+  progress, save_text, tap,
 }
 
 with test_tabs
@@ -80,7 +80,7 @@ test "the last tower is listed from an old save, and its door holds its whole nu
   tab = open(pace: :calm)
   wall = `[{"seam":[{"first":2,"second":3},"wall"]}]`
   drafts = ["9999", "99", "100", "1000", "9998"].map(it => "\"{it}-nocturne\":{wall}").join(",")
-  tab.store(:local, "whose-windows", `{"drafts":{` + drafts + `},"solved":[]}`)
+  save_text(tab, `{"drafts":{` + drafts + `},"solved":[]}`)
   tab.reload()
   tab.resize(each(360, 601), 740)
   tab.click("1 Lantern Lane")
@@ -110,7 +110,7 @@ test "two tabs on one tower keep each other's marks" {
 
 test "a bad address or a damaged save opens the first tower afresh" {
   tab = open("/?at=0-nowhere")
-  tab.store(:local, "whose-windows", "[oops")
+  save_text(tab, "[oops")
   tab.reload()
   expect tab.is_visible("1 Lantern Lane") and tab.is_disabled("Start over")
 }
@@ -143,7 +143,7 @@ test "progress that was saved long ago still loads" {
   link = `{"seam":[{"first":8,"second":12},"link"]}`
   light = `{"light":[1,6,"lit"]}`
   saved = `{"drafts":{"1-lantern":[` + "{wall},{link},{light}" + `]},"solved":["2-vesper"]}`
-  tab.store(:local, "whose-windows", saved)
+  save_text(tab, saved)
   tab.reload()
   expect painted_seam(tab, 0, 3.0, 0.5) == "wall" and painted_seam(tab, 0, 0.5, 3.0) == "link"
   expect painted_lights(tab, 1) == ".... #.#? ###? ###?"

@@ -1,11 +1,7 @@
-import json
 import test_tabs { BrowserTab, css, role }
-import ../driver { color, drag, let_it_paint, message, open, saved, tap }
-import ../play/progress { Progress }
-import ../rules/address { Address }
+import ../driver { color, drag, let_it_paint, message, open, save, saved, tap }
 import ../rules/board { Mark }
-import ../rules/samples { first_tower, link, marked, supposing, wall }
-import ../rules/sheet { Sheet }
+import ../rules/samples { first_sheet, first_trial, link, wall }
 
 with test_tabs
 
@@ -14,10 +10,6 @@ const lit_3b = Mark.light(0, 5, :lit)
 
 const locked =
   "was marked before this trial, so it can't be changed until you keep the trial or take it back."
-
-fn ordinary(marks: [Mark]) -> Sheet { Sheet(marked(first_tower(), marks)) }
-
-fn trial(before: [Mark], marks: [Mark]) -> Sheet { supposing(first_tower(), before, marks) }
 
 fn supposition(tab: BrowserTab) -> Text? {
   tab.texts(css(".trial p")).first()?.strip_prefix("Trial · Supposition: ")?.text()
@@ -37,13 +29,13 @@ test "a trial spares the ordinary marks, survives a reload, and can be taken bac
 
   tab.reload()
   expect supposition(tab) == "the wall between 4A and 4B"
-  expect saved(tab) == trial([wall(2, 3)], [wall(0, 1), lit_3a])
+  expect saved(tab) == first_trial([wall(2, 3)], [wall(0, 1), lit_3a])
   tab.click("Take back")
-  expect supposition(tab) is none and saved(tab) == ordinary([wall(2, 3)])
+  expect supposition(tab) is none and saved(tab) == first_sheet([wall(2, 3)])
   tab.click(role(:button, "Undo"))
-  expect saved(tab) == trial([wall(2, 3)], [wall(0, 1), lit_3a])
+  expect saved(tab) == first_trial([wall(2, 3)], [wall(0, 1), lit_3a])
   tab.click("Keep")
-  expect saved(tab) == ordinary([wall(2, 3), wall(0, 1), lit_3a])
+  expect saved(tab) == first_sheet([wall(2, 3), wall(0, 1), lit_3a])
   tab.click("Hint")
   expect message(tab) == "There's no wall between 4A and 4B."
 }
@@ -60,10 +52,11 @@ test "no drag, key or linked window changes an ordinary mark in a trial" {
   tap(tab, 2, 1.5, 2.5)
   expect message(tab) == "2A at 10 pm {locked}"
   tab.press_in(css(".panorama"), "s")
-  expect message(tab) == "The link between 4A and 3A {locked}" and saved(tab) == trial(before, [])
+  expect message(tab) == "The link between 4A and 3A {locked}"
+    and saved(tab) == first_trial(before, [])
   drag(tab, 0, [(1.0, 0.0), (1.0, 2.0)])
   expect message(tab) == "The link between 3A and 3B {locked}"
-  expect saved(tab) == trial(before, [wall(0, 1)])
+  expect saved(tab) == first_trial(before, [wall(0, 1)])
 }
 
 test "keys start and end a trial, as does starting over, and each is one move" {
@@ -80,9 +73,9 @@ test "keys start and end a trial, as does starting over, and each is one move" {
 
   for (ending, left) in [("k", [lit_3b].list()), ("b", []), ("Start over", [])] {
     if ending.size == 1 { tab.press(ending) } else { tab.click(ending) }
-    expect saved(tab) == ordinary(left) and tab.is_visible("Suppose")
+    expect saved(tab) == first_sheet(left) and tab.is_visible("Suppose")
     tab.click(role(:button, "Undo"))
-    expect saved(tab) == trial([], [lit_3b])
+    expect saved(tab) == first_trial([], [lit_3b])
   }
 }
 
@@ -155,7 +148,7 @@ test "hints follow a wrong supposition without giving it away, and then rule it 
   follow_steps(tab)
   whole = saved(tab)
   tab.click("Rule it out")
-  expect saved(tab) == ordinary([lit_3b]) and supposition(tab) is none
+  expect saved(tab) == first_sheet([lit_3b]) and supposition(tab) is none
   tab.click("Undo")
   expect saved(tab) == whole and whole.trial_marks().size > 1
 }
@@ -169,7 +162,7 @@ test "a wall that leaves a window no apartment is ruled out at once" {
     == "No apartment left on the list can hold 4A. The supposition can be ruled out."
   expect offers(tab) == ["Rule it out"]
   tab.press("m")
-  expect saved(tab) == ordinary([link(0, 1)])
+  expect saved(tab) == first_sheet([link(0, 1)])
 }
 
 test "of the same two marks, only the wrong one can be ruled out, and only as the supposition" {
@@ -183,7 +176,7 @@ test "of the same two marks, only the wrong one can be ruled out, and only as th
   expect message(tab) == "{broken} This doesn't show which mark is wrong."
     and offers(tab) == ["Take back"]
   tab.press("m")
-  expect saved(tab) == ordinary([])
+  expect saved(tab) == first_sheet([])
 
   tab.click("Suppose")
   drag(tab, 0, [(0.5, 0.5), (0.5, 1.5)])
@@ -191,7 +184,7 @@ test "of the same two marks, only the wrong one can be ruled out, and only as th
   tab.click("Hint")
   expect message(tab).starts_with(broken)
   tab.click("Rule it out")
-  expect saved(tab) == ordinary([wall(0, 4)])
+  expect saved(tab) == first_sheet([wall(0, 4)])
 }
 
 test "hints can solve a tower inside a trial, and the win counts" {
@@ -208,7 +201,7 @@ test "hints can solve a tower inside a trial, and the win counts" {
   tab.click("1 Lantern Lane")
   expect tab.is_visible("1 Lantern Lane, solved")
   for button in ["Close", "Solve it again"] { tab.click(button) }
-  expect saved(tab) == ordinary([]) and supposition(tab) is none and tab.is_visible("Suppose")
+  expect saved(tab) == first_sheet([]) and supposition(tab) is none and tab.is_visible("Suppose")
 }
 
 test "an offer lapses if a tab that this one didn't hear has changed the trial" {
@@ -218,10 +211,8 @@ test "an offer lapses if a tab that this one didn't hear has changed the trial" 
   tap(tab, 0, each(1.0, 3.0), 0.5)
   tab.click("Hint")
   expect offers(tab).size == 1
-  elsewhere = each(ordinary([]), trial([], [lit_3b]))
-  var progress = Progress {}
-  progress.record(Address {}, [], false, trial: elsewhere.trial)
-  tab.store(:local, "whose-windows", json.encode(progress), is_heard: false)
+  elsewhere = each(first_sheet([]), first_trial([], [lit_3b]))
+  save(tab, elsewhere, is_heard: false)
   tab.press("m")
   expect saved(tab) == elsewhere and offers(tab).is_empty()
 }
