@@ -1,6 +1,7 @@
 import test_tabs { css }
 import ./driver {
-  canvas, color, drag, open, painted_lights, painted_seam, pixel, point, progress, tap,
+  canvas, color, drag, open, painted_lights, painted_seam, pixel, point, progress, tap_gap,
+  tap_total, tap_window, wall_in,
 }
 
 with test_tabs
@@ -17,20 +18,21 @@ test "the first screen has each hour's view, and the list of sizes" {
 
 test "a wall shows at every hour, ticks off a size, and is undone in one step" {
   tab = open()
-  drag(tab, 0, [(3.0, 0.0), (3.0, 2.0), (4.0, 2.0)])
-  expect painted_seam(tab, 2, 3.0, 0.5) == "wall" and painted_seam(tab, 1, 3.5, 2.0) == "wall"
+  wall_in(tab, :pair_at_4d)
+  expect painted_seam(tab, "4C", "4D", hour: 2) == "wall"
+    and painted_seam(tab, "3D", "2D", hour: 1) == "wall"
   expect tab.texts(css(".walled")) == ["2"]
   tab.click("Undo")
-  expect painted_seam(tab, 2, 3.0, 0.5) == "blank" and tab.is_disabled("Undo")
+  expect painted_seam(tab, "4C", "4D", hour: 2) == "blank" and tab.is_disabled("Undo")
   tab.click("Redo")
   expect progress(tab) == "1 of 5 walled in · 11 windows in the mist"
 }
 
 test "a tap switches a misted window at its own hour, and never one in plain view" {
   tab = open()
-  tap(tab, 0, 0.5, 0.5)
+  tap_window(tab, 0, "4A")
   expect tab.is_disabled("Undo")
-  tap(tab, 0, 3.5, 2.5)
+  tap_window(tab, 0, "2D")
   expect painted_lights(tab, 0) == "#### ??.# ..?# ####"
   point(tab, 1, 2.5, 1.5)
   tab.right_click(canvas(1))
@@ -39,8 +41,8 @@ test "a tap switches a misted window at its own hour, and never one in plain vie
 
 test "a total is gold while it's open, dim when it's met and red when it's broken" {
   tab = open()
-  tap(tab, 0, 4.3, 2.5)
-  tap(tab, 2, 0.5, 2.5)
+  tap_total(tab, 0, 2)
+  tap_window(tab, 2, "2A")
   expect painted_lights(tab, 0) == "#### ??.# .... ####"
   expect [0, 1, 2].map(hour => color(tab, hour, 4.16, 2.5).r) == [26, 255, 229]
 }
@@ -58,20 +60,20 @@ test "each view shows its own totals" {
 test "a link brings lights with it, and takes them away again" {
   tab = open()
   drag(tab, 1, [(0.5, 3.5), (3.5, 3.5)])
-  expect painted_seam(tab, 0, 2.0, 3.5) == "link"
+  expect painted_seam(tab, "1B", "1C") == "link"
   expect painted_lights(tab, 2) == "...# ...# ??.. ####"
   expect progress(tab) == "0 of 5 walled in · 9 windows in the mist"
-  tap(tab, 0, 2.0, 3.5)
+  tap_gap(tab, "1B", "1C")
   expect painted_lights(tab, 2) == "...# ...# ??.. ??##"
 }
 
 test "a tap on a light that a link holds says why, and keeps the player's own mark" {
   tab = open()
-  tap(tab, 2, 1.5, 3.5)
+  tap_window(tab, 2, "1B")
   drag(tab, 2, [(1.5, 3.5), (2.5, 3.5)])
-  tap(tab, 2, 1.5, 3.5)
+  tap_window(tab, 2, "1B")
   expect driver.message(tab).starts_with("1B takes its light from a linked window")
-  tap(tab, 2, 2.0, 3.5)
+  tap_gap(tab, "1B", "1C", hour: 2)
   expect painted_lights(tab, 2) == "...# ...# ??.. ?###"
 }
 
@@ -79,16 +81,16 @@ test "a tap on a link removes it, even if the hand slips a pixel or two" {
   tab = open()
   drag(tab, 0, [(0.5, 0.5), (1.5, 0.5)])
   drag(tab, 0, [(1.0, 0.48), (1.0, 0.52)])
-  expect painted_seam(tab, 0, 1.0, 0.5) == "blank"
+  expect painted_seam(tab, "4A", "4B") == "blank"
 }
 
 test "starting over can be undone" {
   tab = open()
-  tap(tab, 0, 1.0, 1.5)
+  tap_gap(tab, "3A", "3B")
   tab.click("Start over")
-  expect painted_seam(tab, 0, 1.0, 1.5) == "blank"
+  expect painted_seam(tab, "3A", "3B") == "blank"
   tab.click("Undo")
-  expect painted_seam(tab, 0, 1.0, 1.5) == "wall"
+  expect painted_seam(tab, "3A", "3B") == "wall"
 }
 
 test "an interrupted stroke leaves nothing" {
@@ -97,9 +99,9 @@ test "an interrupted stroke leaves nothing" {
   (_, lower) = pixel(tab, 0, 3.0, 1.7)
   tab.finger_down(canvas(0), x, top)
   tab.finger_move(canvas(0), x, lower)
-  expect painted_seam(tab, 0, 3.0, 1.5) == "wall"
+  expect painted_seam(tab, "3C", "3D") == "wall"
   tab.cancel_touch()
-  expect painted_seam(tab, 0, 3.0, 1.5) == "blank" and tab.is_disabled("Undo")
+  expect painted_seam(tab, "3C", "3D") == "blank" and tab.is_disabled("Undo")
 }
 
 test "the rules are a click away" {

@@ -3,9 +3,10 @@ import json
 import test_tabs { BrowserTab, TestColor, css, open_blank_tab, wait }
 import ./art/layout { Layout }
 import ./play/progress { Progress }
+import ./play/target { Place, middle_of }
 import ./rules/address { Address }
 import ./rules/grid { Grid }
-import ./rules/samples { first_tower }
+import ./rules/samples { Home, first_tower, gap_between, window_named }
 import ./rules/sheet { Sheet }
 
 // Every tower on Lantern Lane has this shape. samples.first_tower has the one that the page opens
@@ -65,7 +66,31 @@ pub fn drag(tab: BrowserTab, hour: Int, path: [(F64, F64)]) {
   tab.pointer_up()
 }
 
-pub fn tap(tab: BrowserTab, hour: Int, across: F64, down: F64) { drag(tab, hour, [(across, down)]) }
+fn tap(tab: BrowserTab, hour: Int, across: F64, down: F64) { drag(tab, hour, [(across, down)]) }
+
+fn middle_of_gap(a: Str, b: Str) -> Place { middle_of(lantern_grid, gap_between(a, b)) }
+
+pub fn tap_gap(tab: BrowserTab, a: Str, b: Str, hour: Int = 0) {
+  middle = middle_of_gap(a, b)
+  tap(tab, hour, middle.across, middle.down)
+}
+
+pub fn tap_window(tab: BrowserTab, hour: Int, name: Str) {
+  window = window_named(name)
+  (floor, column) = (lantern_grid.floor_of(window), lantern_grid.column_of(window))
+  tap(tab, hour, F64(column) + 0.5, F64(floor) + 0.5)
+}
+
+// The floor is numbered as on the page, from 1 at the bottom.
+pub fn tap_total(tab: BrowserTab, hour: Int, floor: Int) { tap(tab, hour, 4.3, 4.5 - F64(floor)) }
+
+pub fn wall_in(tab: BrowserTab, home: Home, hour: Int = 0) {
+  match home {
+    :floor_1 => drag(tab, hour, [(0.0, 3.0), (4.0, 3.0)])
+    :pair_at_4d => drag(tab, hour, [(3.0, 0.0), (3.0, 2.0), (4.0, 2.0)])
+    :pair_at_3a => drag(tab, hour, [(0.0, 1.0), (1.0, 1.0), (1.0, 3.0), (0.0, 3.0)])
+  }
+}
 
 pub fn color(tab: BrowserTab, hour: Int, across: F64, down: F64) -> TestColor {
   (x, y) = pixel(tab, hour, across, down)
@@ -90,9 +115,10 @@ pub fn painted_lights(tab: BrowserTab, hour: Int) -> Text {
   text.trim()
 }
 
-pub fn painted_seam(tab: BrowserTab, hour: Int, across: F64, down: F64) -> Str {
+pub fn painted_seam(tab: BrowserTab, a: Str, b: Str, hour: Int = 0) -> Str {
   let_it_paint()
-  found = color(tab, hour, across, down)
+  middle = middle_of_gap(a, b)
+  found = color(tab, hour, middle.across, middle.down)
   match (found.r, found.g, found.b) {
     (126, 240, 216) => "wall"
     (255, 159, 208) => "link"
@@ -128,17 +154,17 @@ pub fn save_win(tab: BrowserTab, at: Address = Address {}, is_heard: Bool = true
 }
 
 pub fn draw_every_wall(tab: BrowserTab) {
-  drag(tab, 0, [(0.0, 3.0), (4.0, 3.0)])
-  drag(tab, 0, [(3.0, 0.0), (3.0, 2.0), (4.0, 2.0)])
-  drag(tab, 1, [(0.0, 1.0), (1.0, 1.0), (1.0, 3.0)])
+  wall_in(tab, :floor_1)
+  wall_in(tab, :pair_at_4d)
+  wall_in(tab, :pair_at_3a, hour: 1)
   drag(tab, 2, [(1.0, 2.0), (2.0, 2.0), (2.0, 1.0), (3.0, 1.0)])
 }
 
 pub fn fill_every_view(tab: BrowserTab) {
-  tap(tab, 0, 1.5, 1.5)
-  tap(tab, 1, 2.5, 1.5)
-  for (hour, down) in [(0, 1.5), (0, 2.5), (1, 1.5), (1, 2.5), (1, 3.5), (2, 2.5), (2, 3.5)] {
-    tap(tab, hour, 4.3, down)
+  tap_window(tab, 0, "3B")
+  tap_window(tab, 1, "3C")
+  for (hour, floor) in [(0, 3), (0, 2), (1, 3), (1, 2), (1, 1), (2, 2), (2, 1)] {
+    tap_total(tab, hour, floor)
   }
 }
 

@@ -4,7 +4,8 @@ import ../rules/address { Hour }
 import ../rules/board { Mark }
 import ../rules/puzzle { Puzzle }
 import ../rules/samples {
-  careless_marks, first_tower, link, marked, random_progress, random_tower, tower, wall,
+  careless_marks, first_tower, link, link_between, marked, random_progress, random_tower, tower,
+  wall, wall_between, walls_around,
 }
 import ../rules/sharing { with_shared_lights }
 import ./brute_force { all_answers, is_true_of }
@@ -20,12 +21,13 @@ fn verdict(puzzle: Puzzle, marks: [Mark]) -> Text {
 test "a broken total or group is named as its warning is" {
   expect verdict(first_tower(), [:light(2, 8, :lit)])
     == "At 10 pm, floor 2 has 0 lit windows. Your marks light more than that."
-  expect verdict(first_tower(), [link(0, 4)])
+  expect verdict(first_tower(), [link_between("4A", "3A")])
     == "The linked group with 4A can't be one apartment. At 8 pm, only part of it would be lit."
 }
 
 test "a window that no apartment can hold is named" {
-  expect verdict(first_tower(), [wall(0, 1)]) == "No apartment left on the list can hold 4A."
+  expect verdict(first_tower(), [wall_between("4A", "4B")])
+    == "No apartment left on the list can hold 4A."
 }
 
 test "a size with too few places is named" {
@@ -55,8 +57,7 @@ test "a room that no more walls could mend is broken, and the words say why" {
 
 test "a room that more walls could mend isn't broken" {
   // The room above is partly lit, and spans three floors.
-  expect verdict(first_tower(), [wall(8, 12), wall(9, 13), wall(10, 14), wall(11, 15)])
-    == "unbroken"
+  expect verdict(first_tower(), walls_around(:floor_1)) == "unbroken"
 }
 
 test "a rule is only said to be broken if no answer has all of the marks" (seed: u32) {

@@ -3,7 +3,7 @@ import ../rules/address { Address, Street }
 import ../rules/lighting { Lighting }
 import ../rules/review { is_solved }
 import ../rules/samples {
-  careless_marks, link, marked, random_progress, random_tower, small_tower, tower, true_walls, wall,
+  careless_marks, link, marked, random_progress, random_tower, small_tower, true_walls, wall,
 }
 import ./brute_force { is_true_of }
 import ./by_lights { from_totals, separations }

@@ -5,8 +5,8 @@ import ../rules/address { Address, Hour, Street }
 import ../rules/lighting { Lighting }
 import ../rules/review { is_solved }
 import ../rules/samples {
-  careless_marks, first_sheet, first_tower, first_trial, link, marked, random_progress,
-  random_tower, supposing, tower, wall,
+  careless_marks, first_sheet, first_tower, first_trial, link_between, marked, random_progress,
+  random_tower, supposing, tower, wall_between,
 }
 import ../rules/sharing { with_shared_lights }
 import ./brute_force { all_answers, is_true_of }
@@ -48,8 +48,8 @@ pub fn run_trial(puzzle: Puzzle, board: Board) -> Outcome? {
 test "a wrong supposition is followed to a broken rule, and ruled out" {
   (wrong, right) = each(
     (Mark.light(0, 5, :dark), Mark.light(0, 5, :lit)),
-    (wall(0, 1), link(0, 1)),
-    (link(0, 4), wall(0, 4)),
+    (wall_between("4A", "4B"), link_between("4A", "4B")),
+    (link_between("4A", "3A"), wall_between("4A", "3A")),
   )
   var sheet = first_trial([], [wrong])
   follow_steps(first_tower(), edit sheet).follow(edit sheet)
@@ -57,14 +57,15 @@ test "a wrong supposition is followed to a broken rule, and ruled out" {
 }
 
 test "a supposition isn't blamed for the trial's other marks" {
-  var sheet = first_trial([], [wall(2, 3), link(0, 4)])
+  var sheet = first_trial([], [wall_between("4C", "4D"), link_between("4A", "3A")])
   expect lead_for(first_tower(), sheet) is some(:broken(_, false))
   rule_out(edit sheet)
-  expect sheet.trial_marks() == [wall(2, 3), link(0, 4)]
+  expect sheet.trial_marks() == [wall_between("4C", "4D"), link_between("4A", "3A")]
 }
 
 test "a trial with no marks has nothing to rule out, even if the board is broken" {
-  expect lead_for(first_tower(), first_trial([link(0, 4)], [])) is some(:broken(_, false))
+  expect lead_for(first_tower(), first_trial([link_between("4A", "3A")], []))
+    is some(:broken(_, false))
 }
 
 test "nothing more follows where the marks leave two answers" {

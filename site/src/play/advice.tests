@@ -7,7 +7,8 @@ import ../rules/grid { Grid }
 import ../rules/puzzle { Answer, Puzzle }
 import ../rules/review { first_problem, is_solved }
 import ../rules/samples {
-  first_tower, link, marked, random_progress, random_tower, tower, true_walls, wall,
+  first_tower, link, link_between, marked, random_progress, random_tower, tower, true_walls, wall,
+  walls_around,
 }
 import ../rules/sharing { with_shared_lights }
 
@@ -154,7 +155,7 @@ test "a hint's words give exactly the shapes that it shows, on every street" {
 }
 
 test "a warning about linked windows names their group" {
-  expect warning(first_tower(), [link(2, 3)])
+  expect warning(first_tower(), [link_between("4C", "4D")])
     == "The linked group with 4C can't be one apartment. At 10 pm, only part of it would be lit."
 
   alike = tower("AA BB CC", ["## ## ##"])
@@ -203,12 +204,12 @@ test "a step about the only place for a size also says why an unlinked room coun
 }
 
 test "a walled floor whose lights match isn't called one apartment" {
-  expect all_advice(first_tower(), wall_below(2))[0].text
+  expect all_advice(first_tower(), walls_around(:floor_1))[0].text
     == "At 8 pm, 3A is lit and 4A is dark, so a wall runs between them."
 }
 
 test "a room that the list can't split is one apartment, and the hint says why" {
-  advice = all_advice(first_tower(), [wall(2, 3), wall(6, 7), wall(7, 11)])
+  advice = all_advice(first_tower(), walls_around(:pair_at_4d))
   expect advice.filter(it => Gap.between(3, 7).is_inside(it.windows)).map(it => it.text) == [
     "No smaller sizes left on the list add up to 2, so a room of that size is one apartment. Part of the room with 4D is dark at 8 pm, so all of it is.",
   ]

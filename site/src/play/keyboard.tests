@@ -7,7 +7,7 @@ test "the keys draw walls, links and lights, and the cursor is read out" {
   tab = open()
   tab.focus(css(".panorama"))
   for key in ["up", "right", "shift+down", "a", "right", "2", "space", "4"] { tab.press(key) }
-  expect painted_seam(tab, 0, 1.5, 1.0) == "link" and painted_seam(tab, 0, 1.0, 1.5) == "wall"
+  expect painted_seam(tab, "4B", "3B") == "link" and painted_seam(tab, "3A", "3B") == "wall"
   expect painted_lights(tab, 1) == ".... #.#? ###? ###?"
   for key in ["left", "1"] { tab.press(key) }
   expect tab.texts(css(".cursor"))
@@ -19,9 +19,9 @@ test "shortcuts ask for a hint, take it and undo it" {
   tab.press("h")
   expect message(tab).starts_with("At 8 pm")
   tab.press("m")
-  expect painted_seam(tab, 0, 0.5, 1.0) == "wall"
+  expect painted_seam(tab, "4A", "3A") == "wall"
   tab.press("ctrl+z")
-  expect painted_seam(tab, 0, 0.5, 1.0) == "blank"
+  expect painted_seam(tab, "4A", "3A") == "blank"
 }
 
 test "Escape abandons a stroke" {
@@ -37,9 +37,9 @@ test "Escape abandons a stroke" {
 test "the keys work after a click on the tower, where it shows one hour at a time" {
   tab = open()
   tab.resize(500, 800)
-  driver.tap(tab, 0, 0.5, 1.5)
+  driver.tap_window(tab, 0, "3A")
   tab.press("s")
-  expect painted_seam(tab, 0, 0.5, 1.0) == "wall"
+  expect painted_seam(tab, "4A", "3A") == "wall"
 }
 
 test "every stop of Tab that holds the tower plays it, and loses its cursor with the focus" {

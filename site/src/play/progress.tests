@@ -1,9 +1,9 @@
 import ../rules/review { is_solved }
-import ../rules/samples { first_tower, first_trial, wall }
+import ../rules/samples { first_tower, first_trial, wall_between }
 
 test "a solved tower comes back solved, and stays ticked while it's solved again" {
   var progress = Progress {}
-  progress.record(Address {}, [wall(2, 3)], true)
+  progress.record(Address {}, [wall_between("4C", "4D")], true)
   expect is_solved(progress.board_for(Address {}, first_tower()))
   progress.record(Address {}, [], false)
   expect progress.board_for(Address {}, first_tower()).marks().is_empty()
@@ -13,7 +13,7 @@ test "a solved tower comes back solved, and stays ticked while it's solved again
 test "a trial comes back with its marks in order, and only its marks start a tower" {
   var progress = Progress {}
   far = Address { number: 500 }
-  for marks in [[wall(4, 8), wall(0, 1)].list(), []] {
+  for marks in [[wall_between("3A", "2A"), wall_between("4A", "4B")].list(), []] {
     progress.record(far, [], false, trial: marks)
     expect progress.sheet_for(far, first_tower()) == first_trial([], marks)
     expect progress.standing(far) == if marks.is_empty() { Standing.new } else { Standing.started }
@@ -26,7 +26,10 @@ test "a trial comes back with its marks in order, and only its marks start a tow
 
 test "a win in a trial counts, and leaves no trial behind" {
   var progress = Progress {}
-  for is_won in [false, true] { progress.record(Address {}, [], is_won, trial: [wall(2, 3)]) }
+  for is_won in [false, true] {
+    progress.record(Address {}, [], is_won, trial: [wall_between("4C", "4D")])
+  }
+
   sheet = progress.sheet_for(Address {}, first_tower())
   expect progress.standing(Address {}) == :solved
     and sheet.trial is none
@@ -63,7 +66,7 @@ test "a solved tower beyond the rows is listed once, and opens no row" {
 
 test "a save's odd names list no tower that it can't open" {
   var progress = Progress { solved: ["050-lantern", "0-lantern", "10000-lantern", "9-mars", ""] }
-  progress.drafts["+60-lantern"] = [wall(2, 3)]
+  progress.drafts["+60-lantern"] = [wall_between("4C", "4D")]
   expect numbers_on(progress, :lantern) == up_to(8)
 }
 
@@ -83,7 +86,7 @@ test "the doors agree with a plain model, whatever is played" (plays: List<(Bool
     row = up_to(8).map(it => (number - 1) / 8 * 8 + it).filter(it => it <= 9999)
     for it in if play == :solve_its_row { row } else { [number] } {
       is_won = play is :solve | :solve_its_row
-      marks: List<Mark> = if play == :clear { [] } else { [wall(2, 3)] }
+      marks: List<Mark> = if play == :clear { [] } else { [wall_between("4C", "4D")] }
       progress.record(Address { street, number: it }, marks, is_won)
       if not is_here { continue }
       if is_won { solved.add(it) }

@@ -1,17 +1,16 @@
 import random
 import ./puzzle { Light, Puzzle }
 import ./samples {
-  careless_marks, first_tower, link, marked, random_progress, random_tower, tower, true_walls, wall,
+  careless_marks, first_tower, link_between, marked, random_progress, random_tower, tower,
+  true_walls, wall, walls_around,
 }
-
-const floor_1: List<Mark> = [wall(8, 12), wall(9, 13), wall(10, 14), wall(11, 15)]
 
 fn room_lights_after(puzzle: Puzzle, marks: [Mark]) -> List<Mark> {
   Lighting(marked(puzzle, marks)).room_lights()
 }
 
 test "a green room takes its lights from a window that's in plain view or marked" {
-  expect room_lights_after(first_tower(), floor_1)
+  expect room_lights_after(first_tower(), walls_around(:floor_1))
     == [Mark.light(1, 15, :lit), Mark.light(2, 12, :lit), Mark.light(2, 13, :lit)]
 
   misted = tower("AA BB", ["dd ##"])
@@ -21,12 +20,15 @@ test "a green room takes its lights from a window that's in plain view or marked
 }
 
 test "a light that's marked, or shared by a link, isn't a room light" {
-  expect room_lights_after(first_tower(), floor_1 + [link(13, 14), :light(1, 15, :lit)])
-    == [Mark.light(2, 12, :lit)]
+  expect room_lights_after(
+    first_tower(),
+    walls_around(:floor_1) + [link_between("1B", "1C"), :light(1, 15, :lit)],
+  ) == [Mark.light(2, 12, :lit)]
 }
 
 test "a room whose lights disagree at one hour fills in none" {
-  expect room_lights_after(first_tower(), floor_1 + [Mark.light(1, 15, :dark)]).is_empty()
+  expect room_lights_after(first_tower(), walls_around(:floor_1) + [Mark.light(1, 15, :dark)])
+    .is_empty()
 }
 
 test "of two rooms that could be the list's only one of their size, just the green one fills in" {

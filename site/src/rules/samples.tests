@@ -1,5 +1,6 @@
 // Small towers for tests, written as text with a space between floors.
 import random
+import ./address { Street }
 import ./board { Board, Mark }
 import ./grid { Gap, Grid }
 import ./puzzle { Answer, Clues, Light, Puzzle, View }
@@ -43,6 +44,31 @@ pub fn first_tower() -> Puzzle {
     ".... #.Ld ###L ###L",
     "...# ...# dd.. LL##",
   ])
+}
+
+// A window on Lantern Lane, by the name that the page gives it, such as "3B".
+pub fn window_named(name: Str) -> Int {
+  grid = Street.lantern.grid()
+  List.filled_by(grid.size(), it => grid.name_of(it)).find(name) else panic("there's no {name}")
+}
+
+pub fn gap_between(a: Str, b: Str) -> Gap { Gap.between(window_named(a), window_named(b)) }
+
+pub fn wall_between(a: Str, b: Str) -> Mark { :seam(gap_between(a, b), :wall) }
+
+pub fn link_between(a: Str, b: Str) -> Mark { :seam(gap_between(a, b), :link) }
+
+// The apartments of 1 Lantern Lane that tests wall in.
+pub table Home | windows: Str {
+  floor_1      | "1A 1B 1C 1D"
+  pair_at_4d   | "4D 3D"
+  pair_at_3a   | "3A 2A"
+}
+
+pub fn walls_around(home: Home) -> List<Mark> {
+  inside = home.windows.words().list().map(window_named)
+  edge = Street.lantern.grid().gaps().filter(it => inside.has(it.first) != inside.has(it.second))
+  edge.map(gap => Mark.seam(gap, :wall))
 }
 
 pub fn lights_of(text: Str) -> List<Light> {

@@ -1,6 +1,7 @@
 import test_tabs { BoundingBox, BrowserTab, css }
 import ../driver {
-  canvas, color, drag, let_it_paint, liven, message, open, painted_seam, phone, progress, save, tap,
+  canvas, color, drag, let_it_paint, liven, message, open, painted_seam, phone, progress, save,
+  tap_gap, tap_window, wall_in,
 }
 import ../art/layout { Layout }
 import ../logic/generator
@@ -58,15 +59,15 @@ test "a hint shows the hour that separates two windows, and can mark the wall" {
   let_it_paint()
   expect [0, 1, 2].map(hour => color(tab, hour, 2.4, 3.6).r > 220) == [false, true, false]
   tab.click("Mark it")
-  expect painted_seam(tab, 0, 0.5, 1.0) == "wall" and not tab.is_visible("Mark it")
+  expect painted_seam(tab, "4A", "3A") == "wall" and not tab.is_visible("Mark it")
 }
 
 test "a hint calls a walled room one apartment only with a reason from the list" {
   tab = open()
-  drag(tab, 0, [(0.0, 3.0), (4.0, 3.0)])
+  wall_in(tab, :floor_1)
   tab.click("Hint")
   expect message(tab) == "At 8 pm, 3A is lit and 4A is dark, so a wall runs between them."
-  drag(tab, 0, [(3.0, 0.0), (3.0, 2.0), (4.0, 2.0)])
+  wall_in(tab, :pair_at_4d)
   tab.click("Hint")
   expect message(tab)
     == "No smaller sizes left on the list add up to 2 or 4, so a room of that size is one apartment. That settles the 4 lights filled in by the rooms with 4D and 1A."
@@ -256,22 +257,22 @@ test "a hint lapses when the board changes" {
   tab = open()
   tab.click("Hint")
   expect tab.is_visible("Mark it")
-  tap(tab, 0, 3.0, 0.5)
+  tap_gap(tab, "4C", "4D")
   expect not tab.is_visible("Mark it")
 }
 
 test "a hint finds a wrong wall, and can rub it out" {
   tab = open()
-  tap(tab, 0, 1.0, 0.5)
+  tap_gap(tab, "4A", "4B")
   tab.click("Hint")
   expect message(tab) == "There's no wall between 4A and 4B."
   tab.click("Rub it out")
-  expect painted_seam(tab, 0, 1.0, 0.5) == "blank"
+  expect painted_seam(tab, "4A", "4B") == "blank"
 }
 
 test "a broken rule is pointed out at once" {
   tab = open()
-  tap(tab, 2, 0.5, 2.5)
+  tap_window(tab, 2, "2A")
   expect message(tab) == "At 10 pm, floor 2 has 0 lit windows. Your marks light more than that."
   tab.click("Undo")
   drag(tab, 0, [(2.5, 0.5), (3.5, 0.5)])
@@ -282,18 +283,18 @@ test "a broken rule is pointed out at once" {
 test "comparing two windows names the hour that separates them, and marks nothing" {
   tab = open()
   tab.click("Compare")
-  tap(tab, 0, 0.5, 0.5)
-  tap(tab, 1, 3.5, 1.5)
+  tap_window(tab, 0, "4A")
+  tap_window(tab, 1, "3D")
   expect message(tab) == "At 10 pm, 3D is lit and 4A is dark, so they're in different apartments."
   expect tab.is_disabled("Undo")
 }
 
 test "matching windows get the same answer, whether or not they share an apartment" {
   tab = open()
-  for (across, names) in [(0.5, "2A and 2B"), (2.5, "2B and 2C")] {
+  for (other, names) in [("2A", "2A and 2B"), ("2C", "2B and 2C")] {
     tab.click("Compare")
-    tap(tab, 1, 1.5, 2.5)
-    tap(tab, 1, across, 2.5)
+    tap_window(tab, 1, "2B")
+    tap_window(tab, 1, other)
     expect message(tab)
       == "So far, no hour separates {names}. That proves nothing: two households can keep the same hours."
   }
@@ -302,8 +303,8 @@ test "matching windows get the same answer, whether or not they share an apartme
 test "a comparison that's given up leaves taps as they were" {
   tab = open()
   tab.click("Compare")
-  tap(tab, 0, 0.5, 0.5)
+  tap_window(tab, 0, "4A")
   tab.click("Compare")
-  tap(tab, 0, 1.5, 0.5)
+  tap_window(tab, 0, "4B")
   expect message(tab) == "4B is in plain view at 6 pm. Only a window in the mist can be switched."
 }

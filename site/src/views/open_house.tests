@@ -1,5 +1,5 @@
 import test_tabs { BrowserTab, css, wait }
-import ../driver { drag, draw_every_wall, fill_every_view, is_revealed, open, progress, tap }
+import ../driver { drag, draw_every_wall, fill_every_view, is_revealed, open, progress, tap_total }
 import ../rules/address { Street }
 
 with test_tabs
@@ -30,7 +30,7 @@ test "the households appear once both the walls and the views are done" {
   expect progress(tab) == "5 of 5 walled in · 2 windows in the mist" and not is_revealed(tab)
 
   // No window of the room with 3A is in plain view at 8 pm.
-  tap(tab, 1, 4.3, 2.5)
+  tap_total(tab, 1, 2)
   expect is_revealed(tab) and tab.count(css(".directory li")) == 5
   tab.click("Solve it again")
   expect progress(tab) == "0 of 5 walled in · 12 windows in the mist"

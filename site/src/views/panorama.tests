@@ -1,7 +1,7 @@
 import test_tabs { BrowserTab, css }
 import ../driver {
   canvas, color, let_it_paint, open, painted_lights, painted_seam, pixel, point, save_text,
-  save_win, tap,
+  save_win, tap_window,
 }
 
 with test_tabs
@@ -11,7 +11,7 @@ test "a phone shows one hour at a time, and a hint turns to its own" {
   tab.resize(360, 740)
   expect tab.count(css("canvas")) == 1 and not tab.overflows_horizontally(css("html"))
   tab.click("10 pm")
-  tap(tab, 0, 0.5, 3.5)
+  tap_window(tab, 0, "1A")
   expect painted_lights(tab, 0) == "...# ...# ??.. #?##"
   tab.click("Hint")
   expect painted_lights(tab, 0) == ".... #.?? ###? ###?"
@@ -63,12 +63,12 @@ test "whatever takes a canvas away ends the stroke on it, and leaves the tower r
   point(tab, 0, 3.0, 0.1)
   tab.pointer_down()
   point(tab, 0, 3.0, 1.0)
-  expect painted_seam(tab, 0, 3.0, 0.5) == "wall"
+  expect painted_seam(tab, "4C", "4D") == "wall"
 
   interrupt(tab, each(Interruption.all))
   tab.point_at(css("h1"), 5.0, 5.0)
   tab.pointer_up()
-  expect painted_seam(tab, 0, 3.0, 0.5) == "blank" and tab.is_disabled("Undo")
+  expect painted_seam(tab, "4C", "4D") == "blank" and tab.is_disabled("Undo")
 
   (x, y) = pixel(tab, 0, 0.5, 1.5)
   tab.finger_down(canvas(0), x, y)
@@ -116,10 +116,10 @@ test "a second finger ends a stroke, and nothing more is drawn until every finge
   (x, y) = pixel(tab, 0, 3.0, 2.0)
   touch(tab, :bricks, 1)
   tab.finger_move(canvas(0), x, y)
-  expect painted_seam(tab, 0, 3.0, 1.5) == "wall"
+  expect painted_seam(tab, "3C", "3D") == "wall"
   for _ in 0..2 {
     touch(tab, :window, 2)
-    expect painted_seam(tab, 0, 3.0, 1.5) == "blank"
+    expect painted_seam(tab, "3C", "3D") == "blank"
     tab.finger_up(finger: 2)
   }
 

@@ -1,16 +1,12 @@
 import test_tabs { BrowserTab, css }
 import ../driver {
   color, drag, draw_every_wall, is_revealed, let_it_paint, message, open, painted_lights, progress,
-  save, saved, tap,
+  save, saved, tap_gap, tap_total, tap_window, wall_in,
 }
 import ../rules/board { Mark }
-import ../rules/samples { first_sheet, first_tower, first_trial, true_walls, wall }
+import ../rules/samples { first_sheet, first_tower, first_trial, true_walls, walls_around }
 
 with test_tabs
-
-const walls_above_floor_1: List<Mark> = [wall(8, 12), wall(9, 13), wall(10, 14), wall(11, 15)]
-
-fn wall_in_floor_1(tab: BrowserTab) { drag(tab, 0, [(0.0, 3.0), (4.0, 3.0)]) }
 
 fn expect_floor_1_filled_in(tab: BrowserTab) {
   expect painted_lights(tab, 1) == ".... #.?? ###? ####"
@@ -32,11 +28,11 @@ fn told_of_1d(tab: BrowserTab) -> Text {
 test "a green room fills itself in, with no mark and no step of Undo" {
   set_time_limit(120s)
   tab = open()
-  wall_in_floor_1(tab)
+  wall_in(tab, :floor_1)
   expect_floor_1_filled_in(tab)
   expect told_of_1d(tab)
     == "1D at 8 pm: lit, from its room, in the mist, wall above. This floor has 4 lit."
-  expect saved(tab).board().marks() == walls_above_floor_1
+  expect saved(tab).board().marks() == walls_around(:floor_1)
 
   tab.press("ctrl+z")
   expect progress(tab) == "0 of 5 walled in · 12 windows in the mist"
@@ -46,14 +42,14 @@ test "a green room fills itself in, with no mark and no step of Undo" {
 test "a room light is there after a reload, and goes when a wall does" {
   set_time_limit(120s)
   tab = open()
-  drag(tab, 0, [(3.0, 0.0), (3.0, 2.0), (4.0, 2.0)])
+  wall_in(tab, :pair_at_4d)
   for _ in 0..2 {
     expect painted_lights(tab, 1) == ".... #.?. ###? ###?"
     expect progress(tab) == "1 of 5 walled in · 11 windows in the mist"
     tab.reload()
   }
 
-  tap(tab, 0, 3.0, 0.5)
+  tap_gap(tab, "4C", "4D")
   expect painted_lights(tab, 1) == ".... #.?? ###? ###?"
   expect progress(tab) == "0 of 5 walled in · 12 windows in the mist"
 }
@@ -69,19 +65,19 @@ test "a room that isn't green fills in nothing" {
 test "taps mark a room light lit, then dark, and then leave it to its room" {
   set_time_limit(120s)
   tab = open()
-  wall_in_floor_1(tab)
-  tap(tab, 1, 3.5, 3.5)
+  wall_in(tab, :floor_1)
+  tap_window(tab, 1, "1D")
   expect_floor_1_filled_in(tab)
   expect told_of_1d(tab) == "1D at 8 pm: lit, in the mist, wall above. This floor has 4 lit."
 
-  tap(tab, 1, 3.5, 3.5)
+  tap_window(tab, 1, "1D")
   expect painted_lights(tab, 1) == ".... #.?? ###? ###."
   expect painted_lights(tab, 2) == "...# ...# ??.. ??##"
   expect progress(tab) == "0 of 5 walled in · 11 windows in the mist"
 
-  tap(tab, 1, 3.5, 3.5)
+  tap_window(tab, 1, "1D")
   expect_floor_1_filled_in(tab)
-  expect saved(tab).board().marks() == walls_above_floor_1
+  expect saved(tab).board().marks() == walls_around(:floor_1)
 }
 
 // Whether the middle of this window stands out from its glass.
@@ -94,10 +90,10 @@ fn wears_a_house(tab: BrowserTab, hour: Int, across: F64, down: F64) -> Bool {
 test "a room light differs in shape from a marked one, whether it's lit or dark" {
   set_time_limit(120s)
   tab = open()
-  wall_in_floor_1(tab)
-  drag(tab, 0, [(3.0, 0.0), (3.0, 2.0), (4.0, 2.0)])
+  wall_in(tab, :floor_1)
+  wall_in(tab, :pair_at_4d)
   expect wears_a_house(tab, 1, 3.5, 3.5) and wears_a_house(tab, 1, 3.5, 1.5)
-  for down in [3.5, 1.5, 1.5] { tap(tab, 1, 3.5, down) }
+  for name in ["1D", "3D", "3D"] { tap_window(tab, 1, name) }
   expect painted_lights(tab, 1) == ".... #.?. ###? ####"
   expect not wears_a_house(tab, 1, 3.5, 3.5) and not wears_a_house(tab, 1, 3.5, 1.5)
 }
@@ -111,7 +107,7 @@ test "an hour stays misted until one of the room's windows is known, and the dot
     == ["##?? #?.. ###. ##..", "..## ??## ?..# ?.##", "..## #.## #??? ...."]
   expect progress(tab) == "1 of 5 walled in · 10 windows in the mist"
 
-  for _ in 0..2 { tap(tab, 1, 0.5, 1.5) }
+  for _ in 0..2 { tap_window(tab, 1, "3A") }
   expect painted_lights(tab, 1) == "..## .?## ...# ?.##"
   expect progress(tab) == "1 of 5 walled in · 8 windows in the mist"
 
@@ -130,7 +126,7 @@ test "a room light that only a trial brings is on trial too, until it's kept" {
   set_time_limit(120s)
   tab = open()
   tab.click("Suppose")
-  wall_in_floor_1(tab)
+  wall_in(tab, :floor_1)
   expect_floor_1_filled_in(tab)
   expect told_of_1d(tab)
     == "1D at 8 pm: lit on trial, from its room, in the mist, wall above on trial. This floor has 4 lit."
@@ -140,7 +136,7 @@ test "a room light that only a trial brings is on trial too, until it's kept" {
   expect progress(tab) == "0 of 5 walled in · 12 windows in the mist"
   for key in ["ctrl+z", "k"] { tab.press(key) }
   expect_floor_1_filled_in(tab)
-  expect saved(tab) == first_sheet(walls_above_floor_1)
+  expect saved(tab) == first_sheet(walls_around(:floor_1))
   expect told_of_1d(tab)
     == "1D at 8 pm: lit, from its room, in the mist, wall above. This floor has 4 lit."
   expect not is_1d_hatched(tab)
@@ -205,13 +201,13 @@ fn circle(tab: BrowserTab, hour: Int, down: F64) -> Str {
 test "a circle counts the lights of a room that has to be one apartment, and leaves them unmarked" {
   set_time_limit(120s)
   tab = open()
-  drag(tab, 0, [(3.0, 0.0), (3.0, 2.0), (4.0, 2.0)])
+  wall_in(tab, :pair_at_4d)
   expect circle(tab, 1, 1.5) == "open"
-  tap(tab, 1, 4.3, 1.5)
+  tap_total(tab, 1, 3)
   expect painted_lights(tab, 1) == ".... #.#. ###? ###?" and circle(tab, 1, 1.5) == "met"
   expect saved(tab).board().marks().filter(it => it is :light(_, _, _)) == [Mark.light(1, 6, :lit)]
 
-  tap(tab, 1, 2.5, 1.5)
+  tap_window(tab, 1, "3C")
   expect circle(tab, 1, 1.5) == "broken"
   expect message(tab)
     == "No smaller sizes left on the list add up to 2, so a room of that size is one apartment. At 8 pm, floor 3 has 2 lit windows. Your marks leave too many dark."
@@ -222,10 +218,10 @@ test "a circle dims for the lights of any green room, but a tap on it says if th
   tab = open()
   drag(tab, 0, [(0.0, 1.0), (1.0, 1.0), (1.0, 2.0), (2.0, 2.0), (2.0, 1.0), (3.0, 1.0), (3.0, 0.0)])
   expect painted_lights(tab, 0) == "#### ?#.# ..?? ####"
-  tap(tab, 0, 4.3, 1.5)
+  tap_total(tab, 0, 3)
   expect painted_lights(tab, 0) == "#### ?#.# ..?? ####"
   expect message(tab).ends_with("a green room that might still be several apartments.")
-  for _ in 0..2 { tap(tab, 0, 0.5, 1.5) }
+  for _ in 0..2 { tap_window(tab, 0, "3A") }
   expect circle(tab, 0, 1.5) == "met"
 }
 
@@ -239,16 +235,16 @@ test "a green room's wrong lights raise no alarm, and mislead neither a hint nor
   tab.click("Hint")
   expect tab.is_visible("Mark it") and not message(tab).contains("room")
   tab.press("escape")
-  tap(tab, 0, 4.3, 3.5)
+  tap_total(tab, 0, 1)
   expect painted_lights(tab, 0).ends_with(".... ##..") and progress(tab).starts_with("0 of 5")
 }
 
 test "one hint offers every room light that's certain, and one Undo gives them back to their rooms" {
   set_time_limit(120s)
   tab = open()
-  wall_in_floor_1(tab)
-  drag(tab, 0, [(3.0, 0.0), (3.0, 2.0), (4.0, 2.0)])
-  drag(tab, 0, [(0.0, 1.0), (1.0, 1.0), (1.0, 3.0)])
+  wall_in(tab, :floor_1)
+  wall_in(tab, :pair_at_4d)
+  wall_in(tab, :pair_at_3a)
   walled = saved(tab)
   lights: List<Mark> = [
     :light(0, 4, :dark), :light(1, 7, :dark), :light(1, 15, :lit), :light(2, 8, :dark),

@@ -1,7 +1,7 @@
 import test_tabs { BrowserTab, css }
 import ../driver {
   canvas, draw_every_wall, is_revealed, liven, message, open, painted_lights, painted_seam,
-  progress, save_text, tap,
+  progress, save_text, tap_gap, tap_window,
 }
 
 with test_tabs
@@ -9,7 +9,7 @@ with test_tabs
 test "each tower keeps its own marks, across a visit elsewhere and a reload" {
   set_time_limit(120s)
   tab = open()
-  tap(tab, 0, 3.0, 0.5)
+  tap_gap(tab, "4C", "4D")
   tab.click("Compare")
   tab.click("1 Lantern Lane")
   expect tab.is_visible("1 Lantern Lane, started")
@@ -18,9 +18,9 @@ test "each tower keeps its own marks, across a visit elsewhere and a reload" {
   expect tab.is_disabled("Undo") and tab.is_disabled("Start over") and tab.count(css("dialog")) == 0
   expect message(tab).starts_with("Find this tower's apartments.")
   tab.back()
-  expect painted_seam(tab, 0, 3.0, 0.5) == "wall"
+  expect painted_seam(tab, "4C", "4D") == "wall"
   tab.reload()
-  expect painted_seam(tab, 0, 3.0, 0.5) == "wall"
+  expect painted_seam(tab, "4C", "4D") == "wall"
 }
 
 test "a solved tower is remembered, and leads on to the next" {
@@ -48,13 +48,13 @@ test "a tower from a link is listed for as long as it has marks" {
   (here, first_row) = ("500 Lantern Lane", "1 2 3 4 5 6 7 8")
   tab = open("/?at=500-lantern", pace: :calm)
   expect lantern_doors(tab, here) == first_row
-  tap(tab, 0, 3.0, 0.5)
+  tap_gap(tab, "4C", "4D")
   for link in [here, "1 Vesper Street, new"] { tab.click(link) }
   expect lantern_doors(tab, "1 Vesper Street") == "{first_row} 500"
 
   for link in ["1 Vesper Street", "500 Lantern Lane, started"] { tab.click(link) }
   liven(tab)
-  expect painted_seam(tab, 0, 3.0, 0.5) == "wall"
+  expect painted_seam(tab, "4C", "4D") == "wall"
   tab.click("Start over")
   expect lantern_doors(tab, here) == first_row
   tab.click("Undo")
@@ -101,10 +101,10 @@ test "the last tower is listed from an old save, and its door holds its whole nu
 test "two tabs on one tower keep each other's marks" {
   set_time_limit(120s)
   (first, second) = (open(), open())
-  tap(first, 0, 0.5, 1.5)
-  tap(second, 0, 1.5, 1.5)
+  tap_window(first, 0, "3A")
+  tap_window(second, 0, "3B")
   expect first.is_disabled("Undo")
-  tap(first, 1, 3.5, 3.5)
+  tap_window(first, 1, "1D")
   expect progress(second) == "0 of 5 walled in · 9 windows in the mist"
 }
 
@@ -117,11 +117,11 @@ test "a bad address or a damaged save opens the first tower afresh" {
 
 test "an undo is saved too" {
   tab = open()
-  tap(tab, 0, 3.0, 0.5)
-  tap(tab, 0, 3.0, 1.5)
+  tap_gap(tab, "4C", "4D")
+  tap_gap(tab, "3C", "3D")
   tab.click("Undo")
   tab.reload()
-  expect painted_seam(tab, 0, 3.0, 0.5) == "wall" and painted_seam(tab, 0, 3.0, 1.5) == "blank"
+  expect painted_seam(tab, "4C", "4D") == "wall" and painted_seam(tab, "3C", "3D") == "blank"
 }
 
 // logic/pins.tests runs as native code, while this builds the towers in the page's own JavaScript.
@@ -145,7 +145,7 @@ test "progress that was saved long ago still loads" {
   saved = `{"drafts":{"1-lantern":[` + "{wall},{link},{light}" + `]},"solved":["2-vesper"]}`
   save_text(tab, saved)
   tab.reload()
-  expect painted_seam(tab, 0, 3.0, 0.5) == "wall" and painted_seam(tab, 0, 0.5, 3.0) == "link"
+  expect painted_seam(tab, "4C", "4D") == "wall" and painted_seam(tab, "2A", "1A") == "link"
   expect painted_lights(tab, 1) == ".... #.#? ###? ###?"
   tab.click("1 Lantern Lane")
   expect tab.is_visible("2 Vesper Street, solved")

@@ -1,7 +1,9 @@
 import test_tabs { BrowserTab, css, role }
-import ../driver { color, drag, let_it_paint, message, open, save, saved, tap }
+import ../driver {
+  color, drag, let_it_paint, message, open, save, saved, tap_gap, tap_window, wall_in,
+}
 import ../rules/board { Mark }
-import ../rules/samples { first_sheet, first_trial, link, wall }
+import ../rules/samples { first_sheet, first_trial, link_between, wall_between }
 
 with test_tabs
 
@@ -18,24 +20,24 @@ fn supposition(tab: BrowserTab) -> Text? {
 test "a trial spares the ordinary marks, survives a reload, and can be taken back or kept" {
   set_time_limit(120s)
   tab = open(pace: :calm)
-  tap(tab, 0, 3.0, 0.5)
+  tap_gap(tab, "4C", "4D")
   tab.click("Suppose")
   expect supposition(tab) == "your next mark" and not tab.is_visible("Suppose")
-  tap(tab, 0, 1.0, 0.5)
-  tap(tab, 0, 0.5, 1.5)
+  tap_gap(tab, "4A", "4B")
+  tap_window(tab, 0, "3A")
   expect supposition(tab) == "the wall between 4A and 4B"
-  tap(tab, 0, 3.0, 0.5)
+  tap_gap(tab, "4C", "4D")
   expect message(tab) == "The wall between 4C and 4D {locked}"
 
   tab.reload()
   expect supposition(tab) == "the wall between 4A and 4B"
-  expect saved(tab) == first_trial([wall(2, 3)], [wall(0, 1), lit_3a])
+  expect saved(tab) == first_trial([wall_between("4C", "4D")], [wall_between("4A", "4B"), lit_3a])
   tab.click("Take back")
-  expect supposition(tab) is none and saved(tab) == first_sheet([wall(2, 3)])
+  expect supposition(tab) is none and saved(tab) == first_sheet([wall_between("4C", "4D")])
   tab.click(role(:button, "Undo"))
-  expect saved(tab) == first_trial([wall(2, 3)], [wall(0, 1), lit_3a])
+  expect saved(tab) == first_trial([wall_between("4C", "4D")], [wall_between("4A", "4B"), lit_3a])
   tab.click("Keep")
-  expect saved(tab) == first_sheet([wall(2, 3), wall(0, 1), lit_3a])
+  expect saved(tab) == first_sheet([wall_between("4C", "4D"), wall_between("4A", "4B"), lit_3a])
   tab.click("Hint")
   expect message(tab) == "There's no wall between 4A and 4B."
 }
@@ -44,19 +46,22 @@ test "no drag, key or linked window changes an ordinary mark in a trial" {
   set_time_limit(120s)
   tab = open(pace: :calm)
   drag(tab, 0, [(0.5, 0.5), (0.5, 1.5), (1.5, 1.5)])
-  tap(tab, 2, 0.5, 2.5)
+  tap_window(tab, 2, "2A")
   drag(tab, 0, [(0.5, 2.5), (1.5, 2.5)])
-  before = [link(0, 4), link(4, 5), link(8, 9), Mark.light(2, 8, :lit)]
+  before = [
+    link_between("4A", "3A"), link_between("3A", "3B"), link_between("2A", "2B"),
+    Mark.light(2, 8, :lit),
+  ]
   tab.click("Suppose")
 
-  tap(tab, 2, 1.5, 2.5)
+  tap_window(tab, 2, "2B")
   expect message(tab) == "2A at 10 pm {locked}"
   tab.press_in(css(".panorama"), "s")
   expect message(tab) == "The link between 4A and 3A {locked}"
     and saved(tab) == first_trial(before, [])
   drag(tab, 0, [(1.0, 0.0), (1.0, 2.0)])
   expect message(tab) == "The link between 3A and 3B {locked}"
-  expect saved(tab) == first_trial(before, [wall(0, 1)])
+  expect saved(tab) == first_trial(before, [wall_between("4A", "4B")])
 }
 
 test "keys start and end a trial, as does starting over, and each is one move" {
@@ -67,7 +72,7 @@ test "keys start and end a trial, as does starting over, and each is one move" {
   tab.click(role(:button, "Undo"))
   expect supposition(tab) is none and tab.is_disabled(role(:button, "Undo"))
   tab.click("Redo")
-  tap(tab, 0, 1.5, 1.5)
+  tap_window(tab, 0, "3B")
   tab.press("t")
   expect supposition(tab) == "3B lit at 6 pm"
 
@@ -83,7 +88,7 @@ test "two tabs share a trial, whose marks make the tower started" {
   set_time_limit(120s)
   (first, second) = (open(pace: :calm), open(pace: :calm))
   first.click("Suppose")
-  tap(first, 0, 1.5, 1.5)
+  tap_window(first, 0, "3B")
   expect supposition(second) == "3B lit at 6 pm"
   expect driver.progress(second) == "0 of 5 walled in · 11 windows in the mist"
   first.click("1 Lantern Lane")
@@ -141,7 +146,7 @@ test "hints follow a wrong supposition without giving it away, and then rule it 
   set_time_limit(120s)
   tab = open(pace: :calm)
   tab.click("Suppose")
-  for _ in 0..2 { tap(tab, 0, 1.5, 1.5) }
+  for _ in 0..2 { tap_window(tab, 0, "3B") }
   tab.click("Hint")
   expect supposition(tab) == "3B dark at 6 pm"
   expect message(tab) == "At 8 pm, 3A is lit and 4A is dark, so a wall runs between them."
@@ -156,13 +161,13 @@ test "hints follow a wrong supposition without giving it away, and then rule it 
 test "a wall that leaves a window no apartment is ruled out at once" {
   tab = open(pace: :calm)
   tab.click("Suppose")
-  tap(tab, 0, 1.0, 0.5)
+  tap_gap(tab, "4A", "4B")
   tab.click("Hint")
   expect message(tab)
     == "No apartment left on the list can hold 4A. The supposition can be ruled out."
   expect offers(tab) == ["Rule it out"]
   tab.press("m")
-  expect saved(tab) == first_sheet([link(0, 1)])
+  expect saved(tab) == first_sheet([link_between("4A", "4B")])
 }
 
 test "of the same two marks, only the wrong one can be ruled out, and only as the supposition" {
@@ -170,7 +175,7 @@ test "of the same two marks, only the wrong one can be ruled out, and only as th
   broken = "The linked group with 4A can't be one apartment. At 8 pm, only part of it would be lit."
   tab = open(pace: :calm)
   tab.click("Suppose")
-  tap(tab, 0, 3.0, 0.5)
+  tap_gap(tab, "4C", "4D")
   drag(tab, 0, [(0.5, 0.5), (0.5, 1.5)])
   tab.click("Hint")
   expect message(tab) == "{broken} This doesn't show which mark is wrong."
@@ -180,18 +185,18 @@ test "of the same two marks, only the wrong one can be ruled out, and only as th
 
   tab.click("Suppose")
   drag(tab, 0, [(0.5, 0.5), (0.5, 1.5)])
-  tap(tab, 0, 3.0, 0.5)
+  tap_gap(tab, "4C", "4D")
   tab.click("Hint")
   expect message(tab).starts_with(broken)
   tab.click("Rule it out")
-  expect saved(tab) == first_sheet([wall(0, 4)])
+  expect saved(tab) == first_sheet([wall_between("4A", "3A")])
 }
 
 test "hints can solve a tower inside a trial, and the win counts" {
   set_time_limit(120s)
   tab = open(pace: :calm)
   tab.click("Suppose")
-  drag(tab, 0, [(0.0, 3.0), (4.0, 3.0)])
+  wall_in(tab, :floor_1)
   while not driver.is_revealed(tab) {
     tab.press("h")
     expect offers(tab) == ["Mark it"] and supposition(tab) == "the wall between 2A and 1A"
@@ -208,7 +213,8 @@ test "an offer lapses if a tab that this one didn't hear has changed the trial" 
   set_time_limit(120s)
   tab = open(pace: :calm)
   tab.click("Suppose")
-  tap(tab, 0, each(1.0, 3.0), 0.5)
+  (left, right) = each(("4A", "4B"), ("4C", "4D"))
+  tap_gap(tab, left, right)
   tab.click("Hint")
   expect offers(tab).size == 1
   elsewhere = each(first_sheet([]), first_trial([], [lit_3b]))
