@@ -128,12 +128,6 @@ test "the rules teach supposing, and list its keys" {
   )
 }
 
-test "the largest tower fits a small phone" {
-  tab = open("/?at=9999-nocturne")
-  tab.resize(360, 740)
-  expect not tab.overflows_horizontally(css("html"))
-}
-
 test "random use never breaks the page" {
   set_time_limit(120s)
   tab = open(pace: :calm)

@@ -2,9 +2,12 @@
 import json
 import test_tabs { BrowserTab, TestColor, css, open_blank_tab, wait }
 import ./art/layout { Layout }
+import ./logic/generator
+import ./logic/leads { lead_for }
 import ./play/progress { Progress }
 import ./play/target { Place, middle_of }
 import ./rules/address { Address }
+import ./rules/board { Board }
 import ./rules/grid { Grid }
 import ./rules/samples { Home, first_tower, gap_between, window_named }
 import ./rules/sheet { Sheet }
@@ -35,6 +38,20 @@ pub fn open(
   if size is some((width, height)) { tab.resize(width, height) }
   if has_touch { tab.add_touch_screen() }
   tab.visit(address)
+  tab
+}
+
+// Opens a tower with the marks that this many hints have made.
+pub fn open_after_hints(address: Address, count: Int) -> BrowserTab {
+  puzzle = generator.build(address)
+  var sheet = Sheet(Board(puzzle.clues))
+  for _ in 0..count {
+    lead = lead_for(puzzle, sheet) else panic("no hint")
+    lead.follow(edit sheet)
+  }
+
+  tab = open("/?at={address.slug()}", pace: :calm)
+  save(tab, sheet, at: address)
   tab
 }
 
