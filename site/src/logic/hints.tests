@@ -100,23 +100,13 @@ test "room lights come in one hint on every street" {
   for _ in 0..4 { expect_room_lights_to_come_together(puzzle, edit rng) }
 }
 
-// Most of the marks are right, and a few are wrong.
-fn half_done(puzzle: Puzzle, seed: Int) -> Board {
-  var rng = random.new(seed), board = marked(puzzle, [])
-  for gap in puzzle.clues.grid.gaps() {
-    is_link = puzzle.answer.are_together(gap.first, gap.second) != rng.chance(0.1)
-    if rng.below(6) < seed {
-      board.mark(:seam(gap, if is_link { :link } else { :wall }))
-    }
-  }
-
-  board
-}
-
 test "hints alone finish a tower, from wherever the player has got to" {
   set_time_limit(120s)
   puzzle = generator.build(Address { street: each(Street.all), number: each(1..=6) })
-  follow_hints_to_the_end(puzzle, half_done(puzzle, each(0..4)))
+  sixths = each(0..4)
+  var rng = random.new(sixths)
+  marks = careless_marks(puzzle, F64(sixths) / 6.0, 0.1, edit rng)
+  follow_hints_to_the_end(puzzle, marked(puzzle, marks.filter(it => it is :seam(_, _))))
 }
 
 test "hints alone finish a tower at any address, from lights that are marked right or wrong" (

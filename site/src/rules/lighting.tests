@@ -42,7 +42,7 @@ fn random_marks(puzzle: Puzzle, edit rng: random.Rng) -> List<Mark> {
   marked(puzzle, marks).marks()
 }
 
-// The ticket's rule, a window at a time.
+// A plain model, in which a window shows its own light, or else a known one from its green room.
 fn expected_light(linked: Board, hour: Int, window: Int) -> Light {
   lights = linked.lights[hour]
   if lights[window] != :unknown { return lights[window] }
