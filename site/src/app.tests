@@ -47,6 +47,14 @@ test "a total is gold while it's open, dim when it's met and red when it's broke
   expect [0, 1, 2].map(hour => color(tab, hour, 4.16, 2.5).r) == [26, 255, 229]
 }
 
+test "a tap on a total that leaves a choice marks nothing, and says what a circle is for" {
+  tab = open()
+  tap_total(tab, 0, 3)
+  expect tab.is_disabled("Undo")
+  expect driver.message(tab)
+    == "A circle counts its floor's lit windows, mist and all. Tapping it fills the floor when that leaves no choice."
+}
+
 // The same figure on the same floor is painted with the same pixels, whatever the font.
 test "each view shows its own totals" {
   tab = open()

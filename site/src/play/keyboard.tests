@@ -14,6 +14,16 @@ test "the keys draw walls, links and lights, and the cursor is read out" {
     == ["3B at 6 pm: lit, in the mist, link above, wall left. This floor has 2 lit."]
 }
 
+test "Enter takes a misted window through lit, dark and unmarked" {
+  tab = open()
+  tab.focus(css(".panorama"))
+  tab.press("down")
+  for light in ["#", ".", "?"] {
+    tab.press("enter")
+    expect painted_lights(tab, 0) == "#### {light}?.# ..?? ####"
+  }
+}
+
 test "shortcuts ask for a hint, take it and undo it" {
   tab = open()
   tab.press("h")

@@ -1,5 +1,5 @@
 import test_tabs
-import ../driver { message, open, tap_window }
+import ../driver { message, open, tap_gap, tap_window }
 
 with test_tabs
 
@@ -30,4 +30,17 @@ test "a comparison that's given up leaves taps as they were" {
   tab.click("Compare")
   tap_window(tab, 0, "4B")
   expect message(tab) == "4B is in plain view at 6 pm. Only a window in the mist can be switched."
+}
+
+test "picking a window twice starts the comparison again, and a tap on bricks does nothing" {
+  prompt = "Pick any two windows, to look for an hour that separates them."
+  tab = open()
+  tab.click("Compare")
+  expect message(tab) == prompt
+  tap_window(tab, 0, "4A")
+  expect message(tab) == "Now pick the other window."
+  tap_window(tab, 0, "4A")
+  expect message(tab) == prompt
+  tap_gap(tab, "4C", "4D")
+  expect message(tab) == prompt and tab.is_disabled("Undo")
 }

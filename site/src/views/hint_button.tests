@@ -1,7 +1,8 @@
 // What Hint says and does outside a trial. screen_sizes.tests sees that its words fit.
 import test_tabs { BrowserTab }
 import ../driver {
-  color, let_it_paint, liven, message, open, open_after_hints, painted_seam, tap_gap, wall_in,
+  color, drag, let_it_paint, liven, message, open, open_after_hints, painted_seam, saved, tap_gap,
+  tap_window, wall_in,
 }
 import ../rules/address { Address }
 
@@ -60,4 +61,17 @@ test "a hint finds a wrong wall, and can rub it out" {
   expect message(tab) == "There's no wall between 4A and 4B."
   tab.click("Rub it out")
   expect painted_seam(tab, "4A", "4B") == "blank"
+}
+
+test "hints rub out a wrong link and then a wrong light, and leave no mark" {
+  tab = open(pace: :calm)
+  drag(tab, 0, [(0.5, 2.5), (1.5, 2.5)])
+  tap_window(tab, 0, "3A")
+  for words in ["2A and 2B aren't in the same apartment.", "3A isn't lit at 6 pm."] {
+    tab.click("Hint")
+    expect message(tab) == words
+    tab.click("Rub it out")
+  }
+
+  expect saved(tab).board().marks().is_empty()
 }

@@ -213,6 +213,15 @@ test "a circle counts the lights of a room that has to be one apartment, and lea
     == "No smaller sizes left on the list add up to 2, so a room of that size is one apartment. At 8 pm, floor 3 has 2 lit windows. Your marks leave too many dark."
 }
 
+test "a warning that rests on room lights gives the size of every room that's one apartment" {
+  tab = open(pace: :calm)
+  wall_in(tab, :floor_1)
+  wall_in(tab, :pair_at_4d)
+  for _ in 0..2 { tap_window(tab, 1, "3C") }
+  expect message(tab)
+    == "No smaller sizes left on the list add up to 2 or 4, so a room of that size is one apartment. At 8 pm, floor 3 has 2 lit windows. Your marks leave too many dark."
+}
+
 test "a circle dims for the lights of any green room, but a tap on it says if they might be wrong" {
   set_time_limit(120s)
   tab = open()

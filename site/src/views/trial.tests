@@ -3,7 +3,7 @@ import ../driver {
   color, drag, let_it_paint, message, open, save, saved, tap_gap, tap_window, wall_in,
 }
 import ../rules/board { Mark }
-import ../rules/samples { first_sheet, first_trial, link_between, wall_between }
+import ../rules/samples { Home, first_sheet, first_trial, link_between, wall_between }
 
 with test_tabs
 
@@ -158,6 +158,28 @@ test "hints follow a wrong supposition without giving it away, and then rule it 
   expect saved(tab) == whole and whole.trial_marks().size > 1
 }
 
+test "a trial's hints offer room lights for one room and one hour at a time" {
+  set_time_limit(120s)
+  tab = open(pace: :calm)
+  for home in Home.all { wall_in(tab, home) }
+  tab.click("Suppose")
+  for (sizes, room, light) in [
+    ("2", "4D", "dark at 8 pm"),
+    ("2", "3A", "dark at 6 pm"),
+    ("2", "3A", "dark at 10 pm"),
+    ("2 or 4", "1A", "lit at 8 pm"),
+    ("2 or 4", "1A", "lit at 10 pm"),
+  ] {
+    tab.click("Hint")
+    expect message(tab)
+      == "No smaller sizes left on the list add up to {sizes}, so a room of that size is one apartment. Part of the room with {room} is {light}, so all of it is."
+    tab.click("Mark it")
+  }
+
+  tab.click("Hint")
+  expect message(tab) == "At 6 pm, 4C is lit and 3C is dark, so a wall runs between them."
+}
+
 test "a wall that leaves a window no apartment is ruled out at once" {
   tab = open(pace: :calm)
   tab.click("Suppose")
@@ -168,6 +190,20 @@ test "a wall that leaves a window no apartment is ruled out at once" {
   expect offers(tab) == ["Rule it out"]
   tab.press("m")
   expect saved(tab) == first_sheet([link_between("4A", "4B")])
+}
+
+test "ruling out trusts the ordinary marks, so a wrong one can rule out a right supposition" {
+  tab = open(pace: :calm)
+  tap_gap(tab, "4A", "4B")
+  tab.click("Suppose")
+  tap_gap(tab, "4C", "4D")
+  tab.click("Hint")
+  expect message(tab)
+    == "No apartment left on the list can hold 4A. The supposition can be ruled out."
+  tab.click("Rule it out")
+  expect saved(tab) == first_sheet([wall_between("4A", "4B"), link_between("4C", "4D")])
+  tab.click("Hint")
+  expect message(tab) == "There's no wall between 4A and 4B."
 }
 
 test "of the same two marks, only the wrong one can be ruled out, and only as the supposition" {
