@@ -5,8 +5,8 @@ import ../rules/address { Address, Hour, Street }
 import ../rules/lighting { Lighting }
 import ../rules/review { is_solved }
 import ../rules/samples {
-  careless_marks, first_sheet, first_tower, first_trial, link_between, marked, random_progress,
-  random_tower, supposing, tower, wall_between,
+  careless_marks, first_sheet, first_tower, first_trial, link, link_between, marked,
+  random_progress, random_tower, supposing, tower, wall, wall_between,
 }
 import ../rules/sharing { with_shared_lights }
 import ./brute_force { all_answers, is_true_of }
@@ -71,6 +71,15 @@ test "a trial with no marks has nothing to rule out, even if the board is broken
 test "nothing more follows where the marks leave two answers" {
   puzzle = tower("AA BB", ["## ##"])
   expect lead_for(puzzle, supposing(puzzle, [], [])) == Lead.nothing_more
+}
+
+test "a hint about room lights also marks a window that a link lights, but only in a trial" {
+  (puzzle, marks) = (tower("AAAB", ["#LL."]), [link(0, 1), wall(2, 3)].list())
+  var plain = Sheet(marked(puzzle, marks)), trial = supposing(puzzle, marks, [])
+  (lead_for(puzzle, plain) else panic("no hint")).follow(edit plain)
+  (lead_for(puzzle, trial) else panic("no hint")).follow(edit trial)
+  expect plain.ordinary.marks() == marks + [Mark.light(0, 2, :lit)]
+  expect trial.trial_marks() == [Mark.light(0, 1, :lit), Mark.light(0, 2, :lit)]
 }
 
 test "a trial of right marks gets the hints that ordinary marks would, but room lights in parts" (

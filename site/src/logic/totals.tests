@@ -26,6 +26,14 @@ test "a green room that has to be one apartment can break a total" {
     == Breach { problem: :too_many_lit(0, 0), grounds: some(:as_many_rooms_as_sizes) }
 }
 
+test "a room that has to be one apartment has no certain light while a wrong mark takes its green" {
+  puzzle = tower("AAAB", ["#LL.", "#LL#"])
+  right = Lighting(marked(puzzle, [wall(2, 3)]))
+  expect unknown_count(certain_lights(right)) == 0
+  wrong = Lighting(marked(puzzle, [wall(2, 3), :light(0, 1, :dark)]))
+  expect judge_rooms(wrong.linked).whole == [[0, 1, 2]] and certain_lights(wrong) == wrong.linked
+}
+
 test "while an answer is open, it has every certain light, and no rule is called broken" (
   seed: u32,
 ) {

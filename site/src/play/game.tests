@@ -53,6 +53,21 @@ test "every kind of move starts from the latest save, even one that this tab did
   expect Set.of(driver.saved(tab).ordinary.marks()) == Set.of(elsewhere + added)
 }
 
+test "a tap on bare bricks means a wall, even if a tab that this one didn't hear has drawn it" {
+  tab = driver.open()
+  walled = first_sheet([wall_between("4C", "4D")])
+  driver.save(tab, walled, is_heard: false)
+  driver.tap_gap(tab, "4C", "4D")
+  expect driver.saved(tab) == walled
+}
+
+test "a hint is about the latest save, even one that this tab didn't hear of" {
+  tab = driver.open()
+  driver.save(tab, first_sheet([wall_between("4A", "4B")]), is_heard: false)
+  tab.press("h")
+  expect driver.message(tab) == "There's no wall between 4A and 4B."
+}
+
 test "a tab shows what it missed as soon as it's looked at" {
   tab = driver.open()
   tab.hide()
