@@ -40,21 +40,13 @@ pub fn first_breach(board: Board, edit candidates: List<List<Int>>) -> Breach? {
     }
 
     problem = apartment_problem(board, home) else continue
-    is_unlinked = rooms.whole.any(it => it.has(home[0]))
-    return Breach {
-      problem,
-      grounds: if is_unlinked { rooms.grounds(board, home.size) } else { none },
-    }
+    unlinked = rooms.whole.filter(it => it.has(home[0]))
+    return Breach { problem, grounds: rooms.grounds(board, unlinked) }
   }
 
   candidates.retain(shape => fits(linked, shape))
   problem = try list_problem(linked, found, candidates)
-  largest = rooms.whole.map(it => it.size).max()
-  Breach {
-    problem,
-    grounds: largest.map(size => rooms.grounds(board, size)),
-    doubtful: rooms.doubtful,
-  }
+  Breach { problem, grounds: rooms.grounds(board, rooms.whole), doubtful: rooms.doubtful }
 }
 
 // What keeps these windows from being one apartment.

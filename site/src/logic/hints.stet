@@ -98,9 +98,8 @@ fn all_room_lights(board: Board) -> Hint? {
 
   rooms = judge_rooms(board)
   unfilled = rooms.whole.filter(it => not lights_from(board, it).is_empty())
-  largest = try unfilled.map(it => it.size).max()
   lights = unfilled.flat_map(it => lights_from(board, it))
-  Hint.room_lights(unfilled, lights, rooms.grounds(board, largest))
+  Hint.room_lights(unfilled, lights, try rooms.grounds(board, unfilled))
 }
 
 fn lights_from(board: Board, room: [Int]) -> List<Mark> {
@@ -133,8 +132,8 @@ pub fn deduce(board: Board, shapes: [List<Int>]) -> Hint? {
   rooms = judge_rooms(board)
   if unfilled_room(board, rooms) is some(hint) { return hint }
   step = try easiest_step(with_rooms_linked(board, rooms.whole), shapes)
-  largest = rooms.whole.filter(it => may_rest_on(step.reason, it)).map(it => it.size).max()
-  Hint.step(step, largest.map(size => rooms.grounds(board, size)), rooms.doubtful)
+  used = rooms.whole.filter(it => may_rest_on(step.reason, it))
+  Hint.step(step, rooms.grounds(board, used), rooms.doubtful)
 }
 
 // A step's reason is about the board once its whole rooms are linked.
@@ -174,7 +173,7 @@ fn unfilled_room(board: Board, rooms: Rooms) -> Hint? {
     for hour, lights in board.lights {
       light = common_light(room, lights) else continue
       if room.any(it => lights[it] != light) {
-        return Hint.unfilled(hour, room, light, rooms.grounds(board, room.size))
+        return Hint.unfilled(hour, room, light, try rooms.grounds(board, [room]))
       }
     }
   }

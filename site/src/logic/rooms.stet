@@ -76,10 +76,15 @@ pub spec fn are_apartments(rooms: [List<Int>], answer: Answer) -> Bool {
   every room in rooms { is_among(room, answer.apartments) }
 }
 
-// Why the rooms of this size are whole, along with the smaller ones that this may rest on.
-pub fn Rooms.grounds(self, board: Board, size: Int) -> Grounds {
-  if regions.all(board, :room).size == board.clues.sizes.size { return :as_many_rooms_as_sizes }
-  :indivisible(Set.of(sizes_of(@whole).filter(it => it <= size)).keys())
+// Why the rooms that an argument uses are whole, or none if it uses none. A room may only be whole
+// because smaller ones are, so this gives every whole room's size up to the largest that's used.
+pub fn Rooms.grounds(self, board: Board, used: [List<Int>]) -> Grounds? {
+  largest = try sizes_of(used).max()
+  if regions.all(board, :room).size == board.clues.sizes.size {
+    return Grounds.as_many_rooms_as_sizes
+  }
+
+  Grounds.indivisible(Set.of(sizes_of(@whole).filter(it => it <= largest)).keys())
 }
 
 // Whether some of these sizes, each used at most once, make the total.

@@ -41,6 +41,5 @@ pub fn warning_for(lighting: Lighting) -> Breach? {
   if first_problem(lighting.linked) is some(problem) { return Breach { problem } }
   problem = try first_problem(certain_lights(lighting))
   rooms = judge_rooms(lighting.linked)
-  largest = rooms.whole.map(it => it.size).max()
-  Breach { problem, grounds: largest.map(size => rooms.grounds(lighting.linked, size)) }
+  Breach { problem, grounds: rooms.grounds(lighting.linked, rooms.whole) }
 }
