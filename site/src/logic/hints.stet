@@ -1,20 +1,19 @@
 // Picks the next thing to tell a player who's stuck.
-import ../rules/answers { agrees, allows, is_all_right, is_allowed_by_right_marks, is_among }
+import ../rules/answers { agrees, allows, is_all_right, is_allowed_by_right_marks }
 import ../rules/board { Board, Mark }
 import ../rules/grid { Gap }
-import ../rules/puzzle { Answer, Light, Puzzle, obeys_rules }
-import ../rules/sharing { common_light, is_mixed, with_shared_lights }
-import ./rooms { Grounds, Rooms, are_apartments, judge_rooms }
+import ../rules/puzzle { Answer, Puzzle, obeys_rules }
+import ../rules/sharing { with_shared_lights }
+import ./certain { Fill, fills_for, is_certain, is_true_fill, marks_of }
+import ./rooms { Grounds, are_apartments, judge_rooms }
 import ./shapes { covers, shapes_for }
 import ./solver { most_shapes, next_steps }
 import ./step { Reason, Step, is_sound_given, is_true }
 
 pub type Hint =
   | mistake(Mark)
-  // The list makes each of these rooms one apartment, and these are all their room lights.
-  | room_lights(rooms: List<List<Int>>, lights: List<Mark>, grounds: Grounds)
-  // The same for one room at one hour, which is how a trial takes them.
-  | unfilled(hour: Int, room: List<Int>, light: Light, grounds: Grounds)
+  // The list makes each of these fills' rooms one apartment.
+  | room_lights(fills: List<Fill>, grounds: Grounds)
   // There are grounds if the step takes an unlinked room for one apartment. It doesn't count the
   // doubtful rooms as found, though the player's list may.
   | step(step: Step, grounds: Grounds?, doubtful: List<List<Int>>)
@@ -53,22 +52,6 @@ pub fn hint_for(puzzle: Puzzle, board: Board) -> Hint? {
   all_room_lights(shown) else deduce(shown, shapes_for(board.clues))
 }
 
-// It's a room light, and the list makes its room one apartment.
-pub spec fn is_certain(board: Board, mark: Mark) -> Bool {
-  any room in judge_rooms(board).whole { is_room_light(board, room, mark) }
-}
-
-// It gives a window that has no light the one that the known windows of its room agree on.
-spec fn is_room_light(board: Board, room: [Int], mark: Mark) -> Bool {
-  :light(hour, window, light) = mark else return false
-  lights = board.lights.get(hour) else return false
-  room.has(window)
-    and lights.get(window) == Light.unknown
-    and light != :unknown
-    and (any other in room { lights.get(other) == light })
-    and not is_mixed(room, lights)
-}
-
 // While no mark is wrong, a hint gives away nothing about the hidden answer.
 pub proof fn hints_keep_the_secret(one: Puzzle, other: Puzzle, board: Board) {
   require is_all_right(board, one.answer) and is_all_right(board, other.answer)
@@ -87,7 +70,7 @@ pub fn is_wrong(answer: Answer, mark: Mark) -> Bool {
 }
 
 fn all_room_lights(board: Board) -> Hint? {
-  claim result is none or result is some(:room_lights(_, _, _))
+  claim result is none or result is some(:room_lights(_, _))
   claim every mark: Mark {
     is_certain(board, mark) == (result is some(hint) and hint.marks().has(mark))
   }
@@ -97,30 +80,13 @@ fn all_room_lights(board: Board) -> Hint? {
   }
 
   rooms = judge_rooms(board)
-  unfilled = rooms.whole.filter(it => not lights_from(board, it).is_empty())
-  lights = unfilled.flat_map(it => lights_from(board, it))
-  Hint.room_lights(unfilled, lights, try rooms.grounds(board, unfilled))
-}
-
-fn lights_from(board: Board, room: [Int]) -> List<Mark> {
-  claim every mark: Mark { result.has(mark) == is_room_light(board, room, mark) }
-  claim every answer: Answer {
-    if allows(board, answer) and is_among(room, answer.apartments) {
-      every mark in result { agrees(answer, mark) }
-    }
-  }
-
-  var marks = List<Mark>()
-  for hour, lights in board.lights {
-    light = common_light(room, lights) else continue
-    marks += room.filter(it => lights[it] != light).map(it => Mark.light(hour, it, light))
-  }
-
-  marks
+  fills = fills_for(board, rooms.whole)
+  grounds = try rooms.grounds(board, fills.map(it => it.room))
+  Hint.room_lights(fills, grounds)
 }
 
 // The next ordinary step, as if every mark were right. Owl Court's towers are chosen by how many of
-// these a trial takes, so joining any would move them.
+// these a trial takes, so making two steps into one would move them.
 pub fn deduce(board: Board, shapes: [List<Int>]) -> Hint? {
   claim result is not some(:mistake(_))
   claim every answer: Answer {
@@ -130,7 +96,12 @@ pub fn deduce(board: Board, shapes: [List<Int>]) -> Hint? {
   }
 
   rooms = judge_rooms(board)
-  if unfilled_room(board, rooms) is some(hint) { return hint }
+  if fills_for(board, rooms.whole).first() is some(fill) {
+    // This is one room at one hour, and marks all of it, even a window that a link already lights.
+    grounds = try rooms.grounds(board, [fill.room])
+    return Hint.room_lights([Fill { ..fill, windows: fill.room }], grounds)
+  }
+
   step = try easiest_step(with_rooms_linked(board, rooms.whole), shapes)
   used = rooms.whole.filter(it => may_rest_on(step.reason, it))
   Hint.step(step, rooms.grounds(board, used), rooms.doubtful)
@@ -140,10 +111,7 @@ pub fn deduce(board: Board, shapes: [List<Int>]) -> Hint? {
 pub spec fn is_true_hint(hint: Hint, board: Board, answer: Answer) -> Bool {
   match hint {
     :mistake(_) => false
-    :room_lights(rooms, lights, _) =>
-      are_apartments(rooms, answer) and (every mark in lights { agrees(answer, mark) })
-    :unfilled(hour, room, light, _) => is_among(room, answer.apartments)
-      and (every window in room { agrees(answer, :light(hour, window, light)) })
+    :room_lights(fills, _) => every fill in fills { is_true_fill(fill, answer) }
     :step(step, _, _) => any linked: Board {
       adds_only_links(linked, board, judge_rooms(board).whole)
         and allows(linked, answer)
@@ -159,26 +127,6 @@ spec fn adds_only_links(linked: Board, board: Board, rooms: [List<Int>]) -> Bool
       linked.seam(gap) == board.seam(gap)
         or (linked.seam(gap) == :link and (any room in rooms { gap.is_inside(room) }))
     })
-}
-
-fn unfilled_room(board: Board, rooms: Rooms) -> Hint? {
-  claim result is none or result is some(:unfilled(_, _, _, _))
-  claim every answer: Answer {
-    if allows(board, answer) and are_apartments(rooms.whole, answer) and result is some(hint) {
-      is_true_hint(hint, board, answer)
-    }
-  }
-
-  for room in rooms.whole {
-    for hour, lights in board.lights {
-      light = common_light(room, lights) else continue
-      if room.any(it => lights[it] != light) {
-        return Hint.unfilled(hour, room, light, try rooms.grounds(board, [room]))
-      }
-    }
-  }
-
-  none
 }
 
 // Whether a reason could depend on this room's being one apartment.
@@ -214,8 +162,7 @@ fn easiest_step(board: Board, take shapes: List<List<Int>>) -> Step? {
 pub fn Hint.marks(self) -> List<Mark> {
   match self {
     :mistake(mark) => [mark.erased()]
-    :room_lights(_, lights, _) => lights
-    :unfilled(hour, room, light, _) => room.map(window => Mark.light(hour, window, light))
+    :room_lights(fills, _) => marks_of(fills)
     :step(step, _, _) => step.marks
   }
 }

@@ -8,11 +8,11 @@ import ../rules/samples {
 import ./brute_force { is_true_of }
 import ./by_lights { from_totals, separations }
 import ./by_sizes { forced_exits }
+import ./certain { certain_lights }
 import ./generator
 import ./leads { run_trial }
 import ./shapes { catalog }
 import ./solver { can_solve }
-import ./totals { certain_lights }
 
 test "a wrong mark comes before any deduction" {
   for wrong in [wall(0, 1), link(6, 7), Mark.light(1, 3, :dark)] {

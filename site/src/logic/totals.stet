@@ -1,29 +1,10 @@
-// Holds room lights up against the floors' totals. A green room's lights can be wrong when every
-// mark is right, so they only count as certain if the list makes that room one apartment.
-import ../rules/answers { allows, is_impossible }
-import ../rules/board { Board }
-import ../rules/lighting { Lighting, green_rooms }
-import ../rules/puzzle { Answer }
+// Holds room lights up against the floors' totals, without ever raising a false alarm.
+import ../rules/answers { is_impossible }
+import ../rules/lighting { Lighting }
 import ../rules/review { Tally, first_problem, shortfall }
-import ../rules/sharing { apartments_may_share, share_within_each }
 import ./breaches { Breach }
+import ./certain { certain_lights }
 import ./rooms { judge_rooms }
-
-// The lights that links share, and the room lights that are certain.
-pub fn certain_lights(lighting: Lighting) -> Board {
-  // They never rule an answer out, or hide a wrong mark.
-  claim every answer: Answer { allows(result, answer) == allows(lighting.linked, answer) }
-
-  whole = judge_rooms(lighting.linked).whole
-  rooms = green_rooms(lighting.linked).filter(it => whole.has(it))
-  var board = copy lighting.linked
-  share_within_each(edit board, rooms)
-  prove every answer: Answer { allows(board, answer) == allows(lighting.linked, answer) } by {
-    apartments_may_share(lighting.linked, board, rooms, answer)
-  }
-
-  board
-}
 
 // Any room light can meet a total, but only a certain one can break it.
 pub fn tally_of(lighting: Lighting, hour: Int, floor: Int) -> Tally {

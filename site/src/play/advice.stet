@@ -1,11 +1,11 @@
 // Puts hints and problems into words, and says what to point at on the tower.
 import ../logic/breaches { Breach }
+import ../logic/certain { Fill, certain_lights, marks_of }
 import ../logic/evidence { separating_hour }
 import ../logic/hints { Hint }
 import ../logic/leads { Lead }
 import ../logic/rooms { Grounds }
 import ../logic/step { Step }
-import ../logic/totals { certain_lights }
 import ../rules/address { Hour }
 import ../rules/board { Board, Mark, Seam }
 import ../rules/grid { Gap }
@@ -70,8 +70,7 @@ pub fn Narrator.hint(self, hint: Hint) -> Advice {
   advice = match hint {
     :mistake(mark) => Advice { ..@mistake(mark), is_warning: true }
     :step(step, grounds, doubtful) => @deduction(step, grounds, doubtful)
-    :room_lights(rooms, lights, grounds) => @with_grounds(@room_lights(rooms, lights), grounds)
-    :unfilled(hour, room, light, grounds) => @with_grounds(@unfilled(hour, room, light), grounds)
+    :room_lights(fills, grounds) => @with_grounds(@room_lights(fills), grounds)
   }
 
   Advice {
@@ -102,23 +101,22 @@ fn Narrator.mistake(self, mark: Mark) -> Advice {
   }
 }
 
-fn Narrator.room_lights(self, rooms: [List<Int>], lights: [Mark]) -> Advice {
-  :light(hour, _, light) = lights[0] else panic("a room fills in only lights")
-  is_one_hour = lights.all(it => it is :light(when, _, _) and when == hour)
-  if is_one_hour and rooms is [room] { return @unfilled(hour, room, light) }
+fn Narrator.room_lights(self, fills: [Fill]) -> Advice {
+  if fills is [fill] {
+    return Advice {
+      text: "Part of the room with {@names([fill.room[0]])} is {fill.light.name} at {@time(fill.hour)}, so all of it is.",
+      hour: fill.hour,
+      windows: fill.room,
+    }
+  }
+
+  rooms = Set.of(fills.map(it => it.room)).keys()
+  hours = Set.of(fills.map(it => it.hour)).keys()
   noun = if rooms.size == 1 { "room" } else { "rooms" }
   Advice {
-    text: "That settles the {lights.size} lights filled in by the {noun} with {@names(rooms.map(it => it[0]))}.",
-    hour: if is_one_hour { hour } else { none },
+    text: "That settles the {marks_of(fills).size} lights filled in by the {noun} with {@names(rooms.map(it => it[0]))}.",
+    hour: if hours is [hour] { hour } else { none },
     windows: rooms.flat_map(it => it),
-  }
-}
-
-fn Narrator.unfilled(self, hour: Int, room: [Int], light: Light) -> Advice {
-  Advice {
-    text: "Part of the room with {@names([room[0]])} is {light.name} at {@time(hour)}, so all of it is.",
-    hour,
-    windows: room,
   }
 }
 

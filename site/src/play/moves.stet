@@ -1,6 +1,6 @@
 // The marks that each of the player's moves makes.
 import ../logic/evidence { counted_light }
-import ../logic/totals { certain_lights }
+import ../logic/certain { certain_lights }
 import ../rules/board { Board, Mark, Seam }
 import ../rules/grid { Gap }
 import ../rules/lighting { Lighting }
