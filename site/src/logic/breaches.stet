@@ -7,7 +7,7 @@ import ../rules/review { Problem, first_problem, shape_problem }
 import ./by_sizes {
   finished, has_enough_places, has_the_rest, home_is_possible, unfound_is_possible,
 }
-import ./hints { with_rooms_linked }
+import ./hints { with_rooms_joined }
 import ./leftovers {
   finished_is_an_apartment, is_finished, lists_the_rest, nothing_is_found_at_first, strike_off,
   unfound,
@@ -18,7 +18,8 @@ import ./shapes { covers, fits, gaps_touching }
 // The grounds and the doubtful rooms are as for a hint's step.
 pub data Breach { problem: Problem, grounds: Grounds? = none, doubtful: List<List<Int>> = [] }
 
-// A shape that has stopped fitting is dropped from `candidates`.
+// The board has the lights that links share. A shape that has stopped fitting is dropped from
+// `candidates`.
 pub fn first_breach(board: Board, edit candidates: List<List<Int>>) -> Breach? {
   // A board that some answer could finish is never called broken.
   claim every answer: Answer {
@@ -30,13 +31,13 @@ pub fn first_breach(board: Board, edit candidates: List<List<Int>>) -> Breach? {
   if first_problem(board) is some(problem) { return Breach { problem } }
 
   rooms = judge_rooms(board)
-  linked = with_rooms_linked(board, rooms.whole)
-  found = finished(linked)
+  joined = with_rooms_joined(board, rooms.whole)
+  found = finished(joined)
   for home in found {
     prove every answer: Answer {
       if allows(board, answer) { is_among(home, answer.apartments) }
     } by {
-      finished_is_an_apartment(linked, answer, home)
+      finished_is_an_apartment(joined, answer, home)
     }
 
     problem = apartment_problem(board, home) else continue
@@ -44,8 +45,8 @@ pub fn first_breach(board: Board, edit candidates: List<List<Int>>) -> Breach? {
     return Breach { problem, grounds: rooms.grounds(board, unlinked) }
   }
 
-  candidates.retain(shape => fits(linked, shape))
-  problem = try list_problem(linked, found, candidates)
+  candidates.retain(shape => fits(joined, shape))
+  problem = try list_problem(joined, found, candidates)
   Breach { problem, grounds: rooms.grounds(board, rooms.whole), doubtful: rooms.doubtful }
 }
 

@@ -53,7 +53,7 @@ fn counted(board: Board, hour: Int, floor: Int, unknown: [Int]) -> Step? {
   claim if result is some(step) { is_sound(step, board) }
 
   light = try counted_light(board, hour, floor)
-  Step(:counted(hour, unknown, light), lighting(hour, unknown, light))
+  Step(:counted(hour, unknown, light), light_marks(hour, unknown, light))
 }
 
 fn outnumbered(board: Board, hour: Int, floor: Int, unknown: [Int]) -> Step? {
@@ -63,21 +63,21 @@ fn outnumbered(board: Board, hour: Int, floor: Int, unknown: [Int]) -> Step? {
   missing = shortfall(board, hour, floor)
   for window in unknown {
     group = regions.around(board, :group, window)
-    linked = group.filter(it => unknown.has(it))
-    if linked.size <= min(missing.lit, missing.dark) { continue }
-    light = if linked.size > missing.lit { Light.dark } else { Light.lit }
+    together = group.filter(it => unknown.has(it))
+    if together.size <= min(missing.lit, missing.dark) { continue }
+    light = if together.size > missing.lit { Light.dark } else { Light.lit }
     prove every answer: Answer {
       if allows(board, answer) {
-        every it in linked { agrees(answer, :light(hour, it, light)) }
+        every it in together { agrees(answer, :light(hour, it, light)) }
       }
     } by {
       group_switches_together(board, answer, group)
       spec row = board.clues.grid.windows_on(floor)
       spec shared = answer.lights[hour][window]
-      pigeonhole(linked, it => it, turning(shared, row, board.lights[hour], answer.lights[hour]))
+      pigeonhole(together, it => it, turning(shared, row, board.lights[hour], answer.lights[hour]))
     }
 
-    return Step(:outnumbered(hour, linked, light), lighting(hour, linked, light))
+    return Step(:outnumbered(hour, together, light), light_marks(hour, together, light))
   }
 
   none
@@ -93,6 +93,6 @@ fn one_of_two(board: Board, hour: Int, floor: Int, unknown: [Int]) -> Step? {
   Step(:one_of_two(hour, gap), [:seam(gap, :wall)])
 }
 
-fn lighting(hour: Int, windows: [Int], light: Light) -> List<Mark> {
+fn light_marks(hour: Int, windows: [Int], light: Light) -> List<Mark> {
   windows.map(window => Mark.light(hour, window, light))
 }

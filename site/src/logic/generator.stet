@@ -247,10 +247,10 @@ fn count_trials(clues: Clues, answer: Answer, take shapes: List<List<Int>>) -> I
       }
     }
 
-    shown = with_shared_lights(copy board)
-    if is_solved(shown) { return trials }
-    shapes.retain(it => fits(shown, it))
-    if deduce(shown, shapes) is some(hint) {
+    linked = with_shared_lights(copy board)
+    if is_solved(linked) { return trials }
+    shapes.retain(it => fits(linked, it))
+    if deduce(linked, shapes) is some(hint) {
       board.mark_all(hint.marks())
     } else {
       wrong = suppositions(board).filter(it => is_wrong(answer, it))

@@ -48,8 +48,8 @@ pub fn hint_for(puzzle: Puzzle, board: Board) -> Hint? {
     return Hint.mistake(mark)
   }
 
-  shown = with_shared_lights(board)
-  all_room_lights(shown) else deduce(shown, shapes_for(board.clues))
+  linked = with_shared_lights(board)
+  all_room_lights(linked) else deduce(linked, shapes_for(board.clues))
 }
 
 // While no mark is wrong, a hint gives away nothing about the hidden answer.
@@ -102,30 +102,30 @@ pub fn deduce(board: Board, shapes: [List<Int>]) -> Hint? {
     return Hint.room_lights([Fill { ..fill, windows: fill.room }], grounds)
   }
 
-  step = try easiest_step(with_rooms_linked(board, rooms.whole), shapes)
+  step = try easiest_step(with_rooms_joined(board, rooms.whole), shapes)
   used = rooms.whole.filter(it => may_rest_on(step.reason, it))
   Hint.step(step, rooms.grounds(board, used), rooms.doubtful)
 }
 
-// A step's reason is about the board once its whole rooms are linked.
+// A step's reason is about the board once its whole rooms are joined.
 pub spec fn is_true_hint(hint: Hint, board: Board, answer: Answer) -> Bool {
   match hint {
     :mistake(_) => false
     :room_lights(fills, _) => every fill in fills { is_true_fill(fill, answer) }
-    :step(step, _, _) => any linked: Board {
-      adds_only_links(linked, board, judge_rooms(board).whole)
-        and allows(linked, answer)
-        and is_true(step, linked, answer)
+    :step(step, _, _) => any joined: Board {
+      adds_only_links(joined, board, judge_rooms(board).whole)
+        and allows(joined, answer)
+        and is_true(step, joined, answer)
     }
   }
 }
 
-spec fn adds_only_links(linked: Board, board: Board, rooms: [List<Int>]) -> Bool {
-  identical(linked.clues, board.clues)
-    and linked.lights == board.lights
+spec fn adds_only_links(joined: Board, board: Board, rooms: [List<Int>]) -> Bool {
+  identical(joined.clues, board.clues)
+    and joined.lights == board.lights
     and (every gap: Gap {
-      linked.seam(gap) == board.seam(gap)
-        or (linked.seam(gap) == :link and (any room in rooms { gap.is_inside(room) }))
+      joined.seam(gap) == board.seam(gap)
+        or (joined.seam(gap) == :link and (any room in rooms { gap.is_inside(room) }))
     })
 }
 
@@ -139,8 +139,9 @@ fn may_rest_on(reason: Reason, room: [Int]) -> Bool {
   }
 }
 
-// Links are only notes, so nobody is asked to add them to a room that the list makes one apartment.
-pub fn with_rooms_linked(take board: Board, rooms: [List<Int>]) -> Board {
+// Puts a link in every gap of these rooms. Links are only notes, so nobody is asked to add them to
+// a room that the list makes one apartment, and hints reason from this joined board instead.
+pub fn with_rooms_joined(take board: Board, rooms: [List<Int>]) -> Board {
   claim adds_only_links(result, old board, rooms)
   claim every answer: Answer {
     if allows(old board, answer) and are_apartments(rooms, answer) { allows(result, answer) }

@@ -59,10 +59,10 @@ test "a step that gives no grounds follows without taking any room for one apart
   var board = marked(puzzle, random_progress(puzzle, edit rng))
   while hint_for(puzzle, board) is some(hint) {
     if hint is :step(step, none, _) {
-      shown = with_shared_lights(copy board)
+      linked = with_shared_lights(copy board)
       var shapes = catalog(puzzle.clues.grid, puzzle.clues.sizes.max() else 1)
-      easy = separations(shown) + from_totals(shown) + forced_exits(shown)
-      expect easy.has(step) or next_steps(shown, edit shapes, most_shapes).has(step)
+      easy = separations(linked) + from_totals(linked) + forced_exits(linked)
+      expect easy.has(step) or next_steps(linked, edit shapes, most_shapes).has(step)
     }
 
     board.mark_all(hint.marks())

@@ -6,7 +6,7 @@ import ../rules/puzzle { Answer }
 import ../rules/sharing { with_shared_lights }
 import ../rules/sheet { Sheet, is_free }
 import ./breaches { Breach, first_breach }
-import ./hints { Hint, deduce, with_rooms_linked }
+import ./hints { Hint, deduce, with_rooms_joined }
 import ./rooms { judge_rooms }
 import ./shapes { covers, fits, shapes_for }
 
@@ -31,9 +31,9 @@ fn examine_given(board: Board, edit shapes: List<List<Int>>) -> Finding {
     }
   }
 
-  shown = with_shared_lights(board)
-  if first_breach(shown, edit shapes) is some(breach) { return :broken(breach) }
-  if deduce(shown, shapes) is some(hint) { :follows(hint) } else { :nothing_more }
+  linked = with_shared_lights(board)
+  if first_breach(linked, edit shapes) is some(breach) { return :broken(breach) }
+  if deduce(linked, shapes) is some(hint) { :follows(hint) } else { :nothing_more }
 }
 
 // No rule is broken while an answer is open, and a step keeps it open.
@@ -116,8 +116,8 @@ fn with_mark(take board: Board, mark: Mark) -> Board {
 pub fn suppositions(board: Board) -> List<Mark> {
   claim every mark in result { is_free(board, mark) }
 
-  shown = with_shared_lights(board)
-  linked = with_rooms_linked(shown, judge_rooms(shown).whole)
+  linked = with_shared_lights(board)
+  joined = with_rooms_joined(linked, judge_rooms(linked).whole)
 
   var marks = List<Mark>()
   for hour in 0..board.hours() {
@@ -125,7 +125,7 @@ pub fn suppositions(board: Board) -> List<Mark> {
   }
 
   for gap in board.clues.grid.gaps() { marks.push(:seam(gap, :wall)) }
-  marks.flat_map(it => [it, it.opposite()].list()).filter(it => is_free(linked, it))
+  marks.flat_map(it => [it, it.opposite()].list()).filter(it => is_free(joined, it))
 }
 
 // The mark that's quickest to rule out.

@@ -36,10 +36,10 @@ test "a tap never changes a marked light unless the player can see it change" (s
   for target in windows + List.filled_by(grid.floors, floor => Target.total(floor)) {
     var after = before
     after.mark_all(tap(before, hour, target, is_other_button: rng.chance(0.5)))
-    (was_shown, is_shown) = (with_shared_lights(before), with_shared_lights(after))
+    (linked_before, linked_after) = (with_shared_lights(before), with_shared_lights(after))
     for window, light in before.lights[hour] {
       if light != :unknown and after.lights[hour][window] != light {
-        expect is_shown.lights[hour][window] != was_shown.lights[hour][window]
+        expect linked_after.lights[hour][window] != linked_before.lights[hour][window]
       }
     }
   }

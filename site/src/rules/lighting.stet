@@ -12,7 +12,8 @@ import ./sharing {
 
 // It's worked out afresh from the marks, so a room's lights go as soon as it stops being green.
 pub type Lighting {
-  // The marks, and the lights that links share. This decides which rooms are green.
+  // The marks, and the lights that links share. This decides which rooms are green, and is what
+  // hints argue from.
   pub readonly linked: Board,
 
   // The same with the room lights, which is what the player sees.
