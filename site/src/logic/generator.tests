@@ -1,4 +1,7 @@
+import ../rules/address { Street }
+import ../rules/board { Board }
 import ../rules/lighting { Lighting }
+import ../rules/review { is_solved }
 import ./brute_force { all_answers, is_true_of }
 import ./hints { hint_for }
 import ./leads { run_trial }
