@@ -14,6 +14,11 @@ pub fn tally_of(lighting: Lighting, hour: Int, floor: Int) -> Tally {
   if tally == :broken { shortfall(certain_lights(lighting), hour, floor).tally() } else { tally }
 }
 
+// Whether this floor shows a room light that isn't certain.
+pub fn has_uncertain_light(lighting: Lighting, hour: Int, floor: Int) -> Bool {
+  shortfall(lighting.shown, hour, floor) != shortfall(certain_lights(lighting), hour, floor)
+}
+
 // What the page points out unasked. Without the room lights, a tower could have every room green
 // and no mist, and be unsolved for no stated reason.
 pub fn warning_for(lighting: Lighting) -> Breach? {

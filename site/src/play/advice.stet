@@ -1,6 +1,7 @@
 // Puts hints and problems into words, and says what to point at on the tower.
 import ../logic/breaches { Breach }
-import ../logic/certain { Fill, certain_lights, marks_of }
+import ../logic/certain { Fill, marks_of }
+import ../logic/compare { Separation }
 import ../logic/evidence { separating_hour }
 import ../logic/hints { Hint }
 import ../logic/leads { Lead }
@@ -9,11 +10,10 @@ import ../logic/step { Step }
 import ../rules/address { Hour }
 import ../rules/board { Board, Mark, Seam }
 import ../rules/grid { Gap }
-import ../rules/lighting { Lighting }
 import ../rules/puzzle { Light }
 import ../rules/regions
 import ../rules/review { Problem, shortfall }
-import ./target { Target }
+import ./moves { Refusal }
 
 pub data Advice {
   text: Text,
@@ -92,7 +92,7 @@ fn Narrator.mistake(self, mark: Mark) -> Advice {
       windows: ends(gap),
     }
     :seam(gap, _) => match separating_hour(Board(@board.clues), gap.first, gap.second) {
-      some(hour) => @separation(hour, gap.first, gap.second, "they can't be linked")
+      some(hour) => @separation(hour, gap, "they can't be linked")
       none => Advice {
         text: "{@names(ends(gap))} aren't in the same apartment.",
         windows: ends(gap),
@@ -156,7 +156,7 @@ fn Narrator.why_whole(self, grounds: Grounds) -> Text {
 
 fn Narrator.reason(self, step: Step) -> Advice {
   match step.reason {
-    :separated(hour, gap) => @separation(hour, gap.first, gap.second, "a wall runs between them")
+    :separated(hour, gap) => @separation(hour, gap, "a wall runs between them")
     :counted(hour, windows, :lit) =>
       @about_total(hour, windows, "It can only reach that with {@names(windows)} lit.")
     :counted(hour, windows, _) => @about_total(hour, windows, "That leaves {@names(windows)} dark.")
@@ -172,10 +172,14 @@ fn Narrator.reason(self, step: Step) -> Advice {
   }
 }
 
-fn Narrator.separation(self, hour: Int, a: Int, b: Int, conclusion: Str) -> Advice {
+fn Narrator.separation(self, hour: Int, gap: Gap, conclusion: Str) -> Advice {
+  (a, b) = (gap.first, gap.second)
   (lit, dark) = if @board.lights[hour][a] == :lit { (a, b) } else { (b, a) }
-  text = "At {@time(hour)}, {@names([lit])} is lit and {@names([dark])} is dark, so {conclusion}."
-  Advice { text, hour, windows: [a, b] }
+  Advice { text: "{@contrast(hour, lit, dark)}, so {conclusion}.", hour, windows: ends(gap) }
+}
+
+fn Narrator.contrast(self, hour: Int, lit: Int, dark: Int) -> Text {
+  "At {@time(hour)}, {@names([lit])} is lit and {@names([dark])} is dark"
 }
 
 fn Narrator.about_total(self, hour: Int, windows: [Int], conclusion: Str) -> Advice {
@@ -284,49 +288,42 @@ pub fn Narrator.breach(self, breach: Breach) -> Advice {
   if is_about_sizes { @with_doubts(advice, breach.doubtful) } else { advice }
 }
 
-pub fn Narrator.comparison(self, a: Int, b: Int) -> Advice {
-  if separating_hour(@board, a, b) is some(hour) {
-    is_marked = @board.is_in_mist(hour, a) or @board.is_in_mist(hour, b)
-    proviso = if is_marked { ", if your marks are right" } else { "" }
-    return @separation(hour, a, b, "they're in different apartments{proviso}")
+pub fn Narrator.comparison(self, a: Int, b: Int, separation: Separation?) -> Advice {
+  found = separation else return Advice {
+    text: "So far, no hour separates {@names([a, b])}. That proves nothing: two households can keep the same hours.",
+    windows: [a, b],
   }
 
-  // The player can see this hour separate them, but only by a light that might be wrong.
-  shown = Lighting(@board).shown
-  if separating_hour(shown, a, b) is some(hour) {
-    conclusion = "they're in different apartments, if your marks are right and each green room is one apartment"
-    return Narrator { ..self, board: shown }.separation(hour, a, b, conclusion)
+  proviso = match found.basis {
+    :plain_view => ""
+    :marks => ", if your marks are right"
+    :room_lights => ", if your marks are right and each green room is one apartment"
   }
 
   Advice {
-    text: "So far, no hour separates {@names([a, b])}. That proves nothing: two households can keep the same hours.",
+    text: "{@contrast(found.hour, found.lit, found.dark)}, so they're in different apartments{proviso}.",
+    hour: found.hour,
     windows: [a, b],
   }
 }
 
 // Why a tap changed nothing.
-pub fn Narrator.refusal(self, hour: Int, target: Target) -> Advice? {
-  match target {
-    :window(window) if @board.is_in_mist(hour, window) => Advice {
+pub fn Narrator.refusal(self, refusal: Refusal) -> Advice {
+  match refusal {
+    :held_by_link(window) => Advice {
       text: "{@names([window])} takes its light from a linked window that's in plain view. Tap a link to remove it.",
     }
-    :window(window) => Advice {
+    :in_plain_view(hour, window) => Advice {
       text: "{@names([window])} is in plain view at {@time(hour)}. Only a window in the mist can be switched.",
       windows: [window],
     }
-    :total(floor) if @has_uncertain_light(hour, floor) => Advice {
+    :uncertain_lights => Advice {
       text: "Tapping a circle fills its floor when that leaves no choice. It doesn't count the lights of a green room that might still be several apartments.",
     }
-    :total(_) => Advice {
+    :nothing_to_fill => Advice {
       text: "A circle counts its floor's lit windows, mist and all. Tapping it fills the floor when that leaves no choice.",
     }
-    :gap(_) | :outer_wall => none
   }
-}
-
-fn Narrator.has_uncertain_light(self, hour: Int, floor: Int) -> Bool {
-  lighting = Lighting(@board)
-  shortfall(lighting.shown, hour, floor) != shortfall(certain_lights(lighting), hour, floor)
 }
 
 // Why a trial refuses this mark.

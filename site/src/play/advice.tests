@@ -1,9 +1,11 @@
 import random
 import ../logic/brute_force { all_answers, is_forced_by_total, is_true_of }
+import ../logic/compare { compare }
 import ../logic/generator
 import ../logic/hints { hint_for }
 import ../rules/address { Address, Street }
 import ../rules/grid { Grid }
+import ../rules/lighting { Lighting }
 import ../rules/puzzle { Answer, Puzzle }
 import ../rules/review { first_problem, is_solved }
 import ../rules/samples {
@@ -284,19 +286,26 @@ test "a hint that goes beyond the lights, totals and links argues from the list"
   }
 }
 
+fn comparison(board: Board, a: Int, b: Int) -> Text {
+  lighting = Lighting(board)
+  Narrator { board: lighting.linked, hours: Hour.all }.comparison(
+    a,
+    b,
+    compare(lighting, a, b),
+  ).text
+}
+
 test "a comparison says when it rests on the player's own marks" {
   board = marked(tower("AA", ["#L"]), [:light(0, 1, :dark)])
-  expect Narrator { board, hours: [:six] }.comparison(0, 1).text
-    .ends_with("if your marks are right.")
+  expect comparison(board, 0, 1).ends_with("if your marks are right.")
 }
 
 test "a comparison uses a room light only if no other hour will do, and then says so" {
   walls = [wall(0, 2), wall(1, 3)]
   board = marked(tower("AA BB", ["#L ..", "d. #L"]), walls)
-  narrator = Narrator { board, hours: [:six, :eight] }
-  expect narrator.comparison(1, 3).text
+  expect comparison(board, 1, 3)
     == "At 6 pm, 2B is lit and 1B is dark, so they're in different apartments, if your marks are right and each green room is one apartment."
-  expect narrator.comparison(1, 2).text
+  expect comparison(board, 1, 2)
     == "At 8 pm, 1A is lit and 2B is dark, so they're in different apartments."
-  expect narrator.comparison(0, 1).text.starts_with("So far, no hour separates 2A and 2B.")
+  expect comparison(board, 0, 1).starts_with("So far, no hour separates 2A and 2B.")
 }

@@ -1,4 +1,5 @@
 // What the page is telling the player.
+import ../logic/compare { compare }
 import ../logic/leads { Lead, lead_for }
 import ../logic/totals { warning_for }
 import ../rules/board { Mark }
@@ -44,7 +45,9 @@ pub fn tap(hour: Int, target: Target, is_other_button: Bool = false) {
   game.catch_up()
   if explain_lock(marks) { return }
   game.play(marks)
-  if game.board.marks() == before and @narrator.refusal(hour, target) is some(why) { say(why) }
+  if game.board.marks() == before and moves.refusal(game.lighting, hour, target) is some(why) {
+    say(@narrator.refusal(why))
+  }
 }
 
 // Unlike a tap, a line that meets an ordinary mark in a trial still does the rest of its work.
@@ -79,7 +82,8 @@ pub fn toggle_comparing() {
 fn pick(window: Int) {
   match @comparison {
     :picked(first) if first == window => @comparison = :begun
-    :picked(first) => say(@narrator.comparison(first, window))
+    :picked(first) =>
+      say(@narrator.comparison(first, window, compare(game.lighting, first, window)))
     else => @comparison = :picked(window)
   }
 }

@@ -1,6 +1,7 @@
-// The marks that each of the player's moves makes.
-import ../logic/evidence { counted_light }
+// The marks that each of the player's moves makes, or why it makes none.
 import ../logic/certain { certain_lights }
+import ../logic/evidence { counted_light }
+import ../logic/totals { has_uncertain_light }
 import ../rules/board { Board, Mark, Seam }
 import ../rules/grid { Gap }
 import ../rules/lighting { Lighting }
@@ -17,6 +18,23 @@ pub fn tap(board: Board, hour: Int, target: Target, is_other_button: Bool = fals
     :gap(gap) => [:seam(gap, if is_other_button { :link } else { :wall })]
     :total(floor) => finish_floor(certain_lights(Lighting(board)), hour, floor)
     :outer_wall => []
+  }
+}
+
+pub type Refusal =
+  | in_plain_view(hour: Int, window: Int)
+  | held_by_link(window: Int)
+  | uncertain_lights
+  | nothing_to_fill
+
+// Given that a tap here changed nothing, this is why.
+pub fn refusal(lighting: Lighting, hour: Int, target: Target) -> Refusal? {
+  match target {
+    :window(window) if lighting.linked.is_in_mist(hour, window) => Refusal.held_by_link(window)
+    :window(window) => Refusal.in_plain_view(hour, window)
+    :total(floor) if has_uncertain_light(lighting, hour, floor) => Refusal.uncertain_lights
+    :total(_) => Refusal.nothing_to_fill
+    :gap(_) | :outer_wall => none
   }
 }
 
