@@ -1,5 +1,5 @@
 import random
-import ../play/advice { Narrator }
+import ../play/narrator { Narrator }
 import ../rules/address { Hour }
 import ../rules/board { Mark }
 import ../rules/puzzle { Puzzle }

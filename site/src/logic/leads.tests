@@ -1,6 +1,6 @@
 import random
 import ../rules/board { Board, Mark }
-import ../play/advice { Narrator }
+import ../play/narrator { Narrator }
 import ../rules/address { Address, Hour, Street }
 import ../rules/lighting { Lighting }
 import ../rules/review { is_solved }

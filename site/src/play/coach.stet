@@ -4,9 +4,10 @@ import ../logic/leads { Lead, lead_for }
 import ../logic/totals { warning_for }
 import ../rules/board { Mark }
 import ../rules/sheet { Sheet }
-import ./advice { Advice, Narrator }
+import ./advice { Advice }
 import ./game
 import ./moves
+import ./narrator { Narrator }
 import ./target { Target }
 import ./viewport
 
