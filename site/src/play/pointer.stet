@@ -1,5 +1,8 @@
-// Follows the mouse or a finger. A stroke only reaches the board when it's let go, so one that's
-// interrupted leaves nothing behind.
+// Follows the mouse or a finger, and decides which presses on the tower are moves. A press becomes
+// a Stroke, which is a tap or a line, and goes to the coach only when it's let go. So one that's
+// interrupted leaves nothing behind. Just after a tower is uncovered, views/shield.stet keeps the
+// second half of a double press from getting here.
+import browser
 import ../art/layout { Layout }
 import ../rules/lighting { Lighting }
 import ../rules/sheet { Sheet }
@@ -8,7 +11,6 @@ import ./game
 import ./stroke { Stroke }
 import ./target { Place, Target, target_at }
 
-// Any button but the left and the right is the browser's, such as the one that goes back a page.
 const main_button = 0
 const other_button = 2
 
@@ -31,10 +33,21 @@ fn with_stroke(take sheet: Sheet, press: Press?) -> Sheet {
 
 pub fn press(event: PointerEvent, hour: Int) {
   if @held is some(first) and first.id != event.id { return }
+
+  // Any button but the left and the right is the browser's, such as the one that goes back a page.
   is_other_button = event.button == other_button
   if event.button != main_button and not is_other_button { return cancel() }
   @held = Stroke.begin(game.grid, place_of(event))
     .map(stroke => Press { id: event.id, hour, is_other_button, stroke })
+}
+
+// Two fingers are a pinch, wherever on the page they land. A finger's touchstart comes after its
+// press, so this ends a stroke that either of them began.
+task watch_for_pinches {
+  document.on_touchstart(touch => if touch.touches.size > 1 { cancel() })
+
+  // The listener lasts as long as this task.
+  await sleep(forever)
 }
 
 pub fn move(event: PointerEvent) {

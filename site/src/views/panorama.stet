@@ -66,10 +66,6 @@ fn attach(canvas: HTMLCanvasElement, hour: Int) {
   // The canvas can fill a short screen, so a finger scrolls the page unless it's drawing.
   canvas.on_touchmove(touch => if pointer.is_held { touch.prevent_default() }, passive: false)
 
-  // Two fingers are a pinch, wherever they land. This comes after each one's pointerdown, so it
-  // ends a stroke that either of them began.
-  document.on_touchstart(touch => if touch.touches.size > 1 { pointer.cancel() })
-
   await easel.keep_painted(
     canvas,
     () => scene_at(hour),
