@@ -41,8 +41,13 @@ pub fn tap(hour: Int, target: Target, is_other_button: Bool = false) {
   }
 
   dismiss()
+
+  // A tap means what it does on the board that the player sees. If this caught up first, and
+  // another tab had drawn the same wall, the tap would rub it out.
   before = game.board.marks()
   marks = moves.tap(game.board, hour, target, is_other_button: is_other_button)
+
+  // But whether a trial forbids it depends on the latest save, which is what it's played on.
   game.catch_up()
   if explain_lock(marks) { return }
   game.play(marks)
@@ -89,6 +94,8 @@ fn pick(window: Int) {
   }
 }
 
+// Unlike a tap, this isn't aimed at anything on the screen, so it catches up first. A hint about an
+// older sheet could be wrong by now, and its offer would lapse when it was taken.
 pub fn give_hint() {
   game.catch_up()
   if lead_for(game.puzzle, game.sheet) is some(lead) { say(@narrator.lead(lead), lead: lead) }

@@ -44,6 +44,7 @@ pub view OpenHouse() {
       <ol on.pointerleave={let_go(event)}>
         for household in @residents { <Entry household={household}/> }
       </ol>
+      // Both of these put a tower where the pointer is, so one handler raises the shield for both.
       <footer on.click={shield.raise(event)}>
         <button class="ghost" on.click={game.clear()}>"Solve it again"</button>
         if game.saved.next_on(game.address.street) is some(next) {

@@ -3,6 +3,7 @@
 import ../play/game
 
 const lifetime = 500ms
+const radius_in_pixels = 40
 
 var spot: (F64, F64)? = none
 
@@ -24,6 +25,8 @@ pub view Shield() {
       class="shield"
       style.left="{x}px"
       style.top="{y}px"
+      style.width="{2 * radius_in_pixels}px"
+      style.height="{2 * radius_in_pixels}px"
       on.mousedown={event.prevent_default()}
       on.touchstart={event.prevent_default()}
     ></div>
