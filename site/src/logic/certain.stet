@@ -4,20 +4,28 @@ import ../rules/answers { agrees, allows, is_among }
 import ../rules/board { Board, Mark }
 import ../rules/lighting { Lighting, green_rooms }
 import ../rules/puzzle { Answer, Light }
-import ../rules/sharing { common_light, is_mixed }
+import ../rules/sharing { common_light, has_same_seams, is_mixed, keeps_lights }
 import ./rooms { are_apartments, judge_rooms }
 
-// At one hour, a room's known windows agree on a light, and so these windows of it get that light.
-pub data Fill { room: List<Int>, hour: Int, light: Light, windows: List<Int> }
+// At one hour, a room's known windows agree on a light, and some of its others have none yet.
+pub data Fill { room: List<Int>, hour: Int, light: Light }
 
-pub fn Fill.marks(self) -> List<Mark> { @windows.map(window => Mark.light(@hour, window, @light)) }
+// This marks the whole room.
+pub fn Fill.marks(self) -> List<Mark> { @room.map(window => Mark.light(@hour, window, @light)) }
 
-pub fn marks_of(fills: [Fill]) -> List<Mark> { fills.flat_map(it => it.marks()) }
-
-// What these rooms give their windows that have no light yet, by room and then by hour.
+// They come by room, and then by hour.
 pub fn fills_for(board: Board, rooms: [List<Int>]) -> List<Fill> {
-  claim every mark: Mark {
-    marks_of(result).has(mark) == (any room in rooms { is_room_light(board, room, mark) })
+  claim every fill: Fill {
+    result.has(fill) == (rooms.has(fill.room) and is_fill(board, fill))
+  }
+
+  // No room light is left out.
+  claim every room in rooms {
+    every mark: Mark {
+      if is_room_light(board, room, mark) {
+        mark is :light(hour, _, light) and result.has(Fill { room, hour, light })
+      }
+    }
   }
 
   claim every answer: Answer {
@@ -27,15 +35,44 @@ pub fn fills_for(board: Board, rooms: [List<Int>]) -> List<Fill> {
   }
 
   var fills = List<Fill>()
-  for room in rooms {
+  for done, room in rooms {
+    invariant every fill: Fill {
+      fills.has(fill) == (rooms[..done].has(fill.room) and is_fill(board, fill))
+    }
+
+    spec earlier = fills
     for hour, lights in board.lights {
+      invariant every fill: Fill {
+        fills.has(fill)
+          == (earlier.has(fill)
+            or (fill.room == room and fill.hour < hour and is_fill(board, fill)))
+      }
+
       light = common_light(room, lights) else continue
-      windows = room.filter(it => lights[it] != light)
-      if not windows.is_empty() { fills.push(Fill { room, hour, light, windows }) }
+      if room.any(it => lights[it] != light) { fills.push(Fill { room, hour, light }) }
     }
   }
 
   fills
+}
+
+// This marks only the windows that have no light yet, which are the room lights.
+pub fn new_lights(board: Board, fills: [Fill]) -> List<Mark> {
+  claim every mark: Mark {
+    result.has(mark) == (any fill in fills { is_new_light(board, fill, mark) })
+  }
+
+  var marks = List<Mark>()
+  for done, fill in fills {
+    invariant every mark: Mark {
+      marks.has(mark) == (any it in fills[..done] { is_new_light(board, it, mark) })
+    }
+
+    unknown = fill.room.filter(it => board.lights[fill.hour][it] == :unknown)
+    marks += unknown.map(window => Mark.light(fill.hour, window, fill.light))
+  }
+
+  marks
 }
 
 // The lights that links share, and the room lights that are certain.
@@ -48,7 +85,15 @@ pub fn certain_lights(lighting: Lighting) -> Board {
   whole = judge_rooms(lighting.linked).whole
   rooms = green_rooms(lighting.linked).filter(it => whole.has(it))
   var board = copy lighting.linked
-  board.mark_all(marks_of(fills_for(lighting.linked, rooms)))
+  for mark in new_lights(lighting.linked, fills_for(lighting.linked, rooms)) {
+    invariant has_same_seams(board, lighting.linked) and keeps_lights(lighting.linked, board)
+    invariant every answer: Answer {
+      if allows(lighting.linked, answer) { allows(board, answer) }
+    }
+
+    board.mark(mark)
+  }
+
   board
 }
 
@@ -68,9 +113,22 @@ spec fn is_room_light(board: Board, room: [Int], mark: Mark) -> Bool {
     and not is_mixed(room, lights)
 }
 
+spec fn is_fill(board: Board, fill: Fill) -> Bool {
+  any window in fill.room {
+    is_room_light(board, fill.room, :light(fill.hour, window, fill.light))
+  }
+}
+
+spec fn is_new_light(board: Board, fill: Fill, mark: Mark) -> Bool {
+  :light(hour, window, light) = mark else return false
+  hour == fill.hour
+    and light == fill.light
+    and fill.room.has(window)
+    and board.lights.get(hour)?.get(window) == Light.unknown
+}
+
 // The room is an apartment, all of which has that light.
 pub spec fn is_true_fill(fill: Fill, answer: Answer) -> Bool {
   is_among(fill.room, answer.apartments)
     and (every window in fill.room { agrees(answer, :light(fill.hour, window, fill.light)) })
-    and (every window in fill.windows { fill.room.has(window) })
 }

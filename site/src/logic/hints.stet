@@ -4,7 +4,7 @@ import ../rules/board { Board, Mark }
 import ../rules/grid { Gap }
 import ../rules/puzzle { Answer, Puzzle, obeys_rules }
 import ../rules/sharing { with_shared_lights }
-import ./certain { Fill, fills_for, is_certain, is_true_fill, marks_of }
+import ./certain { Fill, fills_for, is_certain, is_true_fill, new_lights }
 import ./rooms { Grounds, are_apartments, judge_rooms }
 import ./shapes { covers, shapes_for }
 import ./solver { most_shapes, next_steps }
@@ -12,8 +12,8 @@ import ./step { Reason, Step, is_sound_given, is_true }
 
 pub type Hint =
   | mistake(Mark)
-  // The list makes each of these fills' rooms one apartment.
-  | room_lights(fills: List<Fill>, grounds: Grounds)
+  // The list makes each of these fills' rooms one apartment, and these are the lights to mark.
+  | room_lights(fills: List<Fill>, lights: List<Mark>, grounds: Grounds)
   // There are grounds if the step takes an unlinked room for one apartment. It doesn't count the
   // doubtful rooms as found, though the player's list may.
   | step(step: Step, grounds: Grounds?, doubtful: List<List<Int>>)
@@ -70,7 +70,7 @@ pub fn is_wrong(answer: Answer, mark: Mark) -> Bool {
 }
 
 fn all_room_lights(board: Board) -> Hint? {
-  claim result is none or result is some(:room_lights(_, _))
+  claim result is none or result is some(:room_lights(_, _, _))
   claim every mark: Mark {
     is_certain(board, mark) == (result is some(hint) and hint.marks().has(mark))
   }
@@ -81,8 +81,8 @@ fn all_room_lights(board: Board) -> Hint? {
 
   rooms = judge_rooms(board)
   fills = fills_for(board, rooms.whole)
-  grounds = try rooms.grounds(board, fills.map(it => it.room))
-  Hint.room_lights(fills, grounds)
+  lights = new_lights(board, fills)
+  Hint.room_lights(fills, lights, try rooms.grounds(board, fills.map(it => it.room)))
 }
 
 // The next ordinary step, as if every mark were right. Owl Court's towers are chosen by how many of
@@ -98,8 +98,7 @@ pub fn deduce(board: Board, shapes: [List<Int>]) -> Hint? {
   rooms = judge_rooms(board)
   if fills_for(board, rooms.whole).first() is some(fill) {
     // This is one room at one hour, and marks all of it, even a window that a link already lights.
-    grounds = try rooms.grounds(board, [fill.room])
-    return Hint.room_lights([Fill { ..fill, windows: fill.room }], grounds)
+    return Hint.room_lights([fill], fill.marks(), try rooms.grounds(board, [fill.room]))
   }
 
   step = try easiest_step(with_rooms_joined(board, rooms.whole), shapes)
@@ -111,7 +110,8 @@ pub fn deduce(board: Board, shapes: [List<Int>]) -> Hint? {
 pub spec fn is_true_hint(hint: Hint, board: Board, answer: Answer) -> Bool {
   match hint {
     :mistake(_) => false
-    :room_lights(fills, _) => every fill in fills { is_true_fill(fill, answer) }
+    :room_lights(fills, lights, _) => (every fill in fills { is_true_fill(fill, answer) })
+      and (every mark in lights { agrees(answer, mark) })
     :step(step, _, _) => any joined: Board {
       adds_only_links(joined, board, judge_rooms(board).whole)
         and allows(joined, answer)
@@ -163,7 +163,7 @@ fn easiest_step(board: Board, take shapes: List<List<Int>>) -> Step? {
 pub fn Hint.marks(self) -> List<Mark> {
   match self {
     :mistake(mark) => [mark.erased()]
-    :room_lights(fills, _) => marks_of(fills)
+    :room_lights(_, lights, _) => lights
     :step(step, _, _) => step.marks
   }
 }

@@ -91,9 +91,10 @@ test "a trial of right marks gets the hints that ordinary marks would, but room 
     supposing(puzzle, random_progress(puzzle, edit rng), random_progress(puzzle, edit rng))
   while hint_for(puzzle, sheet.board()) is some(hint) {
     some(:ordinary(given)) = lead_for(puzzle, sheet) else panic("the trial has no step")
-    if hint is :room_lights(fills, _) {
-      expect given is :room_lights(parts, _) and parts.map(it => it.room) == [fills[0].room]
-      expect given.marks().has(hint.marks()[0])
+    if hint is :room_lights(fills, lights, _) {
+      expect given is :room_lights(part, _, _)
+        and part == [fills[0]]
+        and given.marks().has(lights[0])
     } else {
       expect given == hint
     }

@@ -79,6 +79,8 @@ pub spec fn are_apartments(rooms: [List<Int>], answer: Answer) -> Bool {
 // Why the rooms that an argument uses are whole, or none if it uses none. A room may only be whole
 // because smaller ones are, so this gives every whole room's size up to the largest that's used.
 pub fn Rooms.grounds(self, board: Board, used: [List<Int>]) -> Grounds? {
+  claim (result is none) == used.is_empty()
+
   largest = try sizes_of(used).max()
   if regions.all(board, :room).size == board.clues.sizes.size {
     return Grounds.as_many_rooms_as_sizes

@@ -1,7 +1,7 @@
 // Puts into words what logic/ and moves.stet have decided. This file names windows, hours and
 // marks, and its parts have the sentences.
 import ../logic/breaches { Breach }
-import ../logic/certain { Fill, marks_of }
+import ../logic/certain { Fill }
 import ../logic/compare { Separation }
 import ../logic/evidence { separating_hour }
 import ../logic/hints { Hint }

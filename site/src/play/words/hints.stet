@@ -34,7 +34,7 @@ pub fn Narrator.hint(self, hint: Hint) -> Advice {
   advice = match hint {
     :mistake(mark) => Advice { ..@mistake(mark), is_warning: true }
     :step(step, grounds, doubtful) => @deduction(step, grounds, doubtful)
-    :room_lights(fills, grounds) => @with_grounds(@room_lights(fills), grounds)
+    :room_lights(fills, lights, grounds) => @with_grounds(@room_lights(fills, lights), grounds)
   }
 
   Advice {
@@ -65,7 +65,7 @@ fn Narrator.mistake(self, mark: Mark) -> Advice {
   }
 }
 
-fn Narrator.room_lights(self, fills: [Fill]) -> Advice {
+fn Narrator.room_lights(self, fills: [Fill], lights: [Mark]) -> Advice {
   if fills is [fill] {
     return Advice {
       text: "Part of the room with {@names([fill.room[0]])} is {fill.light.name} at {@time(fill.hour)}, so all of it is.",
@@ -78,7 +78,7 @@ fn Narrator.room_lights(self, fills: [Fill]) -> Advice {
   hours = Set.of(fills.map(it => it.hour)).keys()
   noun = if rooms.size == 1 { "room" } else { "rooms" }
   Advice {
-    text: "That settles the {marks_of(fills).size} lights filled in by the {noun} with {@names(rooms.map(it => it[0]))}.",
+    text: "That settles the {lights.size} lights filled in by the {noun} with {@names(rooms.map(it => it[0]))}.",
     hour: if hours is [hour] { hour } else { none },
     windows: rooms.flat_map(it => it),
   }
