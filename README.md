@@ -1,181 +1,193 @@
 # Whose Windows Are Those
 
-A logic puzzle on a 2D canvas. You see one tower at several hours of the evening, partly hidden by mist. From which windows are lit, each floor's total and a list of apartment sizes, you work out where the walls are. Solve it, and the front comes off to show who lives there.
+This is a logic puzzle that you play in a browser. You see the windows of one tower at several hours of the evening, and mist hides some of them. You have to find the walls between the apartments, and decide whether each misted window is lit or dark. Then the front of the tower comes off, to show who lives there.
 
-    stet run --watch    # serves the page
-    stet test           # needs Node 22.15 or later, and Chromium
+Every tower keeps these rules:
+
+1. Each apartment is all in one piece, and spans at most two floors. At any hour, it's all lit or all dark.
+2. A list gives the size of every apartment, in windows. A circle beside each floor gives its *total*, which is how many of its windows are lit at that hour, including the misted ones.
+3. Matching lights are never proof that two windows belong together. Every tower has neighbors who keep the same hours.
+4. There's one answer, and you can reach it without guessing.
+
+## Starting it
+
+The page is written in Stet, whose pages are experimental, and it has only been tried in Chromium. With Stet and Node 22.15 or later, run this and open the address that it prints:
+
+    stet run --watch
+
+It opens at 1 Lantern Lane. Click that address to choose another tower, from five streets that run from gentle to fiendish.
+
+## How to play
+
+You solve a tower by making *marks*, which are walls, lights and links.
+
+- To draw a **wall**, tap the bricks between two windows, or drag along them. Go over it again to rub it out.
+- To mark a **light**, tap a misted window once for lit, again for dark, and again to clear it. Tapping a total fills in its floor, if that leaves no choice.
+- A **link** is your note that two windows share an apartment. Drag from one to the other to make it. Links are optional, but linked windows share their lights at every hour.
+
+A **room** is a set of windows that your walls enclose. When a room could be one of the apartments, it turns green, and its size is ticked off the list. That doesn't mean that it's right.
+
+A green room fills itself in. If one of its windows is known to be lit or dark, its misted ones show the same. These are **room lights**, and each wears a small house.
+
+A **trial** lets you try marks out. Press Suppose to start one, and its first mark is your *supposition*. "Take back" removes the trial's marks, and "Keep" makes them *ordinary*, like those from before the trial. If a supposition leads to a broken rule, you can rule it out, and mark its opposite.
+
+**Hint** explains the next step, and **Compare** looks for an hour that separates any two windows, by showing one lit and the other dark.
+
+A right click darkens a window or makes a link. T supposes, K keeps, B takes back, and M takes what a hint offers. The page's "How to play" lists the other keys.
+
+### An example
+
+This is 1 Lantern Lane, where `#` is lit, `.` is dark and `?` is misted. A window is named by its floor and column, so 4A is at the top left. The list of sizes is 2, 2, 4, 4, 4.
+
+           6 pm            8 pm            10 pm
+        A B C D         A B C D         A B C D
+    4   # # # # (4)     . . . . (0)     . . . # (1)
+    3   ? ? . # (2)     # . ? ? (2)     . . . # (1)
+    2   . . ? ? (0)     # # # ? (4)     ? ? . . (0)
+    1   # # # # (4)     # # # ? (4)     ? ? # # (4)
+
+1. At 6 pm, floor 1 is all lit, and floor 2's total is 0. Draw a wall all the way between them. Floor 1 turns green, and gets three room lights.
+2. At 10 pm, 4D and 3D are lit, and their neighbors are dark. Wall them in. The list has no 1, so they're one apartment, and 3D now shows dark at 8 pm.
+3. At 8 pm, floor 3 needs a second lit window, and only 3C is left. Tap 3C once at that hour.
+4. Still at 8 pm, 4A, 4B, 4C and 3B are dark, while 3A, 2B and 3C are lit. Wall in the four dark ones.
+5. Only one 2 is left on the list, so neither green room of four can be split. The last six windows must be a 2 and a 4, and the only way to cut them so is between 2A and 2B. Draw that wall, and the tower is solved.
+
+The apartments are:
+
+    +---+---+---+---+
+    | 4A  4B  4C| 4D|
+    +---+   +---+   +
+    | 3A| 3B| 3C| 3D|
+    +   +---+   +---+
+    | 2A| 2B  2C  2D|
+    +---+---+---+---+
+    | 1A  1B  1C  1D|
+    +---+---+---+---+
+
+## What's proved
+
+Stet proves these for every input. No proof says that the code finishes, or never panics.
+
+**Towers and wins**
+
+- Every tower has exactly one answer, and two neighbors in different apartments whom no hour separates.
+- The check of an answer accepts exactly those that keep rules 1 and 2, and agree with what's in plain view. It takes for granted that an apartment in one piece can be listed with each window next to an earlier one. It's run on every tower as it's built, and one that failed would stop the page.
+- You win exactly when your rooms and lights pass that check. All of the answer's walls and lights, with no wrong mark, always win.
+
+**Marks and lights**
+
+- A mark changes only its own place, and never a window in plain view. A room, or a group of linked windows, has all the windows that it should, and no others.
+- Linked windows share a light exactly when the known ones agree. A green room does the same, and fills in nothing else, in whatever order you made your marks.
+- Room lights never spoil a win, or give one to a wrong answer. They can be wrong when every mark is right, but those that totals and warnings rely on can't.
+- A circle is red, or a rule is called broken, only if a mark is wrong.
+- Saving a move leaves other towers' marks alone, never takes a tower off the solved list, and adds one only for a win. A saved list of marks gives the same marks back, and a trial's in order.
+- The list for "Choose a tower" has a street's open rows and every tower that's solved or has saved marks, once each and in order, and no others.
+
+**Hints**
+
+- Outside a trial, if any mark is wrong, the hint is about one that is. A right mark is never called a mistake. Apart from that, no hint depends on the hidden answer.
+- While your marks are right, so is each step that a hint offers. It would even be right for every answer if the clues had several, so it's never a guess. Its marks are ones that its reason speaks of, and only a reason from the list of sizes can make a link.
+- While your marks are right, the hours, shapes, counts and ways to grow in a reason are true, and a room that it takes for one apartment is one. An "only place" is an apartment, but it isn't proved that no other place fits.
+- If such rooms have lights to fill in, and there's no trial or wrong mark, the hint offers all of those and nothing else.
+- Compare's search finds a separating hour exactly when the lights that it's given show one. If those are right, it never separates two windows of one apartment.
+
+**Trials**
+
+- Starting a trial, marking in it and taking it back all leave the ordinary marks as they were. Keeping it leaves just the marks of both kinds.
+- A mark is ruled out, or offered for trying, only if no answer has it together with the ordinary marks. Ruling it out adds just the opposite mark. So if the ordinary marks are right, no offer in a trial adds a wrong one to them.
+
+## What's only tested
+
+- Every address has a tower, and keeps it. The tests pin 36 on each street, and `slow/every_tower.stet` pins all 49,995.
+- There's always a next hint, which is the "without guessing" of rule 4, and Owl Court's trials are as many and as short as they should be. That program follows the hints on every tower from no marks. The tests do so on samples, from marks that are right or wrong.
+- Only tests check which rooms are green or taken for one apartment, which lights are on trial, and which mark is the supposition. They also check that hints and totals rely on the same room lights, and that the right walls win once room lights can fill in the rest.
+- A broken rule is found when there is one, it's the one that's named, and "Rule it out" is offered whenever it should be.
+- A hint from a total needs only that total, the lights and the links. Someone who has drawn every wall is offered only lights.
+- The words of hints, warnings, comparisons and stories are right, and the longest that hints alone reach fits a phone.
+- "Mark it", "Rub it out" and a tap on a total change just the marks that they should.
+- Web links and old saves open the right tower, the right rows of a street are open, and a move starts from the latest save.
+- The page gives the proved code the right marks, and its presses, keys, Undo, layout and canvases work. All input is emulated, so no real mouse, phone or screen reader has been tried.
+
+The solver, the hints and the broken rules are also compared, on random small towers, with a brute-force search that shares none of their reasoning. How soon a tower opens was only measured by hand: the slowest, 4377 Owl Court, took a second.
+
+## The rules in full
+
+### Rooms and room lights
+
+- A tower is solved when the walls enclose the apartments and no window is left in the mist. A stub of wall that encloses nothing doesn't matter.
+- Whether a room is green depends only on the clues and the marks, so a wrong room is ticked just like a right one. While any size is ticked, words beside the list say so at every screen size, and a screen reader is told the same of each ticked size.
+- A green room fills in each hour at which one of its windows is in plain view, marked, or given a light by a link. **A room light never replaces any of those, and the same marks always show the same room lights.**
+- Room lights come off the count of windows in the mist, and count toward a win, so the last wall can solve a tower. An older save that they complete is listed as solved once it's opened.
+- They aren't marks. They aren't saved, take no step of Undo, and go as soon as the room stops being green. Tapping one marks that window like any misted one. A screen reader is told that it's "from its room".
+- A green room can be parts of several apartments, so its lights aren't evidence. They never decide which rooms are green, and no hint argues from them. Compare uses them only if no other hour separates the two windows, and says so.
+- A room that isn't linked up is *whole* if the list forces it to be one apartment. That's so when there are as many rooms as sizes, or when no smaller sizes left on the list add up to its size. A whole room's lights are *certain*. A hint or a warning that may rest on a whole room starts with that reason.
+- A total's circle dims when the lights that show meet it. But only certain room lights can turn it red, raise a warning, or help a tap on it to fill the floor. **So room lights never raise a false alarm, or let a tap on a total make a wrong mark.**
+
+### Hints
+
+- Outside a trial, a wrong mark is pointed out first. Otherwise, a hint depends only on the clues and the marks.
+- A hint takes windows for one apartment only if they're linked, or are a whole room. Any other room doesn't count as found, even if it's right and green, and a hint that draws walls or links from the list names those rooms.
+- Nobody is asked to link a whole room, so someone who has drawn every wall is never asked to link. In any other room, a hint may offer links, since anything else would give the answer away.
+- Outside a trial, one hint offers all the certain room lights and no others, and names each room that has any. Taking it is one move for Undo, and two such hints never come in a row.
+- Hints and warnings are clear from their words alone. A hint names exactly the windows of each shape that it shows, in reading order, and with several shapes, the new walls and links that they agree on. "Only one way to grow" names the window to grow into. A room or a linked group is named by one of its windows.
+- A hint's offer lapses if another tab has changed the tower since.
+
+### Trials
+
+- Any unsolved tower can have one trial. The oldest of its marks that remains is the supposition, which the page names. A mark that's switched, as from lit to dark, is a new one.
+- A trial's walls and links are zigzags. Its lights are hatched, as are those that a link or a room shows only because of it, and a screen reader is told that they're all "on trial". Otherwise they work as usual: they're saved, they make a tower "started", and a win with them counts.
+- Ordinary marks can't be changed in a trial, and trying says why. A drag still does the rest of its work, while a tap does nothing.
+- "Keep", "Take back" and "Start over" end a trial. **Taking it back leaves exactly the marks that it began with.** Starting or ending one is a single move for Undo and Redo.
+- A hint in a trial never uses the hidden answer. It gives a broken rule, or else the next ordinary step as if every mark were right, or else says that nothing more follows. It offers certain room lights for one room and one hour at a time, and does so before it names a rule that only they break.
+- The broken rules include a window that no apartment left on the list can hold, and a size with too few places. A room is broken if no sizes left on the list add up to it, or if it has to be one apartment and can't be. One that more walls could mend isn't.
+- With a broken rule, the hint offers "Rule it out" if ordinary steps lead to one from just the supposition and the ordinary marks. Otherwise it offers "Take back". Ruling out takes the trial back and makes the opposite mark, in one move. **A mark is ruled out only if no answer could have it together with the ordinary marks.**
+
+### Streets and saving
+
+- A tower is built from its address, so a web link such as `?at=3-vesper` always opens the same one. The largest can take a second or so.
+- "Choose a tower" opens a street's next row of eight once the rows before it are solved, and "Next tower" leads to the first unsolved tower in those rows. After them comes every other tower that's solved or has saved marks, once each and in number order. Merely opening a tower doesn't list it, and an unsolved one goes again when it has no marks.
+- Owl Court's towers have five floors of five windows, seen at three hours, and open within three seconds. Ordinary steps run out there. Then, if no mark is wrong, Hint names the mark that the fewest hints rule out, and "Try it" starts a trial with it.
+- By hints alone from no marks, an Owl Court tower needs at least three such trials. Each reaches its broken rule within eight hints, counting the one that names it, and none needs a trial inside it. **Hints lead to a tower's answer from any marks, if no trial is open.**
+- Progress is kept in the browser, and tabs share it, trials included. A move in one tab empties Undo in any other that's on the same tower.
+
+### Presses and the screen
+
+- **A press that's meant to leave the page, choose a tower or zoom never changes a mark.** Only a mouse's left and right buttons make a move, and the others do just what the browser does with them.
+- A double click or double tap on an address does just what a single one does. For half a second after the tower opens, the page ignores any press within 40 pixels of the one that chose it. The same goes for closing a dialog, "Next tower" and "Solve it again". On a tower that's already open, two quick taps count as two.
+- One finger draws on the tower, zoomed or not, and scrolls the page from the sky beside it. Two fingers zoom, on the tower or off it. They mark nothing, even if the first had begun to draw, and nothing more is drawn until every finger is lifted.
+- A narrow screen shows one hour at a time, with dots on each window for the whole evening. A room light's dot is a triangle, or a bar if it's on trial.
+- At 360 by 740, by touch or mouse, the windows, the list and all the buttons are wholly in view at every address, in a trial or out. The address can be read in full, on two lines if need be, and the page doesn't scroll sideways. A solved tower's directory of residents may scroll.
+- Showing a hint, or starting or ending a trial, never moves the tower. The longest hint can be read in full at 360 pixels wide, in a box that stops short of the windows. With a wider font or enlarged text, one that doesn't fit scrolls inside the box.
+
+## Limits
+
+- With more rooms of a size than the list has, a newer one can take the green from an older one, with no message.
+- "Rule it out" trusts the ordinary marks, and the page doesn't say so. If one of them is wrong, it can rule out a right mark.
+- A green room that could be split can contradict a total with no warning.
+- "Start over" appears where "Next tower" was, and only Undo brings the marks back.
+- On a phone on its side, the sizes and buttons are below the screen, and a win scrolls most of the reveal away.
+- A bad link opens 1 Lantern Lane, and an unreadable save starts afresh, both with no notice.
+- A browser that's killed may lose its last minute, and two tabs that save at the same instant may lose a move.
+
+## Working on the code
+
+    stet test           # needs Chromium
     stet test --scripts # also plays the built site, and needs Python 3
     stet prove          # proves the claims
     stet release        # writes the site to site/dist
 
-It's written in Stet, whose pages are experimental. It has only been tried in Chromium.
-
-## How to play
-
-- **Walls.** Tap the bricks between two windows, or drag along them. Go over a wall again to rub it out.
-- **Lights.** Tap a misted window for lit, again for dark, and again to clear it. Tap a floor's total to fill that floor, when the total leaves no choice.
-- **Links.** Drag from window to window to note that they share an apartment. Links are optional, but linked windows share their lights at every hour.
-- **Green rooms** fill in their own lights, which wear a small house.
-- **Hint** explains the next step, and **Compare** looks for an hour that separates any two windows.
-- **Suppose** starts a trial, for trying a mark out. **Keep** makes the trial's marks ordinary, and **Take back** removes them.
-
-A right click darkens a window or links a gap, and "How to play" lists the keys. T supposes, K keeps, B takes back, and M takes whatever a hint offers. A narrow screen shows one hour at a time, with dots on each window for the whole evening. A finger draws on the tower, and scrolls the page from the sky beside it.
-
-There are five streets, from gentle to fiendish. A tower is built from its address, so a link such as `?at=3-vesper` gives a friend the same one. The largest can take a second or so to open.
-
-"Choose a tower" opens a street's next row of eight once the rows before it are solved, and "Next tower" leads to the first unsolved tower in those rows. After them comes every other tower that has saved marks or is solved, once each and in number order. Merely opening a tower doesn't list it, and an unsolved one goes again when it has no marks.
-
-Progress is kept in the browser. Tabs share it, and a move in one empties Undo in any other that's on the same tower. It has two limits: a browser that's killed may lose its last minute, and two tabs that save at the same instant may lose a move.
-
-## The rules it keeps
-
-1. Each apartment is connected, spans at most two floors, and is all lit or all dark in any view.
-2. The sizes match the list exactly, and every view meets its floor totals.
-3. Matching lights alone are never offered as proof that two windows belong together. Every tower has neighbors who keep the same hours.
-4. Every tower has one answer, which can be reached without guessing.
-
-A tower is solved when the walls enclose the apartments and every view is complete. A stub of wall that encloses nothing doesn't matter.
-
-A room turns green, and its size is ticked off, when it *could* be that apartment. That depends only on the clues and the marks, so a wrong room is ticked just like a right one. While any size is ticked, words beside the list say so at every screen size, and a screen reader is told the same of each ticked size.
-
-Hints have rules of their own. Outside a trial:
-
-- A wrong mark is pointed out first. Otherwise a hint depends only on the clues and the marks.
-- A hint takes windows for one apartment only if they're linked, or the list of sizes forces it. An unlinked room counts as one when there are as many rooms as sizes, or when no smaller sizes left on the list add up to its size. A hint that may rest on such a room starts with that reason.
-- Such a room's lights are certain. One hint offers all of them together, for every such room and at every hour, and names each room that has any. Taking it is one move for Undo, and two such hints never come in a row. A green room that could still be split gives it no light.
-- Nobody is asked to link such a room, so someone who has drawn every wall is never asked to link. In any other room, a hint may offer links, even if the room is right, since anything else would give the answer away.
-- Any other unlinked room doesn't count as found, even if it's right and has ticked off a size. A hint that draws walls or links from the list names those rooms.
-- Hints and warnings are clear from their words alone. A hint names exactly the windows of each shape that it shows, in reading order, and with several shapes, the new walls and links that they agree on. "Only one way to grow" names the window that it grows into. A room or a linked group is named by one of its windows.
-- Showing a hint never moves the tower, and the longest can be read in full on a phone 360 pixels wide.
-
-### Presses
-
-**A press that's meant to leave the page, choose a tower or zoom never changes a mark.**
-
-- Only a mouse's left and right buttons make a move. The others do just what the browser does with them.
-- A double click or double tap on an address opens that tower just as a single one does. For half a second after it opens, the page ignores any press within 40 pixels of the one that chose it. The same goes for a press that closes a dialog, and for "Next tower" and "Solve it again". On a tower that's already open, two quick taps count as two.
-- Two fingers zoom the page, on the tower or off it. They mark nothing, even if the first had begun a stroke, and nothing more is drawn until every finger is lifted. One finger draws on the tower, zoomed or not, and scrolls from the sky.
-
-### Room lights
-
-While a room is green, it fills itself in. At each hour when one of its windows is in plain view, marked, or lit or dark by a link, its windows that have no light yet show the same. An hour with none known stays misted.
-
-- **A room light never replaces a window in plain view, a mark, or a light from a link. The same marks always show the same room lights, in whatever order they were made.**
-- They wear a small house, their dots on a narrow screen are triangles, and a screen reader is told "from its room". One that shows only because of a trial is also hatched, has a bar for its dot, and is "on trial".
-- They come off the count of windows in the mist, and count toward a win. So the last wall can solve a tower. An older save that they complete is listed as solved once it's opened.
-- They aren't marks. They aren't saved, take no step of Undo, and go as soon as the room stops being green. Tapping one marks that window like any misted one.
-- They aren't evidence, since a green room may be wrong. They never decide which rooms are green, and no hint argues from them. Compare uses them only if no other hour separates the two windows, and says so.
-- A green room can be parts of several apartments, so its lights can be wrong when every mark is right. **They never raise a false alarm, or let a tap on a total make a wrong mark.**
-- So a total's circle dims when the lights that show meet it. But they only turn it red, raise a warning or help a tap on it to fill the floor if the list makes their room one apartment, as it would for a hint. Such a warning starts with that reason. A hint in a trial offers to mark those lights before it names that broken rule.
-
-### Trials
-
-- Any unsolved tower can have one trial. Its walls and links are zigzags, and its lights are hatched, as are those that links share because of it. A screen reader is told that they're "on trial". Otherwise they work as usual. The oldest that remains is its *supposition*, which the page names. A mark that's switched, as from lit to dark, is a new one.
-- Ordinary marks can't be changed in a trial, and trying says why. A drag still does the rest of its work, while a tap that would change one does nothing.
-- "Keep", "Take back" and "Start over" end it. **Taking it back leaves exactly the board that it began with.** Starting or ending one is a single move for Undo and Redo.
-- It's saved and shared between tabs. Its marks make a tower "started", and a win in it counts. A hint's offer lapses if another tab has changed the tower since.
-- A hint in a trial never uses the hidden answer. It gives a broken rule, or else the next ordinary step as if every mark were right, or else says that nothing more follows. It offers certain room lights for one room and one hour at a time.
-- The broken rules include a window that no apartment left on the list can hold, and a size with too few places. A room that more walls could still mend isn't broken. It's broken if no sizes left on the list add up to it, or if it has to be one apartment and can't be.
-- With a broken rule, the hint offers "Rule it out" if the supposition and the ordinary marks alone lead to one by ordinary steps, and otherwise "Take back". Ruling out takes the trial back and makes the opposite mark, in one move. **A mark is ruled out only if no answer could have it together with the ordinary marks.**
-
-### Owl Court
-
-Its towers have five floors of five windows, seen at three hours, and open within three seconds. Ordinary steps run out there. Then, if no mark is wrong, Hint names the mark that the fewest hints rule out, and "Try it" starts a trial with it.
-
-By hints alone from an empty board, every tower needs at least three such trials. Each reaches its broken rule within eight hints, counting the one that names it, and none needs a trial inside it. **Every tower has one answer, and hints lead to it from any board with no trial open.**
-
-### The screen, and the towers' addresses
-
-At 360 by 740, by touch or mouse, the windows, the list and all the buttons are wholly in view at every address, in a trial or out. The address can be read in full, on two lines if need be, and the page doesn't scroll sideways. Starting or ending a trial never moves the tower. A solved tower's directory may scroll.
-
-Links and saved marks name only an address, so a change to the generator, or to what the solver can deduce, changes the towers under them. On Owl Court, so does a change to the order of hints, or to what counts as a broken rule. The tests pin 36 towers on each street, and `slow/every_tower.stet` pins all 49,995. Run that after any change to rules/ or logic/, as its first lines say.
-
-## What's proved
-
-A *board* is a tower's clues and the player's marks. An answer is *open* on a board if it keeps rules 1 and 2, and agrees with the clues and with every mark. A tower has one answer, so that's open until a mark is wrong, and then none is. The proofs about hints also hold for clues with several answers, where a guess would show.
-
-Two limits apply throughout. No proof says that the code finishes, or never panics. And what's proved of every open answer says nothing once a mark is wrong, as it is in a trial of a wrong supposition.
-
-**Towers**
-
-- The check of an answer accepts exactly those that keep rules 1 and 2, put every window in one apartment, and agree with what was seen. An answer shows that an apartment is connected by listing each window next to an earlier one. That every connected set can be listed so is taken for granted. The check is run on every tower as it's built, and one that failed it would stop the page instead of being shown.
-- The tower at every address has exactly one answer, and two neighbors in different apartments whom no hour separates.
-- Two windows are neighbors exactly when they're one step apart, across or down. A floor's total counts each of its windows once.
-
-**Boards and wins**
-
-- A mark changes its own gap or window and nothing else, and never a window that's in plain view.
-- Every window is in just one room and one linked group, which has all that can be reached from it and nothing more.
-- A linked group shares a light exactly when its known windows agree. That never rules an answer out, or hides a wrong mark.
-- A board wins exactly when its rooms and lights pass the check of an answer. One that has all of an answer's walls and lights, and no wrong mark, always wins.
-- A board's list of marks has just the marks on it, and a board that's restored from that list has the same ones.
-- Saving a move never takes a tower off the solved list, adds one only for a win, and leaves other towers' marks alone. It replaces all of this tower's saved marks, so keeping another tab's move depends on reading the latest save first, which is only tested.
-- The list for "Choose a tower" has a street's open rows, every tower that's solved or has saved marks, even a trial's, and no others. Each comes once, in number order. Which rows are open, and that the dialog draws that list, are only tested.
-
-**Room lights**
-
-- A green room's known lights never disagree. At each hour when one is known, its windows with no light show the same. No other window is filled in, and no wall or link changes. Which rooms are green is only tested.
-- A room light never replaces a window in plain view, a mark, or a light from a link.
-- The same marks on a tower show the same room lights, in whatever order they were made.
-- Room lights never spoil a complete, right board, and never win with a wrong answer. That the right walls win as soon as each apartment has a known window at each hour is only tested.
-- A room light can be wrong when every mark is right, but those that totals and warnings take for certain can't. So a circle is red only if a mark is wrong.
-- When a total leaves no choice for the rest of its floor, the light that's worked out for those windows is true of every open answer. That a tap on the total marks just those is only tested.
-
-**Ordinary hints, outside a trial**
-
-- If any wall, link or light on the board is wrong, the hint is about one that is. A right mark is never called a mistake.
-- Otherwise, every mark that a hint offers is true of every open answer. So a hint never guesses, and never links two windows that could still be apart, however well their lights match.
-- If no mark is wrong, and the rooms that a hint takes for one apartment have lights to fill in, the hint offers all of those and nothing else. Which rooms those are is only tested.
-- These parts of a hint's reason are true too, counting a room that has to be one apartment as linked:
-  - An hour that separates two windows shows one lit and the other dark.
-  - A group with "only one way to grow" has just that one, and no apartment of its size is left to find.
-  - The shapes offered for a window include its apartment.
-  - An "only place" is an apartment, and the number still needed is right. The proof doesn't say that no other place fits.
-- A deduction has only marks that its reason speaks of, such as the wall between the two windows that it separates.
-- A room that a hint takes for one apartment is one in every open answer.
-- No deduction from lights or totals makes a link. Only one from the list of sizes can.
-- Two towers give the same hint for the same clues and marks, if no mark is wrong in either. The code that puts a hint into words is never given the answer.
-- The search for a separating hour, which Compare uses, finds one exactly when the board shows one window lit and the other dark. If the lights that it's given are right, it never separates two windows of one apartment.
-
-**Trials**
-
-- Starting a trial, marking in it and taking it back each leave the ordinary marks exactly as they were. So taking it back leaves the board that it began with. Keeping it leaves just the marks of both kinds.
-- A trial's marks are never in an ordinary mark's place, or in each other's. A trial that's restored from its list of marks has them in the same order.
-- In a trial or out, a warning or a hint says that a rule is broken only if no answer is open. So a room that more walls could mend into an answer is never called broken. That the rule it *names* is the broken one is only tested.
-- A hint in a trial is the same whatever the hidden answer, and never points out a mistake. While every mark is right, ordinary or on trial, so is any that it offers.
-- A mark is ruled out, or offered for trying, only if no answer has it together with the ordinary marks. Ruling it out ends the trial and adds just the opposite mark.
-- If the ordinary marks are all right, no offer that's taken in a trial adds a wrong one to them. If one is already wrong, "Rule it out" can rule out a right mark.
-- Outside a trial, a mark is offered for trying only when there's no mistake and no ordinary step. That offer doesn't depend on the hidden answer either.
-
-## What's only tested
-
-- That every address has a tower, and keeps it. The gate pins 36 on each street, and the slow program pins them all.
-- That there's always a next hint, which is the "without guessing" of rule 4. The slow program follows the hints on every tower from an empty board. The gate does so on a sample of addresses and on random small towers, from boards with walls, links and lights that are right or wrong. On Owl Court, this includes that there's always a mark to try.
-- That an Owl Court tower needs three or more trials, of at most eight hints each. The slow program checks every tower, and the gate 41 of them. How soon one opens was measured by hand: the slowest to build, 4377 Owl Court, took a second in Chromium.
-- That a broken rule is found when there is one, and that "Rule it out" is offered whenever ordinary steps lead to one. The proofs only say that neither is ever wrong.
-- Which mark is the supposition once some have been changed, and that a trial's marks work as usual.
-- Which room lights are on trial, and which count as certain. That a tower with every room green and no mist is either solved or has a warning.
-- That a hint which rests on an unlinked room says so and why, that it names the rooms it doesn't count as found, and that someone who has drawn every wall is offered only lights.
-- That the room lights which a hint offers are those that show and that the totals take for certain, and that taking them leaves none for the next hint.
-- That a light or a wall which a hint takes from a floor's total needs only that total, the lights and the links. The proof just says that it's right.
-- That "Mark it" makes the marks which the hint spoke of, and that "Rub it out" removes the wrong mark and no other.
-- Ticking sizes off the list, the warnings about broken rules, and the words of hints, comparisons and stories. The tests read the shapes, and the walls and links that they agree on, back out of a hint's words, and compare them with what it shows.
-- That a long hint fits, and moves nothing. Its box rises over the tower's lobby and stops short of the windows. The tests try the longest that hints alone reach at any address, of 458 letters. In a wider font or with enlarged text, one that still doesn't fit scrolls inside the box.
-- Reading an address from a link, the form of a save, and showing a solved tower again, or recording an older save's win.
-- All that's on the page: gestures, keys, Undo, saving, what's in view on a phone, which board it passes to the proved code, and the canvases, whose pixels the tests read back. The text for screen readers hasn't been tried with one.
-- That a press to leave the page, choose a tower or zoom changes no mark. Stet's page tests have no middle, Back or Forward button and can't measure a zoom, so the scripts in test/ try those on the built site. All of that input is emulated, and none has been tried with a real mouse or phone.
-
-Beside the proofs, the solver, the hints and the broken rules are compared with a brute-force search that shares none of their reasoning. It runs on random plans of one to six floors with one to four views, from empty and half-done boards, and confirms the single answer on a sample of addresses.
-
-## The code
+Web links and saved marks name only an address, so a change to the generator, or to what the solver can deduce, changes the towers under them. On Owl Court, so does a change to the order of hints, or to what counts as a broken rule. Run `slow/every_tower.stet` after any change to rules/ or logic/, as its first lines say.
 
 | In site/src | What it has |
 |-|-|
 | rules/ | The grid, the rules, the board of marks, the sheet that adds a trial to it, room lights, and judging a board |
-| logic/ | The solver, the hints, trials and the generator. leads.stet decides what Hint gives, and totals.stet which room lights are certain |
-| rules/proofs/, logic/proofs/ | Lemmas. An open answer is `allows`, in rules/answers.stet |
-| play/ | Gestures, advice, households, saving and the page's state |
+| logic/ | The solver, hints, trials and the generator. leads.stet decides what Hint gives, certain.stet which room lights are certain, and recipe.stet how hard each street is |
+| rules/proofs/, logic/proofs/ | Lemmas. Most claims are about each answer that a board `allows`, which is in rules/answers.stet |
+| play/ | Presses and keys, households, saving and the page's state. narrator.stet and words/ put advice into words |
 | art/ | Everything that's painted on a canvas |
 | views/ | The markup and its styles |
+| driver.tests, rules/samples.tests | The helpers and sample towers that tests share |
 
-It uses Stet's look, icons, dialog, tabs, tooltips, shortcuts and extra/undo. It leaves out toasts, since advice has to stay up while it's followed; menus, since the towers are laid out as streets in a dialog; and extra/zoomable and extra/gestures, since a tower is fitted to the screen and a drag has to draw.
+Three boards are worked out from the marks, and each has one name. `linked` adds the lights that links share, `shown` adds room lights to that, and `joined` is `linked` with links all through each whole room.
+
+The page uses Stet's look, icons, dialog, tabs, tooltips, shortcuts and extra/undo. It leaves out toasts, since advice has to stay up while it's followed; menus, since the towers are laid out as streets in a dialog; and extra/zoomable and extra/gestures, since a tower is fitted to the screen and a drag has to draw.

@@ -1,7 +1,7 @@
 import test_tabs { css }
 import ./driver {
-  canvas, color, drag, open, painted_lights, painted_seam, pixel, point, progress, tap_gap,
-  tap_total, tap_window, wall_in,
+  canvas, color, drag, is_revealed, open, painted_lights, painted_seam, pixel, point, progress,
+  tap_gap, tap_total, tap_window, wall_in,
 }
 
 with test_tabs
@@ -14,6 +14,23 @@ test "the first screen has each hour's view, and the list of sizes" {
   expect painted_lights(tab, 2) == "...# ...# ??.. ??##"
   expect tab.texts(css(".sizes li")) == ["2", "2", "4", "4", "4"]
   expect progress(tab) == "0 of 5 walled in · 12 windows in the mist"
+}
+
+test "the README's example solves 1 Lantern Lane" {
+  set_time_limit(120s)
+  tab = open()
+  expect [0, 1, 2].map(hour => tab.name_of(canvas(hour)).cut_text(": ").1?.text())
+    == [some("4, 2, 0, 4"), some("0, 2, 4, 4"), some("1, 1, 0, 4")]
+  wall_in(tab, :floor_1)
+  expect progress(tab) == "1 of 5 walled in · 9 windows in the mist"
+  wall_in(tab, :pair_at_4d)
+  expect painted_lights(tab, 1) == ".... #.?. ###? ####"
+  tap_window(tab, 1, "3C")
+  expect painted_lights(tab, 1) == ".... #.#. ###? ####"
+  drag(tab, 1, [(0.0, 1.0), (1.0, 1.0), (1.0, 2.0), (2.0, 2.0), (2.0, 1.0), (3.0, 1.0)])
+  expect tab.texts(css(".walled")) == ["2", "4", "4"] and not is_revealed(tab)
+  tap_gap(tab, "2A", "2B")
+  expect is_revealed(tab)
 }
 
 test "a wall shows at every hour, ticks off a size, and is undone in one step" {
