@@ -120,11 +120,14 @@ spec fn is_fill(board: Board, fill: Fill) -> Bool {
 }
 
 spec fn is_new_light(board: Board, fill: Fill, mark: Mark) -> Bool {
+  :light(hour, window, _) = mark else return false
+  is_about_fill(fill, mark) and board.lights.get(hour)?.get(window) == Light.unknown
+}
+
+// It gives one of the room's windows the fill's light, at the fill's hour.
+pub spec fn is_about_fill(fill: Fill, mark: Mark) -> Bool {
   :light(hour, window, light) = mark else return false
-  hour == fill.hour
-    and light == fill.light
-    and fill.room.has(window)
-    and board.lights.get(hour)?.get(window) == Light.unknown
+  hour == fill.hour and light == fill.light and fill.room.has(window)
 }
 
 // The room is an apartment, all of which has that light.

@@ -4,7 +4,7 @@ import ../rules/board { Board, Mark }
 import ../rules/grid { Gap }
 import ../rules/puzzle { Answer, Puzzle, obeys_rules }
 import ../rules/sharing { with_shared_lights }
-import ./certain { Fill, fills_for, is_certain, is_true_fill, new_lights }
+import ./certain { Fill, fills_for, is_about_fill, is_certain, is_true_fill, new_lights }
 import ./rooms { Grounds, are_apartments, judge_rooms }
 import ./shapes { covers, shapes_for }
 import ./solver { most_shapes, next_steps }
@@ -111,7 +111,9 @@ pub spec fn is_true_hint(hint: Hint, board: Board, answer: Answer) -> Bool {
   match hint {
     :mistake(_) => false
     :room_lights(fills, lights, _) => (every fill in fills { is_true_fill(fill, answer) })
-      and (every mark in lights { agrees(answer, mark) })
+      and (every mark in lights {
+        agrees(answer, mark) and (any fill in fills { is_about_fill(fill, mark) })
+      })
     :step(step, _, _) => any joined: Board {
       adds_only_links(joined, board, judge_rooms(board).whole)
         and allows(joined, answer)
