@@ -78,8 +78,8 @@ Stet proves these for every input. No proof says that the code finishes, or neve
 
 - A mark changes only its own place, and never a window in plain view. A room, or a group of linked windows, has all the windows that it should, and no others.
 - Linked windows share a light exactly when the known ones agree. A green room does the same, and fills in nothing else, in whatever order you made your marks.
-- Room lights never spoil a win, or give one to a wrong answer. They can be wrong when every mark is right, but those that totals and warnings rely on can't.
-- A circle is red, or a rule is called broken, only if a mark is wrong.
+- Room lights never spoil a complete, right tower, or win with a wrong answer. They can be wrong when every mark is right, but those that totals and warnings rely on can't.
+- A circle is red, or a rule is called broken, only if a mark is wrong. While none is, the light that a total leaves for the rest of its floor is right.
 - Saving a move leaves other towers' marks alone, never takes a tower off the solved list, and adds one only for a win. A saved list of marks gives the same marks back, and a trial's in order.
 - The list for "Choose a tower" has a street's open rows and every tower that's solved or has saved marks, once each and in order, and no others.
 
@@ -87,7 +87,7 @@ Stet proves these for every input. No proof says that the code finishes, or neve
 
 - Outside a trial, if any mark is wrong, the hint is about one that is. A right mark is never called a mistake. Apart from that, no hint depends on the hidden answer.
 - While your marks are right, so is each step that a hint offers. It would even be right for every answer if the clues had several, so it's never a guess. Its marks are ones that its reason speaks of, and only a reason from the list of sizes can make a link.
-- While your marks are right, the hours, shapes, counts and ways to grow in a reason are true, and a room that it takes for one apartment is one. An "only place" is an apartment, but it isn't proved that no other place fits.
+- While your marks are right, a room that a hint takes for one apartment is one. Given that, what it says is true of a separating hour, of "only one way to grow", of the shapes that a window's apartment could have, and of how many of a size are still needed. An "only place" is an apartment, but it isn't proved that no other place fits.
 - If such rooms have lights to fill in, and there's no trial or wrong mark, the hint offers all of those and nothing else.
 - Compare's search finds a separating hour exactly when the lights that it's given show one. If those are right, it never separates two windows of one apartment.
 
