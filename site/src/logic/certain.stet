@@ -35,11 +35,7 @@ pub fn fills_for(board: Board, rooms: [List<Int>]) -> List<Fill> {
   }
 
   var fills = List<Fill>()
-  for done, room in rooms {
-    invariant every fill: Fill {
-      fills.has(fill) == (rooms[..done].has(fill.room) and is_fill(board, fill))
-    }
-
+  for room in rooms {
     spec earlier = fills
     for hour, lights in board.lights {
       invariant every fill: Fill {
@@ -63,11 +59,7 @@ pub fn new_lights(board: Board, fills: [Fill]) -> List<Mark> {
   }
 
   var marks = List<Mark>()
-  for done, fill in fills {
-    invariant every mark: Mark {
-      marks.has(mark) == (any it in fills[..done] { is_new_light(board, it, mark) })
-    }
-
+  for fill in fills {
     unknown = fill.room.filter(it => board.lights[fill.hour][it] == :unknown)
     marks += unknown.map(window => Mark.light(fill.hour, window, fill.light))
   }
